@@ -4,8 +4,13 @@
 // The table uses linear probing, and is never more than half full. A deletion shifts entries back
 // and leaves no tombstone, so lookups don't slow down as the table ages.
 //
-// Slot 0 holds no batch. It joins the two ends of the line, so that linking needs no special cases.
-// Slots 1 to 2n are the hash table.
+// An item can have many batches. If all of them were hashed, a popular dish would form one long run
+// for every search to cross. So only its newest batch, the open one, is in the hash table.
+//
+// - Slot 0 holds no batch. It joins the two ends of the line, and absorbs writes to a neighbor that
+//   doesn't exist, so that linking needs no special cases.
+// - Slots 1 to 2n are the hash table.
+// - Slot 2n + id is where that batch is parked while its item has a newer one.
 
 import ./item { Item }
 
@@ -20,11 +25,18 @@ pub data Entry {
   home: Slot = 0,   // Where a search for the item begins.
   ahead: Slot = 0,  // The batch's neighbors in the line.
   behind: Slot = 0,
+  older: Slot = 0,  // Its neighbors among the batches of the same item.
+  newer: Slot = 0,
+
+  // The table only carries these. The queue fills them in.
+  portions: u32 = 0,
+  first_order: u32 = 0,
+  last_order: u32 = 0,
 }
 
 // Has room for n batches.
 pub data BatchTable<n> {
-  slots: [Entry; 2 * n + 1] = [Entry {}; 2 * n + 1],
+  slots: [Entry; 3 * n + 1] = [Entry {}; 3 * n + 1],
 
   // For an id that's in use, this has the batch's slot. For a free one, it has the next free id.
   slot_of: [u32; n + 1] = [0; n + 1],
@@ -40,20 +52,22 @@ pub fn BatchTable.home_of<n>(self, item: Item) -> Slot {
   u32(item.hash(@seed).mul_high(u64(2 * n))) + 1
 }
 
-// Returns the slot of the item's batch, or else the empty slot where that batch would go.
+// Returns the slot of the item's open batch, or else the empty slot where that batch would go.
 pub fn BatchTable.find<n>(self, item: Item, home: Slot) -> Slot {
   var slot = home
   while @slots[slot].id != 0 and @slots[slot].item != item { slot = @following(slot) }
   slot
 }
 
-// Starts a batch at the back of the line, in the slot that `find` returned for its item.
+// Starts a batch at the back of the line, in the slot that `find` returned for its item. If the
+// item had an open batch, that one is parked, and keeps its place in the line.
 pub fn BatchTable.start<n>(edit self, slot: Slot, item: Item, home: Slot) {
   require @size < n
 
+  older = if @slots[slot].id == 0 { 0 } else { @park(slot) }
   id = @unused_id()
   ahead = @slots[0].ahead
-  @slots[slot] = Entry { item, id, home, ahead }
+  @slots[slot] = Entry { item, id, home, ahead, older }
   @slots[ahead].behind = slot
   @slots[0].ahead = slot
   @slot_of[id] = slot
@@ -68,7 +82,23 @@ pub fn BatchTable.remove<n>(edit self, slot: Slot) {
   @slot_of[entry.id] = @free_id
   @free_id = entry.id
   @size -= 1
-  @close_gap(slot)
+
+  @slots[entry.older].newer = entry.newer
+  if entry.newer != 0 {
+    @slots[entry.newer].older = entry.older
+  } else if entry.older != 0 {
+    @move(entry.older, slot)  // It's now the item's newest batch, so it opens again.
+  } else {
+    @close_gap(slot)
+  }
+}
+
+// Moves an open batch out of the way of a newer one, and returns where it went.
+fn BatchTable.park<n>(edit self, slot: Slot) -> Slot {
+  parked = u32(2 * n) + @slots[slot].id
+  @move(slot, parked)
+  @slots[parked].newer = slot
+  parked
 }
 
 fn BatchTable.unused_id<n>(edit self) -> BatchId {
@@ -96,12 +126,14 @@ fn BatchTable.close_gap<n>(edit self, emptied: Slot) {
   @slots[gap].id = 0
 }
 
-// Copies a batch to another slot, and repairs every link to it.
+// Copies a batch to another slot, and repairs every link to it. Only an item's newest batch ever
+// moves, so no `older` link leads to it.
 fn BatchTable.move<n>(edit self, source: Slot, target: Slot) {
   entry = @slots[source]
   @slots[target] = entry
   @slots[entry.ahead].behind = target
   @slots[entry.behind].ahead = target
+  @slots[entry.older].newer = target
   @slot_of[entry.id] = target
 }
 

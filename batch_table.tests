@@ -1,5 +1,7 @@
 // These tests choose each dish's home slot, so that they decide which entries collide.
 
+import random
+
 fn BatchTable.start_dish<n>(edit self, dish: u32, home: Slot) -> BatchId {
   slot = @find(Item { dish }, home)
   @start(slot, Item { dish }, home)
@@ -17,19 +19,23 @@ fn BatchTable.line<n>(self) -> List<Slot> {
   line
 }
 
-// Whether the links agree in both directions, and a search finds the line's batches and no others.
+// Whether all the links agree, and a search finds each item's newest batch and nothing else.
 fn BatchTable.is_sound<n>(self) -> Bool {
-  var ahead: Slot = 0
+  var ahead: Slot = 0, newest = Map<Item, Slot>()
   for slot in @line() {
     entry = @slots[slot]
     if entry.ahead != ahead or @slot_of[entry.id] != slot { return false }
-    if @find(entry.item, entry.home) != slot { return false }
+    if entry.older != (newest.get(entry.item) else 0) { return false }
+    if entry.older != 0 and @slots[entry.older].newer != slot { return false }
+    newest[entry.item] = slot
     ahead = slot
   }
 
   @slots[0].ahead == ahead
     and @line().size == @size
-    and @slots.count(entry => entry.id != 0) == @size
+    and newest.all((item, slot) => @find(item, @slots[slot].home) == slot)
+    and newest.all((_, slot) => @slots[slot].newer == 0)
+    and @slots[..=2 * n].count(entry => entry.id != 0) == newest.size
 }
 
 test "a deletion shifts colliding entries back, and the line follows them" {
@@ -68,4 +74,32 @@ test "every layout of a small table survives every pair of deletions" {
 
 test "an item's home is in the hash table" (item: Item, seed: u64) {
   expect 1 <= BatchTable<3> { seed }.home_of(item) <= 6
+}
+
+test "an item takes one slot of the hash table, however many batches it has" {
+  var batches = BatchTable<100> { seed: 0 }
+  for _ in 0..100 { _ = batches.start_dish(7, 1) }
+  expect batches.slots[..=200].count(entry => entry.id != 0) == 1 and batches.is_sound()
+}
+
+test "removing an item's newest batch opens the one before it" {
+  var batches = BatchTable<4> { seed: 0 }
+  first = batches.start_dish(7, 1)
+  second = batches.start_dish(7, 1)
+  batches.remove(batches.slot_of[second])
+  expect batches.slots[batches.find(Item { dish: 7 }, 1)].id == first and batches.is_sound()
+}
+
+test "the line keeps its order as colliding items' batches come and go" (seed: u64) {
+  var batches = BatchTable<6> { seed: 0 }, ids = List<BatchId>(), rng = random.new(seed)
+  for _ in 0..200 {
+    if rng.below(6) >= ids.size {
+      dish = u32(rng.below(4))
+      ids.push(batches.start_dish(dish, 11 + dish % 2))
+    } else {
+      batches.remove(batches.slot_of[ids.remove(rng.below(ids.size))])
+    }
+
+    expect batches.is_sound() and batches.line().map(slot => batches.slots[slot].id) == ids
+  }
 }

@@ -1,0 +1,76 @@
+const har_gow = Item { dish: 1 }
+const siu_mai = Item { dish: 2 }
+
+fn OrderQueue.waiting<n>(self) -> List<(Item, Int)> {
+  var batches = List<(Item, Int)>()
+  @each_batch(batch => batches.push((batch.item, batch.portions)))
+  batches
+}
+
+// Takes the next batch, and returns whom it's for.
+fn OrderQueue.serve_customers<n>(edit self) -> List<Int> {
+  var customers = List<Int>()
+  _ = @take_next((_, order) => customers.push(order.customer))
+  customers
+}
+
+test "six tables that ask for the same dumpling become one trip" {
+  var queue = OrderQueue<8>.new(6)
+  for customer in 1..=6 { _ = queue.add(Order { item: har_gow, customer }) }
+  expect queue.peek() == Batch { item: har_gow, portions: 6 }
+  expect queue.serve_customers() == [1, 2, 3, 4, 5, 6]
+  expect queue.peek() is none and queue.take_next((_, _) => {}) is none
+}
+
+test "a different dish, variation or note has its own batch" {
+  var queue = OrderQueue<8>.new(6)
+  menu = [har_gow, siu_mai, Item { ..har_gow, variation: 1 }, Item { ..har_gow, notes: 1 }]
+  for item in menu.list() + menu.list() { _ = queue.add(Order { item }) }
+  expect queue.waiting() == menu.map(item => (item, 2))
+}
+
+test "a batch keeps its place when it's joined, and when it overflows" {
+  var queue = OrderQueue<8>.new(3)
+  for item in [har_gow, siu_mai, har_gow, har_gow, har_gow] { _ = queue.add(Order { item }) }
+  expect queue.waiting() == [(har_gow, 3), (siu_mai, 1), (har_gow, 1)]
+}
+
+test "an order stays whole, and doesn't overtake an earlier one for its item" {
+  var queue = OrderQueue<8>.new(6)
+  for portions in [4, 3, 2] { _ = queue.add(Order { item: har_gow, portions }) }
+  expect queue.waiting() == [(har_gow, 4), (har_gow, 5)]
+}
+
+test "a batch that has been taken can't be joined" {
+  var queue = OrderQueue<8>.new(6)
+  _ = queue.add(Order { item: har_gow, customer: 1 })
+  expect queue.serve_customers() == [1]
+  _ = queue.add(Order { item: har_gow, customer: 2 })
+  expect queue.serve_customers() == [2]
+}
+
+test "a refusal says why, and changes nothing" {
+  var queue = OrderQueue<1>.new(6)
+  _ = queue.add(Order { item: har_gow })
+  before = copy queue
+  expect queue.add(Order {
+    item: har_gow,
+    portions: each(0, -1, Int.min_value()),
+  }) fails :no_portions
+
+  expect queue.add(Order {
+    item: har_gow,
+    portions: each(7, 1 << 32, Int.max_value()),
+  }) fails :larger_than_batch
+
+  expect queue.add(Order { item: har_gow }) fails :queue_full
+  expect queue == before
+}
+
+test "the largest capacity doesn't overflow" {
+  largest = (1 << 32) - 1
+  var queue = OrderQueue<4>.new(largest)
+  for portions in [largest - 1, 1, largest, 1] { _ = queue.add(Order { item: har_gow, portions }) }
+  expect queue.waiting() == [(har_gow, largest), (har_gow, largest), (har_gow, 1)]
+  expect queue.portion_count == 2 * largest + 1
+}
