@@ -22,7 +22,7 @@ pub data Batch { item: Item, portions: Int }
 
 // Stands for one order. Use it only with the queue that it came from. A queue numbers its orders
 // from 1, and never reuses a number.
-pub type Ticket { pub readonly number: Int, index: u32 }
+pub type Ticket { pub readonly number: Int, index: u32 } where number >= 1
 
 pub Ticket is Equal
 
@@ -91,6 +91,27 @@ pub fn OrderQueue.add<n>(edit self, order: Order) -> Ticket fails Refusal {
   @join(slot, order)
 }
 
+// Removes a waiting order and returns it, or returns none if it was already served or canceled.
+// Its batch keeps its place in the queue, unless no order is left in it.
+pub fn OrderQueue.cancel<n>(edit self, ticket: Ticket) -> Order? {
+  claim never allocates
+
+  if not @is_waiting(ticket) { return none }
+  record = @records[ticket.index]
+  slot = @batches.slot_of[record.batch]
+  @records[record.previous].next = record.next
+  @records[record.next].previous = record.previous
+  @release(ticket.index)
+
+  edit entry = @batches.slots[slot]
+  if record.previous == 0 { entry.first_order = record.next }
+  if record.next == 0 { entry.last_order = record.previous }
+  entry.portions -= record.portions
+  order = record.order_of(entry.item)
+  if entry.portions == 0 { @batches.remove(slot) }
+  order
+}
+
 // Removes the batch that was started first and returns it, or returns none if the queue is empty.
 // It calls `serve` with each of the batch's orders, oldest first.
 pub fn OrderQueue.take_next<n>(edit self, serve: fn(Ticket, Order)) -> Batch? {
@@ -125,6 +146,13 @@ pub fn OrderQueue.each_batch<n>(self, visit: fn(Batch)) {
     visit(@batch_at(slot))
     slot = @batches.slots[slot].behind
   }
+}
+
+// Whether a ticket's order has yet to be served or canceled.
+pub fn OrderQueue.is_waiting<n>(self, ticket: Ticket) -> Bool {
+  claim never allocates
+
+  @records.get(ticket.index) is some(record) and record.number == ticket.number
 }
 
 pub fn OrderQueue.batch_count<n>(self) -> Size { @batches.size }

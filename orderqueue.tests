@@ -74,3 +74,30 @@ test "the largest capacity doesn't overflow" {
   expect queue.waiting() == [(har_gow, largest), (har_gow, largest), (har_gow, 1)]
   expect queue.portion_count == 2 * largest + 1
 }
+
+test "canceling any one of a batch's orders leaves the others, and the batch's place" {
+  var queue = OrderQueue<8>.new(6), tickets = List<Ticket>()
+  for customer in 0..3 { tickets.push(queue.add(Order { item: har_gow, customer })) }
+  _ = queue.add(Order { item: siu_mai })
+  leaver = each(0..3)
+  expect queue.cancel(tickets[leaver]) == Order { item: har_gow, customer: leaver }
+  _ = queue.add(Order { item: har_gow, customer: 3 })
+  expect queue.serve_customers() == [0, 1, 2, 3].filter(customer => customer != leaver)
+}
+
+test "canceling a batch's only order removes it, and opens the item's previous batch" {
+  var queue = OrderQueue<8>.new(6)
+  _ = queue.add(Order { item: har_gow, portions: 4 })
+  _ = queue.cancel(queue.add(Order { item: har_gow, portions: 3 }))
+  _ = queue.add(Order { item: har_gow, portions: 2 })
+  expect queue.waiting() == [(har_gow, 6)]
+}
+
+test "an old ticket doesn't cancel the order that reuses its record" {
+  var queue = OrderQueue<1>.new(6)
+  stale = queue.add(Order { item: har_gow })
+  if each(true, false) { _ = queue.cancel(stale) } else { _ = queue.serve_customers() }
+  expect queue.cancel(stale) is none
+  fresh = queue.add(Order { item: har_gow })
+  expect queue.cancel(stale) is none and not queue.is_waiting(stale) and queue.is_waiting(fresh)
+}
