@@ -76,6 +76,8 @@ pub fn BatchTable.start<n>(edit self, slot: Slot, item: Item, home: Slot) {
 
 // Removes a batch from anywhere in the line. Other batches may move to new slots.
 pub fn BatchTable.remove<n>(edit self, slot: Slot) {
+  require n > 0
+
   entry = @slots[slot]
   @slots[entry.ahead].behind = entry.behind
   @slots[entry.behind].ahead = entry.ahead
@@ -102,6 +104,8 @@ fn BatchTable.park<n>(edit self, slot: Slot) -> Slot {
 }
 
 fn BatchTable.unused_id<n>(edit self) -> BatchId {
+  require n > 0
+
   // If none is free, the ids in use are exactly 1 to size.
   id = @free_id
   if id == 0 { return u32(@size + 1) }

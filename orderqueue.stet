@@ -5,7 +5,7 @@
 
 pub module
 
-import ./batch_table { BatchId, BatchTable, Slot }
+import ./batch_table { BatchId, BatchTable, Entry, Slot }
 import ./item as items
 
 // A dish, its variation and its dietary notes. Orders share a batch only if all three are equal.
@@ -62,21 +62,35 @@ pub type OrderQueue<n> {
   last_number: Int = 0,
 }
 
-// Slots are numbered by a u32, and there are three for each order.
-const max_orders = 1 << 30
-
 // Makes an empty queue. The seed changes where items are stored, and never the results. If
 // strangers choose the items' numbers, pass a random one, so that they can't plan collisions.
 pub fn OrderQueue.new<n>(capacity: Capacity, seed: u64 = 0) -> OrderQueue<n> {
-  require 0 < n <= max_orders
+  require n > 0
   claim never allocates
 
   OrderQueue { capacity, batches: BatchTable { seed } }
 }
 
+// Like `new`, but for a queue that's too large for the stack. This is its only allocation.
+pub fn OrderQueue.boxed<n>(capacity: Capacity, seed: u64 = 0) -> Box<OrderQueue<n>> {
+  require n > 0
+
+  // Written this way, even a development build makes the queue in place. Calling `new`, leaving
+  // the counts to their defaults or making `empty` inside the array would put it on the stack.
+  empty = Entry {}
+  Box.of(OrderQueue<n> {
+    capacity,
+    order_count: 0,
+    portion_count: 0,
+    batches: BatchTable { slots: [empty; 3 * n + 1], slot_of: [0; n + 1], size: 0, seed },
+    records: [Record {}; n + 1],
+  })
+}
+
 // Adds an order to its item's open batch, or else starts a batch at the back of the queue. An order
 // is never split. A refusal changes nothing.
 pub fn OrderQueue.add<n>(edit self, order: Order) -> Ticket fails Refusal {
+  require n > 0
   claim never allocates
 
   if order.portions < 1 { fail :no_portions }
@@ -186,6 +200,8 @@ fn OrderQueue.join<n>(edit self, slot: Slot, order: Order) -> Ticket {
 }
 
 fn OrderQueue.unused_record<n>(edit self) -> u32 {
+  require n > 0
+
   // If none is free, the records in use are exactly 1 to order_count.
   index = @free_record
   if index == 0 { return u32(@order_count + 1) }
