@@ -103,3 +103,28 @@ test "the line keeps its order as colliding items' batches come and go" (seed: u
     expect batches.is_sound() and batches.line().map(slot => batches.slots[slot].id) == ids
   }
 }
+
+// With a perfect hash, a half-full table takes 1.5 probes on average to find an entry.
+fn expect_few_probes(seed: u64, item_of: fn(u32) -> Item) {
+  var batches = BatchTable<4096> { seed }, probes = 0
+  for number in 0..4096 {
+    item = item_of(u32(number))
+    home = batches.home_of(item)
+    slot = batches.find(item, home)
+    batches.start(slot, item, home)
+    probes += 1 + (Int(slot) - Int(home)).floor_mod(8192)
+  }
+
+  expect F64(probes) / 4096.0 < 1.75
+}
+
+test "the hash spreads out menus that are numbered in regular ways" (seed: u64) {
+  expect_few_probes(seed, number => Item { dish: number })
+  expect_few_probes(seed, number => Item { dish: number << 20 })
+  expect_few_probes(seed, number => Item { dish: 1, variation: number })
+  expect_few_probes(seed, number => Item { dish: 1, notes: number })
+  expect_few_probes(seed, number => Item { dish: number, variation: number, notes: number })
+  expect_few_probes(seed, number => {
+    Item { dish: number % 16, variation: number / 16 % 16, notes: number / 256 }
+  })
+}

@@ -9,5 +9,8 @@ pub data Item { dish: u32, variation: u32 = 0, notes: u32 = 0 }
 // The notes are hashed too, or all the diets for one dish would collide.
 internal fn Item.hash(self, seed: u64) -> u64 {
   dish_and_variation = (u64(@dish) << 32) | u64(@variation)
-  splitmix.mix(splitmix.mix(dish_and_variation ^ seed) ^ u64(@notes))
+
+  // The multiplier depends on the seed, so that notes can't be chosen to cancel out a dish.
+  spread_notes = u64(@notes) *% (splitmix.increment ^ (seed <<% 1))
+  splitmix.mix((dish_and_variation ^ seed) +% spread_notes)
 }

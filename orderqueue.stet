@@ -176,7 +176,7 @@ fn OrderQueue.batch_at<n>(self, slot: Slot) -> Batch {
 }
 
 // Stores an order as the last of a batch that has room for it.
-fn OrderQueue.join<n>(edit self, slot: Slot, order: Order) -> Ticket {
+inline fn OrderQueue.join<n>(edit self, slot: Slot, order: Order) -> Ticket {
   index = @unused_record()
   @last_number += 1
   @order_count += 1
