@@ -92,10 +92,12 @@ pub fn OrderQueue.boxed<n>(capacity: Capacity, seed: u64 = 0) -> Box<OrderQueue<
 pub fn OrderQueue.add<n>(edit self, order: Order) -> Ticket fails Refusal {
   require n > 0
   claim never allocates
+  claim succeeds == (1 <= order.portions <= @capacity and old @order_count < n)
+  claim if fails { identical(self, old self) }
 
   if order.portions < 1 { fail :no_portions }
   if order.portions > @capacity { fail :larger_than_batch }
-  if @order_count == n { fail :queue_full }
+  if @order_count >= n { fail :queue_full }
 
   home = @batches.home_of(order.item)
   slot = @batches.find(order.item, home)
@@ -109,6 +111,9 @@ pub fn OrderQueue.add<n>(edit self, order: Order) -> Ticket fails Refusal {
 // Its batch keeps its place in the queue, unless no order is left in it.
 pub fn OrderQueue.cancel<n>(edit self, ticket: Ticket) -> Order? {
   claim never allocates
+  claim (result is not none) == (old self).is_waiting(ticket)
+  claim if result is none { identical(self, old self) }
+  claim not @is_waiting(ticket)
 
   if not @is_waiting(ticket) { return none }
   record = @records[ticket.index]
