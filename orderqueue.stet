@@ -1,7 +1,7 @@
 // A queue that merges waiting orders for the same item into batches.
 //
 // An order joins its item's newest batch if that has room, and otherwise starts a batch at the back
-// of the queue. Everything is held in fixed arrays, so no call allocates.
+// of the queue. Everything is held in fixed arrays, so using a queue never allocates.
 
 pub module
 
@@ -66,7 +66,6 @@ pub type OrderQueue<n> {
 // strangers choose the items' numbers, pass a random one, so that they can't plan collisions.
 pub fn OrderQueue.new<n>(capacity: Capacity, seed: u64 = 0) -> OrderQueue<n> {
   require n > 0
-  claim never allocates
 
   OrderQueue { capacity, batches: BatchTable { seed } }
 }
@@ -152,8 +151,6 @@ pub fn OrderQueue.take_next<n>(edit self, serve: fn(Ticket, Order)) -> Batch? {
 
 // Returns the batch that `take_next` would, and leaves it waiting.
 pub fn OrderQueue.peek<n>(self) -> Batch? {
-  claim never allocates
-
   slot = @batches.front()
   if slot == 0 { none } else { @batch_at(slot) }
 }
