@@ -2,15 +2,30 @@
 
 import random
 
-fn BatchTable.start_dish<n>(edit self, dish: u32, home: Slot) -> BatchId {
-  slot = @find(Item { dish }, home)
-  @start(slot, Item { dish }, home)
+// Starts a batch of the dish, in the first variation that hashes to `home`.
+fn BatchTable.start_dish<n>(edit self, dish: u32, home: u32) -> u32 {
+  var item = Item { dish }
+  while @home_of(item) != home { item.variation += 1 }
+  slot = @find(item)
+  @start(slot, item, 0)
   @slots[slot].id
 }
 
+// Removes a batch, after searching the line for its item's previous one.
+fn BatchTable.remove_id<n>(edit self, id: u32) {
+  slot = @anchors[id].slot
+  var older: u32 = 0
+  for other in @line() {
+    if other == slot { break }
+    if @slots[other].item == @slots[slot].item { older = @slots[other].id }
+  }
+
+  @remove(slot, older)
+}
+
 // The slots of the waiting batches, from the front of the line to the back.
-fn BatchTable.line<n>(self) -> List<Slot> {
-  var line = List<Slot>(), slot = @front()
+fn BatchTable.line<n>(self) -> List<u32> {
+  var line = List<u32>(), slot = @front()
   while slot != 0 and line.size <= n {
     line.push(slot)
     slot = @slots[slot].behind
@@ -21,20 +36,19 @@ fn BatchTable.line<n>(self) -> List<Slot> {
 
 // Whether all the links agree, and a search finds each item's newest batch and nothing else.
 fn BatchTable.is_sound<n>(self) -> Bool {
-  var ahead: Slot = 0, newest = Map<Item, Slot>()
+  var ahead: u32 = 0, newest = Map<Item, u32>()
   for slot in @line() {
     entry = @slots[slot]
-    if entry.ahead != ahead or @slot_of[entry.id] != slot { return false }
-    if entry.older != (newest.get(entry.item) else 0) { return false }
-    if entry.older != 0 and @slots[entry.older].newer != slot { return false }
+    if entry.ahead != ahead or @anchors[entry.id].slot != slot { return false }
+    if newest.get(entry.item) is some(older) and older != 2 * n + @slots[older].id { return false }
     newest[entry.item] = slot
     ahead = slot
   }
 
   @slots[0].ahead == ahead
     and @line().size == @size
-    and newest.all((item, slot) => @find(item, @slots[slot].home) == slot)
-    and newest.all((_, slot) => @slots[slot].newer == 0)
+    and newest.all((item, slot) => @find(item) == slot)
+    and @slots[1..=2 * n].all(entry => entry.id != 0 or entry == Entry {})
     and @slots[..=2 * n].count(entry => entry.id != 0) == newest.size
 }
 
@@ -42,7 +56,7 @@ test "a deletion shifts colliding entries back, and the line follows them" {
   var batches = BatchTable<4> { seed: 0 }
   for dish in 0..3 { _ = batches.start_dish(u32(dish), 2) }
   expect batches.line() == [2, 3, 4]
-  batches.remove(2)
+  batches.remove(2, 0)
   expect batches.line() == [2, 3] and batches.slots[2].item.dish == 1 and batches.is_sound()
 }
 
@@ -52,20 +66,20 @@ test "a shift wraps around the table's end, and passes over an entry that's at h
   _ = batches.start_dish(1, 1)
   _ = batches.start_dish(2, 8)
   expect batches.line() == [8, 1, 2]
-  batches.remove(8)
+  batches.remove(8, 0)
   expect batches.line() == [1, 8] and batches.is_sound()
 }
 
 test "every layout of a small table survives every pair of deletions" {
   for layout in 0..8 * 8 * 8 * 8 {
     for removals in 0..4 * 3 {
-      var batches = BatchTable<4> { seed: 0 }, ids = List<BatchId>()
+      var batches = BatchTable<4> { seed: 0 }, ids = List<u32>()
       for dish in 0..4 {
         ids.push(batches.start_dish(u32(dish), u32((layout >> (3 * dish)) % 8 + 1)))
       }
 
       for place in [removals % 4, removals / 4] {
-        batches.remove(batches.slot_of[ids.remove(place)])
+        batches.remove_id(ids.remove(place))
         expect batches.is_sound() and batches.line().map(slot => batches.slots[slot].id) == ids
       }
     }
@@ -86,18 +100,18 @@ test "removing an item's newest batch opens the one before it" {
   var batches = BatchTable<4> { seed: 0 }
   first = batches.start_dish(7, 1)
   second = batches.start_dish(7, 1)
-  batches.remove(batches.slot_of[second])
-  expect batches.slots[batches.find(Item { dish: 7 }, 1)].id == first and batches.is_sound()
+  batches.remove_id(second)
+  expect batches.slots[1].id == first and batches.is_sound()
 }
 
 test "the line keeps its order as colliding items' batches come and go" (seed: u64) {
-  var batches = BatchTable<6> { seed: 0 }, ids = List<BatchId>(), rng = random.new(seed)
+  var batches = BatchTable<6> { seed: 0 }, ids = List<u32>(), rng = random.new(seed)
   for _ in 0..200 {
     if rng.below(6) >= ids.size {
       dish = u32(rng.below(4))
       ids.push(batches.start_dish(dish, 11 + dish % 2))
     } else {
-      batches.remove(batches.slot_of[ids.remove(rng.below(ids.size))])
+      batches.remove_id(ids.remove(rng.below(ids.size)))
     }
 
     expect batches.is_sound() and batches.line().map(slot => batches.slots[slot].id) == ids
@@ -110,8 +124,8 @@ fn expect_few_probes(seed: u64, item_of: fn(u32) -> Item) {
   for number in 0..4096 {
     item = item_of(u32(number))
     home = batches.home_of(item)
-    slot = batches.find(item, home)
-    batches.start(slot, item, home)
+    slot = batches.find(item)
+    batches.start(slot, item, 0)
     probes += 1 + (Int(slot) - Int(home)).floor_mod(8192)
   }
 

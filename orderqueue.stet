@@ -5,7 +5,7 @@
 
 pub module
 
-import ./batch_table { BatchId, BatchTable, Entry, Slot }
+import ./batch_table { Anchor, BatchId, BatchTable, Entry, RecordIndex, Slot }
 import ./item as items
 
 // A dish, its variation and its dietary notes. Orders share a batch only if all three are equal.
@@ -38,15 +38,16 @@ Refusal is Shown {
   }
 }
 
-// An order as it's stored. Records never move, and are linked by index in the order they joined
-// their batch. They name the batch by id, so that moving it doesn't touch them.
-data Record {
+// An order as it's stored. Records never move, and name their batch by id, so that moving it
+// doesn't touch them. All of an item's records are linked by index, oldest first. So each batch is
+// a stretch of that list, and the record before that stretch is in the item's previous batch.
+data Record<n> {
   number: Int = 0,  // This is 0 in a free record.
   customer: Int = 0,
   portions: u32 = 0,
-  batch: BatchId = 0,
-  previous: u32 = 0,
-  next: u32 = 0,  // In a free record, this is the next free one.
+  batch: BatchId<n> = 0,
+  previous: RecordIndex<n> = 0,
+  next: RecordIndex<n> = 0,  // In a free record, this is the next free one.
 }
 
 // Has room for n waiting orders, even if none of them merge.
@@ -56,9 +57,9 @@ pub type OrderQueue<n> {
   pub readonly portion_count: Size = 0,
   batches: BatchTable<n>,
 
-  // Record 0 holds no order. It absorbs writes to a neighbor that doesn't exist.
-  records: [Record; n + 1] = [Record {}; n + 1],
-  free_record: u32 = 0,
+  // Record 0 is in no batch. It absorbs writes to a neighbor that doesn't exist.
+  records: [Record<n>; n + 1] = [Record<n> {}; n + 1],
+  free_record: RecordIndex<n> = 0,
   last_number: Int = 0,
 }
 
@@ -76,13 +77,18 @@ pub fn OrderQueue.boxed<n>(capacity: Capacity, seed: u64 = 0) -> Box<OrderQueue<
 
   // Written this way, even a development build makes the queue in place. Calling `new`, leaving
   // the counts to their defaults or making `empty` inside the array would put it on the stack.
-  empty = Entry {}
+  empty = Entry<n> {}
   Box.of(OrderQueue<n> {
     capacity,
     order_count: 0,
     portion_count: 0,
-    batches: BatchTable { slots: [empty; 3 * n + 1], slot_of: [0; n + 1], size: 0, seed },
-    records: [Record {}; n + 1],
+    batches: BatchTable {
+      slots: [empty; 3 * n + 1],
+      anchors: [Anchor<n> {}; n + 1],
+      size: 0,
+      seed,
+    },
+    records: [Record<n> {}; n + 1],
   })
 }
 
@@ -91,42 +97,67 @@ pub fn OrderQueue.boxed<n>(capacity: Capacity, seed: u64 = 0) -> Box<OrderQueue<
 pub fn OrderQueue.add<n>(edit self, order: Order) -> Ticket fails Refusal {
   require n > 0
   claim never allocates
-  claim succeeds == (1 <= order.portions <= @capacity and old @order_count < n)
-  claim if fails { identical(self, old self) }
+  tested claim succeeds == (1 <= order.portions <= @capacity and old @order_count < n)
+  tested claim if fails { identical(self, old self) }
 
   if order.portions < 1 { fail :no_portions }
   if order.portions > @capacity { fail :larger_than_batch }
   if @order_count >= n { fail :queue_full }
 
-  home = @batches.home_of(order.item)
-  slot = @batches.find(order.item, home)
-  can_join =
-    @batches.slots[slot].id != 0 and order.portions <= @capacity - @batches.slots[slot].portions
-  if not can_join { @batches.start(slot, order.item, home) }
-  @join(slot, order)
+  index = @unused_record()
+  @last_number += 1
+  @order_count += 1
+  @portion_count += order.portions
+
+  portions = u32(order.portions)
+  slot = @batches.find(order.item)
+  previous = @batches.slots[slot].last_order
+  var room = @batches.slots[slot].room
+  if portions > room {
+    @batches.start(slot, order.item, index)
+    room = u32(@capacity)
+  }
+
+  edit entry = @batches.slots[slot]
+  entry.room = room - portions
+  entry.last_order = index
+  @records[previous].next = index
+  @records[index] = Record {
+    number: @last_number,
+    customer: order.customer,
+    portions,
+    batch: entry.id,
+    previous,
+  }
+
+  Ticket { number: @last_number, index }
 }
 
 // Removes a waiting order and returns it, or returns none if it was already served or canceled.
 // Its batch keeps its place in the queue, unless no order is left in it.
 pub fn OrderQueue.cancel<n>(edit self, ticket: Ticket) -> Order? {
   claim never allocates
-  claim (result is not none) == (old self).is_waiting(ticket)
-  claim if result is none { identical(self, old self) }
-  claim not @is_waiting(ticket)
+  tested claim (result is not none) == (old self).is_waiting(ticket)
+  tested claim if result is none { identical(self, old self) }
+  tested claim not @is_waiting(ticket)
 
   if not @is_waiting(ticket) { return none }
-  record = @records[ticket.index]
-  slot = @batches.slot_of[record.batch]
+  index: RecordIndex<n> = ticket.index
+  record = @records[index]
   @records[record.previous].next = record.next
   @records[record.next].previous = record.previous
-  @release(ticket.index)
+  @release(index)
+  @portion_count -= record.portions
+
+  edit anchor = @batches.anchors[record.batch]
+  if anchor.first_order == index { anchor.first_order = record.next }
+  slot = anchor.slot
 
   edit entry = @batches.slots[slot]
-  if record.previous == 0 { entry.first_order = record.next }
-  if record.next == 0 { entry.last_order = record.previous }
-  entry.portions -= record.portions
+  if entry.last_order == index { entry.last_order = record.previous }
+  entry.room += record.portions
   order = record.order_of(entry.item)
-  if entry.portions == 0 { @batches.remove(slot) }
+  if entry.room == @capacity { @batches.remove(slot, @records[record.previous].batch) }
   order
 }
 
@@ -136,17 +167,22 @@ pub fn OrderQueue.take_next<n>(edit self, serve: fn(Ticket, Order)) -> Batch? {
   slot = @batches.front()
   if slot == 0 { return none }
   entry = @batches.slots[slot]
-  @batches.remove(slot)
+  batch = @batch_at(slot)
+  var index: RecordIndex<n> = @batches.anchors[entry.id].first_order
+  @batches.remove(slot, 0)
+  @portion_count -= batch.portions
 
-  var index = entry.first_order
-  while index != 0 {
+  loop {
     record = @records[index]
     @release(index)
     serve(Ticket { number: record.number, index }, record.order_of(entry.item))
+    if index == entry.last_order {
+      @records[record.next].previous = 0
+      return batch
+    }
+
     index = record.next
   }
-
-  Batch { item: entry.item, portions: entry.portions }
 }
 
 // Returns the batch that `take_next` would, and leaves it waiting.
@@ -157,7 +193,7 @@ pub fn OrderQueue.peek<n>(self) -> Batch? {
 
 // Calls `visit` with each waiting batch, from the front of the queue to the back.
 pub fn OrderQueue.each_batch<n>(self, visit: fn(Batch)) {
-  var slot = @batches.front()
+  var slot: Slot<n> = @batches.front()
   while slot != 0 {
     visit(@batch_at(slot))
     slot = @batches.slots[slot].behind
@@ -173,35 +209,11 @@ pub fn OrderQueue.is_waiting<n>(self, ticket: Ticket) -> Bool {
 
 pub fn OrderQueue.batch_count<n>(self) -> Size { @batches.size }
 
-fn OrderQueue.batch_at<n>(self, slot: Slot) -> Batch {
-  Batch { item: @batches.slots[slot].item, portions: @batches.slots[slot].portions }
+fn OrderQueue.batch_at<n>(self, slot: Slot<n>) -> Batch {
+  Batch { item: @batches.slots[slot].item, portions: @capacity - @batches.slots[slot].room }
 }
 
-// Stores an order as the last of a batch that has room for it.
-inline fn OrderQueue.join<n>(edit self, slot: Slot, order: Order) -> Ticket {
-  index = @unused_record()
-  @last_number += 1
-  @order_count += 1
-  @portion_count += order.portions
-
-  edit entry = @batches.slots[slot]
-  previous = entry.last_order
-  @records[index] = Record {
-    number: @last_number,
-    customer: order.customer,
-    portions: u32(order.portions),
-    batch: entry.id,
-    previous,
-  }
-
-  @records[previous].next = index
-  if previous == 0 { entry.first_order = index }
-  entry.last_order = index
-  entry.portions += u32(order.portions)
-  Ticket { number: @last_number, index }
-}
-
-fn OrderQueue.unused_record<n>(edit self) -> u32 {
+fn OrderQueue.unused_record<n>(edit self) -> RecordIndex<n> {
   require n > 0
 
   // If none is free, the records in use are exactly 1 to order_count.
@@ -212,15 +224,14 @@ fn OrderQueue.unused_record<n>(edit self) -> u32 {
 }
 
 // Frees the record of an order that has left its batch.
-fn OrderQueue.release<n>(edit self, index: u32) {
+fn OrderQueue.release<n>(edit self, index: RecordIndex<n>) {
   edit record = @records[index]
   @order_count -= 1
-  @portion_count -= record.portions
   record.number = 0
   record.next = @free_record
   @free_record = index
 }
 
-fn Record.order_of(self, item: Item) -> Order {
+fn Record.order_of<n>(self, item: Item) -> Order {
   Order { item, portions: @portions, customer: @customer }
 }
