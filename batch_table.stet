@@ -40,11 +40,14 @@ pub data Anchor<n> { slot: Slot<n> = 0, first_order: RecordIndex<n> = 0 }
 pub data BatchTable<n> {
   slots: [Entry<n>; 3 * n + 1] = [Entry<n> {}; 3 * n + 1],
   anchors: [Anchor<n>; n + 1] = [Anchor<n> {}; n + 1],
-
-  // A free id's anchor has the next free id in place of a first order.
-  free_id: BatchId<n> = 0,
-  size: Size = 0,
+  spare_ids: [BatchId<n>; n] = [0; n],  // A stack, whose top is at `size`.
+  size: Int where 0 <= it <= n = 0,
   seed: u64,
+}
+
+// Makes every id available. A new table needs this before it's used.
+pub fn BatchTable.stock_ids<n>(edit self) {
+  for at in 0..n { @spare_ids[at] = u32(at + 1) }
 }
 
 // Returns the slot of the batch at the front of the line, or 0 if there's none.
@@ -73,7 +76,7 @@ pub inline fn BatchTable.start<n>(
   require @size < n
 
   if @slots[slot].id != 0 { @move(slot, u32(2 * n) + @slots[slot].id) }
-  id = @unused_id()
+  id = @spare_ids[@size]
   ahead = @slots[0].ahead
   @slots[slot] = Entry { item, id, ahead }
   @slots[ahead].behind = slot
@@ -90,9 +93,8 @@ pub inline fn BatchTable.remove<n>(edit self, slot: Slot<n>, older: BatchId<n>) 
   entry = @slots[slot]
   @slots[entry.ahead].behind = entry.behind
   @slots[entry.behind].ahead = entry.ahead
-  @anchors[entry.id].first_order = @free_id
-  @free_id = entry.id
   @size -= 1
+  @spare_ids[@size] = entry.id
 
   if slot > 2 * n { return }
   if older != 0 {
@@ -100,16 +102,6 @@ pub inline fn BatchTable.remove<n>(edit self, slot: Slot<n>, older: BatchId<n>) 
   } else {
     @close_gap(slot)
   }
-}
-
-fn BatchTable.unused_id<n>(edit self) -> BatchId<n> {
-  require n > 0
-
-  // If none is free, the ids in use are exactly 1 to size.
-  id = @free_id
-  if id == 0 { return u32(@size + 1) }
-  @free_id = @anchors[id].first_order
-  id
 }
 
 // Empties a slot, and shifts back each entry that a search would otherwise no longer reach.

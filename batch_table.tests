@@ -2,6 +2,12 @@
 
 import random
 
+fn new_table<n>(seed: u64 = 0) -> BatchTable<n> {
+  var batches = BatchTable<n> { seed }
+  batches.stock_ids()
+  batches
+}
+
 // Starts a batch of the dish, in the first variation that hashes to `home`.
 fn BatchTable.start_dish<n>(edit self, dish: u32, home: u32) -> u32 {
   var item = Item { dish }
@@ -53,7 +59,7 @@ fn BatchTable.is_sound<n>(self) -> Bool {
 }
 
 test "a deletion shifts colliding entries back, and the line follows them" {
-  var batches = BatchTable<4> { seed: 0 }
+  var batches = new_table<4>()
   for dish in 0..3 { _ = batches.start_dish(u32(dish), 2) }
   expect batches.line() == [2, 3, 4]
   batches.remove(2, 0)
@@ -61,7 +67,7 @@ test "a deletion shifts colliding entries back, and the line follows them" {
 }
 
 test "a shift wraps around the table's end, and passes over an entry that's at home" {
-  var batches = BatchTable<4> { seed: 0 }
+  var batches = new_table<4>()
   _ = batches.start_dish(0, 8)
   _ = batches.start_dish(1, 1)
   _ = batches.start_dish(2, 8)
@@ -73,7 +79,7 @@ test "a shift wraps around the table's end, and passes over an entry that's at h
 test "every layout of a small table survives every pair of deletions" {
   for layout in 0..8 * 8 * 8 * 8 {
     for removals in 0..4 * 3 {
-      var batches = BatchTable<4> { seed: 0 }, ids = List<u32>()
+      var batches = new_table<4>(), ids = List<u32>()
       for dish in 0..4 {
         ids.push(batches.start_dish(u32(dish), u32((layout >> (3 * dish)) % 8 + 1)))
       }
@@ -91,13 +97,13 @@ test "an item's home is in the hash table" (item: Item, seed: u64) {
 }
 
 test "an item takes one slot of the hash table, however many batches it has" {
-  var batches = BatchTable<100> { seed: 0 }
+  var batches = new_table<100>()
   for _ in 0..100 { _ = batches.start_dish(7, 1) }
   expect batches.slots[..=200].count(entry => entry.id != 0) == 1 and batches.is_sound()
 }
 
 test "removing an item's newest batch opens the one before it" {
-  var batches = BatchTable<4> { seed: 0 }
+  var batches = new_table<4>()
   first = batches.start_dish(7, 1)
   second = batches.start_dish(7, 1)
   batches.remove_id(second)
@@ -105,7 +111,7 @@ test "removing an item's newest batch opens the one before it" {
 }
 
 test "the line keeps its order as colliding items' batches come and go" (seed: u64) {
-  var batches = BatchTable<6> { seed: 0 }, ids = List<u32>(), rng = random.new(seed)
+  var batches = new_table<6>(), ids = List<u32>(), rng = random.new(seed)
   for _ in 0..200 {
     if rng.below(6) >= ids.size {
       dish = u32(rng.below(4))
@@ -120,7 +126,7 @@ test "the line keeps its order as colliding items' batches come and go" (seed: u
 
 // With a perfect hash, a half-full table takes 1.5 probes on average to find an entry.
 fn expect_few_probes(seed: u64, item_of: fn(u32) -> Item) {
-  var batches = BatchTable<4096> { seed }, probes = 0
+  var batches = new_table<4096>(seed), probes = 0
   for number in 0..4096 {
     item = item_of(u32(number))
     home = batches.home_of(item)

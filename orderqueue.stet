@@ -47,20 +47,23 @@ data Record<n> {
   portions: u32 = 0,
   batch: BatchId<n> = 0,
   previous: RecordIndex<n> = 0,
-  next: RecordIndex<n> = 0,  // In a free record, this is the next free one.
+  next: RecordIndex<n> = 0,
 }
 
 // Has room for n waiting orders, even if none of them merge.
 pub type OrderQueue<n> {
-  pub readonly capacity: Capacity,
-  pub readonly order_count: Size = 0,  // The orders that are waiting, and their portions.
-  pub readonly portion_count: Size = 0,
-  batches: BatchTable<n>,
-
   // Record 0 is in no batch. It absorbs writes to a neighbor that doesn't exist.
+  //
+  // A large box starts on a cache line. The records come first, and the table's slots right after
+  // them, so that none of either lies across two lines.
   records: [Record<n>; n + 1] = [Record<n> {}; n + 1],
-  free_record: RecordIndex<n> = 0,
+  batches: BatchTable<n>,
+  spare_records: [RecordIndex<n>; n] = [0; n],  // A stack, whose top is at `order_count`.
   last_number: Int = 0,
+
+  pub readonly capacity: Capacity,
+  pub readonly order_count: Int where 0 <= it <= n = 0,  // The waiting orders, and their portions.
+  pub readonly portion_count: Size = 0,
 }
 
 // Makes an empty queue. The seed changes where items are stored, and never the results. If
@@ -68,7 +71,9 @@ pub type OrderQueue<n> {
 pub fn OrderQueue.new<n>(capacity: Capacity, seed: u64 = 0) -> OrderQueue<n> {
   require n > 0
 
-  OrderQueue { capacity, batches: BatchTable { seed } }
+  var queue = OrderQueue<n> { capacity, batches: BatchTable { seed } }
+  queue.stock_spares()
+  queue
 }
 
 // Like `new`, but for a queue that's too large for the stack. This is its only allocation.
@@ -78,23 +83,28 @@ pub fn OrderQueue.boxed<n>(capacity: Capacity, seed: u64 = 0) -> Box<OrderQueue<
   // Written this way, even a development build makes the queue in place. Calling `new`, leaving
   // the counts to their defaults or making `empty` inside the array would put it on the stack.
   empty = Entry<n> {}
-  Box.of(OrderQueue<n> {
+  var queue = Box.of(OrderQueue<n> {
     capacity,
     order_count: 0,
     portion_count: 0,
     batches: BatchTable {
       slots: [empty; 3 * n + 1],
       anchors: [Anchor<n> {}; n + 1],
+      spare_ids: [0; n],
       size: 0,
       seed,
     },
     records: [Record<n> {}; n + 1],
+    spare_records: [0; n],
   })
+
+  queue.stock_spares()
+  queue
 }
 
 // Adds an order to its item's open batch, or else starts a batch at the back of the queue. An order
 // is never split. A refusal changes nothing.
-pub fn OrderQueue.add<n>(edit self, order: Order) -> Ticket fails Refusal {
+pub inline fn OrderQueue.add<n>(edit self, order: Order) -> Ticket fails Refusal {
   require n > 0
   claim never allocates
   tested claim succeeds == (1 <= order.portions <= @capacity and old @order_count < n)
@@ -104,7 +114,7 @@ pub fn OrderQueue.add<n>(edit self, order: Order) -> Ticket fails Refusal {
   if order.portions > @capacity { fail :larger_than_batch }
   if @order_count >= n { fail :queue_full }
 
-  index = @unused_record()
+  index = @spare_records[@order_count]
   @last_number += 1
   @order_count += 1
   @portion_count += order.portions
@@ -135,7 +145,7 @@ pub fn OrderQueue.add<n>(edit self, order: Order) -> Ticket fails Refusal {
 
 // Removes a waiting order and returns it, or returns none if it was already served or canceled.
 // Its batch keeps its place in the queue, unless no order is left in it.
-pub fn OrderQueue.cancel<n>(edit self, ticket: Ticket) -> Order? {
+pub inline fn OrderQueue.cancel<n>(edit self, ticket: Ticket) -> Order? {
   claim never allocates
   tested claim (result is not none) == (old self).is_waiting(ticket)
   tested claim if result is none { identical(self, old self) }
@@ -163,7 +173,7 @@ pub fn OrderQueue.cancel<n>(edit self, ticket: Ticket) -> Order? {
 
 // Removes the batch that was started first and returns it, or returns none if the queue is empty.
 // It calls `serve` with each of the batch's orders, oldest first.
-pub fn OrderQueue.take_next<n>(edit self, serve: fn(Ticket, Order)) -> Batch? {
+pub inline fn OrderQueue.take_next<n>(edit self, serve: fn(Ticket, Order)) -> Batch? {
   slot = @batches.front()
   if slot == 0 { return none }
   entry = @batches.slots[slot]
@@ -213,23 +223,16 @@ fn OrderQueue.batch_at<n>(self, slot: Slot<n>) -> Batch {
   Batch { item: @batches.slots[slot].item, portions: @capacity - @batches.slots[slot].room }
 }
 
-fn OrderQueue.unused_record<n>(edit self) -> RecordIndex<n> {
-  require n > 0
-
-  // If none is free, the records in use are exactly 1 to order_count.
-  index = @free_record
-  if index == 0 { return u32(@order_count + 1) }
-  @free_record = @records[index].next
-  index
+fn OrderQueue.stock_spares<n>(edit self) {
+  for at in 0..n { @spare_records[at] = u32(at + 1) }
+  @batches.stock_ids()
 }
 
 // Frees the record of an order that has left its batch.
-fn OrderQueue.release<n>(edit self, index: RecordIndex<n>) {
-  edit record = @records[index]
+inline fn OrderQueue.release<n>(edit self, index: RecordIndex<n>) {
+  @records[index].number = 0
   @order_count -= 1
-  record.number = 0
-  record.next = @free_record
-  @free_record = index
+  @spare_records[@order_count] = index
 }
 
 fn Record.order_of<n>(self, item: Item) -> Order {
