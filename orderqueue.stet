@@ -81,20 +81,24 @@ pub fn OrderQueue.boxed<n>(capacity: Capacity, seed: u64 = 0) -> Box<OrderQueue<
   require n > 0
 
   // Written this way, even a development build makes the queue in place. Calling `new`, leaving
-  // the counts to their defaults or making `empty` inside the array would put it on the stack.
-  empty = Entry<n> {}
+  // a field to its default, making a blank inside its array or putting an array before the numbers
+  // could put it on the stack.
+  entry = Entry<n> {}
+  anchor = Anchor<n> {}
+  record = Record<n> {}
   var queue = Box.of(OrderQueue<n> {
     capacity,
     order_count: 0,
     portion_count: 0,
+    last_number: 0,
     batches: BatchTable {
-      slots: [empty; 3 * n + 1],
-      anchors: [Anchor<n> {}; n + 1],
-      spare_ids: [0; n],
       size: 0,
       seed,
+      slots: [entry; 3 * n + 1],
+      anchors: [anchor; n + 1],
+      spare_ids: [0; n],
     },
-    records: [Record<n> {}; n + 1],
+    records: [record; n + 1],
     spare_records: [0; n],
   })
 
