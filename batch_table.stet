@@ -7,15 +7,16 @@
 // An item can have many batches. If all of them were hashed, a popular dish would form one long run
 // for every search to cross. So only its newest batch, the open one, is in the hash table.
 //
-// - Slot 0 holds no batch. It joins the two ends of the line, so that linking needs no special
-//   cases.
-// - Slots 1 to 2n are the hash table.
-// - Slot 2n + id is where that batch is parked while its item has a newer one.
+// - Slot 0 holds no batch. An empty slot's links lead there, so it absorbs their repairs.
+// - Slots 1 to n are where the batch with that id is parked while its item has a newer one.
+// - Slot n + 1 holds no batch. It joins the two ends of the line.
+// - The rest are the hash table.
 
+import hint
 import ./item { Item }
 
 // Each link has the range of the array that it leads into, so following it needs no guard.
-pub type Slot<n> = u32 where it <= 3 * n
+pub type Slot<n> = u32 where it <= 3 * n + 1
 pub type RecordIndex<n> = u32 where it <= n
 
 // A batch keeps its id wherever it moves. Ids start at 1.
@@ -24,7 +25,7 @@ pub type BatchId<n> = u32 where it <= n
 // What `add` needs to know of a batch. At 32 bytes, it's half of a cache line.
 pub data Entry<n> {
   item: Item = Item { dish: 0 },
-  id: BatchId<n> = 0,  // This is 0 in an empty slot, and so are `room` and `last_order`.
+  id: BatchId<n> = 0,  // In an empty slot, this and the fields below are 0.
   ahead: Slot<n> = 0,  // The batch's neighbors in the line.
   behind: Slot<n> = 0,
 
@@ -38,51 +39,67 @@ pub data Anchor<n> { slot: Slot<n> = 0, first_order: RecordIndex<n> = 0 }
 
 // Has room for n batches.
 pub data BatchTable<n> {
-  slots: [Entry<n>; 3 * n + 1] = [Entry<n> {}; 3 * n + 1],
+  slots: [Entry<n>; 3 * n + 2] = [Entry<n> {}; 3 * n + 2],
   anchors: [Anchor<n>; n + 1] = [Anchor<n> {}; n + 1],
   spare_ids: [BatchId<n>; n] = [0; n],  // A stack, whose top is at `size`.
   size: Int where 0 <= it <= n = 0,
   seed: u64,
 }
 
-// Makes every id available. A new table needs this before it's used.
-pub fn BatchTable.stock_ids<n>(edit self) {
+// Makes the line empty, and every id available. A new table needs this before it's used.
+pub fn BatchTable.prepare<n>(edit self) {
+  @slots[@ends()] = Entry { ahead: @ends(), behind: @ends() }
   for at in 0..n { @spare_ids[at] = u32(at + 1) }
 }
 
-// Returns the slot of the batch at the front of the line, or 0 if there's none.
-pub fn BatchTable.front<n>(self) -> Slot<n> { @slots[0].behind }
+// Returns the slot of the batch at the front of the line, or `ends()` if there's none.
+pub inline fn BatchTable.front<n>(self) -> Slot<n> { @slots[@ends()].behind }
+
+pub inline fn BatchTable.ends<n>(self) -> Slot<n> { u32(n + 1) }
 
 // Returns the slot where a search for the item begins.
-pub fn BatchTable.home_of<n>(self, item: Item) -> Slot<n> {
-  u32(item.hash(@seed).mul_high(u64(2 * n))) + 1
+pub inline fn BatchTable.home_of<n>(self, item: Item) -> Slot<n> {
+  u32(item.hash(@seed).mul_high(u64(2 * n)) + u64(n + 2))
 }
 
 // Returns the slot of the item's open batch, or else the empty slot where that batch would go.
 pub inline fn BatchTable.find<n>(self, item: Item) -> Slot<n> {
   var slot: Slot<n> = @home_of(item)
-  while @slots[slot].id != 0 and @slots[slot].item != item { slot = @following(slot) }
+  while @slots[slot].holds_other_than(item) { slot = @following(slot) }
   slot
 }
 
 // Starts a batch at the back of the line, in the slot that `find` returned for its item. If the
 // item had an open batch, that one is parked, and keeps its place in the line.
-pub inline fn BatchTable.start<n>(
+//
+// If `is_wanted` is false, the slot has to hold a batch, and the same steps put that back as it
+// was. That's quicker than a branch that the processor can't predict.
+pub inline fn BatchTable.start_if<n>(
   edit self,
+  is_wanted: Bool,
   slot: Slot<n>,
   item: Item,
   first_order: RecordIndex<n>,
 ) {
   require @size < n
 
-  if @slots[slot].id != 0 { @move(slot, u32(2 * n) + @slots[slot].id) }
-  id = @spare_ids[@size]
-  ahead = @slots[0].ahead
-  @slots[slot] = Entry { item, id, ahead }
+  new_id = @spare_ids[@size]
+  @size += Int(is_wanted)
+  @anchors[new_id] = Anchor { slot, first_order }
+
+  open = @slots[slot]
+  @move(slot, if is_wanted { open.id } else { slot })
+  back = @slots[@ends()].ahead
+  ahead = if is_wanted { back } else { open.ahead }
+  behind = if is_wanted { @ends() } else { open.behind }
+
+  edit entry = @slots[slot]
+  entry.item = item
+  entry.id = if is_wanted { new_id } else { open.id }
+  entry.ahead = ahead
+  entry.behind = behind
   @slots[ahead].behind = slot
-  @slots[0].ahead = slot
-  @anchors[id] = Anchor { slot, first_order }
-  @size += 1
+  @slots[behind].ahead = slot
 }
 
 // Removes a batch from anywhere in the line. Other batches may move to new slots. `older` is the
@@ -96,16 +113,22 @@ pub inline fn BatchTable.remove<n>(edit self, slot: Slot<n>, older: BatchId<n>) 
   @size -= 1
   @spare_ids[@size] = entry.id
 
-  if slot > 2 * n { return }
-  if older != 0 {
-    @move(u32(2 * n) + older, slot)  // It's now the item's newest batch, so it opens again.
-  } else {
-    @close_gap(slot)
+  if older != 0 and slot > n {
+    @move(older, slot)  // It's now the item's newest batch, so it opens again.
+    return
   }
+
+  // Nothing can shift into a parking slot. Looking at that slot again, now that it's empty, saves
+  // a branch on which kind it is.
+  @slots[slot] = Entry {}
+  next = @following(slot)
+  if @slots[if slot > n { next } else { slot }].id != 0 { @close_gap(slot) }
 }
 
 // Empties a slot, and shifts back each entry that a search would otherwise no longer reach.
 fn BatchTable.close_gap<n>(edit self, emptied: Slot<n>) {
+  hint.no_inline()
+
   var gap: Slot<n> = emptied, slot: Slot<n> = @following(emptied)
   while @slots[slot].id != 0 {
     // An entry can't move to before its home. Where the table wraps around, so do both
@@ -123,12 +146,21 @@ fn BatchTable.close_gap<n>(edit self, emptied: Slot<n>) {
 
 // Copies a batch to another slot, and repairs every link to it.
 inline fn BatchTable.move<n>(edit self, source: Slot<n>, target: Slot<n>) {
+  (id, ahead, behind) = (@slots[source].id, @slots[source].ahead, @slots[source].behind)
   @slots[target] = @slots[source]
-  @slots[@slots[source].ahead].behind = target
-  @slots[@slots[source].behind].ahead = target
-  @anchors[@slots[source].id].slot = target
+  @slots[ahead].behind = target
+  @slots[behind].ahead = target
+  @anchors[id].slot = target
 }
 
-fn BatchTable.following<n>(self, slot: Slot<n>) -> Slot<n> {
-  if slot >= 2 * n { 1 } else { slot + 1 }
+inline fn BatchTable.following<n>(self, slot: Slot<n>) -> Slot<n> {
+  next = slot + 1
+  if next > 3 * n + 1 { u32(n + 2) } else { next }
+}
+
+// This is one test, since neither half of it could be predicted alone.
+inline fn Entry.holds_other_than<n>(self, item: Item) -> Bool {
+  difference =
+    (@item.dish ^ item.dish) | (@item.variation ^ item.variation) | (@item.notes ^ item.notes)
+  min(difference, @id) != 0
 }

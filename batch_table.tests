@@ -1,19 +1,20 @@
-// These tests choose each dish's home slot, so that they decide which entries collide.
+// These tests choose each dish's home slot, so that they decide which entries collide. They number
+// the hash table's slots from 1, which is how far each is past the one that holds the line's ends.
 
 import random
 
 fn new_table<n>(seed: u64 = 0) -> BatchTable<n> {
   var batches = BatchTable<n> { seed }
-  batches.stock_ids()
+  batches.prepare()
   batches
 }
 
 // Starts a batch of the dish, in the first variation that hashes to `home`.
 fn BatchTable.start_dish<n>(edit self, dish: u32, home: u32) -> u32 {
   var item = Item { dish }
-  while @home_of(item) != home { item.variation += 1 }
+  while @home_of(item) != @ends() + home { item.variation += 1 }
   slot = @find(item)
-  @start(slot, item, 0)
+  @start_if(true, slot, item, 0)
   @slots[slot].id
 }
 
@@ -32,7 +33,7 @@ fn BatchTable.remove_id<n>(edit self, id: u32) {
 // The slots of the waiting batches, from the front of the line to the back.
 fn BatchTable.line<n>(self) -> List<u32> {
   var line = List<u32>(), slot = @front()
-  while slot != 0 and line.size <= n {
+  while slot != @ends() and line.size <= n {
     line.push(slot)
     slot = @slots[slot].behind
   }
@@ -40,30 +41,36 @@ fn BatchTable.line<n>(self) -> List<u32> {
   line
 }
 
+fn BatchTable.hashed_line<n>(self) -> List<u32> { @line().map(slot => slot - @ends()) }
+
+fn BatchTable.hashed_count<n>(self) -> Int { @slots[n + 2..].count(entry => entry.id != 0) }
+
 // Whether all the links agree, and a search finds each item's newest batch and nothing else.
 fn BatchTable.is_sound<n>(self) -> Bool {
-  var ahead: u32 = 0, newest = Map<Item, u32>()
+  var ahead: u32 = @ends(), newest = Map<Item, u32>()
   for slot in @line() {
     entry = @slots[slot]
     if entry.ahead != ahead or @anchors[entry.id].slot != slot { return false }
-    if newest.get(entry.item) is some(older) and older != 2 * n + @slots[older].id { return false }
+    if newest.get(entry.item) is some(older) and older != @slots[older].id { return false }
     newest[entry.item] = slot
     ahead = slot
   }
 
-  @slots[0].ahead == ahead
+  @slots[@ends()].ahead == ahead
     and @line().size == @size
     and newest.all((item, slot) => @find(item) == slot)
-    and @slots[1..=2 * n].all(entry => entry.id != 0 or entry == Entry {})
-    and @slots[..=2 * n].count(entry => entry.id != 0) == newest.size
+    and @slots[n + 2..].all(entry => entry.id != 0 or entry == Entry {})
+    and @hashed_count() == newest.size
 }
 
 test "a deletion shifts colliding entries back, and the line follows them" {
   var batches = new_table<4>()
   for dish in 0..3 { _ = batches.start_dish(u32(dish), 2) }
-  expect batches.line() == [2, 3, 4]
-  batches.remove(2, 0)
-  expect batches.line() == [2, 3] and batches.slots[2].item.dish == 1 and batches.is_sound()
+  expect batches.hashed_line() == [2, 3, 4]
+  batches.remove(batches.ends() + 2, 0)
+  expect batches.hashed_line() == [2, 3]
+    and batches.slots[batches.ends() + 2].item.dish == 1
+    and batches.is_sound()
 }
 
 test "a shift wraps around the table's end, and passes over an entry that's at home" {
@@ -71,9 +78,9 @@ test "a shift wraps around the table's end, and passes over an entry that's at h
   _ = batches.start_dish(0, 8)
   _ = batches.start_dish(1, 1)
   _ = batches.start_dish(2, 8)
-  expect batches.line() == [8, 1, 2]
-  batches.remove(8, 0)
-  expect batches.line() == [1, 8] and batches.is_sound()
+  expect batches.hashed_line() == [8, 1, 2]
+  batches.remove(batches.ends() + 8, 0)
+  expect batches.hashed_line() == [1, 8] and batches.is_sound()
 }
 
 test "every layout of a small table survives every pair of deletions" {
@@ -93,13 +100,13 @@ test "every layout of a small table survives every pair of deletions" {
 }
 
 test "an item's home is in the hash table" (item: Item, seed: u64) {
-  expect 1 <= BatchTable<3> { seed }.home_of(item) <= 6
+  expect 5 <= new_table<3>(seed).home_of(item) <= 10
 }
 
 test "an item takes one slot of the hash table, however many batches it has" {
   var batches = new_table<100>()
   for _ in 0..100 { _ = batches.start_dish(7, 1) }
-  expect batches.slots[..=200].count(entry => entry.id != 0) == 1 and batches.is_sound()
+  expect batches.hashed_count() == 1 and batches.is_sound()
 }
 
 test "removing an item's newest batch opens the one before it" {
@@ -107,7 +114,17 @@ test "removing an item's newest batch opens the one before it" {
   first = batches.start_dish(7, 1)
   second = batches.start_dish(7, 1)
   batches.remove_id(second)
-  expect batches.slots[1].id == first and batches.is_sound()
+  expect batches.slots[batches.ends() + 1].id == first and batches.is_sound()
+}
+
+test "a start that isn't wanted leaves the line and the batch as they were" {
+  var batches = new_table<4>()
+  ids = [7, 8, 7].map(dish => batches.start_dish(u32(dish), 1))
+  slot = batches.anchors[ids[each(1, 2)]].slot
+  before = copy batches
+  batches.start_if(false, slot, before.slots[slot].item, 1)
+  expect batches.slots == before.slots and batches.size == before.size
+  expect ids.all(id => batches.anchors[id] == before.anchors[id])
 }
 
 test "the line keeps its order as colliding items' batches come and go" (seed: u64) {
@@ -131,7 +148,7 @@ fn expect_few_probes(seed: u64, item_of: fn(u32) -> Item) {
     item = item_of(u32(number))
     home = batches.home_of(item)
     slot = batches.find(item)
-    batches.start(slot, item, 0)
+    batches.start_if(true, slot, item, 0)
     probes += 1 + (Int(slot) - Int(home)).floor_mod(8192)
   }
 

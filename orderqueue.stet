@@ -50,6 +50,11 @@ data Record<n> {
   next: RecordIndex<n> = 0,
 }
 
+// A queue for up to this many orders fits in a core's own cache, where a mispredicted branch costs
+// more than a few needless writes. A larger one mostly waits for memory, so it's the other way
+// around. This only changes how fast the calls are.
+const cached_orders = 8192
+
 // Has room for n waiting orders, even if none of them merge.
 pub type OrderQueue<n> {
   // Record 0 is in no batch. It absorbs writes to a neighbor that doesn't exist.
@@ -72,7 +77,7 @@ pub fn OrderQueue.new<n>(capacity: Capacity, seed: u64 = 0) -> OrderQueue<n> {
   require n > 0
 
   var queue = OrderQueue<n> { capacity, batches: BatchTable { seed } }
-  queue.stock_spares()
+  queue.prepare()
   queue
 }
 
@@ -94,7 +99,7 @@ pub fn OrderQueue.boxed<n>(capacity: Capacity, seed: u64 = 0) -> Box<OrderQueue<
     batches: BatchTable {
       size: 0,
       seed,
-      slots: [entry; 3 * n + 1],
+      slots: [entry; 3 * n + 2],
       anchors: [anchor; n + 1],
       spare_ids: [0; n],
     },
@@ -102,7 +107,7 @@ pub fn OrderQueue.boxed<n>(capacity: Capacity, seed: u64 = 0) -> Box<OrderQueue<
     spare_records: [0; n],
   })
 
-  queue.stock_spares()
+  queue.prepare()
   queue
 }
 
@@ -119,32 +124,36 @@ pub inline fn OrderQueue.add<n>(edit self, order: Order) -> Ticket fails Refusal
   if @order_count >= n { fail :queue_full }
 
   index = @spare_records[@order_count]
-  @last_number += 1
   @order_count += 1
   @portion_count += order.portions
+  number = @last_number + 1
+  @last_number = number
 
   portions = u32(order.portions)
+  edit record = @records[index]
+  record.number = number
+  record.customer = order.customer
+  record.portions = portions
+  record.next = 0
+
   slot = @batches.find(order.item)
-  previous = @batches.slots[slot].last_order
-  var room = @batches.slots[slot].room
-  if portions > room {
-    @batches.start(slot, order.item, index)
-    room = u32(@capacity)
+  open = @batches.slots[slot]
+  record.previous = open.last_order
+  @records[open.last_order].next = index
+
+  starts_batch = portions > open.room
+  if n <= cached_orders {
+    @batches.start_if(starts_batch, slot, order.item, index)
+  } else if starts_batch {
+    @batches.start_if(true, slot, order.item, index)
   }
 
+  capacity = u32(@capacity)
   edit entry = @batches.slots[slot]
-  entry.room = room - portions
+  entry.room = (if starts_batch { capacity } else { open.room }) - portions
   entry.last_order = index
-  @records[previous].next = index
-  @records[index] = Record {
-    number: @last_number,
-    customer: order.customer,
-    portions,
-    batch: entry.id,
-    previous,
-  }
-
-  Ticket { number: @last_number, index }
+  @records[index].batch = entry.id
+  Ticket { number, index }
 }
 
 // Removes a waiting order and returns it, or returns none if it was already served or canceled.
@@ -179,7 +188,7 @@ pub inline fn OrderQueue.cancel<n>(edit self, ticket: Ticket) -> Order? {
 // It calls `serve` with each of the batch's orders, oldest first.
 pub inline fn OrderQueue.take_next<n>(edit self, serve: fn(Ticket, Order)) -> Batch? {
   slot = @batches.front()
-  if slot == 0 { return none }
+  if slot == @batches.ends() { return none }
   entry = @batches.slots[slot]
   batch = @batch_at(slot)
   var index: RecordIndex<n> = @batches.anchors[entry.id].first_order
@@ -202,13 +211,13 @@ pub inline fn OrderQueue.take_next<n>(edit self, serve: fn(Ticket, Order)) -> Ba
 // Returns the batch that `take_next` would, and leaves it waiting.
 pub fn OrderQueue.peek<n>(self) -> Batch? {
   slot = @batches.front()
-  if slot == 0 { none } else { @batch_at(slot) }
+  if slot == @batches.ends() { none } else { @batch_at(slot) }
 }
 
 // Calls `visit` with each waiting batch, from the front of the queue to the back.
 pub fn OrderQueue.each_batch<n>(self, visit: fn(Batch)) {
   var slot: Slot<n> = @batches.front()
-  while slot != 0 {
+  while slot != @batches.ends() {
     visit(@batch_at(slot))
     slot = @batches.slots[slot].behind
   }
@@ -227,9 +236,9 @@ fn OrderQueue.batch_at<n>(self, slot: Slot<n>) -> Batch {
   Batch { item: @batches.slots[slot].item, portions: @capacity - @batches.slots[slot].room }
 }
 
-fn OrderQueue.stock_spares<n>(edit self) {
+fn OrderQueue.prepare<n>(edit self) {
   for at in 0..n { @spare_records[at] = u32(at + 1) }
-  @batches.stock_ids()
+  @batches.prepare()
 }
 
 // Frees the record of an order that has left its batch.

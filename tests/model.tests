@@ -40,14 +40,15 @@ fn PlainQueue.cancel(edit self, ticket: Ticket) -> Order? {
 }
 
 // Runs random steps on both. The mix changes now and then, so that the queue fills and drains.
-fn compare<n>(seed: u64, steps: Int) {
+// `busy` is roughly how many orders are in play at a time.
+fn compare<n>(seed: u64, steps: Int, busy: Int) {
   var rng = random.new(seed)
   capacity = 1 + rng.below(8)
-  dishes = 1 + rng.below(n)
+  dishes = 1 + rng.below(busy)
   var queue = OrderQueue<n>.new(capacity, seed), plain = PlainQueue { capacity, max_orders: n }
   var tickets = List<Ticket>(), add_chance = 0.9
   for step in 0..steps {
-    if rng.below(4 * n) == 0 { add_chance = rng.float() }
+    if rng.below(4 * busy) == 0 { add_chance = rng.float() }
     if rng.chance(add_chance) {
       item = Item {
         dish: u32(rng.below(dishes)),
@@ -65,7 +66,7 @@ fn compare<n>(seed: u64, steps: Int) {
         tickets.push(ticket)
         plain.add(ticket, order)
       }
-    } else if rng.chance(0.7) and rng.choice(tickets.last_items(2 * n)) is some(ticket) {
+    } else if rng.chance(0.7) and rng.choice(tickets.last_items(2 * busy)) is some(ticket) {
       canceled = plain.cancel(ticket)
       expect queue.is_waiting(ticket) == (canceled is not none)
       expect queue.cancel(ticket) == canceled
@@ -98,6 +99,9 @@ fn expect_same<n>(queue: OrderQueue<n>, plain: PlainQueue) {
   expect queue.portion_count == waiting.sum(batch => batch.portions)
 }
 
-test "a queue of 1 agrees with a plain list" (seed: u64) { compare<1>(seed, 50) }
-test "a queue of 5 agrees with a plain list" (seed: u64) { compare<5>(seed, 300) }
-test "a queue of 48 agrees with a plain list" (seed: u64) { compare<48>(seed, 1000) }
+test "a queue of 1 agrees with a plain list" (seed: u64) { compare<1>(seed, 50, 1) }
+test "a queue of 5 agrees with a plain list" (seed: u64) { compare<5>(seed, 300, 5) }
+test "a queue of 48 agrees with a plain list" (seed: u64) { compare<48>(seed, 1000, 48) }
+
+// A queue that's too large for the cache has code of its own.
+test "a queue of 9,000 agrees with a plain list" (seed: u64) { compare<9000>(seed, 500, 48) }
