@@ -13,7 +13,7 @@
 // - The rest are the hash table.
 
 import hint
-import ./item { Item }
+import ./item { Hasher, Item }
 
 // Each link has the range of the array that it leads into, so following it needs no guard.
 pub type Slot<n> = u32 where it <= 3 * n + 1
@@ -43,7 +43,7 @@ pub data BatchTable<n> {
   anchors: [Anchor<n>; n + 1] = [Anchor<n> {}; n + 1],
   spare_ids: [BatchId<n>; n] = [0; n],  // A stack, whose top is at `size`.
   size: Int where 0 <= it <= n = 0,
-  seed: u64,
+  hasher: Hasher,
 }
 
 // Makes the line empty, and every id available. A new table needs this before it's used.
@@ -59,7 +59,7 @@ pub inline fn BatchTable.ends<n>(self) -> Slot<n> { u32(n + 1) }
 
 // Returns the slot where a search for the item begins.
 pub inline fn BatchTable.home_of<n>(self, item: Item) -> Slot<n> {
-  u32(item.hash(@seed).mul_high(u64(2 * n)) + u64(n + 2))
+  u32(@hasher.hash(item).mul_high(u64(2 * n)) + u64(n + 2))
 }
 
 // Returns the slot of the item's open batch, or else the empty slot where that batch would go.

@@ -4,7 +4,7 @@
 import random
 
 fn new_table<n>(seed: u64 = 0) -> BatchTable<n> {
-  var batches = BatchTable<n> { seed }
+  var batches = BatchTable<n> { hasher: Hasher(seed) }
   batches.prepare()
   batches
 }

@@ -76,7 +76,7 @@ pub type OrderQueue<n> {
 pub fn OrderQueue.new<n>(capacity: Capacity, seed: u64 = 0) -> OrderQueue<n> {
   require n > 0
 
-  var queue = OrderQueue<n> { capacity, batches: BatchTable { seed } }
+  var queue = OrderQueue<n> { capacity, batches: BatchTable { hasher: items.Hasher(seed) } }
   queue.prepare()
   queue
 }
@@ -88,6 +88,7 @@ pub fn OrderQueue.boxed<n>(capacity: Capacity, seed: u64 = 0) -> Box<OrderQueue<
   // Written this way, even a development build makes the queue in place. Calling `new`, leaving
   // a field to its default, making a blank inside its array or putting an array before the numbers
   // could put it on the stack.
+  hasher = items.Hasher(seed)
   entry = Entry<n> {}
   anchor = Anchor<n> {}
   record = Record<n> {}
@@ -98,7 +99,7 @@ pub fn OrderQueue.boxed<n>(capacity: Capacity, seed: u64 = 0) -> Box<OrderQueue<
     last_number: 0,
     batches: BatchTable {
       size: 0,
-      seed,
+      hasher,
       slots: [entry; 3 * n + 2],
       anchors: [anchor; n + 1],
       spare_ids: [0; n],
@@ -159,6 +160,7 @@ pub inline fn OrderQueue.add<n>(edit self, order: Order) -> Ticket fails Refusal
 // Removes a waiting order and returns it, or returns none if it was already served or canceled.
 // Its batch keeps its place in the queue, unless no order is left in it.
 pub inline fn OrderQueue.cancel<n>(edit self, ticket: Ticket) -> Order? {
+  require n > 0
   claim never allocates
   tested claim (result is not none) == (old self).is_waiting(ticket)
   tested claim if result is none { identical(self, old self) }
@@ -187,6 +189,8 @@ pub inline fn OrderQueue.cancel<n>(edit self, ticket: Ticket) -> Order? {
 // Removes the batch that was started first and returns it, or returns none if the queue is empty.
 // It calls `serve` with each of the batch's orders, oldest first.
 pub inline fn OrderQueue.take_next<n>(edit self, serve: fn(Ticket, Order)) -> Batch? {
+  require n > 0
+
   slot = @batches.front()
   if slot == @batches.ends() { return none }
   entry = @batches.slots[slot]
