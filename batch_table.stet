@@ -102,6 +102,14 @@ pub inline fn BatchTable.start_if<n>(
   @slots[behind].ahead = slot
 }
 
+// Starts to fetch where a new batch would be parked, and the anchor of one that will start soon.
+pub inline fn BatchTable.prefetch_after_start<n>(self, slot: Slot<n>) {
+  require n > 0
+
+  @slots.prefetch(@slots[slot].id)
+  @anchors.prefetch(@spare_ids[min(@size + 4, n - 1)])
+}
+
 // Removes a batch from anywhere in the line. Other batches may move to new slots. `older` is the
 // item's waiting batch from just before this one, or 0 if there's none.
 pub inline fn BatchTable.remove<n>(edit self, slot: Slot<n>, older: BatchId<n>) {

@@ -7,6 +7,7 @@ pub module
 
 import ./batch_table { Anchor, BatchId, BatchTable, Entry, RecordIndex, Slot }
 import ./item as items
+import ./lookahead { Lookahead, cached_orders, reach }
 
 // A dish, its variation and its dietary notes. Orders share a batch only if all three are equal.
 pub type Item = items.Item
@@ -22,7 +23,11 @@ pub data Batch { item: Item, portions: Int }
 
 // Stands for one order. Use it only with the queue that it came from. A queue numbers its orders
 // from 1, and never reuses a number.
-pub type Ticket { pub readonly number: Int, index: u32 } where number >= 1
+pub type Ticket {
+  pub readonly number: Int,
+  index: u32,
+  batch: u32,  // With this, `cancel` can fetch the record and its batch from memory together.
+} where number >= 1
 
 pub Ticket is Equal
 
@@ -50,11 +55,6 @@ data Record<n> {
   next: RecordIndex<n> = 0,
 }
 
-// A queue for up to this many orders fits in a core's own cache, where a mispredicted branch costs
-// more than a few needless writes. A larger one mostly waits for memory, so it's the other way
-// around. This only changes how fast the calls are.
-const cached_orders = 8192
-
 // Has room for n waiting orders, even if none of them merge.
 pub type OrderQueue<n> {
   // Record 0 is in no batch. It absorbs writes to a neighbor that doesn't exist.
@@ -64,6 +64,7 @@ pub type OrderQueue<n> {
   records: [Record<n>; n + 1] = [Record<n> {}; n + 1],
   batches: BatchTable<n>,
   spare_records: [RecordIndex<n>; n] = [0; n],  // A stack, whose top is at `order_count`.
+  lookahead: Lookahead<n>,
   last_number: Int = 0,
 
   pub readonly capacity: Capacity,
@@ -76,7 +77,12 @@ pub type OrderQueue<n> {
 pub fn OrderQueue.new<n>(capacity: Capacity, seed: u64 = 0) -> OrderQueue<n> {
   require n > 0
 
-  var queue = OrderQueue<n> { capacity, batches: BatchTable { hasher: items.Hasher(seed) } }
+  var queue = OrderQueue<n> {
+    capacity,
+    batches: BatchTable { hasher: items.Hasher(seed) },
+    lookahead: Lookahead<n>.new(),
+  }
+
   queue.prepare()
   queue
 }
@@ -106,6 +112,11 @@ pub fn OrderQueue.boxed<n>(capacity: Capacity, seed: u64 = 0) -> Box<OrderQueue<
     },
     records: [record; n + 1],
     spare_records: [0; n],
+    lookahead: Lookahead {
+      end: 0,
+      cursor: 0,
+      log: [0; min(n / (cached_orders + 1), 1) * (n + 1 + reach)],
+    },
   })
 
   queue.prepare()
@@ -123,6 +134,11 @@ pub inline fn OrderQueue.add<n>(edit self, order: Order) -> Ticket fails Refusal
   if order.portions < 1 { fail :no_portions }
   if order.portions > @capacity { fail :larger_than_batch }
   if @order_count >= n { fail :queue_full }
+
+  if n > cached_orders {
+    @batches.slots.prefetch(@batches.home_of(order.item))
+    @records.prefetch(@spare_records[min(@order_count + 8, n - 1)])
+  }
 
   index = @spare_records[@order_count]
   @order_count += 1
@@ -147,6 +163,8 @@ pub inline fn OrderQueue.add<n>(edit self, order: Order) -> Ticket fails Refusal
     @batches.start_if(starts_batch, slot, order.item, index)
   } else if starts_batch {
     @batches.start_if(true, slot, order.item, index)
+    @batches.prefetch_after_start(slot)
+    @lookahead.note_start(@batches.slots[slot].id)
   }
 
   capacity = u32(@capacity)
@@ -154,7 +172,7 @@ pub inline fn OrderQueue.add<n>(edit self, order: Order) -> Ticket fails Refusal
   entry.room = (if starts_batch { capacity } else { open.room }) - portions
   entry.last_order = index
   @records[index].batch = entry.id
-  Ticket { number, index }
+  Ticket { number, index, batch: entry.id }
 }
 
 // Removes a waiting order and returns it, or returns none if it was already served or canceled.
@@ -165,6 +183,11 @@ pub inline fn OrderQueue.cancel<n>(edit self, ticket: Ticket) -> Order? {
   tested claim (result is not none) == (old self).is_waiting(ticket)
   tested claim if result is none { identical(self, old self) }
   tested claim not @is_waiting(ticket)
+
+  if n > cached_orders and ticket.batch <= n {
+    @records.prefetch(ticket.index)
+    @batches.slots.prefetch(@batches.anchors[ticket.batch].slot)
+  }
 
   if not @is_waiting(ticket) { return none }
   index: RecordIndex<n> = ticket.index
@@ -195,6 +218,12 @@ pub inline fn OrderQueue.take_next<n>(edit self, serve: fn(Ticket, Order)) -> Ba
   if slot == @batches.ends() { return none }
   entry = @batches.slots[slot]
   batch = @batch_at(slot)
+  if n > cached_orders {
+    @lookahead.note_take(entry.id, ids => {
+      if @order_count > cached_orders { prefetch_batches(ids, @batches, @records) }
+    })
+  }
+
   var index: RecordIndex<n> = @batches.anchors[entry.id].first_order
   @batches.remove(slot, 0)
   @portion_count -= batch.portions
@@ -202,7 +231,7 @@ pub inline fn OrderQueue.take_next<n>(edit self, serve: fn(Ticket, Order)) -> Ba
   loop {
     record = @records[index]
     @release(index)
-    serve(Ticket { number: record.number, index }, record.order_of(entry.item))
+    serve(Ticket { number: record.number, index, batch: entry.id }, record.order_of(entry.item))
     if index == entry.last_order {
       @records[record.next].previous = 0
       return batch
@@ -254,4 +283,31 @@ inline fn OrderQueue.release<n>(edit self, index: RecordIndex<n>) {
 
 fn Record.order_of<n>(self, item: Item) -> Order {
   Order { item, portions: @portions, customer: @customer }
+}
+
+// Starts to fetch the batches that will be taken soon. Each one passes through four stages as it
+// nears the front, and each stage follows the links that the one before fetched. That reaches up to
+// five of its orders, and the record after them, which a take unlinks.
+inline fn prefetch_batches<n>(
+  ids: [BatchId<n>],
+  batches: BatchTable<n>,
+  records: [Record<n>; n + 1],
+) {
+  batches.anchors.prefetch(ids[reach])
+
+  far = batches.anchors[ids[reach * 3 / 4]]
+  batches.slots.prefetch(far.slot)
+  batches.slots.prefetch(far.slot + 1)  // A removal looks there for an entry to shift back.
+  records.prefetch(far.first_order)
+
+  middle = batches.anchors[ids[reach / 2]]
+  records.prefetch(records[middle.first_order].next)
+  records.prefetch(batches.slots[middle.slot].last_order)
+
+  near = batches.anchors[ids[reach / 4]]
+  second = records[near.first_order].next
+  last = batches.slots[near.slot].last_order
+  records.prefetch(records[second].next)
+  records.prefetch(records[last].previous)
+  records.prefetch(records[last].next)
 }
