@@ -1,8 +1,8 @@
 // The waiting batches. They're stored in the slots of a hash table, and linked into a line by slot
 // number.
 //
-// The table uses linear probing, and is never more than half full. A deletion shifts entries back
-// and leaves no tombstone, so lookups don't slow down as the table ages.
+// The table uses linear probing, and is never more than two thirds full. A deletion shifts entries
+// back and leaves no tombstone, so lookups don't slow down as the table ages.
 //
 // An item can have many batches. If all of them were hashed, a popular dish would form one long run
 // for every search to cross. So only its newest batch, the open one, is in the hash table.
@@ -15,8 +15,12 @@
 import hint
 import ./item { Hasher, Item }
 
+// The hash table has two slots for each of its first `roomy` batches, and one and a half for the
+// rest. Fewer collisions speed up a small table, but a large one waits for memory either way.
+pub const roomy = 4096
+
 // Each link has the range of the array that it leads into, so following it needs no guard.
-pub type Slot<n> = u32 where it <= 3 * n + 1
+pub type Slot<n> = u32 where it < (5 * n + min(n, roomy)) / 2 + 2
 pub type RecordIndex<n> = u32 where it <= n
 
 // A batch keeps its id wherever it moves. Ids start at 1.
@@ -39,7 +43,8 @@ pub data Anchor<n> { slot: Slot<n> = 0, first_order: RecordIndex<n> = 0 }
 
 // Has room for n batches.
 pub data BatchTable<n> {
-  slots: [Entry<n>; 3 * n + 2] = [Entry<n> {}; 3 * n + 2],
+  slots: [Entry<n>; (5 * n + min(n, roomy)) / 2 + 2] =
+    [Entry<n> {}; (5 * n + min(n, roomy)) / 2 + 2],
   anchors: [Anchor<n>; n + 1] = [Anchor<n> {}; n + 1],
   spare_ids: [BatchId<n>; n] = [0; n],  // A stack, whose top is at `size`.
   size: Int where 0 <= it <= n = 0,
@@ -59,7 +64,8 @@ pub inline fn BatchTable.ends<n>(self) -> Slot<n> { u32(n + 1) }
 
 // Returns the slot where a search for the item begins.
 pub inline fn BatchTable.home_of<n>(self, item: Item) -> Slot<n> {
-  u32(@hasher.hash(item).mul_high(u64(2 * n)) + u64(n + 2))
+  first = u64(n + 2)
+  u32(first + @hasher.hash(item).mul_high(u64(@slots.size) - first))
 }
 
 // Returns the slot of the item's open batch, or else the empty slot where that batch would go.
@@ -163,7 +169,7 @@ inline fn BatchTable.move<n>(edit self, source: Slot<n>, target: Slot<n>) {
 
 inline fn BatchTable.following<n>(self, slot: Slot<n>) -> Slot<n> {
   next = slot + 1
-  if next > 3 * n + 1 { u32(n + 2) } else { next }
+  if next >= @slots.size { u32(n + 2) } else { next }
 }
 
 // This is one test, since neither half of it could be predicted alone.

@@ -141,6 +141,16 @@ test "the line keeps its order as colliding items' batches come and go" (seed: u
   }
 }
 
+test "a large table that's full of different items still has a third of its slots empty" {
+  var batches = new_table<20_000>()
+  for dish in 0..20_000 {
+    item = Item { dish: u32(dish) }
+    batches.start_if(true, batches.find(item), item, 0)
+  }
+
+  expect batches.is_sound() and batches.slots[20_002..].count(entry => entry.id == 0) >= 10_000
+}
+
 // With a perfect hash, a half-full table takes 1.5 probes on average to find an entry.
 fn expect_few_probes(seed: u64, item_of: fn(u32) -> Item) {
   var batches = new_table<4096>(seed), probes = 0

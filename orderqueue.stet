@@ -5,7 +5,7 @@
 
 pub module
 
-import ./batch_table { Anchor, BatchId, BatchTable, Entry, RecordIndex, Slot }
+import ./batch_table { Anchor, BatchId, BatchTable, Entry, RecordIndex, Slot, roomy }
 import ./item as items
 import ./lookahead { Lookahead, cached_orders, reach }
 
@@ -106,7 +106,7 @@ pub fn OrderQueue.boxed<n>(capacity: Capacity, seed: u64 = 0) -> Box<OrderQueue<
     batches: BatchTable {
       size: 0,
       hasher,
-      slots: [entry; 3 * n + 2],
+      slots: [entry; (5 * n + min(n, roomy)) / 2 + 2],
       anchors: [anchor; n + 1],
       spare_ids: [0; n],
     },
