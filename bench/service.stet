@@ -2,34 +2,9 @@
 // `restaurant` or `central`, and with none it runs both. What it prints depends on every answer
 // that the queue gave, so two builds can be compared. The times go to the log.
 
-import orderqueue { Item, Order, OrderQueue, Ticket }
+import orderqueue { Order, OrderQueue, Ticket }
 import random
-
-// An order that's drawn before the clock starts, and kept small so that it spares the cache.
-data Request { dish: u16, variation: u8, notes: u8, portions: u8, is_regretted: Bool }
-
-const request_count = 1 << 20
-
-// The dish that's kth in popularity is ordered 1/k as often as the first.
-fn draw_requests(dishes: Int, edit rng: random.Rng) -> List<Request> {
-  var thresholds = List<F64>(), total = 0.0
-  for rank in 1..=dishes {
-    total += 1.0 / F64(rank)
-    thresholds.push(total)
-  }
-
-  List.filled_by(request_count, _ => {
-    point = rng.float() * total
-    dish = thresholds.partition_point(threshold => threshold < point)
-    Request {
-      dish: u16(dish),
-      variation: u8(rng.below(3 - dish % 3)),
-      notes: if rng.chance(0.1) { u8(1) << rng.below(4) } else { 0 },
-      portions: [u8(1), 1, 1, 1, 1, 2, 2, 2, 3, 4][rng.below(10)],
-      is_regretted: rng.chance(0.1),
-    }
-  })
-}
+import ./requests { draw_requests, request_count }
 
 fn digest(checksum: u64, order: Order) -> u64 {
   item = u64(order.item.dish) + u64(order.item.variation) + u64(order.item.notes)
@@ -59,8 +34,7 @@ fn run_service<n>(name: Str, orders: Int, dishes: Int) {
     }
 
     request = requests[added % request_count]
-    item = Item { dish: request.dish, variation: request.variation, notes: request.notes }
-    ticket = queue.add(Order { item, portions: request.portions, customer: added })
+    ticket = queue.add(request.order_for(added))
     added += 1
     if not request.is_regretted { continue }
 
