@@ -12,7 +12,6 @@
 // - Slot n + 1 holds no batch. It joins the two ends of the line.
 // - The rest are the hash table.
 
-import hint
 import ./item { Hasher, Item }
 
 // The hash table has two slots for each of its first `roomy` batches, and one and a half for the
@@ -141,8 +140,6 @@ pub inline fn BatchTable.remove<n>(edit self, slot: Slot<n>, older: BatchId<n>) 
 
 // Empties a slot, and shifts back each entry that a search would otherwise no longer reach.
 fn BatchTable.close_gap<n>(edit self, emptied: Slot<n>) {
-  hint.no_inline()
-
   var gap: Slot<n> = emptied, slot: Slot<n> = @following(emptied)
   while @slots[slot].id != 0 {
     // An entry can't move to before its home. Where the table wraps around, so do both
