@@ -128,8 +128,8 @@ pub fn OrderQueue.boxed<n>(capacity: Capacity, seed: u64 = 0) -> Box<OrderQueue<
 pub inline fn OrderQueue.add<n>(edit self, order: Order) -> Ticket fails Refusal {
   require n > 0
   claim never allocates
-  tested claim succeeds == (1 <= order.portions <= @capacity and old @order_count < n)
-  tested claim if fails { identical(self, old self) }
+  claim succeeds == (1 <= order.portions <= @capacity and old @order_count < n)
+  claim if fails { identical(self, old self) }
 
   if order.portions < 1 { fail :no_portions }
   if order.portions > @capacity { fail :larger_than_batch }
@@ -180,9 +180,9 @@ pub inline fn OrderQueue.add<n>(edit self, order: Order) -> Ticket fails Refusal
 pub inline fn OrderQueue.cancel<n>(edit self, ticket: Ticket) -> Order? {
   require n > 0
   claim never allocates
-  tested claim (result is not none) == (old self).is_waiting(ticket)
-  tested claim if result is none { identical(self, old self) }
-  tested claim not @is_waiting(ticket)
+  claim (result is not none) == (old self).is_waiting(ticket)
+  claim if result is none { identical(self, old self) }
+  claim not @is_waiting(ticket)
 
   if n > cached_orders and ticket.batch <= n {
     @records.prefetch(ticket.index)
