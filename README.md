@@ -45,8 +45,8 @@ longer example, which `stet build demo/main.stet -o tmp/demo && tmp/demo` builds
 - A ticket is only for the queue that gave it. In another, it could match someone else's order.
 - If strangers choose the items' numbers, pass `seed:` a random number when you make the queue, so
   that they can't plan collisions. The hash isn't cryptographic.
-- A queue takes 180 bytes for each of its `n` orders. Stet limits a value to 1 GiB, which is a little
-  over 5.9 million.
+- A queue takes 144 bytes for each of its `n` orders, falling to 132 in a large one. Stet limits a
+  value to 1 GiB, which is a little over 8.1 million.
 
 ## How it works
 Batches are stored in the slots of a linear-probing hash table, and linked into a line by slot number.
@@ -54,15 +54,30 @@ A deletion shifts later entries back and repairs their links. Only an item's new
 and its older ones are parked beside the table, so a popular dish slows nothing down. See
 batch_table.stet.
 
-bench/main.stet measured these on one core of a shared Xeon, in nanoseconds a call. The large queue
-mostly waits for memory.
+A queue for up to 8,192 orders fits in the processor's cache, so `add` takes the same steps whether an
+order joins a batch or starts one, and avoids a branch that can't be predicted. A larger queue mostly
+waits for memory, so it fetches the batches that are near the front before they're taken. See
+lookahead.stet.
+
+## Speed
+These were measured on one core of a shared Xeon, where times vary a lot from run to run.
+
+bench/service.stet mixes adds, cancels and takes, for a few popular items and a long tail. Its times
+are for an order's whole life, and include about 13 ns of the benchmark's own work.
+
+| Queue | Dishes | Orders | ns an order, best | Median | Queue's size |
+|-:|-:|-:|-:|-:|-:|
+| 1,000 | 150 | 100 million | 42 | 50 | 144 KB |
+| 200,000 | 20,000 | 30 million | 77 | 116 | 26.5 MB |
+
+bench/main.stet times each call by itself. These are the best of five runs, in nanoseconds a call.
 
 | Waiting orders | Dishes | `add` | `cancel` | `take_next` |
 |-:|-|-:|-:|-:|
-| 1,000 | 100 | 30 | 22 | 49 |
-| 1,000 | all different | 40 | 58 | 33 |
-| 1,000,000 | 100 | 121 | 120 | 252 |
-| 1,000,000 | all different | 183 | 386 | 210 |
+| 1,000 | 100 | 17 | 15 | 26 |
+| 1,000 | all different | 25 | 38 | 24 |
+| 1,000,000 | 100 | 25 | 48 | 46 |
+| 1,000,000 | all different | 124 | 305 | 104 |
 
 ## What's proved, and what's tested
 **Proved,** for calls that return, at the sizes of queue that this project's programs use:
@@ -80,6 +95,7 @@ The compiler also checks that `new`, `add`, `cancel`, `take_next`, `peek`, `each
 - Different items or dietary notes never share a batch, and no batch exceeds its capacity.
 - An order joins the open batch if it fits, and joining never moves a batch backward.
 
+The benchmark's service is compared with a plain queue, call by call, at both sizes (test/service.stet).
 Link repair is tested on every layout of four items in an eight-slot table. Constant time is tested by
-counting probes, and by running five million orders through one queue. Indexes and sums that aren't
+counting probes, and by running eight million orders through one queue. Indexes and sums that aren't
 proved are checked at run time.
