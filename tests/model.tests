@@ -40,13 +40,21 @@ fn PlainQueue.cancel(edit self, ticket: Ticket) -> Order? {
 }
 
 // Runs random steps on both. The mix changes now and then, so that the queue fills and drains.
-// `busy` is roughly how many orders are in play at a time.
-fn compare<n>(seed: u64, steps: Int, busy: Int) {
+// `busy` is roughly how many orders are in play at a time. Ahead of them wait `backlog` orders for
+// different dishes.
+fn compare<n>(seed: u64, steps: Int, busy: Int, backlog: Int = 0) {
   var rng = random.new(seed)
   capacity = 1 + rng.below(8)
   dishes = 1 + rng.below(busy)
   var queue = OrderQueue<n>.new(capacity, seed), plain = PlainQueue { capacity, max_orders: n }
   var tickets = List<Ticket>(), add_chance = 0.9
+  for dish in 0..backlog {
+    order = Order { item: Item { dish: u32(dish) } }
+    ticket = queue.add(order)
+    tickets.push(ticket)
+    plain.batches.push(PlainBatch { item: order.item, orders: [(ticket, order)] })
+  }
+
   for step in 0..steps {
     if rng.below(4 * busy) == 0 { add_chance = rng.float() }
     if rng.chance(add_chance) {
@@ -105,3 +113,8 @@ test "a queue of 48 agrees with a plain list" (seed: u64) { compare<48>(seed, 10
 
 // A queue that's too large for the cache has code of its own.
 test "a queue of 9,000 agrees with a plain list" (seed: u64) { compare<9000>(seed, 500, 48) }
+
+test "a queue of 9,000 with a full table agrees with a plain list" (seed: u64) {
+  set_time_limit(120s)
+  compare<9000>(seed, 60, 10, backlog: 8990)
+}
