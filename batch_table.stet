@@ -9,10 +9,12 @@
 //
 // - Slot 0 holds no batch. An empty slot's links lead there, so it absorbs their repairs.
 // - Slots 1 to n are where the batch with that id is parked while its item has a newer one.
-// - Slot n + 1 holds no batch. It joins the two ends of the line.
+// - Slot n + 1 holds no batch. It joins the two ends of the line. Its links start as 0, which
+//   stands for itself, so that a blank table is an empty one.
 // - The rest are the hash table.
 
 import ./item { Hasher, Item }
+import ./spares { Spare, spare_at }
 
 // The hash table has two slots for each of its first `roomy` batches, and one and a half for the
 // rest. Fewer collisions speed up a small table, but a large one waits for memory either way.
@@ -45,19 +47,19 @@ pub data BatchTable<n> {
   slots: [Entry<n>; (5 * n + min(n, roomy)) / 2 + 2] =
     [Entry<n> {}; (5 * n + min(n, roomy)) / 2 + 2],
   anchors: [Anchor<n>; n + 1] = [Anchor<n> {}; n + 1],
-  spare_ids: [BatchId<n>; n] = [0; n],  // A stack, whose top is at `size`.
+  spare_ids: [Spare<n>; n] = [0; n],  // A stack, whose top is at `size`.
   size: Int where 0 <= it <= n = 0,
   hasher: Hasher,
 }
 
-// Makes the line empty, and every id available. A new table needs this before it's used.
-pub fn BatchTable.prepare<n>(edit self) {
-  @slots[@ends()] = Entry { ahead: @ends(), behind: @ends() }
-  for at in 0..n { @spare_ids[at] = u32(at + 1) }
-}
-
 // Returns the slot of the batch at the front of the line, or `ends()` if there's none.
-pub inline fn BatchTable.front<n>(self) -> Slot<n> { @slots[@ends()].behind }
+pub inline fn BatchTable.front<n>(self) -> Slot<n> { @or_ends(@slots[@ends()].behind) }
+
+inline fn BatchTable.back<n>(self) -> Slot<n> { @or_ends(@slots[@ends()].ahead) }
+
+inline fn BatchTable.or_ends<n>(self, link: Slot<n>) -> Slot<n> {
+  if link == 0 { @ends() } else { link }
+}
 
 pub inline fn BatchTable.ends<n>(self) -> Slot<n> { u32(n + 1) }
 
@@ -88,13 +90,13 @@ pub inline fn BatchTable.start_if<n>(
 ) {
   require @size < n
 
-  new_id = @spare_ids[@size]
+  new_id = spare_at(@spare_ids, @size)
   @size += Int(is_wanted)
   @anchors[new_id] = Anchor { slot, first_order }
 
   open = @slots[slot]
   @move(slot, if is_wanted { open.id } else { slot })
-  back = @slots[@ends()].ahead
+  back = @back()
   ahead = if is_wanted { back } else { open.ahead }
   behind = if is_wanted { @ends() } else { open.behind }
 
@@ -112,7 +114,7 @@ pub inline fn BatchTable.prefetch_after_start<n>(self, slot: Slot<n>) {
   require n > 0
 
   @slots.prefetch(@slots[slot].id)
-  @anchors.prefetch(@spare_ids[min(@size + 4, n - 1)])
+  @anchors.prefetch(spare_at(@spare_ids, min(@size + 4, n - 1)))
 }
 
 // Removes a batch from anywhere in the line. Other batches may move to new slots. `older` is the

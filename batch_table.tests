@@ -3,11 +3,7 @@
 
 import random
 
-fn new_table<n>(seed: u64 = 0) -> BatchTable<n> {
-  var batches = BatchTable<n> { hasher: Hasher(seed) }
-  batches.prepare()
-  batches
-}
+fn new_table<n>(seed: u64 = 0) -> BatchTable<n> { BatchTable<n> { hasher: Hasher(seed) } }
 
 // Starts a batch of the dish, in the first variation that hashes to `home`.
 fn BatchTable.start_dish<n>(edit self, dish: u32, home: u32) -> u32 {
@@ -56,7 +52,7 @@ fn BatchTable.is_sound<n>(self) -> Bool {
     ahead = slot
   }
 
-  @slots[@ends()].ahead == ahead
+  @back() == ahead
     and @line().size == @size
     and newest.all((item, slot) => @find(item) == slot)
     and @slots[n + 2..].all(entry => entry.id != 0 or entry == Entry {})

@@ -8,6 +8,7 @@ pub module
 import ./batch_table { Anchor, BatchId, BatchTable, Entry, RecordIndex, Slot, roomy }
 import ./item as items
 import ./lookahead { Lookahead, cached_orders, reach }
+import ./spares { Spare, spare_at }
 
 // A dish, its variation and its dietary notes. Orders share a batch only if all three are equal.
 pub type Item = items.Item
@@ -63,7 +64,7 @@ pub type OrderQueue<n> {
   // them, so that none of either lies across two lines.
   records: [Record<n>; n + 1] = [Record<n> {}; n + 1],
   batches: BatchTable<n>,
-  spare_records: [RecordIndex<n>; n] = [0; n],  // A stack, whose top is at `order_count`.
+  spare_records: [Spare<n>; n] = [0; n],  // A stack, whose top is at `order_count`.
   lookahead: Lookahead<n>,
   last_number: Int = 0,
 
@@ -77,14 +78,11 @@ pub type OrderQueue<n> {
 pub fn OrderQueue.new<n>(capacity: Capacity, seed: u64 = 0) -> OrderQueue<n> {
   require n > 0
 
-  var queue = OrderQueue<n> {
+  OrderQueue<n> {
     capacity,
     batches: BatchTable { hasher: items.Hasher(seed) },
     lookahead: Lookahead<n>.new(),
   }
-
-  queue.prepare()
-  queue
 }
 
 // Like `new`, but for a queue that's too large for the stack. This is its only allocation.
@@ -98,7 +96,7 @@ pub fn OrderQueue.boxed<n>(capacity: Capacity, seed: u64 = 0) -> Box<OrderQueue<
   entry = Entry<n> {}
   anchor = Anchor<n> {}
   record = Record<n> {}
-  var queue = Box.of(OrderQueue<n> {
+  Box.of(OrderQueue<n> {
     capacity,
     order_count: 0,
     portion_count: 0,
@@ -118,9 +116,6 @@ pub fn OrderQueue.boxed<n>(capacity: Capacity, seed: u64 = 0) -> Box<OrderQueue<
       log: [0; min(n / (cached_orders + 1), 1) * (n + 1 + reach)],
     },
   })
-
-  queue.prepare()
-  queue
 }
 
 // Adds an order to its item's open batch, or else starts a batch at the back of the queue. An order
@@ -137,10 +132,10 @@ pub inline fn OrderQueue.add<n>(edit self, order: Order) -> Ticket fails Refusal
 
   if n > cached_orders {
     @batches.slots.prefetch(@batches.home_of(order.item))
-    @records.prefetch(@spare_records[min(@order_count + 8, n - 1)])
+    @records.prefetch(spare_at(@spare_records, min(@order_count + 8, n - 1)))
   }
 
-  index = @spare_records[@order_count]
+  index = spare_at(@spare_records, @order_count)
   @order_count += 1
   @portion_count += order.portions
   number = @last_number + 1
@@ -267,11 +262,6 @@ pub fn OrderQueue.batch_count<n>(self) -> Size { @batches.size }
 
 fn OrderQueue.batch_at<n>(self, slot: Slot<n>) -> Batch {
   Batch { item: @batches.slots[slot].item, portions: @capacity - @batches.slots[slot].room }
-}
-
-fn OrderQueue.prepare<n>(edit self) {
-  for at in 0..n { @spare_records[at] = u32(at + 1) }
-  @batches.prepare()
 }
 
 // Frees the record of an order that has left its batch.

@@ -1,0 +1,13 @@
+// The numbers from 1 to n that aren't in use, on a stack that grows toward position 0. Its owner
+// knows where the top is, since that's how many numbers are in use.
+//
+// A 0 stands for its own position plus 1. So a blank stack has every number, with no setting up.
+
+pub type Spare<n> = u32 where it <= n
+
+// Returns the number at a position.
+pub inline fn spare_at<n>(stack: [Spare<n>; n], at: Int) -> Spare<n> {
+  require 0 <= at < n
+
+  if stack[at] == 0 { u32(at + 1) } else { stack[at] }
+}
