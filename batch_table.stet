@@ -13,8 +13,14 @@
 //   stands for itself, so that a blank table is an empty one.
 // - The rest are the hash table.
 
+part proofs/batch_table
+
 import ./item { Hasher, Item }
-import ./spares { Spare, spare_at }
+import ./line {
+  Held, Line, filling_keeps_order, is_first, is_newest_for, is_just_before, live_count,
+  the_links_agree_with_places, removing_keeps_order, starting_keeps_order,
+}
+import ./spares { Spare, has_no_repeats, number_at, spare_at }
 
 // The hash table has two slots for each of its first `roomy` batches, and one and a half for the
 // rest. Fewer collisions speed up a small table, but a large one waits for memory either way.
@@ -50,6 +56,7 @@ pub data BatchTable<n> {
   spare_ids: [Spare<n>; n] = [0; n],  // A stack, whose top is at `size`.
   size: Int where 0 <= it <= n = 0,
   hasher: Hasher,
+  model: ProofOnly<Line> = proof_only(Line.empty(n)),
 }
 
 // Returns the slot of the batch at the front of the line, or `ends()` if there's none.
@@ -65,14 +72,40 @@ pub inline fn BatchTable.ends<n>(self) -> Slot<n> { u32(n + 1) }
 
 // Returns the slot where a search for the item begins.
 pub inline fn BatchTable.home_of<n>(self, item: Item) -> Slot<n> {
+  claim result == home_for<n>(@hasher, item) by { unfold home_for<n>(@hasher, item) }
+
   first = u64(n + 2)
   u32(first + @hasher.hash(item).mul_high(u64(@slots.size) - first))
 }
 
 // Returns the slot of the item's open batch, or else the empty slot where that batch would go.
 pub inline fn BatchTable.find<n>(self, item: Item) -> Slot<n> {
+  proved require n > 0, @is_valid()
+  claim @is_slot_for(result, item) and is_newest_for(@model.batches, @slots[result].id, item)
+  claim @slots[result] == Entry<n> {} or @shows(result, @slots[result].id)
+
+  proof unfold @is_valid()
+  proof the_links_agree_with_places(@model)
+  spec home = home_for<n>(@hasher, item)
+  spec empty = @an_empty_slot()
   var slot: Slot<n> = @home_of(item)
-  while @slots[slot].holds_other_than(item) { slot = @following(slot) }
+  while @slots[slot].holds_other_than(item) {
+    invariant slot >= n + 2 and not is_on_the_way(home, empty, slot)
+    invariant every passed in n + 2..@slots.size {
+      if is_on_the_way(home, passed, slot) {
+        @slots[passed].id != 0 and @slots[passed].item != item
+      }
+    }
+
+    decreases @steps(slot, empty)
+
+    slot = @following(slot)
+  }
+
+  prove every id in 1..n + 1 {
+    if @model.is_newest(id) and @model.batches[id].item == item { @anchors[id].slot == slot }
+  }
+
   slot
 }
 
@@ -89,7 +122,23 @@ pub inline fn BatchTable.start_if<n>(
   first_order: RecordIndex<n>,
 ) {
   require @size < n
+  proved require @is_valid(), @is_slot_for(slot, item), is_wanted or @slots[slot].id != 0
+  claim @is_valid() and @holds_a_batch(slot) and @size == old @size + Int(is_wanted)
+  claim if is_wanted {
+    not (old @model).has(@slots[slot].id)
+      and (every batch in (old @model).batches { batch.place < (old @model).next_place() })
+      and @model.batches == (old @model).batches.with_item_at(@slots[slot].id, Held {
+        place: (old @model).next_place(),
+        item,
+        first_order,
+        room: @slots[slot].room,
+        last_order: @slots[slot].last_order,
+      })
+  } else {
+    @model.batches == (old @model).batches and @slots[slot].id == (old @slots)[slot].id
+  }
 
+  proof unfold @is_valid()
   new_id = spare_at(@spare_ids, @size)
   @size += Int(is_wanted)
   @anchors[new_id] = Anchor { slot, first_order }
@@ -107,6 +156,55 @@ pub inline fn BatchTable.start_if<n>(
   entry.behind = behind
   @slots[ahead].behind = slot
   @slots[behind].ahead = slot
+
+  spec started = Held {
+    place: @model.next_place(),
+    item,
+    first_order,
+    room: open.room,
+    last_order: open.last_order,
+  }
+
+  proof starting_keeps_order(@model, new_id, started)
+  @model = proof_only(if is_wanted { @model.with_started(new_id, started) } else { @model })
+  prove @is_linked()
+  prove @is_counted()
+  prove @parks_older_batches()
+  prove @is_hashed(0)
+  proof unfold @is_valid()
+}
+
+// Sets how many more portions a batch has room for, and which of its orders is the last.
+pub inline fn BatchTable.fill<n>(edit self, slot: Slot<n>, room: u32, last_order: RecordIndex<n>) {
+  spec id = (old @slots)[slot].id
+  proved require @is_valid(), @holds_a_batch(slot)
+  claim @is_valid() and @holds_a_batch(slot) and @slots[slot].id == id and @size == old @size
+  claim @model.batches
+    == (old @model).batches.with_item_at(id, Held { ..(old @model).batches[id], room, last_order })
+
+  @slots[slot].room = room
+  @slots[slot].last_order = last_order
+
+  spec filled = Held { ..@model.batches[id], room, last_order }
+  proof filling_keeps_order(@model, id, filled)
+  @model = proof_only(@model.with_batch(id, filled))
+}
+
+pub inline fn BatchTable.set_first_order<n>(
+  edit self,
+  id: BatchId<n>,
+  first_order: RecordIndex<n>,
+) {
+  proved require @is_valid(), @model.has(id)
+  claim @is_valid() and @size == old @size
+  claim @model.batches
+    == (old @model).batches.with_item_at(id, Held { ..(old @model).batches[id], first_order })
+
+  @anchors[id].first_order = first_order
+
+  spec filled = Held { ..@model.batches[id], first_order }
+  proof filling_keeps_order(@model, id, filled)
+  @model = proof_only(@model.with_batch(id, filled))
 }
 
 // Starts to fetch where a new batch would be parked, and the anchor of one that will start soon.
@@ -121,12 +219,25 @@ pub inline fn BatchTable.prefetch_after_start<n>(self, slot: Slot<n>) {
 // item's waiting batch from just before this one, or 0 if there's none.
 pub inline fn BatchTable.remove<n>(edit self, slot: Slot<n>, older: BatchId<n>) {
   require n > 0
+  proved require @is_valid(),
+    @holds_a_batch(slot),
+    is_just_before(@model.batches, older, @slots[slot].id)
+  claim @is_valid() and @size == old @size - 1
+  claim @model.batches == (old @model).batches.with_item_at((old @slots)[slot].id, Held {})
 
+  proof unfold @is_valid()
+  spec empty = @an_empty_slot()
   entry = @slots[slot]
   @slots[entry.ahead].behind = entry.behind
   @slots[entry.behind].ahead = entry.ahead
   @size -= 1
   @spare_ids[@size] = entry.id
+
+  proof removing_keeps_order(@model, entry.id, older)
+  @model = proof_only(@model.without(entry.id, older))
+  prove @is_linked()
+  prove @is_counted()
+  prove @is_hashed(slot)
 
   if older != 0 and slot > n {
     @move(older, slot)  // It's now the item's newest batch, so it opens again.
@@ -137,13 +248,37 @@ pub inline fn BatchTable.remove<n>(edit self, slot: Slot<n>, older: BatchId<n>) 
   // a branch on which kind it is.
   @slots[slot] = Entry {}
   next = @following(slot)
-  if @slots[if slot > n { next } else { slot }].id != 0 { @close_gap(slot) }
+  if @slots[if slot > n { next } else { slot }].id != 0 { @close_gap(slot, proof_only(u32(empty))) }
 }
 
 // Empties a slot, and shifts back each entry that a search would otherwise no longer reach.
-fn BatchTable.close_gap<n>(edit self, emptied: Slot<n>) {
+fn BatchTable.close_gap<n>(edit self, emptied: Slot<n>, empty: ProofOnly<Slot<n>>) {
+  proved require emptied >= n + 2, empty >= n + 2, empty != emptied, @slots[empty].id == 0
+  proved require @is_linked(),
+    @parks_older_batches(),
+    @is_hashed(emptied),
+    not @holds_a_batch(emptied)
+  claim @is_linked() and @parks_older_batches() and @is_hashed(0)
+  claim identical(self, BatchTable { ..old self, slots: @slots, anchors: @anchors })
+
   var gap: Slot<n> = emptied, slot: Slot<n> = @following(emptied)
   while @slots[slot].id != 0 {
+    invariant gap >= n + 2
+      and slot >= n + 2
+      and @slots[empty].id == 0
+      and is_on_the_way(slot, empty, gap)
+    invariant @is_linked()
+      and @parks_older_batches()
+      and @is_hashed(gap)
+      and not @holds_a_batch(gap)
+    invariant every passed in n + 2..@slots.size {
+      if passed != gap and is_on_the_way(gap, passed, slot) {
+        not is_on_the_way(home_for<n>(@hasher, @slots[passed].item), gap, passed)
+      }
+    }
+
+    decreases @steps(slot, empty)
+
     // An entry can't move to before its home. Where the table wraps around, so do both
     // differences, which keeps them in the order of the true distances.
     if slot -% @home_of(@slots[slot].item) >= slot -% gap {
@@ -159,6 +294,32 @@ fn BatchTable.close_gap<n>(edit self, emptied: Slot<n>) {
 
 // Copies a batch to another slot, and repairs every link to it.
 inline fn BatchTable.move<n>(edit self, source: Slot<n>, target: Slot<n>) {
+  spec moved = (old @slots)[source].id
+  proved require @is_linked()
+  proved require if moved == 0 {
+    target == 0 and @slots[source] == Entry<n> {}
+  } else {
+    @holds_a_batch(source)
+      and (target == moved or target >= n + 2)
+      and (target == source or not @holds_a_batch(target))
+  }
+
+  claim @is_linked()
+  claim every id in 1..n + 1 {
+    @anchors[id].slot == if id == moved { target } else { (old @anchors)[id].slot }
+  }
+
+  claim @slots[target].id == moved and @slots[target].item == (old @slots)[source].item
+  claim every slot in 1..@slots.size {
+    if slot != target {
+      @slots[slot]
+          == Entry { ..(old @slots)[slot], ahead: @slots[slot].ahead, behind: @slots[slot].behind }
+        and if slot >= n + 2 and @slots[slot].id == 0 { @slots[slot] == (old @slots)[slot] }
+    }
+  }
+
+  claim identical(self, BatchTable { ..old self, slots: @slots, anchors: @anchors })
+
   (id, ahead, behind) = (@slots[source].id, @slots[source].ahead, @slots[source].behind)
   @slots[target] = @slots[source]
   @slots[ahead].behind = target
@@ -173,6 +334,8 @@ inline fn BatchTable.following<n>(self, slot: Slot<n>) -> Slot<n> {
 
 // This is one test, since neither half of it could be predicted alone.
 inline fn Entry.holds_other_than<n>(self, item: Item) -> Bool {
+  claim result == (@id != 0 and @item != item)
+
   difference =
     (@item.dish ^ item.dish) | (@item.variation ^ item.variation) | (@item.notes ^ item.notes)
   min(difference, @id) != 0

@@ -36,6 +36,10 @@ pub spec fn Line.is_newest(self, id: Int) -> Bool {
 }
 
 pub spec fn Line.is_valid(self) -> Bool {
+  opaque
+
+  claim if result { @has_ids(@batches.size - 1) and @is_a_ring() }
+
   @has_ids(@batches.size - 1)
     and @batches[0].place == 0
     and @is_a_ring()
@@ -94,6 +98,8 @@ pub spec fn Line.knows_the_newest(self) -> Bool {
 }
 
 pub spec fn Line.empty(n: Int) -> Line {
+  opaque
+
   require n >= 0
   claim result.has_ids(n) and result.is_valid()
   claim every batch in result.batches { batch.place == 0 }
@@ -127,6 +133,10 @@ pub proof fn starting_keeps_order(line: Line, id: Int, batch: Held) {
   require line.is_valid(), 0 < id < line.batches.size, not line.has(id)
   require batch.place == line.next_place()
   claim line.with_started(id, batch).is_valid()
+  claim batch.place > 0 and every other in line.batches { other.place < batch.place }
+
+  unfold line.is_valid()
+  unfold line.with_started(id, batch).is_valid()
 }
 
 // The queue may change what a batch holds, but not its place or its item.
@@ -177,4 +187,48 @@ pub spec fn Line.without(self, id: Int, older: Int) -> Line {
 pub proof fn removing_keeps_order(line: Line, id: Int, older: Int) {
   require line.is_valid(), is_just_before(line.batches, older, id)
   claim line.without(id, older).is_valid()
+  claim line.ahead[id] != id and line.behind[id] != id
+  claim older == 0 or not line.is_newest(older)
+
+  unfold line.is_valid()
+  unfold line.without(id, older).is_valid()
+}
+
+pub spec fn live_count(batches: [Held]) -> Int { batches.count(batch => batch.place > 0) }
+
+// Whether `id` is the item's newest batch, or 0 if it has none.
+pub spec fn is_newest_for(batches: [Held], id: Int, item: Item) -> Bool {
+  (id == 0 or (is_live(batches, id) and batches[id].item == item))
+    and every other in 0..batches.size {
+      if is_live(batches, other) and batches[other].item == item {
+        id != 0 and batches[other].place <= batches[id].place
+      }
+    }
+}
+
+pub spec fn is_first(batches: [Held], id: Int) -> Bool {
+  is_live(batches, id) and every other in 0..batches.size {
+    if is_live(batches, other) { batches[id].place <= batches[other].place }
+  }
+}
+
+pub proof fn the_links_agree_with_places(line: Line) {
+  require line.is_valid()
+  claim line.knows_the_newest()
+  claim if line.behind[0] == 0 {
+    every batch in line.batches { batch.place <= 0 }
+  } else {
+    is_first(line.batches, line.behind[0])
+  }
+
+  claim every id in 0..line.batches.size {
+    if line.has(id) {
+      line.batches[id].place < line.next_place()
+        and if line.has(line.behind[id]) {
+          line.batches[id].place < line.batches[line.behind[id]].place
+        }
+    }
+  }
+
+  unfold line.is_valid()
 }

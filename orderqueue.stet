@@ -5,10 +5,17 @@
 
 pub module
 
-import ./batch_table { Anchor, BatchId, BatchTable, Entry, RecordIndex, Slot, roomy }
+part proofs/orderqueue
+
+import ./batch_table {
+  Anchor, BatchId, BatchTable, Entry, RecordIndex, Slot, a_blank_table_is_valid,
+  anchors_lead_to_batches, roomy, the_front_is_first, the_line_leads_on,
+}
 import ./item as items
+import ./ledger as ledgers { Kept, Ledger, blank_orders, total_portions }
+import ./line { Line }
 import ./lookahead { Lookahead, cached_orders, reach }
-import ./spares { Spare, spare_at }
+import ./spares { Spare, has_no_repeats, number_at, spare_at }
 
 // A dish, its variation and its dietary notes. Orders share a batch only if all three are equal.
 pub type Item = items.Item
@@ -56,6 +63,8 @@ data Record<n> {
   next: RecordIndex<n> = 0,
 }
 
+type Count<n> = Int where 0 <= it <= n
+
 // Has room for n waiting orders, even if none of them merge.
 pub type OrderQueue<n> {
   // Record 0 is in no batch. It absorbs writes to a neighbor that doesn't exist.
@@ -67,22 +76,24 @@ pub type OrderQueue<n> {
   spare_records: [Spare<n>; n] = [0; n],  // A stack, whose top is at `order_count`.
   lookahead: Lookahead<n>,
   last_number: Int = 0,
+  kept: ProofOnly<List<Kept>> = proof_only(blank_orders(n)),
 
   pub readonly capacity: Capacity,
-  pub readonly order_count: Int where 0 <= it <= n = 0,  // The waiting orders, and their portions.
+  pub readonly order_count: Count<n> = 0,  // The waiting orders, and their portions.
   pub readonly portion_count: Size = 0,
 }
+  claim @batches.is_valid()
+  claim are_kept(@records, @kept) and are_counted(@records, @spare_records, @order_count)
+  claim @ledger().is_valid() and @portion_count == total_portions(@kept)
 
 // Makes an empty queue. The seed changes where items are stored, and never the results. If
 // strangers choose the items' numbers, pass a random one, so that they can't plan collisions.
 pub fn OrderQueue.new<n>(capacity: Capacity, seed: u64 = 0) -> OrderQueue<n> {
   require n > 0
 
-  OrderQueue<n> {
-    capacity,
-    batches: BatchTable { hasher: items.Hasher(seed) },
-    lookahead: Lookahead<n>.new(),
-  }
+  hasher = items.Hasher(seed)
+  proof a_blank_queue_is_valid<n>(capacity, hasher)
+  OrderQueue<n> { capacity, batches: BatchTable { hasher }, lookahead: Lookahead<n>.new() }
 }
 
 // Like `new`, but for a queue that's too large for the stack. This is its only allocation.
@@ -93,6 +104,7 @@ pub fn OrderQueue.boxed<n>(capacity: Capacity, seed: u64 = 0) -> Box<OrderQueue<
   // a field to its default, making a blank inside its array or putting an array before the numbers
   // could put it on the stack.
   hasher = items.Hasher(seed)
+  proof a_blank_queue_is_valid<n>(capacity, hasher)
   entry = Entry<n> {}
   anchor = Anchor<n> {}
   record = Record<n> {}
@@ -101,9 +113,11 @@ pub fn OrderQueue.boxed<n>(capacity: Capacity, seed: u64 = 0) -> Box<OrderQueue<
     order_count: 0,
     portion_count: 0,
     last_number: 0,
+    kept: proof_only(blank_orders(n)),
     batches: BatchTable {
       size: 0,
       hasher,
+      model: proof_only(Line.empty(n)),
       slots: [entry; (5 * n + min(n, roomy)) / 2 + 2],
       anchors: [anchor; n + 1],
       spare_ids: [0; n],
@@ -135,11 +149,14 @@ pub inline fn OrderQueue.add<n>(edit self, order: Order) -> Ticket fails Refusal
     @records.prefetch(spare_at(@spare_records, min(@order_count + 8, n - 1)))
   }
 
+  spec before = @ledger()
   index = spare_at(@spare_records, @order_count)
+  proof ledgers.a_free_record_means_a_free_id(before, index)
+  proof ledgers.the_total_is_bounded(before)
   @order_count += 1
   @portion_count += order.portions
-  number = @last_number + 1
-  @last_number = number
+  @last_number += 1
+  number = @last_number
 
   portions = u32(order.portions)
   edit record = @records[index]
@@ -163,11 +180,16 @@ pub inline fn OrderQueue.add<n>(edit self, order: Order) -> Ticket fails Refusal
   }
 
   capacity = u32(@capacity)
-  edit entry = @batches.slots[slot]
-  entry.room = (if starts_batch { capacity } else { open.room }) - portions
-  entry.last_order = index
-  @records[index].batch = entry.id
-  Ticket { number, index, batch: entry.id }
+  @batches.fill(slot, (if starts_batch { capacity } else { open.room }) - portions, index)
+  batch = @batches.slots[slot].id
+  @records[index].batch = batch
+
+  spec held = @batches.model.batches[batch]
+  spec after = before.with_order(index, open.last_order, portions, batch, held)
+  proof ledgers.adding_keeps_it_valid(before, index, portions, open.id, batch, held)
+  @kept = proof_only(after.orders)
+  prove @ledger() == after
+  Ticket { number, index, batch }
 }
 
 // Removes a waiting order and returns it, or returns none if it was already served or canceled.
@@ -186,22 +208,30 @@ pub inline fn OrderQueue.cancel<n>(edit self, ticket: Ticket) -> Order? {
 
   if not @is_waiting(ticket) { return none }
   index: RecordIndex<n> = ticket.index
+  spec before = @ledger()
+  proof ledgers.canceling_keeps_it_valid(before, index)
   record = @records[index]
   @records[record.previous].next = record.next
   @records[record.next].previous = record.previous
-  @release(index)
+  release(edit @records, edit @spare_records, edit @order_count, index)
   @portion_count -= record.portions
 
-  edit anchor = @batches.anchors[record.batch]
-  if anchor.first_order == index { anchor.first_order = record.next }
-  slot = anchor.slot
+  proof anchors_lead_to_batches(@batches, record.batch)
+  Anchor { slot, first_order } = @batches.anchors[record.batch]
+  if first_order == index { @batches.set_first_order(record.batch, record.next) }
 
-  edit entry = @batches.slots[slot]
-  if entry.last_order == index { entry.last_order = record.previous }
-  entry.room += record.portions
-  order = record.order_of(entry.item)
-  if entry.room == @capacity { @batches.remove(slot, @records[record.previous].batch) }
-  order
+  entry = @batches.slots[slot]
+  room = entry.room + record.portions
+  @batches.fill(
+    slot,
+    room,
+    if entry.last_order == index { record.previous } else { entry.last_order },
+  )
+  if room == @capacity { @batches.remove(slot, @records[record.previous].batch) }
+
+  @kept = proof_only(before.without_order(index).orders)
+  prove @ledger() == before.without_order(index)
+  record.order_of(entry.item)
 }
 
 // Removes the batch that was started first and returns it, or returns none if the queue is empty.
@@ -209,6 +239,8 @@ pub inline fn OrderQueue.cancel<n>(edit self, ticket: Ticket) -> Order? {
 pub inline fn OrderQueue.take_next<n>(edit self, serve: fn(Ticket, Order)) -> Batch? {
   require n > 0
 
+  spec before = @ledger()
+  proof the_front_is_first(@batches)
   slot = @batches.front()
   if slot == @batches.ends() { return none }
   entry = @batches.slots[slot]
@@ -219,16 +251,34 @@ pub inline fn OrderQueue.take_next<n>(edit self, serve: fn(Ticket, Order)) -> Ba
     })
   }
 
+  proof ledgers.taking_keeps_it_valid(before, entry.id)
+  spec after = before.without_batch(entry.id)
   var index: RecordIndex<n> = @batches.anchors[entry.id].first_order
   @batches.remove(slot, 0)
   @portion_count -= batch.portions
 
   loop {
+    invariant before.is_in(index, entry.id)
+    invariant are_counted(@records, @spare_records, @order_count)
+    invariant every at in 0..n + 1 {
+      is_served =
+        before.is_in(at, entry.id) and before.orders[at].number < before.orders[index].number
+      @records[at] == Record {
+        ..(old @records)[at],
+        number: if is_served { 0 } else { (old @records)[at].number },
+      }
+    }
+
+    decreases @order_count
+
+    proof ledgers.the_chain_covers_a_batch(before, entry.id, index)
     record = @records[index]
-    @release(index)
+    release(edit @records, edit @spare_records, edit @order_count, index)
     serve(Ticket { number: record.number, index, batch: entry.id }, record.order_of(entry.item))
     if index == entry.last_order {
       @records[record.next].previous = 0
+      @kept = proof_only(after.orders)
+      prove @ledger() == after
       return batch
     }
 
@@ -244,8 +294,13 @@ pub fn OrderQueue.peek<n>(self) -> Batch? {
 
 // Calls `visit` with each waiting batch, from the front of the queue to the back.
 pub fn OrderQueue.each_batch<n>(self, visit: fn(Batch)) {
+  proof the_front_is_first(@batches)
   var slot: Slot<n> = @batches.front()
   while slot != @batches.ends() {
+    invariant slot == n + 1 or @batches.holds_a_batch(slot)
+    decreases @batches.places_left(slot)
+
+    proof the_line_leads_on(@batches, slot)
     visit(@batch_at(slot))
     slot = @batches.slots[slot].behind
   }
@@ -265,10 +320,19 @@ fn OrderQueue.batch_at<n>(self, slot: Slot<n>) -> Batch {
 }
 
 // Frees the record of an order that has left its batch.
-inline fn OrderQueue.release<n>(edit self, index: RecordIndex<n>) {
-  @records[index].number = 0
-  @order_count -= 1
-  @spare_records[@order_count] = index
+inline fn release<n>(
+  edit records: [Record<n>; n + 1],
+  edit spares: [Spare<n>; n],
+  edit count: Count<n>,
+  index: RecordIndex<n>,
+) {
+  proved require are_counted(records, spares, count), index > 0, records[index].number != 0
+  claim are_counted(records, spares, count) and count == old count - 1
+  claim records == (old records).with_item_at(index, Record { ..(old records)[index], number: 0 })
+
+  records[index].number = 0
+  count -= 1
+  spares[count] = index
 }
 
 fn Record.order_of<n>(self, item: Item) -> Order {

@@ -64,7 +64,13 @@ test "a refusal says why, and changes nothing" {
   }) fails :larger_than_batch
 
   expect queue.add(Order { item: har_gow }) fails :queue_full
-  expect queue == before
+  expect queue.records == before.records and queue.spare_records == before.spare_records
+  expect queue.batches.slots == before.batches.slots
+    and queue.batches.anchors == before.batches.anchors
+  expect queue.batches.spare_ids == before.batches.spare_ids
+    and queue.batches.hasher == before.batches.hasher
+  expect queue.batch_count() == 1 and queue.order_count == 1 and queue.portion_count == 1
+  expect queue.lookahead == before.lookahead and queue.last_number == 1 and queue.capacity == 6
 }
 
 test "the largest capacity doesn't overflow" {

@@ -11,3 +11,17 @@ pub inline fn spare_at<n>(stack: [Spare<n>; n], at: Int) -> Spare<n> {
 
   if stack[at] == 0 { u32(at + 1) } else { stack[at] }
 }
+
+pub spec fn number_at<n>(stack: [Spare<n>; n], at: Int) -> Int {
+  require 0 <= at < n
+
+  if stack[at] == 0 { at + 1 } else { stack[at] }
+}
+
+pub spec fn has_no_repeats<n>(stack: [Spare<n>; n], top: Int) -> Bool {
+  require top >= 0
+
+  every j in top..n {
+    every i in top..j { number_at(stack, i) != number_at(stack, j) }
+  }
+}

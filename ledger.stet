@@ -1,0 +1,415 @@
+// The waiting orders and their batches, as proofs see them, and what each call does to them. None
+// of this is compiled, and it's proved once for every size.
+
+import ./line { Held, is_first, is_just_before, is_live, is_newest_for, live_count }
+
+// The part of an order's record that decides where it goes.
+pub spec data Kept {
+  number: Int = 0,
+  portions: Int = 0,
+  batch: Int = 0,
+  previous: Int = 0,
+  next: Int = 0,
+}
+
+pub spec data Ledger { orders: List<Kept>, batches: List<Held>, capacity: Int, last_number: Int }
+
+pub spec fn Ledger.has(self, index: Int) -> Bool {
+  0 < index < @orders.size and @orders[index].number != 0
+}
+
+pub spec fn Ledger.is_in(self, index: Int, id: Int) -> Bool {
+  @has(index) and @orders[index].batch == id
+}
+
+pub spec fn Ledger.batch_of(self, index: Int) -> Held {
+  if 0 <= index < @orders.size and 0 <= @orders[index].batch < @batches.size {
+    @batches[@orders[index].batch]
+  } else {
+    Held {}
+  }
+}
+
+pub spec fn portions_in(orders: [Kept], id: Int) -> Int {
+  orders.sum(order => if order.number != 0 and order.batch == id { order.portions } else { 0 })
+}
+
+pub spec fn total_portions(orders: [Kept]) -> Int {
+  orders.sum(order => if order.number != 0 { order.portions } else { 0 })
+}
+
+pub spec fn Ledger.is_valid(self) -> Bool {
+  opaque
+
+  claim if result { @is_filed() }
+
+  @is_filed() and @is_chained() and @is_bounded() and @adds_up()
+}
+
+// Each order is in a batch and has its own number, and each batch has its own place.
+pub spec fn Ledger.is_filed(self) -> Bool {
+  @orders.size == @batches.size
+    and @orders.size > 0
+    and @last_number >= 0
+    and @orders[0].number == 0
+    and @orders[0].batch == 0
+    and @batches[0].place == 0
+    and (every at in 0..@orders.size {
+      if @has(at) {
+        1 <= @orders[at].number <= @last_number
+          and 1 <= @orders[at].portions <= @capacity
+          and is_live(@batches, @orders[at].batch)
+      }
+    })
+    and (every a in 0..@orders.size {
+      every b in 0..@orders.size {
+        if @has(a) and @has(b) and a != b { @orders[a].number != @orders[b].number }
+      }
+    })
+    and every a in 0..@batches.size {
+      every b in 0..@batches.size {
+        if is_live(@batches, a) and is_live(@batches, b) and a != b {
+          @batches[a].place != @batches[b].place
+        }
+      }
+    }
+}
+
+spec fn Ledger.is_before(self, a: Int, b: Int) -> Bool {
+  @has(a)
+    and @has(b)
+    and @batch_of(a).item == @batch_of(b).item
+    and @orders[a].number < @orders[b].number
+}
+
+// An item's orders are linked oldest first, skipping none, and their batches are in that order too.
+spec fn Ledger.is_chained(self) -> Bool {
+  (every at in 0..@orders.size {
+    if @has(at) {
+      Kept { previous, next, .. } = @orders[at]
+      (previous == 0 or (@is_before(previous, at) and @orders[previous].next == at))
+        and (next == 0 or (@is_before(at, next) and @orders[next].previous == at))
+    }
+  })
+    and every a in 0..@orders.size {
+      every b in 0..@orders.size {
+        if @is_before(a, b) {
+          @batch_of(a).place <= @batch_of(b).place
+            and @has(@orders[a].next)
+            and @orders[@orders[a].next].number <= @orders[b].number
+            and @has(@orders[b].previous)
+            and @orders[a].number <= @orders[@orders[b].previous].number
+        }
+      }
+    }
+}
+
+// Each batch knows its first and last orders, so none is empty.
+spec fn Ledger.is_bounded(self) -> Bool {
+  (every id in 0..@batches.size {
+    if is_live(@batches, id) {
+      @is_in(@batches[id].first_order, id) and @is_in(@batches[id].last_order, id)
+    }
+  })
+    and every at in 0..@orders.size {
+      if @has(at) {
+        Held { first_order, last_order, .. } = @batch_of(at)
+        @has(first_order)
+          and @has(last_order)
+          and @orders[first_order].number <= @orders[at].number <= @orders[last_order].number
+      }
+    }
+}
+
+spec fn Ledger.adds_up(self) -> Bool {
+  every id in 0..@batches.size {
+    if is_live(@batches, id) {
+      @batches[id].room >= 0 and @batches[id].room + portions_in(@orders, id) == @capacity
+    }
+  }
+}
+
+// Adding
+
+// Puts an order in the batch `id`, which becomes `batch`. It follows `previous` in its item's
+// chain.
+pub spec fn Ledger.with_order(
+  self,
+  index: Int,
+  previous: Int,
+  portions: Int,
+  id: Int,
+  batch: Held,
+) -> Ledger {
+  require 0 <= index < @orders.size, 0 <= previous < @orders.size, 0 <= id < @batches.size
+
+  Ledger {
+    orders: @orders
+      .with_item_at(previous, Kept { ..@orders[previous], next: index })
+      .with_item_at(index, Kept { number: @last_number + 1, portions, batch: id, previous }),
+    batches: @batches.with_item_at(id, batch),
+    capacity: @capacity,
+    last_number: @last_number + 1,
+  }
+}
+
+pub proof fn adding_keeps_it_valid(
+  ledger: Ledger,
+  index: Int,
+  portions: Int,
+  open: Int,
+  id: Int,
+  batch: Held,
+) {
+  spec previous = if is_live(ledger.batches, open) { ledger.batches[open].last_order } else { 0 }
+  spec after = ledger.with_order(index, previous, portions, id, batch)
+
+  require ledger.is_valid(), 0 < index < ledger.orders.size, not ledger.has(index)
+  require 1 <= portions <= ledger.capacity, 0 < id < ledger.batches.size
+  require is_newest_for(ledger.batches, open, batch.item),
+    batch.last_order == index,
+    batch.room >= 0
+  require if id == open {
+    batch
+      == Held { ..ledger.batches[id], room: ledger.batches[id].room - portions, last_order: index }
+  } else {
+    not is_live(ledger.batches, id)
+      and batch.first_order == index
+      and batch.room == ledger.capacity - portions
+      and batch.place > 0
+      and every other in ledger.batches { other.place < batch.place }
+  }
+
+  claim after.is_valid()
+  claim total_portions(after.orders) == total_portions(ledger.orders) + portions
+
+  unfold ledger.is_valid()
+  prove after.is_filed()
+  prove after.is_chained()
+  prove after.is_bounded()
+  prove if id != open { portions_in(ledger.orders, id) == 0 }
+  prove after.adds_up()
+}
+
+// There are as many ids as records, and each batch has a first order of its own.
+pub proof fn a_free_record_means_a_free_id(ledger: Ledger, index: Int) {
+  require ledger.is_valid(), 0 < index < ledger.orders.size, not ledger.has(index)
+  claim live_count(ledger.batches) < ledger.orders.size - 1
+
+  unfold ledger.is_valid()
+  if every batch in ledger.batches[1..] { batch.place > 0 } {
+    pigeonhole_in_range(ledger.batches[1..], batch => batch.first_order, 1, ledger.orders.size)
+  } else {
+    prove live_count(ledger.batches[1..]) < ledger.orders.size - 1
+  }
+}
+
+// Canceling
+
+pub spec fn Ledger.without_order(self, index: Int) -> Ledger {
+  require @has(index)
+    and 0 <= @orders[index].batch < @batches.size
+    and 0 <= @orders[index].previous < @orders.size
+    and 0 <= @orders[index].next < @orders.size
+
+  Kept { portions, batch: id, previous, next, .. } = @orders[index]
+  var orders = copy @orders
+  orders = orders.with_item_at(previous, Kept { ..orders[previous], next })
+  orders = orders.with_item_at(next, Kept { ..orders[next], previous })
+  orders = orders.with_item_at(index, Kept { ..orders[index], number: 0 })
+
+  batch = @batches[id]
+  left = Held {
+    ..batch,
+    room: batch.room + portions,
+    first_order: if batch.first_order == index { next } else { batch.first_order },
+    last_order: if batch.last_order == index { previous } else { batch.last_order },
+  }
+
+  Ledger {
+    ..self,
+    orders,
+    batches: @batches.with_item_at(id, if left.room == @capacity { Held {} } else { left }),
+  }
+}
+
+// A batch's orders add up to just one order's portions exactly when that's the only one.
+proof fn portions_cover(ledger: Ledger, index: Int) {
+  spec id = ledger.orders[index].batch
+  spec others = ledger.orders.with_item_at(index, Kept {})
+
+  require ledger.is_filed(), ledger.has(index)
+
+  claim portions_in(ledger.orders, id) >= ledger.orders[index].portions
+  claim (portions_in(ledger.orders, id) == ledger.orders[index].portions)
+    == every at in 0..ledger.orders.size { at == index or not ledger.is_in(at, id) }
+
+  prove portions_in(ledger.orders, id) == portions_in(others, id) + ledger.orders[index].portions
+  none_means_zero(others, id)
+}
+
+proof fn none_means_zero(orders: [Kept], id: Int) {
+  require every order in orders { order.number == 0 or order.portions > 0 }
+  claim portions_in(orders, id) >= 0
+  claim (portions_in(orders, id) == 0)
+    == every order in orders { order.number == 0 or order.batch != id }
+}
+
+pub proof fn canceling_keeps_it_valid(ledger: Ledger, index: Int) {
+  spec order = ledger.orders[index]
+  spec room = ledger.batch_of(index).room + order.portions
+  spec after = ledger.without_order(index)
+
+  require ledger.is_valid(), ledger.has(index)
+
+  claim is_live(ledger.batches, order.batch) and room <= ledger.capacity
+  claim order.previous != index and order.next != index
+  claim after.is_valid()
+  claim 0 <= total_portions(after.orders) == total_portions(ledger.orders) - order.portions
+  claim if room == ledger.capacity {
+    is_just_before(ledger.batches, ledger.orders[order.previous].batch, order.batch)
+  }
+
+  claim every at in 0..ledger.orders.size {
+    if at != index and ledger.is_in(at, order.batch) { room < ledger.capacity }
+  }
+
+  unfold ledger.is_valid()
+  portions_cover(ledger, index)
+  spec batch = ledger.batch_of(index)
+  prove index == batch.first_order
+    or (ledger.is_before(batch.first_order, index) and ledger.is_in(order.previous, order.batch))
+  prove index == batch.last_order
+    or (ledger.is_before(index, batch.last_order) and ledger.is_in(order.next, order.batch))
+  prove every other in 0..ledger.batches.size {
+    if is_live(ledger.batches, other)
+        and ledger.batches[other].item == batch.item
+        and ledger.batches[other].place < batch.place {
+      ledger.is_before(ledger.batches[other].first_order, index)
+    }
+  }
+
+  prove (room == ledger.capacity)
+    == (ledger.batch_of(index).first_order == ledger.batch_of(index).last_order)
+  prove after.is_filed()
+  prove after.is_chained()
+  prove after.is_bounded()
+  prove after.adds_up()
+}
+
+// Taking
+
+pub spec fn Ledger.without_batch(self, id: Int) -> Ledger {
+  require 0 <= id < @batches.size
+    and 0 <= @batches[id].last_order < @orders.size
+    and 0 <= @orders[@batches[id].last_order].next < @orders.size
+
+  next = @orders[@batches[id].last_order].next
+  orders = @orders.map(order => cleared(order, id))
+  Ledger {
+    ..self,
+    orders: orders.with_item_at(next, Kept { ..orders[next], previous: 0 }),
+    batches: @batches.with_item_at(id, Held {}),
+  }
+}
+
+spec fn cleared(order: Kept, id: Int) -> Kept {
+  Kept { ..order, number: if order.batch == id { 0 } else { order.number } }
+}
+
+proof fn clearing_adds_up(orders: [Kept], id: Int, other: Int) {
+  spec after = orders.map(order => cleared(order, id))
+  claim total_portions(after) == total_portions(orders) - portions_in(orders, id)
+  claim other == id or portions_in(after, other) == portions_in(orders, other)
+}
+
+pub proof fn taking_keeps_it_valid(ledger: Ledger, id: Int) {
+  spec after = ledger.without_batch(id)
+  spec portions = ledger.capacity - ledger.batches[id].room
+
+  require ledger.is_valid(), is_first(ledger.batches, id)
+
+  claim after.is_valid()
+  claim 0 <= total_portions(after.orders) == total_portions(ledger.orders) - portions
+  claim ledger.is_in(ledger.batches[id].first_order, id)
+    and ledger.is_in(ledger.batches[id].last_order, id)
+  claim every at in 0..ledger.orders.size {
+    if ledger.is_in(at, id) {
+      ledger.orders[ledger.batches[id].first_order].number
+        <= ledger.orders[at].number
+        <= ledger.orders[ledger.batches[id].last_order].number
+    }
+  }
+
+  unfold ledger.is_valid()
+  clearing_adds_up(ledger.orders, id, id)
+  prove every at in 0..ledger.orders.size {
+    after.has(at) == (ledger.has(at) and ledger.orders[at].batch != id)
+      and if after.has(at) {
+        after.batch_of(at) == ledger.batch_of(at)
+          and after.orders[at].number == ledger.orders[at].number
+          and after.orders[at].next == ledger.orders[at].next
+      }
+  }
+
+  prove every at in 0..ledger.orders.size {
+    if after.has(at) and ledger.is_in(ledger.orders[at].previous, id) {
+      ledger.orders[at].previous == ledger.batches[id].last_order
+    }
+  }
+
+  prove after.is_filed()
+  prove after.is_chained()
+  prove after.is_bounded()
+  prove every other in 0..ledger.batches.size {
+    other == id or portions_in(after.orders, other) == portions_in(ledger.orders, other)
+  } by {
+    clearing_adds_up(ledger.orders, id, other)
+  }
+
+  prove after.adds_up()
+}
+
+// Following the links from a batch's first order reaches each of the others in turn.
+pub proof fn the_chain_covers_a_batch(ledger: Ledger, id: Int, index: Int) {
+  spec next = ledger.orders[index].next
+
+  require ledger.is_valid(), ledger.is_in(index, id)
+
+  claim if index != ledger.batch_of(index).last_order {
+    ledger.is_in(next, id)
+      and ledger.orders[index].number < ledger.orders[next].number
+      and every at in 0..ledger.orders.size {
+        if ledger.is_in(at, id) and ledger.orders[at].number > ledger.orders[index].number {
+          ledger.orders[at].number >= ledger.orders[next].number
+        }
+      }
+  }
+
+  unfold ledger.is_valid()
+}
+
+pub spec fn blank_orders(n: Int) -> [Kept] {
+  opaque
+
+  claim n < 0 or result.size == n + 1
+  claim every order in result { order == Kept {} }
+
+  range_list(0, n + 1).map(_ => Kept {})
+}
+
+pub proof fn an_empty_one_is_valid(ledger: Ledger) {
+  require ledger.orders.size == ledger.batches.size > 0, ledger.last_number == 0
+  require every order in ledger.orders { order == Kept {} }
+  require every batch in ledger.batches { batch.place == 0 }
+  claim ledger.is_valid() and total_portions(ledger.orders) == 0
+
+  unfold ledger.is_valid()
+}
+
+pub proof fn the_total_is_bounded(ledger: Ledger) {
+  require ledger.is_valid(), ledger.capacity < 1 << 32
+  claim total_portions(ledger.orders) <= ledger.orders.size * (1 << 32)
+
+  unfold ledger.is_valid()
+}

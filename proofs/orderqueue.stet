@@ -1,0 +1,44 @@
+// What's true of the queue between calls, in terms of its ledger.
+
+part of orderqueue
+
+spec fn OrderQueue.ledger<n>(self) -> Ledger {
+  Ledger {
+    orders: @kept,
+    batches: @batches.model.batches,
+    capacity: @capacity,
+    last_number: @last_number,
+  }
+}
+
+spec fn Record.kept<n>(self) -> Kept {
+  Kept { number: @number, portions: @portions, batch: @batch, previous: @previous, next: @next }
+}
+
+spec fn are_kept<n>(records: [Record<n>; n + 1], kept: [Kept]) -> Bool {
+  kept.size == n + 1 and every at in 0..n + 1 { kept[at] == records[at].kept() }
+}
+
+// Each record is either counted as in use, or is on the stack of spares just once.
+spec fn are_counted<n>(records: [Record<n>; n + 1], spares: [Spare<n>; n], count: Int) -> Bool {
+  count == records.count(record => record.number != 0)
+    and has_no_repeats(spares, count)
+    and every at in count..n { records[number_at(spares, at)].number == 0 }
+}
+
+proof fn a_blank_queue_is_valid<n>(capacity: Capacity, hasher: items.Hasher) {
+  spec table = BatchTable<n> { hasher }
+  spec records = [Record<n> {}; n + 1]
+  spec blank = Ledger {
+    orders: blank_orders(n),
+    batches: table.model.batches,
+    capacity,
+    last_number: 0,
+  }
+
+  claim table.is_valid() and blank.is_valid() and total_portions(blank.orders) == 0
+  claim are_kept(records, blank.orders) and are_counted(records, [0; n], 0)
+
+  a_blank_table_is_valid(table)
+  ledgers.an_empty_one_is_valid(blank)
+}
