@@ -413,3 +413,32 @@ pub proof fn the_total_is_bounded(ledger: Ledger) {
 
   unfold ledger.is_valid()
 }
+
+// The portions of all the waiting orders whose batch has this place.
+pub spec fn Ledger.portions_at(self, place: Int) -> Int {
+  opaque
+
+  @orders.sum(order => if order.number != 0 and place_in(@batches, order.batch) == place {
+    order.portions
+  } else {
+    0
+  })
+}
+
+spec fn place_in(batches: [Held], id: Int) -> Int {
+  if is_live(batches, id) { batches[id].place } else { 0 }
+}
+
+pub proof fn a_batch_holds_its_orders(ledger: Ledger, id: Int) {
+  spec batch = ledger.batches[id]
+
+  require ledger.is_valid(), is_live(ledger.batches, id)
+
+  claim 1 <= ledger.portions_at(batch.place) == ledger.capacity - batch.room and batch.room >= 0
+  claim ledger.is_in(batch.first_order, id) and ledger.is_in(batch.last_order, id)
+
+  unfold ledger.is_valid()
+  unfold ledger.portions_at(batch.place)
+  portions_cover(ledger, batch.first_order)
+  prove ledger.portions_at(batch.place) == portions_in(ledger.orders, id)
+}

@@ -5,7 +5,7 @@
 
 pub module
 
-part proofs/orderqueue
+part rules, proofs/orderqueue
 
 import ./batch_table {
   Anchor, BatchId, BatchTable, Entry, RecordIndex, Slot, a_blank_table_is_valid,
@@ -13,7 +13,7 @@ import ./batch_table {
 }
 import ./item as items
 import ./ledger as ledgers { Kept, Ledger, blank_orders, total_portions }
-import ./line { Line }
+import ./line { Line, is_newest_for }
 import ./lookahead { Lookahead, cached_orders, reach }
 import ./spares { Spare, has_no_repeats, number_at, spare_at }
 
@@ -86,10 +86,18 @@ pub type OrderQueue<n> {
   claim are_kept(@records, @kept) and are_counted(@records, @spare_records, @order_count)
   claim @ledger().is_valid() and @portion_count == total_portions(@kept)
 
+  // A ticket's number is never used again.
+  claim every pub method {
+    @capacity == old @capacity and every ticket: Ticket {
+      if (old self).has_issued(ticket) { @has_issued(ticket) }
+    }
+  }
+
 // Makes an empty queue. The seed changes where items are stored, and never the results. If
 // strangers choose the items' numbers, pass a random one, so that they can't plan collisions.
 pub fn OrderQueue.new<n>(capacity: Capacity, seed: u64 = 0) -> OrderQueue<n> {
   require n > 0
+  claim result.capacity == capacity and result.order_count == 0 and result.portion_count == 0
 
   hasher = items.Hasher(seed)
   proof a_blank_queue_is_valid<n>(capacity, hasher)
@@ -99,6 +107,7 @@ pub fn OrderQueue.new<n>(capacity: Capacity, seed: u64 = 0) -> OrderQueue<n> {
 // Like `new`, but for a queue that's too large for the stack. This is its only allocation.
 pub fn OrderQueue.boxed<n>(capacity: Capacity, seed: u64 = 0) -> Box<OrderQueue<n>> {
   require n > 0
+  claim result.capacity == capacity and result.order_count == 0 and result.portion_count == 0
 
   // Written this way, even a development build makes the queue in place. Calling `new`, leaving
   // a field to its default, making a blank inside its array or putting an array before the numbers
@@ -139,6 +148,32 @@ pub inline fn OrderQueue.add<n>(edit self, order: Order) -> Ticket fails Refusal
   claim never allocates
   claim succeeds == (1 <= order.portions <= @capacity and old @order_count < n)
   claim if fails { identical(self, old self) }
+
+  // The order now waits under a new ticket, and no other order changes or moves.
+  claim if succeeds {
+    @order_for(result) == order
+      and @has_issued(result)
+      and not (old self).has_issued(result)
+      and @order_count == old @order_count + 1
+      and @portion_count == old @portion_count + order.portions
+  }
+
+  claim if succeeds {
+    every other: Ticket {
+      other.number == result.number or @leaves_alone(old self, other)
+    }
+  }
+
+  // It joins its item's newest batch if it fits there, and otherwise goes behind every other order.
+  claim if succeeds {
+    every other: Ticket {
+      if (old self).can_join(other, order) { @place_of(result) == (old self).place_of(other) }
+    }
+  }
+
+  claim if succeeds and not any other: Ticket { (old self).can_join(other, order) } {
+    every other: Ticket { @place_of(result) > (old self).place_of(other) }
+  }
 
   if order.portions < 1 { fail :no_portions }
   if order.portions > @capacity { fail :larger_than_batch }
@@ -189,6 +224,7 @@ pub inline fn OrderQueue.add<n>(edit self, order: Order) -> Ticket fails Refusal
   proof ledgers.adding_keeps_it_valid(before, index, portions, open.id, batch, held)
   @kept = proof_only(after.orders)
   prove @ledger() == after
+  proof joining_is_fair(old self, order, open.id)
   Ticket { number, index, batch }
 }
 
@@ -200,6 +236,16 @@ pub inline fn OrderQueue.cancel<n>(edit self, ticket: Ticket) -> Order? {
   claim (result is not none) == (old self).is_waiting(ticket)
   claim if result is none { identical(self, old self) }
   claim not @is_waiting(ticket)
+
+  // It returns the order that was added, and no other order changes or moves.
+  claim result == (old self).order_for(ticket)
+  claim every other: Ticket {
+    other.number == ticket.number or @leaves_alone(old self, other)
+  }
+
+  claim if result is some(order) {
+    @order_count == old @order_count - 1 and @portion_count == old @portion_count - order.portions
+  }
 
   if n > cached_orders and ticket.batch <= n {
     @records.prefetch(ticket.index)
@@ -238,6 +284,37 @@ pub inline fn OrderQueue.cancel<n>(edit self, ticket: Ticket) -> Order? {
 // It calls `serve` with each of the batch's orders, oldest first.
 pub inline fn OrderQueue.take_next<n>(edit self, serve: fn(Ticket, Order)) -> Batch? {
   require n > 0
+  spec front = (old self).front_place()
+  claim result == (old self).peek()
+  claim if result is some(batch) {
+    @portion_count == old @portion_count - batch.portions
+  } else {
+    identical(self, old self)
+  }
+
+  // The orders of the front batch leave, and no other order changes or moves.
+  claim every ticket: Ticket {
+    if (old self).place_of(ticket) == front {
+      not @is_waiting(ticket)
+    } else {
+      @leaves_alone(old self, ticket)
+    }
+  }
+
+  // Each of those is served just once, as it was ordered, and nothing else is.
+  claim before hand_over(ticket, order, _) {
+    (old self).order_for(ticket) == order and (old self).place_of(ticket) == front
+  } except [serve]
+
+  claim before hand_over(ticket, _, _) {
+    every hand_over(earlier, _, _) returned _ { earlier.number < ticket.number }
+  } except [serve]
+
+  claim every ticket: Ticket {
+    if (old self).is_waiting(ticket) and (old self).place_of(ticket) == front {
+      any hand_over(served, _, _) returned _ { served.number == ticket.number }
+    }
+  }
 
   spec before = @ledger()
   proof the_front_is_first(@batches)
@@ -269,12 +346,23 @@ pub inline fn OrderQueue.take_next<n>(edit self, serve: fn(Ticket, Order)) -> Ba
       }
     }
 
+    invariant every hand_over(earlier, _, _) returned _ {
+      earlier.number < before.orders[index].number
+    }
+
+    invariant every at in 0..n + 1 {
+      if before.is_in(at, entry.id) and before.orders[at].number < before.orders[index].number {
+        any hand_over(served, _, _) returned _ { served.number == before.orders[at].number }
+      }
+    }
+
     decreases @order_count
 
     proof ledgers.the_chain_covers_a_batch(before, entry.id, index)
     record = @records[index]
     release(edit @records, edit @spare_records, edit @order_count, index)
-    serve(Ticket { number: record.number, index, batch: entry.id }, record.order_of(entry.item))
+    ticket = Ticket { number: record.number, index, batch: entry.id }
+    hand_over(ticket, record.order_of(entry.item), serve)
     if index == entry.last_order {
       @records[record.next].previous = 0
       @kept = proof_only(after.orders)
@@ -288,6 +376,24 @@ pub inline fn OrderQueue.take_next<n>(edit self, serve: fn(Ticket, Order)) -> Ba
 
 // Returns the batch that `take_next` would, and leaves it waiting.
 pub fn OrderQueue.peek<n>(self) -> Batch? {
+  claim (result is none) == (@order_count == 0)
+  claim every ticket: Ticket {
+    if @order_for(ticket) is some(order) {
+      result is some(batch)
+        and @front_place() <= @place_of(ticket)
+        and if @place_of(ticket) == @front_place() { order.item == batch.item }
+    }
+  }
+
+  claim if result is some(batch) {
+    batch.portions == @portions_at(@front_place()) and 1 <= batch.portions <= @capacity
+  }
+
+  proof the_front_is_first(@batches)
+  proof if @batches.front() != n + 1 {
+    ledgers.a_batch_holds_its_orders(@ledger(), @batches.slots[@batches.front()].id)
+  }
+
   slot = @batches.front()
   if slot == @batches.ends() { none } else { @batch_at(slot) }
 }
@@ -309,6 +415,7 @@ pub fn OrderQueue.each_batch<n>(self, visit: fn(Batch)) {
 // Whether a ticket's order has yet to be served or canceled.
 pub fn OrderQueue.is_waiting<n>(self, ticket: Ticket) -> Bool {
   claim never allocates
+  claim result == (@order_for(ticket) is not none)
 
   @records.get(ticket.index) is some(record) and record.number == ticket.number
 }
@@ -318,6 +425,9 @@ pub fn OrderQueue.batch_count<n>(self) -> Size { @batches.size }
 fn OrderQueue.batch_at<n>(self, slot: Slot<n>) -> Batch {
   Batch { item: @batches.slots[slot].item, portions: @capacity - @batches.slots[slot].room }
 }
+
+// A claim can't name the calls of a closure, so `take_next` makes them all through this.
+inline fn hand_over(ticket: Ticket, order: Order, serve: fn(Ticket, Order)) { serve(ticket, order) }
 
 // Frees the record of an order that has left its batch.
 inline fn release<n>(

@@ -42,3 +42,31 @@ proof fn a_blank_queue_is_valid<n>(capacity: Capacity, hasher: items.Hasher) {
   a_blank_table_is_valid(table)
   ledgers.an_empty_one_is_valid(blank)
 }
+
+// The batch that `add` finds in the table is the one that `can_join` is about.
+proof fn joining_is_fair<n>(queue: OrderQueue<n>, order: Order, open: BatchId<n>) {
+  spec batch = queue.batches.model.batches[open]
+  spec fits = open != 0 and order.portions <= batch.room
+
+  require is_newest_for(queue.batches.model.batches, open, order.item)
+
+  claim every ticket: Ticket {
+    if queue.can_join(ticket, order) { fits and queue.place_of(ticket) == batch.place }
+  }
+
+  claim if fits {
+    any ticket: Ticket { queue.can_join(ticket, order) }
+  }
+
+  if open != 0 {
+    ledgers.a_batch_holds_its_orders(queue.ledger(), open)
+    last = Ticket {
+      number: queue.records[batch.last_order].number,
+      index: u32(batch.last_order),
+      batch: open,
+    }
+
+    prove queue.order_for(last)?.item == order.item and queue.place_of(last) == batch.place
+    prove queue.can_join(last, order) == fits
+  }
+}
