@@ -20,7 +20,7 @@ import ./line {
   Held, Line, filling_keeps_order, is_first, is_newest_for, is_just_before, live_count,
   the_links_agree_with_places, removing_keeps_order, starting_keeps_order,
 }
-import ./spares { Spare, has_no_repeats, number_at, spare_at }
+import ./spares { Count, Spare, has_no_repeats, number_at, put_back, spare_at }
 
 // The hash table has two slots for each of its first `roomy` batches, and one and a half for the
 // rest. Fewer collisions speed up a small table, but a large one waits for memory either way.
@@ -54,7 +54,7 @@ pub data BatchTable<n> {
     [Entry<n> {}; (5 * n + min(n, roomy)) / 2 + 2],
   anchors: [Anchor<n>; n + 1] = [Anchor<n> {}; n + 1],
   spare_ids: [Spare<n>; n] = [0; n],  // A stack, whose top is at `size`.
-  size: Int where 0 <= it <= n = 0,
+  size: Count<n> = 0,
   hasher: Hasher,
   model: ProofOnly<Line> = proof_only(Line.empty(n)),
 }
@@ -78,8 +78,9 @@ pub inline fn BatchTable.home_of<n>(self, item: Item) -> Slot<n> {
   u32(first + @hasher.hash(item).mul_high(u64(@slots.size) - first))
 }
 
-// Returns the slot of the item's open batch, or else the empty slot where that batch would go.
-pub inline fn BatchTable.find<n>(self, item: Item) -> Slot<n> {
+// Returns the slot of the item's open batch, or else the empty slot where that batch would go. If
+// this were `inline`, a user would be told that its loop may not end.
+pub fn BatchTable.find<n>(self, item: Item) -> Slot<n> {
   proved require n > 0, @is_valid()
   claim @is_slot_for(result, item) and is_newest_for(@model.batches, @slots[result].id, item)
   claim @slots[result] == Entry<n> {} or @shows(result, @slots[result].id)
@@ -145,6 +146,11 @@ pub inline fn BatchTable.start_if<n>(
 
   open = @slots[slot]
   @move(slot, if is_wanted { open.id } else { slot })
+  prove if is_wanted {
+    every id in 1..n + 1 { not @model.has(id) or @anchors[id].slot != slot }
+  }
+
+  spec parked = self
   back = @back()
   ahead = if is_wanted { back } else { open.ahead }
   behind = if is_wanted { @ends() } else { open.behind }
@@ -167,7 +173,7 @@ pub inline fn BatchTable.start_if<n>(
 
   proof starting_keeps_order(@model, new_id, started)
   @model = proof_only(if is_wanted { @model.with_started(new_id, started) } else { @model })
-  prove @is_linked()
+  proof if is_wanted { appending_keeps_it_linked(parked, self, new_id) } else { prove @is_linked() }
   prove @is_counted()
   prove @parks_older_batches()
   prove @is_hashed(0)
@@ -230,12 +236,11 @@ pub inline fn BatchTable.remove<n>(edit self, slot: Slot<n>, older: BatchId<n>) 
   entry = @slots[slot]
   @slots[entry.ahead].behind = entry.behind
   @slots[entry.behind].ahead = entry.ahead
-  @size -= 1
-  @spare_ids[@size] = entry.id
+  put_back(edit @spare_ids, edit @size, entry.id)
 
   proof removing_keeps_order(@model, entry.id, older)
   @model = proof_only(@model.without(entry.id, older))
-  prove @is_linked()
+  proof unlinking_keeps_it_linked(old self, self, entry.id, older)
   prove @is_counted()
   prove @is_hashed(slot)
 

@@ -118,7 +118,7 @@ pub spec fn Line.next_place(self) -> Int {
 }
 
 pub spec fn Line.with_started(self, id: Int, batch: Held) -> Line {
-  require @has_ids(@batches.size - 1), 0 <= id < @batches.size, 0 <= @ahead[0] < @batches.size
+  require @has_ids(@batches.size - 1) and 0 <= id < @batches.size and 0 <= @ahead[0] < @batches.size
 
   back = @ahead[0]
   Line {
@@ -169,8 +169,10 @@ pub spec fn is_just_before(batches: [Held], older: Int, id: Int) -> Bool {
 }
 
 pub spec fn Line.without(self, id: Int, older: Int) -> Line {
-  require @has_ids(@batches.size - 1), @has(id)
-  require 0 <= @ahead[id] < @batches.size, 0 <= @behind[id] < @batches.size
+  require @has_ids(@batches.size - 1)
+    and @has(id)
+    and 0 <= @ahead[id] < @batches.size
+    and 0 <= @behind[id] < @batches.size
 
   Line {
     batches: @batches.with_item_at(id, Held {}),

@@ -5,6 +5,9 @@
 
 pub module
 
+must only panic explicitly
+must terminate
+
 part rules, proofs/orderqueue
 
 import ./batch_table {
@@ -15,13 +18,16 @@ import ./item as items
 import ./ledger as ledgers { Kept, Ledger, blank_orders, total_portions }
 import ./line { Line, is_newest_for }
 import ./lookahead { Lookahead, cached_orders, reach }
-import ./spares { Spare, has_no_repeats, number_at, spare_at }
+import ./spares { Spare, has_no_repeats, number_at, put_back, spare_at }
 
 // A dish, its variation and its dietary notes. Orders share a batch only if all three are equal.
 pub type Item = items.Item
 
 // The most portions that one batch may hold.
 pub type Capacity = Int where 1 <= it < 1 << 32
+
+// A number of orders, from 0 to n.
+pub type Count<n> = spares.Count<n>
 
 // `customer` is any number that helps you to deliver the order, such as a table's.
 pub data Order { item: Item, portions: Int = 1, customer: Int = 0 }
@@ -35,7 +41,8 @@ pub type Ticket {
   pub readonly number: Int,
   index: u32,
   batch: u32,  // With this, `cancel` can fetch the record and its batch from memory together.
-} where number >= 1
+}
+  claim @number >= 1
 
 pub Ticket is Equal
 
@@ -62,8 +69,6 @@ data Record<n> {
   previous: RecordIndex<n> = 0,
   next: RecordIndex<n> = 0,
 }
-
-type Count<n> = Int where 0 <= it <= n
 
 // Has room for n waiting orders, even if none of them merge.
 pub type OrderQueue<n> {
@@ -260,7 +265,7 @@ pub inline fn OrderQueue.cancel<n>(edit self, ticket: Ticket) -> Order? {
   @records[record.previous].next = record.next
   @records[record.next].previous = record.previous
   release(edit @records, edit @spare_records, edit @order_count, index)
-  @portion_count -= record.portions
+  deduct(edit @portion_count, record.portions)
 
   proof anchors_lead_to_batches(@batches, record.batch)
   Anchor { slot, first_order } = @batches.anchors[record.batch]
@@ -332,7 +337,7 @@ pub inline fn OrderQueue.take_next<n>(edit self, serve: fn(Ticket, Order)) -> Ba
   spec after = before.without_batch(entry.id)
   var index: RecordIndex<n> = @batches.anchors[entry.id].first_order
   @batches.remove(slot, 0)
-  @portion_count -= batch.portions
+  deduct(edit @portion_count, batch.portions)
 
   loop {
     invariant before.is_in(index, entry.id)
@@ -441,8 +446,16 @@ inline fn release<n>(
   claim records == (old records).with_item_at(index, Record { ..(old records)[index], number: 0 })
 
   records[index].number = 0
-  count -= 1
-  spares[count] = index
+  put_back(edit spares, edit count, index)
+}
+
+// This keeps a guard out of `take_next`. There, claims can't show that one never fails, since each
+// caller's closure makes a new instance of it. So this mustn't be `inline`.
+fn deduct(edit total: Size, portions: Int) {
+  proved require 0 <= portions <= total
+  claim total == old total - portions
+
+  total -= portions
 }
 
 fn Record.order_of<n>(self, item: Item) -> Order {

@@ -1,4 +1,4 @@
-// This file is only here for its claim. Users of the package can't import it.
+// This file is only here for its proofs. Users of the package can't import it.
 
 import ./lookahead { cached_orders }
 import ./orderqueue { Order, OrderQueue }
@@ -11,7 +11,7 @@ const large = cached_orders + 1
 pub fn use_both_sizes(first: Order, second: Order) -> Int {
   claim never allocates
 
-  use_every_call<8>(first, second) + use_every_call<large>(first, second)
+  use_every_call<8>(first, second) +% use_every_call<large>(first, second)
 }
 
 fn use_every_call<n>(first: Order, second: Order) -> Int {
@@ -20,7 +20,7 @@ fn use_every_call<n>(first: Order, second: Order) -> Int {
   _ = queue.add(second)
   _ = queue.cancel(ticket)
   _ = queue.peek()
-  queue.each_batch(batch => { portions += batch.portions })
-  _ = queue.take_next((_, order) => { portions += order.portions })
+  queue.each_batch(batch => { portions +%= batch.portions })
+  _ = queue.take_next((_, order) => { portions +%= order.portions })
   portions
 }

@@ -193,3 +193,52 @@ pub proof fn a_blank_table_is_valid<n>(table: BatchTable<n>) {
 
   unfold table.is_valid()
 }
+
+// A new batch goes in a slot that no other has, and the back of the line and its ends now lead
+// there.
+proof fn appending_keeps_it_linked<n>(before: BatchTable<n>, after: BatchTable<n>, id: BatchId<n>) {
+  spec slot = after.anchors[id].slot
+
+  require before.is_linked(), id > 0, not before.model.has(id), slot >= n + 2
+  require every other in 1..n + 1 {
+    not before.model.has(other) or before.anchors[other].slot != slot
+  }
+
+  require after.model.has_ids(n),
+    identical(after.model, before.model.with_started(id, after.model.batches[id])),
+    after.model.is_valid()
+  require after.anchors == before.anchors, after.stores(id)
+  require every at in 1..after.slots.size {
+    at == slot
+      or after.slots[at] == Entry {
+        ..before.slots[at],
+        ahead: if at == n + 1 { slot } else { before.slots[at].ahead },
+        behind: if at == before.back() { slot } else { before.slots[at].behind },
+      }
+  }
+
+  claim after.is_linked()
+}
+
+// A batch's two neighbors now lead to each other.
+proof fn unlinking_keeps_it_linked<n>(
+  before: BatchTable<n>,
+  after: BatchTable<n>,
+  id: BatchId<n>,
+  older: Int,
+) {
+  spec entry = before.slots[before.anchors[id].slot]
+
+  require before.is_linked(), before.model.has(id)
+  require identical(after.model, before.model.without(id, older)), after.model.is_valid()
+  require after.anchors == before.anchors
+  require every at in 1..after.slots.size {
+    after.slots[at] == Entry {
+      ..before.slots[at],
+      ahead: if at == entry.behind { entry.ahead } else { before.slots[at].ahead },
+      behind: if at == entry.ahead { entry.behind } else { before.slots[at].behind },
+    }
+  }
+
+  claim after.is_linked()
+}
