@@ -173,7 +173,13 @@ pub inline fn BatchTable.start_if<n>(
 
   proof starting_keeps_order(@model, new_id, started)
   @model = proof_only(if is_wanted { @model.with_started(new_id, started) } else { @model })
-  proof if is_wanted { appending_keeps_it_linked(parked, self, new_id) } else { prove @is_linked() }
+  proof if is_wanted {
+    appending_keeps_it_linked(parked, self, new_id)
+  } else {
+    prove @slots == parked.slots
+    prove identical(self, parked)
+  }
+
   prove @is_counted()
   prove @parks_older_batches()
   prove @is_hashed(0)

@@ -129,6 +129,16 @@ spec fn Ledger.adds_up(self) -> Bool {
   }
 }
 
+// Whether each order that's in both ledgers has the same item and place in each.
+pub spec fn Ledger.moves_nothing_from(self, before: Ledger) -> Bool {
+  every at in 0..@orders.size {
+    if @has(at) and before.has(at) {
+      @batch_of(at).item == before.batch_of(at).item
+        and @batch_of(at).place == before.batch_of(at).place
+    }
+  }
+}
+
 // Adding
 
 // Puts an order in the batch `id`, which becomes `batch`. It follows `previous` in its item's
@@ -180,7 +190,7 @@ pub proof fn adding_keeps_it_valid(
       and every other in ledger.batches { other.place < batch.place }
   }
 
-  claim after.is_valid()
+  claim after.is_valid() and after.moves_nothing_from(ledger)
   claim total_portions(after.orders) == total_portions(ledger.orders) + portions
 
   unfold ledger.is_valid()
@@ -264,7 +274,7 @@ pub proof fn canceling_keeps_it_valid(ledger: Ledger, index: Int) {
 
   claim is_live(ledger.batches, order.batch) and room <= ledger.capacity
   claim order.previous != index and order.next != index
-  claim after.is_valid()
+  claim after.is_valid() and after.moves_nothing_from(ledger)
   claim 0 <= total_portions(after.orders) == total_portions(ledger.orders) - order.portions
   claim if room == ledger.capacity {
     is_just_before(ledger.batches, ledger.orders[order.previous].batch, order.batch)
@@ -329,7 +339,7 @@ pub proof fn taking_keeps_it_valid(ledger: Ledger, id: Int) {
 
   require ledger.is_valid(), is_first(ledger.batches, id)
 
-  claim after.is_valid()
+  claim after.is_valid() and after.moves_nothing_from(ledger)
   claim 0 <= total_portions(after.orders) == total_portions(ledger.orders) - portions
   claim ledger.is_in(ledger.batches[id].first_order, id)
     and ledger.is_in(ledger.batches[id].last_order, id)

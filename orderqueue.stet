@@ -245,7 +245,11 @@ pub inline fn OrderQueue.cancel<n>(edit self, ticket: Ticket) -> Order? {
   // It returns the order that was added, and no other order changes or moves.
   claim result == (old self).order_for(ticket)
   claim every other: Ticket {
-    other.number == ticket.number or @leaves_alone(old self, other)
+    if result is not none and other.number == ticket.number {
+      not @is_waiting(other)
+    } else {
+      @leaves_alone(old self, other)
+    }
   }
 
   claim if result is some(order) {
@@ -282,6 +286,7 @@ pub inline fn OrderQueue.cancel<n>(edit self, ticket: Ticket) -> Order? {
 
   @kept = proof_only(before.without_order(index).orders)
   prove @ledger() == before.without_order(index)
+  prove every at in 0..n + 1 { @records[at].number != ticket.number }
   record.order_of(entry.item)
 }
 

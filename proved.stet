@@ -1,26 +1,100 @@
 // This file is only here for its proofs. Users of the package can't import it.
 
 import ./lookahead { cached_orders }
-import ./orderqueue { Order, OrderQueue }
+import ./orderqueue { Capacity, Order, OrderQueue, Ticket }
+
+pub type Step = add(Order) | cancel(Ticket) | take_next | look
 
 const large = cached_orders + 1
 
-// A claim on `take_next` or `each_batch` would cover its caller's closure too, and stop that from
-// printing or filling a list. So it's made here, about a queue's whole life. A large queue has
-// code of its own.
-pub fn use_both_sizes(first: Order, second: Order) -> Int {
-  claim never allocates
-
-  use_every_call<8>(first, second) +% use_every_call<large>(first, second)
+// Stet proves generic code for each size that's used, and not for all sizes at once. These are the
+// smallest, the README's example, those on each side of where the code changes, and one near the
+// largest. To prove another, add a line for it, and run `stet prove proved.stet`.
+pub fn use_each_size(capacity: Capacity, seed: u64, steps: [Step]) {
+  use_size<1>(capacity, seed, steps)
+  use_size<64>(capacity, seed, steps)
+  use_size<cached_orders>(capacity, seed, steps)
+  use_size<large>(capacity, seed, steps)
+  use_size<8_000_000>(capacity, seed, steps)
 }
 
-fn use_every_call<n>(first: Order, second: Order) -> Int {
-  var queue = OrderQueue<n>.new(6), portions = 0
-  ticket = queue.add(first)
-  _ = queue.add(second)
-  _ = queue.cancel(ticket)
+fn use_size<n>(capacity: Capacity, seed: u64, steps: [Step]) {
+  var queue = OrderQueue<n>.boxed(capacity, seed)
+  _ = take_steps(edit queue.value, steps)
+  if n <= large { _ = make_on_the_stack<n>(capacity, seed) }
+}
+
+fn make_on_the_stack<n>(capacity: Capacity, seed: u64) -> Int {
+  claim never allocates
+
+  OrderQueue<n>.new(capacity, seed).order_count
+}
+
+// What holds over a queue's whole life, from any state and for any calls.
+fn take_steps<n>(edit queue: OrderQueue<n>, steps: [Step]) -> ProofOnly<Bool> {
+  // A claim on `take_next` or `each_batch` would cover its caller's closure too, and stop that from
+  // printing or filling a list. So it's made here.
+  claim never allocates
+
+  // Every portion that was ordered has been served or canceled, or is still waiting.
+  claim result
+
+  // An order is the same, and in the same place, for as long as it waits. Once it has left, it
+  // never comes back.
+  claim orders_stay_or_leave(old queue, queue)
+
+  spec var ordered: Int = queue.portion_count
+  spec var gone = 0
+  for step in steps {
+    invariant ordered == gone + queue.portion_count and orders_stay_or_leave(old queue, queue)
+
+    moved = take_step(edit queue, step)
+    spec ordered += moved.ordered
+    spec gone += moved.served + moved.canceled
+  }
+
+  proof_only(ordered == gone + queue.portion_count)
+}
+
+spec fn orders_stay_or_leave<n>(before: OrderQueue<n>, after: OrderQueue<n>) -> Bool {
+  every ticket: Ticket {
+    if before.has_issued(ticket) {
+      after.has_issued(ticket)
+        and (after.order_for(ticket) is none or after.leaves_alone(before, ticket))
+    }
+  }
+}
+
+data Portions { ordered: Int = 0, served: Int = 0, canceled: Int = 0 }
+
+fn take_step<n>(edit queue: OrderQueue<n>, step: Step) -> Portions {
+  claim queue.portion_count
+    == old queue.portion_count + result.ordered - result.served - result.canceled
+  claim orders_stay_or_leave(old queue, queue)
+
+  match step {
+    :add(order) => {
+      _ = queue.add(order) catch _ { return Portions {} }
+      Portions { ordered: order.portions }
+    }
+    :cancel(chosen) => Portions { canceled: queue.cancel(chosen)?.portions else 0 }
+    :take_next => Portions { served: queue.take_next((_, _) => {})?.portions else 0 }
+    :look => {
+      look_at(queue)
+      Portions {}
+    }
+  }
+}
+
+fn look_at<n>(queue: OrderQueue<n>) {
   _ = queue.peek()
-  queue.each_batch(batch => { portions +%= batch.portions })
-  _ = queue.take_next((_, order) => { portions +%= order.portions })
-  portions
+  _ = queue.batch_count()
+  queue.each_batch(_ => {})
+
+  // The rules in rules.stet are only proved at a size where they're used.
+  proof {
+    orderqueue.batches_are_not_mixed(queue)
+    orderqueue.batches_are_not_overfull(queue)
+    orderqueue.nobody_is_overtaken(queue)
+  }
 }

@@ -51,24 +51,36 @@ spec fn OrderQueue.has_record_of<n>(self, ticket: Ticket) -> Bool {
 }
 
 // Orders for different dishes, variations or dietary notes never share a batch.
-pub proof fn batches_are_not_mixed<n>(queue: OrderQueue<n>, a: Ticket, b: Ticket) {
-  require queue.is_waiting(a), queue.is_waiting(b), queue.place_of(a) == queue.place_of(b)
-  claim queue.order_for(a)?.item == queue.order_for(b)?.item
+pub proof fn batches_are_not_mixed<n>(queue: OrderQueue<n>) {
+  claim every a: Ticket {
+    every b: Ticket {
+      if queue.is_waiting(a) and queue.place_of(a) == queue.place_of(b) {
+        queue.order_for(a)?.item == queue.order_for(b)?.item
+      }
+    }
+  }
 }
 
 // No batch holds more than its capacity.
-pub proof fn batches_are_not_overfull<n>(queue: OrderQueue<n>, ticket: Ticket) {
-  require queue.is_waiting(ticket)
-  claim queue.portions_at(queue.place_of(ticket)) <= queue.capacity
-
-  ledgers.a_batch_holds_its_orders(queue.ledger(), queue.records[ticket.index].batch)
+pub proof fn batches_are_not_overfull<n>(queue: OrderQueue<n>) {
+  claim every ticket: Ticket {
+    if queue.is_waiting(ticket) { queue.portions_at(queue.place_of(ticket)) <= queue.capacity }
+  } by {
+    ledgers.a_batch_holds_its_orders(queue.ledger(), queue.records[ticket.index].batch)
+  }
 }
 
 // An order is never in a later batch than one that came after it for the same item.
-pub proof fn nobody_is_overtaken<n>(queue: OrderQueue<n>, earlier: Ticket, later: Ticket) {
-  require queue.is_waiting(earlier), queue.is_waiting(later), earlier.number < later.number
-  require queue.order_for(earlier)?.item == queue.order_for(later)?.item
-  claim queue.place_of(earlier) <= queue.place_of(later)
+pub proof fn nobody_is_overtaken<n>(queue: OrderQueue<n>) {
+  claim every earlier: Ticket {
+    every later: Ticket {
+      if queue.order_for(later) is some(order)
+          and queue.order_for(earlier)?.item == order.item
+          and earlier.number < later.number {
+        queue.place_of(earlier) <= queue.place_of(later)
+      }
+    }
+  }
 
   unfold queue.ledger().is_valid()
 }
