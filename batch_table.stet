@@ -17,8 +17,8 @@ part proofs/batch_table
 
 import ./item { Hasher, Item }
 import ./line {
-  Held, Line, filling_keeps_order, is_first, is_newest_for, is_just_before, live_count,
-  the_links_agree_with_places, removing_keeps_order, starting_keeps_order,
+  Held, Line, filling_keeps_order, is_first, is_just_before, is_newest_for, live_count,
+  removing_keeps_order, starting_keeps_order, the_links_agree_with_places,
 }
 import ./spares { Count, Spare, has_no_repeats, number_at, put_back, spare_at }
 
@@ -72,7 +72,7 @@ pub inline fn BatchTable.ends<n>(self) -> Slot<n> { u32(n + 1) }
 
 // Returns the slot where a search for the item begins.
 pub inline fn BatchTable.home_of<n>(self, item: Item) -> Slot<n> {
-  claim result == home_for<n>(@hasher, item) by { unfold home_for<n>(@hasher, item) }
+  claim result == home_for<n>(@hasher, item)
 
   first = u64(n + 2)
   u32(first + @hasher.hash(item).mul_high(u64(@slots.size) - first))
@@ -146,6 +146,8 @@ pub inline fn BatchTable.start_if<n>(
 
   open = @slots[slot]
   @move(slot, if is_wanted { open.id } else { slot })
+
+  // Whatever was in the slot has been parked, so nothing is overwritten.
   prove if is_wanted {
     every id in 1..n + 1 { not @model.has(id) or @anchors[id].slot != slot }
   }
@@ -177,13 +179,11 @@ pub inline fn BatchTable.start_if<n>(
     appending_keeps_it_linked(parked, self, new_id)
   } else {
     prove @slots == parked.slots
-    prove identical(self, parked)
   }
 
   prove @is_counted()
   prove @parks_older_batches()
   prove @is_hashed(0)
-  proof unfold @is_valid()
 }
 
 // Sets how many more portions a batch has room for, and which of its orders is the last.
@@ -237,7 +237,6 @@ pub inline fn BatchTable.remove<n>(edit self, slot: Slot<n>, older: BatchId<n>) 
   claim @is_valid() and @size == old @size - 1
   claim @model.batches == (old @model).batches.with_item_at((old @slots)[slot].id, Held {})
 
-  proof unfold @is_valid()
   spec empty = @an_empty_slot()
   entry = @slots[slot]
   @slots[entry.ahead].behind = entry.behind
@@ -262,7 +261,8 @@ pub inline fn BatchTable.remove<n>(edit self, slot: Slot<n>, older: BatchId<n>) 
   if @slots[if slot > n { next } else { slot }].id != 0 { @close_gap(slot, proof_only(u32(empty))) }
 }
 
-// Empties a slot, and shifts back each entry that a search would otherwise no longer reach.
+// Empties a slot, and shifts back each entry that a search would otherwise no longer reach. The
+// proof needs to know of another slot that's `empty`, to show that this stops before coming round.
 fn BatchTable.close_gap<n>(edit self, emptied: Slot<n>, empty: ProofOnly<Slot<n>>) {
   proved require emptied >= n + 2, empty >= n + 2, empty != emptied, @slots[empty].id == 0
   proved require @is_linked(),

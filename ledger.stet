@@ -206,11 +206,8 @@ pub proof fn a_free_record_means_a_free_id(ledger: Ledger, index: Int) {
   require ledger.is_valid(), 0 < index < ledger.orders.size, not ledger.has(index)
   claim live_count(ledger.batches) < ledger.orders.size - 1
 
-  unfold ledger.is_valid()
   if every batch in ledger.batches[1..] { batch.place > 0 } {
     pigeonhole_in_range(ledger.batches[1..], batch => batch.first_order, 1, ledger.orders.size)
-  } else {
-    prove live_count(ledger.batches[1..]) < ledger.orders.size - 1
   }
 }
 
@@ -246,23 +243,12 @@ pub spec fn Ledger.without_order(self, index: Int) -> Ledger {
 // A batch's orders add up to just one order's portions exactly when that's the only one.
 proof fn portions_cover(ledger: Ledger, index: Int) {
   spec id = ledger.orders[index].batch
-  spec others = ledger.orders.with_item_at(index, Kept {})
 
   require ledger.is_filed(), ledger.has(index)
 
   claim portions_in(ledger.orders, id) >= ledger.orders[index].portions
   claim (portions_in(ledger.orders, id) == ledger.orders[index].portions)
     == every at in 0..ledger.orders.size { at == index or not ledger.is_in(at, id) }
-
-  prove portions_in(ledger.orders, id) == portions_in(others, id) + ledger.orders[index].portions
-  none_means_zero(others, id)
-}
-
-proof fn none_means_zero(orders: [Kept], id: Int) {
-  require every order in orders { order.number == 0 or order.portions > 0 }
-  claim portions_in(orders, id) >= 0
-  claim (portions_in(orders, id) == 0)
-    == every order in orders { order.number == 0 or order.batch != id }
 }
 
 pub proof fn canceling_keeps_it_valid(ledger: Ledger, index: Int) {
@@ -284,7 +270,6 @@ pub proof fn canceling_keeps_it_valid(ledger: Ledger, index: Int) {
     if at != index and ledger.is_in(at, order.batch) { room < ledger.capacity }
   }
 
-  unfold ledger.is_valid()
   portions_cover(ledger, index)
   spec batch = ledger.batch_of(index)
   prove index == batch.first_order
@@ -304,7 +289,6 @@ pub proof fn canceling_keeps_it_valid(ledger: Ledger, index: Int) {
   prove after.is_filed()
   prove after.is_chained()
   prove after.is_bounded()
-  prove after.adds_up()
 }
 
 // Taking
@@ -413,15 +397,11 @@ pub proof fn an_empty_one_is_valid(ledger: Ledger) {
   require every order in ledger.orders { order == Kept {} }
   require every batch in ledger.batches { batch.place == 0 }
   claim ledger.is_valid() and total_portions(ledger.orders) == 0
-
-  unfold ledger.is_valid()
 }
 
 pub proof fn the_total_is_bounded(ledger: Ledger) {
   require ledger.is_valid(), ledger.capacity < 1 << 32
   claim total_portions(ledger.orders) <= ledger.orders.size * (1 << 32)
-
-  unfold ledger.is_valid()
 }
 
 // The portions of all the waiting orders whose batch has this place.
@@ -447,8 +427,5 @@ pub proof fn a_batch_holds_its_orders(ledger: Ledger, id: Int) {
   claim 1 <= ledger.portions_at(batch.place) == ledger.capacity - batch.room and batch.room >= 0
   claim ledger.is_in(batch.first_order, id) and ledger.is_in(batch.last_order, id)
 
-  unfold ledger.is_valid()
-  unfold ledger.portions_at(batch.place)
-  portions_cover(ledger, batch.first_order)
   prove ledger.portions_at(batch.place) == portions_in(ledger.orders, id)
 }

@@ -134,9 +134,6 @@ pub proof fn starting_keeps_order(line: Line, id: Int, batch: Held) {
   require batch.place == line.next_place()
   claim line.with_started(id, batch).is_valid()
   claim batch.place > 0 and every other in line.batches { other.place < batch.place }
-
-  unfold line.is_valid()
-  unfold line.with_started(id, batch).is_valid()
 }
 
 // The queue may change what a batch holds, but not its place or its item.
@@ -191,9 +188,6 @@ pub proof fn removing_keeps_order(line: Line, id: Int, older: Int) {
   claim line.without(id, older).is_valid()
   claim line.ahead[id] != id and line.behind[id] != id
   claim older == 0 or not line.is_newest(older)
-
-  unfold line.is_valid()
-  unfold line.without(id, older).is_valid()
 }
 
 pub spec fn live_count(batches: [Held]) -> Int { batches.count(batch => batch.place > 0) }
@@ -231,6 +225,4 @@ pub proof fn the_links_agree_with_places(line: Line) {
         }
     }
   }
-
-  unfold line.is_valid()
 }

@@ -87,11 +87,12 @@ pub type OrderQueue<n> {
   pub readonly order_count: Count<n> = 0,  // The waiting orders, and their portions.
   pub readonly portion_count: Size = 0,
 }
+  // The table matches its model (line.stet), and the records match a valid ledger (ledger.stet).
   claim @batches.is_valid()
   claim are_kept(@records, @kept) and are_counted(@records, @spare_records, @order_count)
   claim @ledger().is_valid() and @portion_count == total_portions(@kept)
 
-  // A ticket's number is never used again.
+  // The capacity stays the same, and a ticket's number is never used again.
   claim every pub method {
     @capacity == old @capacity and every ticket: Ticket {
       if (old self).has_issued(ticket) { @has_issued(ticket) }
@@ -413,6 +414,7 @@ pub fn OrderQueue.each_batch<n>(self, visit: fn(Batch)) {
   proof the_front_is_first(@batches)
   var slot: Slot<n> = @batches.front()
   while slot != @batches.ends() {
+    // The links only lead to batches, each with a later place than the last.
     invariant slot == n + 1 or @batches.holds_a_batch(slot)
     decreases @batches.places_left(slot)
 

@@ -46,8 +46,6 @@ fn take_steps<n>(edit queue: OrderQueue<n>, steps: [Step]) -> ProofOnly<Bool> {
   spec var ordered: Int = queue.portion_count
   spec var gone = 0
   for step in steps {
-    invariant ordered == gone + queue.portion_count and orders_stay_or_leave(old queue, queue)
-
     moved = take_step(edit queue, step)
     spec ordered += moved.ordered
     spec gone += moved.served + moved.canceled

@@ -141,8 +141,6 @@ pub spec fn BatchTable.shows<n>(self, slot: Slot<n>, id: Int) -> Bool {
 pub proof fn anchors_lead_to_batches<n>(table: BatchTable<n>, id: BatchId<n>) {
   require table.is_valid(), table.model.has(id)
   claim table.shows(table.anchors[id].slot, id)
-
-  unfold table.is_valid()
 }
 
 pub proof fn the_front_is_first<n>(table: BatchTable<n>) {
@@ -155,9 +153,6 @@ pub proof fn the_front_is_first<n>(table: BatchTable<n>) {
   } else {
     table.shows(table.front(), id) and is_first(table.model.batches, id)
   }
-
-  unfold table.is_valid()
-  the_links_agree_with_places(table.model)
 }
 
 // How far a slot in the line is from the end of it, at most.
@@ -188,10 +183,7 @@ pub proof fn a_blank_table_is_valid<n>(table: BatchTable<n>) {
   claim table.is_valid()
 
   prove table.is_linked()
-  prove table.is_counted()
   prove table.is_hashed(0)
-
-  unfold table.is_valid()
 }
 
 // A new batch goes in a slot that no other has, and the back of the line and its ends now lead

@@ -67,6 +67,5 @@ proof fn joining_is_fair<n>(queue: OrderQueue<n>, order: Order, open: BatchId<n>
     }
 
     prove queue.order_for(last)?.item == order.item and queue.place_of(last) == batch.place
-    prove queue.can_join(last, order) == fits
   }
 }
