@@ -36,6 +36,9 @@ fn take_steps<n>(edit queue: OrderQueue<n>, steps: [Step]) -> ProofOnly<Bool> {
   // printing or filling a list. So it's made here.
   claim never allocates
 
+  // Every call comes to an end.
+  claim terminates
+
   // Every portion that was ordered has been served or canceled, or is still waiting.
   claim result
 
