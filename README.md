@@ -59,6 +59,9 @@ order joins a batch or starts one, and avoids a branch that can't be predicted. 
 waits for memory, so it fetches the batches that are near the front before they're taken. See
 lookahead.stet.
 
+The proofs describe the batches in line.stet and the orders in ledger.stet, with no slots or hashing.
+proofs/ ties the arrays to those two. `stet doc orderqueue.stet --code` prints the code without them.
+
 ## Speed
 These were measured on one core of a shared Xeon, where times vary a lot from run to run.
 
@@ -80,22 +83,55 @@ bench/main.stet times each call by itself. These are the best of five runs, in n
 | 1,000,000 | all different | 124 | 305 | 104 |
 
 ## What's proved, and what's tested
-**Proved,** for calls that return, at the sizes of queue that this project's programs use:
+**Proved,** for any orders, capacity and seed, at the sizes that are listed below:
+- Every portion is served once, canceled or still waiting. An order that has left never comes back.
+- Orders for different dishes, variations or dietary notes never share a batch.
+- No batch holds more portions than its capacity.
+- No call changes the place of an order that's still waiting, so joining never moves a batch
+  backward. An order is never in a later batch than one that came after it for the same item.
 - `add` succeeds exactly when the order has from 1 to `capacity` portions and `order_count` is below
-  `n`. A refusal changes nothing.
-- `cancel` returns an order exactly when `is_waiting` was true of its ticket, and that's false
-  afterward. If it returns none, it changes nothing.
+  `n`. The order joins its item's newest batch if it fits, and otherwise goes behind every other.
+  Its ticket's number is a new one. A refusal changes nothing.
+- `cancel` returns the order that was added, exactly when `is_waiting` was true of its ticket, and
+  removes no other. If it returns none, it changes nothing.
+- `take_next` removes the batch at the front, and returns what `peek` showed: its item, and the
+  total of its orders. It hands over each of those orders once, as it was added, oldest first, and
+  no others. It returns none only if nothing is waiting.
+- `order_count` and `portion_count` count what's waiting.
+- After a deletion's shifts, every link leads to the right batch, and a search still finds each
+  item's newest batch.
+- Every loop ends, and no index or sum is out of range, apart from the count of tickets, which would
+  panic after 2^63 orders. That's the one guard that `stet add` reports.
 
-The compiler also checks that `new`, `add`, `cancel`, `take_next`, `peek`, `each_batch` and
-`is_waiting` never allocate, unless a closure that you pass does.
+The claims are on the calls in orderqueue.stet, in rules.stet, which also defines their words, and
+in proved.stet. The compiler also checks that `new` and the calls on a queue never allocate, unless
+a closure that you pass does.
 
-**Only tested,** against a plain list (tests/model.tests) and a ledger of what's owed
-(tests/harm.tests):
-- Every portion is served once, canceled or still waiting, and a ticket only cancels its own order.
-- Different items or dietary notes never share a batch, and no batch exceeds its capacity.
-- An order joins the open batch if it fits, and joining never moves a batch backward.
+**Sizes.** Stet proves generic code one size at a time. All of the above is proved for an `n` of 1,
+64, 8,192, 8,193 and 8,000,000, though the largest is only made by `boxed`. To prove all of it for
+your own size, add a line to proved.stet in this folder, and run `stet prove proved.stet`.
 
-The benchmark's service is compared with a plain queue, call by call, at both sizes (test/service.stet).
-Link repair is tested on every layout of four items in an eight-slot table. Constant time is tested by
-counting probes, and by running eight million orders through one queue. Indexes and sums that aren't
-proved are checked at run time.
+Your own `stet prove` or release proves again, at your size, that the table's links and the queue's
+records stay consistent. It only proves what each call returns if one of your claims relies on that.
+The first time takes a minute or so, and so does `stet add`.
+
+**Where the proofs stop.**
+- They cover calls that return. If your `serve` panics, the rest of that batch isn't served, so
+  don't use that queue again.
+- They follow each served order as far as `hand_over`, whose one line calls your `serve`. That line
+  is only tested. Of the ticket that it's given, they show that it stands for that order, and not
+  that it's `==` to yours.
+- The claims on `take_next` are proved with this project's closures. Yours can't reach the queue
+  during the call, but Stet counts it as new code.
+- A ticket from another queue may match one of this queue's orders.
+
+**Only tested,** against a plain list (tests/model.tests) and a record of what's owed
+(tests/harm.tests), on small queues and on large ones that are nearly full:
+- What `each_batch` shows, what `batch_count` returns, and which reason a refusal gives.
+- That tickets are numbered 1, 2, 3 and so on, and that the seed never changes an answer.
+
+Those tests cover the proved rules too. test/service.stet compares the benchmark's service with a
+plain queue, call by call, at sizes of 1,000, 8,192, 8,193 and 200,000. Expected constant time is
+only tested, by counting probes and by running eight million orders through one queue. Nothing is
+proved about whether a large queue's guesses at what to fetch are good ones, since no answer depends
+on them.
