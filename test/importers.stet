@@ -1,0 +1,15 @@
+// Proves, releases and runs programs in a project that has added this package. Stet treats an added
+// package differently from a project's own code, so the demo can't stand in for these.
+
+import io
+import ./importers/examples { examples }
+import ./importers/project { Project }
+
+fn main() {
+  failures = io.with_temp_folder(folder => {
+    project = Project(folder)
+    examples().count(program => not project.can_ship(program))
+  })
+
+  if failures > 0 { panic("{failures} of the programs can't be shipped") }
+}

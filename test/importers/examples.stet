@@ -1,0 +1,101 @@
+// Whole programs, as users have written them.
+
+import io
+import ./project { Program }
+
+pub fn examples() -> List<Program> {
+  [
+    readme_example(),
+    with_two_orders("OrderQueue<64>.new", [cancel_first], ["canceled 2 of dish 1 for 4"]),
+    with_two_orders("OrderQueue<64>.new", [serve_all], ["served 4", "served 5", "batch of 3"]),
+    with_two_orders("OrderQueue<64>.new", [look], ["2 3 1", "next 3", "waiting 3", "true"]),
+    with_every_call("OrderQueue<8>.new"),
+    with_every_call("OrderQueue<1000>.new"),
+    with_every_call("OrderQueue<200_000>.boxed"),
+    with_every_call("OrderQueue<8_100_000>.boxed"),
+    with_two_queues(),
+  ]
+}
+
+fn readme_example() -> Program {
+  readme = io.read_text("README.md")
+  rest = readme.cut_text("```stet\nimport kitchen/orderqueue \{ Item, Order, OrderQueue }").1
+    else panic("README.md has no example that starts with that import")
+
+  Program {
+    code: rest.cut_text("```").0,
+    prints: ["table 4", "table 7", "steam 3 of dish 1", "table 6", "steam 1 of dish 1"],
+  }
+}
+
+const cancel_first = `
+  if queue.cancel(first) is some(order) {
+    Console.print("canceled {order.portions} of dish {order.item.dish} for {order.customer}")
+  }
+  `
+
+const look = `
+  Console.print("{queue.order_count} {queue.portion_count} {queue.batch_count()}")
+  if queue.peek() is some(batch) { Console.print("next {batch.portions}") }
+  queue.each_batch(batch => Console.print("waiting {batch.portions}"))
+  Console.print("{queue.is_waiting(first)}")
+  `
+
+const serve_all = `
+  while queue.take_next((_, order) => Console.print("served {order.customer}")) is some(batch) {
+    Console.print("batch of {batch.portions}")
+  }
+  `
+
+fn with_every_call(make: Str) -> Program {
+  with_two_orders(
+    make,
+    [cancel_first, look, serve_all],
+    [
+      "canceled 2 of dish 1 for 4",
+      "1 1 1",
+      "next 1",
+      "waiting 1",
+      "false",
+      "served 5",
+      "batch of 1",
+    ],
+  )
+}
+
+fn with_two_orders(make: Str, steps: [Str], prints: List<Text>) -> Program {
+  body = """
+    var queue = {make}(6)
+    first = queue.add(Order \{ item: Item \{ dish: 1 }, portions: 2, customer: 4 })
+    _ = queue.add(Order \{ item: Item \{ dish: 1 }, portions: 1, customer: 5 })
+    _ = first
+    {steps.join("\n")}
+    """
+
+  Program { code: "fn main() \{\n  {body.replace("\n", "\n  ")}\n}", prints }
+}
+
+fn with_two_queues() -> Program {
+  code = `
+    fn main() {
+      var small = OrderQueue<1>.new(6), large = OrderQueue<8193>.boxed(6)
+      for customer in 1..=3 {
+        order = Order { item: Item { dish: 1 }, portions: customer + 1, customer }
+        _ = small.add(order) catch :queue_full { Console.print("no room for {customer}") }
+        _ = large.add(order)
+      }
+
+      var served = List<Int>()
+      while small.take_next((_, order) => served.push(order.customer)) is not none {}
+      Console.print("{served}")
+      while large.take_next((_, order) => Console.print("{order.customer}")) is some(batch) {
+        Console.print("batch of {batch.portions}")
+      }
+    }
+    `
+
+  Program {
+    code,
+    prints: ["no room for 2", "no room for 3", "[1]", "1", "2", "batch of 5", "3", "batch of 4"],
+  }
+}
