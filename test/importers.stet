@@ -3,12 +3,14 @@
 
 import io
 import ./importers/examples { examples }
+import ./importers/mixes { mixes }
 import ./importers/project { Project }
 
 fn main() {
   failures = io.with_temp_folder(folder => {
     project = Project(folder)
-    examples().count(program => not project.can_ship(program))
+    programs = examples() + mixes()
+    programs.count(program => not project.can_ship(program))
   })
 
   if failures > 0 { panic("{failures} of the programs can't be shipped") }

@@ -1,7 +1,7 @@
 // Whole programs, as users have written them.
 
 import io
-import ./project { Program }
+import ./project { Program, function }
 
 pub fn examples() -> List<Program> {
   [
@@ -63,16 +63,15 @@ fn with_every_call(make: Str) -> Program {
   )
 }
 
-fn with_two_orders(make: Str, steps: [Str], prints: List<Text>) -> Program {
-  body = """
+fn with_two_orders(make: Str, steps: [Text], prints: List<Text>) -> Program {
+  setup = """
     var queue = {make}(6)
     first = queue.add(Order \{ item: Item \{ dish: 1 }, portions: 2, customer: 4 })
     _ = queue.add(Order \{ item: Item \{ dish: 1 }, portions: 1, customer: 5 })
     _ = first
-    {steps.join("\n")}
     """
 
-  Program { code: "fn main() \{\n  {body.replace("\n", "\n  ")}\n}", prints }
+  Program { code: function("main", [setup, steps.join("\n")]), prints }
 }
 
 fn with_two_queues() -> Program {

@@ -2,9 +2,26 @@
 
 import exec { Command, Start }
 import io
+import json
 
 // A program's code, without its import of the package, and the lines that it should print.
-pub data Program { code: Text, prints: List<Text> }
+pub data Program { code: Text, prints: List<Text>, has_claims: Bool = false }
+
+// The code of a function that takes no arguments.
+pub fn function(name: Str, statements: [Text]) -> Text {
+  "fn {name}() \{\n  {statements.join("\n").replace("\n", "\n  ")}\n}"
+}
+
+// The part of what `stet prove --json` prints that says which claims it had to prove.
+data Verdict { claims: List<json.Tree> }
+
+Verdict is json.Json
+
+type WrongClaims { count: Int }
+
+WrongClaims is Shown {
+  fn text(self) -> Text { "{@count} claims had to be proved" }
+}
 
 pub type Project { folder: Path }
 
@@ -25,7 +42,13 @@ pub fn Project.can_ship(self, program: Program) -> Bool {
   source = "import kitchen/orderqueue \{ Item, Order, OrderQueue }\n{program.code}\n"
   io.save("{@folder}/src/main.stet", source)
   printed = {
-    _ = @run("stet prove")
+    // A proof at the user's size, with the user's closure, is one that could fail. So a program
+    // that claims nothing mustn't be asked for any.
+    verdict = json.decode<Verdict>(@run("stet prove --json"))
+    if verdict.claims.is_empty() == program.has_claims {
+      fail WrongClaims { count: verdict.claims.size }
+    }
+
     _ = @run("stet release")
     release: Path = "{@folder}/out/main"
     @run("{release}")
