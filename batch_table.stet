@@ -12,6 +12,9 @@
 // - Slot n + 1 holds no batch. It joins the two ends of the line. Its links start as 0, which
 //   stands for itself, so that a blank table is an empty one.
 // - The rest are the hash table.
+//
+// Each function that has a `proved require` is `internal` or private. If one were `pub`, every
+// user's release would have to prove the table again, at their size.
 
 part proofs/batch_table
 
@@ -78,9 +81,8 @@ pub inline fn BatchTable.home_of<n>(self, item: Item) -> Slot<n> {
   u32(first + @hasher.hash(item).mul_high(u64(@slots.size) - first))
 }
 
-// Returns the slot of the item's open batch, or else the empty slot where that batch would go. If
-// this were `inline`, a user would be told that its loop may not end.
-pub fn BatchTable.find<n>(self, item: Item) -> Slot<n> {
+// Returns the slot of the item's open batch, or else the empty slot where that batch would go.
+internal fn BatchTable.find<n>(self, item: Item) -> Slot<n> {
   proved require n > 0, @is_valid()
   claim @is_slot_for(result, item) and is_newest_for(@model.batches, @slots[result].id, item)
   claim @slots[result] == Entry<n> {} or @shows(result, @slots[result].id)
@@ -115,7 +117,7 @@ pub fn BatchTable.find<n>(self, item: Item) -> Slot<n> {
 //
 // If `is_wanted` is false, the slot has to hold a batch, and the same steps put that back as it
 // was. That's quicker than a branch that the processor can't predict.
-pub inline fn BatchTable.start_if<n>(
+internal inline fn BatchTable.start_if<n>(
   edit self,
   is_wanted: Bool,
   slot: Slot<n>,
@@ -187,7 +189,12 @@ pub inline fn BatchTable.start_if<n>(
 }
 
 // Sets how many more portions a batch has room for, and which of its orders is the last.
-pub inline fn BatchTable.fill<n>(edit self, slot: Slot<n>, room: u32, last_order: RecordIndex<n>) {
+internal inline fn BatchTable.fill<n>(
+  edit self,
+  slot: Slot<n>,
+  room: u32,
+  last_order: RecordIndex<n>,
+) {
   spec id = (old @slots)[slot].id
   proved require @is_valid(), @holds_a_batch(slot)
   claim @is_valid() and @holds_a_batch(slot) and @slots[slot].id == id and @size == old @size
@@ -202,7 +209,7 @@ pub inline fn BatchTable.fill<n>(edit self, slot: Slot<n>, room: u32, last_order
   @model = proof_only(@model.with_batch(id, filled))
 }
 
-pub inline fn BatchTable.set_first_order<n>(
+internal inline fn BatchTable.set_first_order<n>(
   edit self,
   id: BatchId<n>,
   first_order: RecordIndex<n>,
@@ -229,7 +236,7 @@ pub inline fn BatchTable.prefetch_after_start<n>(self, slot: Slot<n>) {
 
 // Removes a batch from anywhere in the line. Other batches may move to new slots. `older` is the
 // item's waiting batch from just before this one, or 0 if there's none.
-pub inline fn BatchTable.remove<n>(edit self, slot: Slot<n>, older: BatchId<n>) {
+internal inline fn BatchTable.remove<n>(edit self, slot: Slot<n>, older: BatchId<n>) {
   require n > 0
   proved require @is_valid(),
     @holds_a_batch(slot),

@@ -5,9 +5,6 @@
 
 pub module
 
-must only panic explicitly
-must terminate
-
 part rules, proofs/orderqueue
 
 import ./batch_table {

@@ -1,5 +1,10 @@
 // This file is only here for its proofs. Users of the package can't import it.
 
+// No guard fails and every loop ends, at the sizes below. Keep these lines out of the modules that
+// users import. There, the first would bind their releases too, and those can't prove every guard.
+must only panic explicitly
+must terminate
+
 import ./lookahead { cached_orders }
 import ./orderqueue { Capacity, Order, OrderQueue, Ticket }
 

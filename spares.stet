@@ -13,9 +13,9 @@ pub inline fn spare_at<n>(stack: [Spare<n>; n], at: Int) -> Spare<n> {
   if stack[at] == 0 { u32(at + 1) } else { stack[at] }
 }
 
-// Puts a number that's no longer in use on top of the stack. If this were `inline`, its guard would
-// be part of a user's own `take_next`, and their release would reject it.
-pub fn put_back<n>(edit stack: [Spare<n>; n], edit top: Count<n>, number: Spare<n>) {
+// Puts a number that's no longer in use on top of the stack. If this were `pub`, every user's
+// release would have to prove its `proved require`.
+internal fn put_back<n>(edit stack: [Spare<n>; n], edit top: Count<n>, number: Spare<n>) {
   proved require top > 0
   claim top == old top - 1 and stack == (old stack).with_item_at(top, number)
 
