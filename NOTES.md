@@ -1,12 +1,9 @@
 # Notes
 
 ## Open questions
-- **Should a large order be split?** SPEC.md adds an order to "an open batch" or starts another, so
-  an order stays whole here. One that's larger than a batch is refused, and the caller can split it.
-- **Does each dish have its own capacity?** SPEC.md doesn't say. Here a queue has one capacity, in
-  portions, for all of its batches.
-- **May an order fill a gap in an older batch?** That could save a trip, but it would overtake
-  earlier orders for the same item. Here only an item's newest waiting batch is open.
+- **Must a program that says `must not panic` or `must terminate` be releasable too?** Those lines
+  ask for proofs of the queue's guards and loops, which Stet doesn't find in a user's project, and
+  the count of tickets really can overflow. Here they aren't supported, and README.md says so.
 
 ## Rules that must always hold
 1. Every portion that I ordered is served once, canceled or still waiting.
@@ -16,3 +13,5 @@
 5. If the open batch for my item has room for my order, my order joins it.
 6. My ticket cancels my order and nobody else's, and does nothing once that order has left.
 7. Adding, canceling and taking a batch take expected constant time, and never allocate.
+8. If my program uses the package as README.md describes, I can prove and release it, with any
+   calls, size and serving code. I needn't write a claim, edit the package or take an extra step.

@@ -41,12 +41,27 @@ longer example, which `stet build demo/main.stet -o tmp/demo && tmp/demo` builds
   only if all three are equal.
 - An order joins its item's newest batch if it fits there whole. Otherwise it starts a batch at the
   back. So orders for one item are served in the order they came.
+- An order is never split, and a queue has one capacity for all of its dishes.
 - A batch keeps its place until it's taken, or all of its orders are canceled.
 - A ticket is only for the queue that gave it. In another, it could match someone else's order.
 - If strangers choose the items' numbers, pass `seed:` a random number when you make the queue, so
   that they can't plan collisions. The hash isn't cryptographic.
 - A queue takes 144 bytes for each of its `n` orders, falling to 132 in a large one. Stet limits a
   value to 1 GiB, which is a little over 8.1 million.
+
+## Proving and releasing your program
+Run `stet prove` and `stet release` as usual. You needn't write any claims, or edit the package.
+- If your program has no claims, they prove none of the package's, whatever your size and your
+  serving code are.
+- If it has any, they also prove, at your size, that the table's links and the queue's records stay
+  consistent. The first time, that takes 10 to 40 seconds for one size. They only prove what each
+  call returns if one of your claims relies on that.
+- `stet add` reports 6 unproved guards and 3 loops that may not end, since it doesn't use the
+  package's claims. Your `stet prove` may count a guard too. None of those stops a release, which
+  keeps the guards as checks at run time. The proofs below cover them all, apart from the count of
+  tickets, and `stet prove deps` repeats those proofs in your project.
+- Your program can say `must only panic explicitly`. But `must not panic` and `must terminate` reach
+  into packages, and Stet refuses those guards and loops under them.
 
 ## How it works
 Batches are stored in the slots of a linear-probing hash table, and linked into a line by slot number.
@@ -101,7 +116,7 @@ bench/main.stet times each call by itself. These are the best of five runs, in n
 - After a deletion's shifts, every link leads to the right batch, and a search still finds each
   item's newest batch.
 - Every loop ends, and no index or sum is out of range, apart from the count of tickets, which would
-  panic after 2^63 orders. That's the one guard that `stet add` reports.
+  panic after 2^63 orders.
 
 The claims are on the calls in orderqueue.stet, in rules.stet, which also defines their words, and
 in proved.stet. The compiler also checks that `new` and the calls on a queue never allocate, unless
@@ -110,10 +125,6 @@ a closure that you pass does.
 **Sizes.** Stet proves generic code one size at a time. All of the above is proved for an `n` of 1,
 64, 8,192, 8,193 and 8,000,000, though the largest is only made by `boxed`. To prove all of it for
 your own size, add a line to proved.stet in this folder, and run `stet prove proved.stet`.
-
-Your own `stet prove` or release proves again, at your size, that the table's links and the queue's
-records stay consistent. It only proves what each call returns if one of your claims relies on that.
-The first time takes a minute or so, and so does `stet add`.
 
 **Where the proofs stop.**
 - They cover calls that return. If your `serve` panics, the rest of that batch isn't served, so
@@ -135,3 +146,7 @@ plain queue, call by call, at sizes of 1,000, 8,192, 8,193 and 200,000. Expected
 only tested, by counting probes and by running eight million orders through one queue. Nothing is
 proved about whether a large queue's guesses at what to fetch are good ones, since no answer depends
 on them.
+
+That your program can be released is tested too. test/importers.stet adds the package to a new
+project, and there proves, releases and runs the example above, and many mixes of calls, sizes and
+serving code.
