@@ -110,8 +110,8 @@ bench/main.stet times each call by itself. These are the best of five runs, in n
 - `cancel` returns the order that was added, exactly when `is_waiting` was true of its ticket, and
   removes no other. If it returns none, it changes nothing.
 - `take_next` removes the batch at the front, and returns what `peek` showed: its item, and the
-  total of its orders. It hands over each of those orders once, as it was added, oldest first, and
-  no others. It returns none only if nothing is waiting.
+  total of its orders. It gives `serve` each of those orders once, as it was added, oldest first,
+  and no others. It returns none only if nothing is waiting.
 - `order_count` and `portion_count` count what's waiting.
 - After a deletion's shifts, every link leads to the right batch, and a search still finds each
   item's newest batch.
@@ -129,9 +129,8 @@ your own size, add a line to proved.stet in this folder, and run `stet prove pro
 **Where the proofs stop.**
 - They cover calls that return. If your `serve` panics, the rest of that batch isn't served, so
   don't use that queue again.
-- They follow each served order as far as `hand_over`, whose one line calls your `serve`. That line
-  is only tested. Of the ticket that it's given, they show that it stands for that order, and not
-  that it's `==` to yours.
+- Of the ticket that `serve` is given, they show that it stands for that order, and not that it's
+  `==` to yours.
 - The claims on `take_next` are proved with this project's closures. Yours can't reach the queue
   during the call, but Stet counts it as new code.
 - A ticket from another queue may match one of this queue's orders.

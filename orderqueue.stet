@@ -436,6 +436,7 @@ fn OrderQueue.batch_at<n>(self, slot: Slot<n>) -> Batch {
 }
 
 // A claim can't name the calls of a closure, so `take_next` makes them all through this.
+// proved.stet shows that none goes round it.
 inline fn hand_over(ticket: Ticket, order: Order, serve: fn(Ticket, Order)) { serve(ticket, order) }
 
 // Frees the record of an order that has left its batch.

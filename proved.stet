@@ -6,7 +6,7 @@ must only panic explicitly
 must terminate
 
 import ./lookahead { cached_orders }
-import ./orderqueue { Capacity, Order, OrderQueue, Ticket }
+import ./orderqueue { Batch, Capacity, Order, OrderQueue, Ticket }
 
 pub type Step = add(Order) | cancel(Ticket) | take_next | look
 
@@ -84,13 +84,27 @@ fn take_step<n>(edit queue: OrderQueue<n>, step: Step) -> Portions {
       Portions { ordered: order.portions }
     }
     :cancel(chosen) => Portions { canceled: queue.cancel(chosen)?.portions else 0 }
-    :take_next => Portions { served: queue.take_next((_, _) => {})?.portions else 0 }
+    :take_next => Portions { served: serve_next(edit queue)?.portions else 0 }
     :look => {
       look_at(queue)
       Portions {}
     }
   }
 }
+
+// The claims on `take_next` can only speak of its calls of `hand_over`. These show that the
+// caller's closure receives each order that's handed over, and nothing more.
+fn serve_next<n>(edit queue: OrderQueue<n>) -> Batch? {
+  claim receive.calls.size == orderqueue.hand_over.calls.size
+  claim not any orderqueue.hand_over(ticket, order, _) returned _ {
+    receive(ticket, order) never called
+  }
+
+  queue.take_next((ticket, order) => receive(ticket, order))
+}
+
+// This stands for a user's serving code.
+fn receive(_ticket: Ticket, _order: Order) {}
 
 fn look_at<n>(queue: OrderQueue<n>) {
   _ = queue.peek()
