@@ -111,7 +111,8 @@ bench/main.stet times each call by itself. These are the best of five runs, in n
   removes no other. If it returns none, it changes nothing.
 - `take_next` removes the batch at the front, and returns what `peek` showed: its item, and the
   total of its orders. It gives `serve` each of those orders once, as it was added, oldest first,
-  and no others. It returns none only if nothing is waiting.
+  and no others. Each comes with a ticket that's `==` to the one that `add` returned. It returns
+  none only if nothing is waiting.
 - `order_count` and `portion_count` count what's waiting.
 - After a deletion's shifts, every link leads to the right batch, and a search still finds each
   item's newest batch.
@@ -129,8 +130,6 @@ your own size, add a line to proved.stet in this folder, and run `stet prove pro
 **Where the proofs stop.**
 - They cover calls that return. If your `serve` panics, the rest of that batch isn't served, so
   don't use that queue again.
-- Of the ticket that `serve` is given, they show that it stands for that order, and not that it's
-  `==` to yours.
 - The claims on `take_next` are proved with this project's closures. Yours can't reach the queue
   during the call, but Stet counts it as new code.
 - A ticket from another queue may match one of this queue's orders.

@@ -155,6 +155,7 @@ pub inline fn OrderQueue.add<n>(edit self, order: Order) -> Ticket fails Refusal
   // The order now waits under a new ticket, and no other order changes or moves.
   claim if succeeds {
     @order_for(result) == order
+      and @is_original(result)
       and @has_issued(result)
       and not (old self).has_issued(result)
       and @order_count == old @order_count + 1
@@ -309,9 +310,11 @@ pub inline fn OrderQueue.take_next<n>(edit self, serve: fn(Ticket, Order)) -> Ba
     }
   }
 
-  // Each of those is served just once, as it was ordered, and nothing else is.
+  // Each of those is served just once, as it was ordered and with its own ticket. Nothing else is.
   claim before hand_over(ticket, order, _) {
-    (old self).order_for(ticket) == order and (old self).place_of(ticket) == front
+    (old self).order_for(ticket) == order
+      and (old self).place_of(ticket) == front
+      and (old self).is_original(ticket)
   } except [serve]
 
   claim before hand_over(ticket, _, _) {

@@ -116,5 +116,6 @@ fn look_at<n>(queue: OrderQueue<n>) {
     orderqueue.batches_are_not_mixed(queue)
     orderqueue.batches_are_not_overfull(queue)
     orderqueue.nobody_is_overtaken(queue)
+    orderqueue.original_tickets_match(queue)
   }
 }

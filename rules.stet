@@ -32,9 +32,16 @@ pub spec fn OrderQueue.front_place<n>(self) -> Int {
 // Whether `add` has already used this ticket's number.
 pub spec fn OrderQueue.has_issued<n>(self, ticket: Ticket) -> Bool { ticket.number <= @last_number }
 
+// Whether this is the very ticket that `add` returned for an order that's still waiting.
+pub spec fn OrderQueue.is_original<n>(self, ticket: Ticket) -> Bool {
+  @has_record_of(ticket) and @records[ticket.index].batch == ticket.batch
+}
+
 // Whether a ticket stands for the same order in the same place as it did before, or still for none.
 pub spec fn OrderQueue.leaves_alone<n>(self, before: OrderQueue<n>, ticket: Ticket) -> Bool {
-  @order_for(ticket) == before.order_for(ticket) and @place_of(ticket) == before.place_of(ticket)
+  @order_for(ticket) == before.order_for(ticket)
+    and @place_of(ticket) == before.place_of(ticket)
+    and @is_original(ticket) == before.is_original(ticket)
 }
 
 // Whether a ticket's order is in the newest batch for `order`'s item, and that has room for it.
@@ -83,4 +90,14 @@ pub proof fn nobody_is_overtaken<n>(queue: OrderQueue<n>) {
   }
 
   unfold queue.ledger().is_valid()
+}
+
+// An order has just one original ticket, so the one that it's served with is `==` to its
+// customer's.
+pub proof fn original_tickets_match<n>(queue: OrderQueue<n>) {
+  claim every a: Ticket {
+    every b: Ticket {
+      if queue.is_original(a) and queue.is_original(b) and a.number == b.number { a == b }
+    }
+  }
 }
