@@ -152,6 +152,11 @@ pub inline fn OrderQueue.add<n>(edit self, order: Order) -> Ticket fails Refusal
   claim succeeds == (1 <= order.portions <= @capacity and old @order_count < n)
   claim if fails { identical(self, old self) }
 
+  // A refusal gives the true reason. The queue is only blamed for an order that could ever fit.
+  claim if order.portions < 1 { fails :no_portions }
+  claim if order.portions > @capacity { fails :larger_than_batch }
+  claim if fails and 1 <= order.portions <= @capacity { fails :queue_full }
+
   // The order now waits under a new ticket, and no other order changes or moves.
   claim if succeeds {
     @order_for(result) == order
