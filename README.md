@@ -106,7 +106,7 @@ bench/main.stet times each call by itself. These are the best of five runs, in n
   backward. An order is never in a later batch than one that came after it for the same item.
 - `add` succeeds exactly when the order has from 1 to `capacity` portions and `order_count` is below
   `n`. The order joins its item's newest batch if it fits, and otherwise goes behind every other.
-  Its ticket's number is a new one. A refusal changes nothing, and gives the true reason. It's
+  Its ticket has the next number, from 1. A refusal changes nothing, and gives the true reason. It's
   `:queue_full` only if nothing else is wrong with the order.
 - `cancel` returns the order that was added, exactly when `is_waiting` was true of its ticket, and
   removes no other. If it returns none, it changes nothing.
@@ -138,7 +138,7 @@ your own size, add a line to proved.stet in this folder, and run `stet prove pro
 **Only tested,** against a plain list (tests/model.tests) and a record of what's owed
 (tests/harm.tests), on small queues and on large ones that are nearly full:
 - What `each_batch` shows, and what `batch_count` returns.
-- That tickets are numbered 1, 2, 3 and so on, and that the seed never changes an answer.
+- That the seed never changes an answer.
 
 Those tests cover the proved rules too. test/service.stet compares the benchmark's service with a
 plain queue, call by call, at sizes of 1,000, 8,192, 8,193 and 200,000. Expected constant time is

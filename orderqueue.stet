@@ -96,11 +96,14 @@ pub type OrderQueue<n> {
     }
   }
 
+  claim every pub method except [add] { @tickets_issued() == (old self).tickets_issued() }
+
 // Makes an empty queue. The seed changes where items are stored, and never the results. If
 // strangers choose the items' numbers, pass a random one, so that they can't plan collisions.
 pub fn OrderQueue.new<n>(capacity: Capacity, seed: u64 = 0) -> OrderQueue<n> {
   require n > 0
   claim result.capacity == capacity and result.order_count == 0 and result.portion_count == 0
+  claim result.tickets_issued() == 0
 
   hasher = items.Hasher(seed)
   proof a_blank_queue_is_valid<n>(capacity, hasher)
@@ -111,6 +114,7 @@ pub fn OrderQueue.new<n>(capacity: Capacity, seed: u64 = 0) -> OrderQueue<n> {
 pub fn OrderQueue.boxed<n>(capacity: Capacity, seed: u64 = 0) -> Box<OrderQueue<n>> {
   require n > 0
   claim result.capacity == capacity and result.order_count == 0 and result.portion_count == 0
+  claim result.tickets_issued() == 0
 
   // Written this way, even a development build makes the queue in place. Calling `new`, leaving
   // a field to its default, making a blank inside its array or putting an array before the numbers
@@ -156,6 +160,11 @@ pub inline fn OrderQueue.add<n>(edit self, order: Order) -> Ticket fails Refusal
   claim if order.portions < 1 { fails :no_portions }
   claim if order.portions > @capacity { fails :larger_than_batch }
   claim if fails and 1 <= order.portions <= @capacity { fails :queue_full }
+
+  // Tickets are numbered 1, 2, 3 and so on.
+  claim if succeeds {
+    result.number == @tickets_issued() == (old self).tickets_issued() + 1
+  }
 
   // The order now waits under a new ticket, and no other order changes or moves.
   claim if succeeds {

@@ -29,6 +29,9 @@ pub spec fn OrderQueue.front_place<n>(self) -> Int {
   if slot == n + 1 { 0 } else { @batches.model.batches[@batches.slots[slot].id].place }
 }
 
+// How many tickets `add` has returned in the queue's life.
+pub spec fn OrderQueue.tickets_issued<n>(self) -> Int { @last_number }
+
 // Whether `add` has already used this ticket's number.
 pub spec fn OrderQueue.has_issued<n>(self, ticket: Ticket) -> Bool { ticket.number <= @last_number }
 
