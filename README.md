@@ -117,8 +117,8 @@ bench/main.stet times each call by itself. These are the best of five runs, in n
 - `order_count` and `portion_count` count what's waiting.
 - After a deletion's shifts, every link leads to the right batch, and a search still finds each
   item's newest batch.
-- Every loop ends, and no index or sum is out of range, apart from the count of tickets, which would
-  panic after 2^63 orders.
+- Every call on a queue ends, and none panics until the tickets' numbers run out, after 2^63 - 1
+  orders.
 
 The claims are on the calls in orderqueue.stet, in rules.stet, which also defines their words, and
 in proved.stet. The compiler also checks that `new` and the calls on a queue never allocate, unless

@@ -8,7 +8,7 @@ must terminate
 import ./lookahead { cached_orders }
 import ./orderqueue { Batch, Capacity, Order, OrderQueue, Ticket }
 
-pub type Step = add(Order) | cancel(Ticket) | take_next | look
+pub type Step = add(Order) | cancel(Ticket) | take_next | look(Ticket)
 
 const large = cached_orders + 1
 
@@ -25,6 +25,7 @@ pub fn use_each_size(capacity: Capacity, seed: u64, steps: [Step]) {
 
 fn use_size<n>(capacity: Capacity, seed: u64, steps: [Step]) {
   var queue = OrderQueue<n>.boxed(capacity, seed)
+  if steps.first() is some(step) { take_step_safely(edit queue.value, step) }
   _ = take_steps(edit queue.value, steps)
   if n <= large { _ = make_on_the_stack<n>(capacity, seed) }
 }
@@ -71,6 +72,15 @@ spec fn orders_stay_or_leave<n>(before: OrderQueue<n>, after: OrderQueue<n>) -> 
   }
 }
 
+// `must only panic explicitly` would allow a call of `panic`. This shows that there's none to reach
+// from any state, for as long as there's a ticket's number left.
+fn take_step_safely<n>(edit queue: OrderQueue<n>, step: Step) {
+  proved require queue.tickets_issued() < Int.max_value()
+  claim never panics
+
+  _ = take_step(edit queue, step)
+}
+
 data Portions { ordered: Int = 0, served: Int = 0, canceled: Int = 0 }
 
 fn take_step<n>(edit queue: OrderQueue<n>, step: Step) -> Portions {
@@ -85,8 +95,8 @@ fn take_step<n>(edit queue: OrderQueue<n>, step: Step) -> Portions {
     }
     :cancel(chosen) => Portions { canceled: queue.cancel(chosen)?.portions else 0 }
     :take_next => Portions { served: serve_next(edit queue)?.portions else 0 }
-    :look => {
-      look_at(queue)
+    :look(chosen) => {
+      look_at(queue, chosen)
       Portions {}
     }
   }
@@ -106,7 +116,8 @@ fn serve_next<n>(edit queue: OrderQueue<n>) -> Batch? {
 // This stands for a user's serving code.
 fn receive(_ticket: Ticket, _order: Order) {}
 
-fn look_at<n>(queue: OrderQueue<n>) {
+fn look_at<n>(queue: OrderQueue<n>, ticket: Ticket) {
+  _ = queue.is_waiting(ticket)
   _ = queue.peek()
   _ = queue.batch_count()
   queue.each_batch(_ => {})
