@@ -114,7 +114,7 @@ bench/main.stet times each call by itself. These are the best of five runs, in n
   total of its orders. It gives `serve` each of those orders once, as it was added, oldest first,
   and no others. Each comes with a ticket that's `==` to the one that `add` returned. It returns
   none only if nothing is waiting.
-- `order_count` and `portion_count` count what's waiting.
+- `order_count`, `portion_count` and `batch_count()` count what's waiting.
 - After a deletion's shifts, every link leads to the right batch, and a search still finds each
   item's newest batch.
 - Every call on a queue ends, and none panics until the tickets' numbers run out, after 2^63 - 1
@@ -137,7 +137,7 @@ your own size, add a line to proved.stet in this folder, and run `stet prove pro
 
 **Only tested,** against a plain list (tests/model.tests) and a record of what's owed
 (tests/harm.tests), on small queues and on large ones that are nearly full:
-- What `each_batch` shows, and what `batch_count` returns.
+- What `each_batch` shows.
 - That the seed never changes an answer.
 
 Those tests cover the proved rules too. test/service.stet compares the benchmark's service with a

@@ -13,7 +13,7 @@ import ./batch_table {
 }
 import ./item as items
 import ./ledger as ledgers { Kept, Ledger, blank_orders, total_portions }
-import ./line { Line, is_newest_for }
+import ./line { Line, is_newest_for, live_count }
 import ./lookahead { Lookahead, cached_orders, reach }
 import ./spares { Spare, has_no_repeats, number_at, put_back, spare_at }
 
@@ -446,7 +446,11 @@ pub fn OrderQueue.is_waiting<n>(self, ticket: Ticket) -> Bool {
   @records.get(ticket.index) is some(record) and record.number == ticket.number
 }
 
-pub fn OrderQueue.batch_count<n>(self) -> Size { @batches.size }
+pub fn OrderQueue.batch_count<n>(self) -> Size {
+  claim result == live_count(@ledger().batches)
+
+  @batches.size
+}
 
 fn OrderQueue.batch_at<n>(self, slot: Slot<n>) -> Batch {
   Batch { item: @batches.slots[slot].item, portions: @capacity - @batches.slots[slot].room }
