@@ -14,6 +14,8 @@ pub fn examples() -> List<Program> {
     with_every_call("OrderQueue<200_000>.boxed"),
     with_every_call("OrderQueue<8_100_000>.boxed"),
     with_two_queues(),
+    with_proved_guards(),
+    relying_on_the_calls(),
   ]
 }
 
@@ -97,4 +99,36 @@ fn with_two_queues() -> Program {
     code,
     prints: ["no room for 2", "no room for 3", "[1]", "1", "2", "batch of 5", "3", "batch of 4"],
   }
+}
+
+fn with_proved_guards() -> Program {
+  plain = with_every_call("OrderQueue<20_000>.boxed")
+  Program { ..plain, code: "must only panic explicitly\n{plain.code}" }
+}
+
+// Its claims only hold because of the package's, which are then proved at its size and with its
+// serving code.
+fn relying_on_the_calls() -> Program {
+  code = `
+    pub fn regret(edit queue: OrderQueue<100>, order: Order) -> Order? {
+      claim if succeeds { result == order }
+
+      queue.cancel(queue.add(order))
+    }
+
+    pub fn serve_one(edit queue: OrderQueue<100>) -> Int {
+      claim queue.portion_count == old queue.portion_count - result
+
+      queue.take_next((_, order) => Console.print("served {order.customer}"))?.portions else 0
+    }
+
+    fn main() {
+      var queue = OrderQueue<100>.new(6)
+      _ = queue.add(Order { item: Item { dish: 1 }, portions: 2, customer: 4 })
+      _ = regret(edit queue, Order { item: Item { dish: 1 }, customer: 5 })
+      Console.print("batch of {serve_one(edit queue)}")
+    }
+    `
+
+  Program { code, prints: ["served 4", "batch of 2"], has_claims: true }
 }

@@ -101,7 +101,7 @@ pub fn mixes() -> List<Program> {
   }
 
   // With any claim of its own, a program has to prove the queue's links and records at its size.
-  // That's slow, so there's just one.
+  // That's slow, so just one of these has a claim.
   plain = program_for([visiting, canceling, listing], draw_size(edit rng))
   programs + [Program { ..plain, code: "{plain.code}\n{unrelated_claim}", has_claims: true }]
 }
