@@ -43,9 +43,11 @@ longer example, which `stet build demo/main.stet -o tmp/demo && tmp/demo` builds
   back. So orders for one item are served in the order they came.
 - An order is never split, and a queue has one capacity for all of its dishes.
 - A batch keeps its place until it's taken, or all of its orders are canceled.
-- A ticket is only for the queue that gave it. In another, it could match someone else's order.
+- **A ticket is only for the queue that gave it,** and nothing checks that. Every queue's first
+  ticket is the same, and later ones often are too, so in another queue it can cancel someone else's
+  order. If you have several queues, or replace one, keep track of which each ticket came from.
 - If strangers choose the items' numbers, pass `seed:` a random number when you make the queue, so
-  that they can't plan collisions. The hash isn't cryptographic.
+  that they can't plan collisions and make each call take linear time. The hash isn't cryptographic.
 - A queue takes 144 bytes for each of its `n` orders, falling to 132 in a large one. Stet limits a
   value to 1 GiB, which is a little over 8.1 million.
 
@@ -57,7 +59,7 @@ Run `stet prove` and `stet release` as usual. You needn't write any claims, or e
   consistent. The first time, that takes 10 to 40 seconds for one size. They only prove what each
   call returns if one of your claims relies on that.
 - `stet add` reports 6 unproved guards and 3 loops that may not end, since it doesn't use the
-  package's claims. Your `stet prove` may count a guard too. None of those stops a release, which
+  package's claims. Your `stet prove` may count some of them too. None stops a release, which
   keeps the guards as checks at run time. The proofs below cover them all, apart from the count of
   tickets, and `stet prove deps` repeats those proofs in your project.
 - Your program can say `must only panic explicitly`. But `must not panic` and `must terminate` reach
@@ -122,15 +124,15 @@ bench/main.stet times each call by itself. These are the best of five runs, in n
 
 The claims are on the calls in orderqueue.stet, in rules.stet, which also defines their words, and
 in proved.stet. The compiler also checks that `new` and the calls on a queue never allocate, unless
-a closure that you pass does.
+a closure that you pass does. That check doesn't cover a JavaScript build.
 
 **Sizes.** Stet proves generic code one size at a time. All of the above is proved for an `n` of 1,
 64, 8,192, 8,193 and 8,000,000, though the largest is only made by `boxed`. To prove all of it for
 your own size, add a line to proved.stet in this folder, and run `stet prove proved.stet`.
 
 **Where the proofs stop.**
-- They cover calls that return. If your `serve` panics, the rest of that batch isn't served, so
-  don't use that queue again.
+- They suppose that your closures return. If your `serve` panics, the rest of that batch isn't
+  served, so don't use that queue again.
 - The claims on `take_next` are proved with this project's closures. Yours can't reach the queue
   during the call, but Stet counts it as new code.
 - A ticket from another queue may match one of this queue's orders.
