@@ -96,6 +96,7 @@ pub type OrderQueue<n> {
     }
   }
 
+  // Only `add` uses up a number.
   claim every pub method except [add] { @tickets_issued() == (old self).tickets_issued() }
 
 // Makes an empty queue. The seed changes where items are stored, and never the results. If
@@ -156,7 +157,7 @@ pub inline fn OrderQueue.add<n>(edit self, order: Order) -> Ticket fails Refusal
   claim succeeds == (1 <= order.portions <= @capacity and old @order_count < n)
   claim if fails { identical(self, old self) }
 
-  // A refusal gives the true reason. The queue is only blamed for an order that could ever fit.
+  // A refusal gives the true reason. It's :queue_full only if nothing is wrong with the order.
   claim if order.portions < 1 { fails :no_portions }
   claim if order.portions > @capacity { fails :larger_than_batch }
   claim if fails and 1 <= order.portions <= @capacity { fails :queue_full }
