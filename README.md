@@ -6,10 +6,11 @@ canceling and taking the next batch take expected constant time, and never alloc
 Add it to your program with `stet add PATH/TO/THIS/FOLDER kitchen/orderqueue`, and then:
 
 ```stet
-import kitchen/orderqueue { Item, Order, OrderQueue }
+import kitchen/orderqueue { Item, Order, OrderQueue, QueueId }
 
 fn main() {
-  var queue = OrderQueue<64>.new(6)  // Up to 64 waiting orders, and 6 portions in a batch.
+  // Up to 64 waiting orders, and 6 portions in a batch. Give each queue an id of its own.
+  var queue = OrderQueue<64>.new(QueueId(1), 6)
   har_gow = Item { dish: 1 }
   _ = queue.add(Order { item: har_gow, portions: 2, customer: 4 })
   ticket = queue.add(Order { item: har_gow, customer: 5 })
@@ -28,8 +29,8 @@ longer example, which `stet build demo/main.stet -o tmp/demo && tmp/demo` builds
 
 | Call | What it does |
 |-|-|
-| `OrderQueue<n>.new(capacity)` | Makes a queue for `n` waiting orders, whose batches hold up to `capacity` portions. |
-| `OrderQueue<n>.boxed(capacity)` | The same on the heap. Use it for more than a few thousand orders. |
+| `OrderQueue<n>.new(id, capacity)` | Makes a queue for `n` waiting orders, whose batches hold up to `capacity` portions. |
+| `OrderQueue<n>.boxed(id, capacity)` | The same on the heap. Use it for more than a few thousand orders. |
 | `add(order)` | Returns a ticket, or fails with `:no_portions`, `:larger_than_batch` or `:queue_full`. |
 | `cancel(ticket)` | Removes the order and returns it, or returns none if it has already left. |
 | `take_next(serve)` | Removes the oldest batch and returns it, or none. Calls `serve(ticket, order)` for each of its orders, which is one more step apiece. |

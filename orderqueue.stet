@@ -26,11 +26,22 @@ pub type Capacity = Int where 1 <= it < 1 << 32
 // A number of orders, from 0 to n.
 pub type Count<n> = spares.Count<n>
 
+// The number in a queue's id, from 0 to 2^63 - 1.
+pub type IdNumber = Int where it >= 0
+
 // `customer` is any number that helps you to deliver the order, such as a table's.
 pub data Order { item: Item, portions: Int = 1, customer: Int = 0 }
 
 // One trip to the steamer. `portions` is the total of its orders.
 pub data Batch { item: Item, portions: Int }
+
+// Tells one queue from another. Give each of your queues a different one, as in `QueueId(1)`.
+//
+// It's a record so that a capacity or a seed can't be taken for one. A `distinct Int` would accept
+// any literal.
+pub data QueueId { number: IdNumber }
+
+pub fn QueueId.new(number: IdNumber) -> QueueId { QueueId { number } }
 
 // Stands for one order. Use it only with the queue that it came from. A queue numbers its orders
 // from 1, and never reuses a number.
@@ -80,6 +91,7 @@ pub type OrderQueue<n> {
   last_number: Int = 0,
   kept: ProofOnly<List<Kept>> = proof_only(blank_orders(n)),
 
+  pub readonly id: QueueId,
   pub readonly capacity: Capacity,
   pub readonly order_count: Count<n> = 0,  // The waiting orders, and their portions.
   pub readonly portion_count: Size = 0,
@@ -89,9 +101,9 @@ pub type OrderQueue<n> {
   claim are_kept(@records, @kept) and are_counted(@records, @spare_records, @order_count)
   claim @ledger().is_valid() and @portion_count == total_portions(@kept)
 
-  // The capacity stays the same, and a ticket's number is never used again.
+  // The id and the capacity stay the same, and a ticket's number is never used again.
   claim every pub method {
-    @capacity == old @capacity and every ticket: Ticket {
+    @id == old @id and @capacity == old @capacity and every ticket: Ticket {
       if (old self).has_issued(ticket) { @has_issued(ticket) }
     }
   }
@@ -101,21 +113,21 @@ pub type OrderQueue<n> {
 
 // Makes an empty queue. The seed changes where items are stored, and never the results. If
 // strangers choose the items' numbers, pass a random one, so that they can't plan collisions.
-pub fn OrderQueue.new<n>(capacity: Capacity, seed: u64 = 0) -> OrderQueue<n> {
+pub fn OrderQueue.new<n>(id: QueueId, capacity: Capacity, seed: u64 = 0) -> OrderQueue<n> {
   require n > 0
   claim result.capacity == capacity and result.order_count == 0 and result.portion_count == 0
-  claim result.tickets_issued() == 0
+  claim result.id == id and result.tickets_issued() == 0
 
   hasher = items.Hasher(seed)
   proof a_blank_queue_is_valid<n>(capacity, hasher)
-  OrderQueue<n> { capacity, batches: BatchTable { hasher }, lookahead: Lookahead<n>.new() }
+  OrderQueue<n> { id, capacity, batches: BatchTable { hasher }, lookahead: Lookahead<n>.new() }
 }
 
 // Like `new`, but for a queue that's too large for the stack. This is its only allocation.
-pub fn OrderQueue.boxed<n>(capacity: Capacity, seed: u64 = 0) -> Box<OrderQueue<n>> {
+pub fn OrderQueue.boxed<n>(id: QueueId, capacity: Capacity, seed: u64 = 0) -> Box<OrderQueue<n>> {
   require n > 0
   claim result.capacity == capacity and result.order_count == 0 and result.portion_count == 0
-  claim result.tickets_issued() == 0
+  claim result.id == id and result.tickets_issued() == 0
 
   // Written this way, even a development build makes the queue in place. Calling `new`, leaving
   // a field to its default, making a blank inside its array or putting an array before the numbers
@@ -126,6 +138,7 @@ pub fn OrderQueue.boxed<n>(capacity: Capacity, seed: u64 = 0) -> Box<OrderQueue<
   anchor = Anchor<n> {}
   record = Record<n> {}
   Box.of(OrderQueue<n> {
+    id,
     capacity,
     order_count: 0,
     portion_count: 0,

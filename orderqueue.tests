@@ -15,34 +15,44 @@ fn OrderQueue.serve_customers<n>(edit self) -> List<Int> {
 }
 
 test "six tables that ask for the same dumpling become one trip" {
-  var queue = OrderQueue<8>.new(6)
+  var queue = OrderQueue<8>.new(QueueId(1), 6)
   for customer in 1..=6 { _ = queue.add(Order { item: har_gow, customer }) }
   expect queue.peek() == Batch { item: har_gow, portions: 6 }
   expect queue.serve_customers() == [1, 2, 3, 4, 5, 6]
   expect queue.peek() is none and queue.take_next((_, _) => {}) is none
 }
 
+test "a queue has the id that it was given, and so does its copy" {
+  number = each(0, 1, Int.max_value())
+  expect OrderQueue<8>.boxed(QueueId(number), 6, seed: 9).id.number == number
+
+  queue = OrderQueue<8>.new(QueueId(number), 6)
+  var twin = copy queue
+  _ = twin.add(Order { item: har_gow })
+  expect queue.id.number == number and twin.id == queue.id
+}
+
 test "a different dish, variation or note has its own batch" {
-  var queue = OrderQueue<8>.new(6)
+  var queue = OrderQueue<8>.new(QueueId(1), 6)
   menu = [har_gow, siu_mai, Item { ..har_gow, variation: 1 }, Item { ..har_gow, notes: 1 }]
   for item in menu.list() + menu.list() { _ = queue.add(Order { item }) }
   expect queue.waiting() == menu.map(item => (item, 2))
 }
 
 test "a batch keeps its place when it's joined, and when it overflows" {
-  var queue = OrderQueue<8>.new(3)
+  var queue = OrderQueue<8>.new(QueueId(1), 3)
   for item in [har_gow, siu_mai, har_gow, har_gow, har_gow] { _ = queue.add(Order { item }) }
   expect queue.waiting() == [(har_gow, 3), (siu_mai, 1), (har_gow, 1)]
 }
 
 test "an order stays whole, and doesn't overtake an earlier one for its item" {
-  var queue = OrderQueue<8>.new(6)
+  var queue = OrderQueue<8>.new(QueueId(1), 6)
   for portions in [4, 3, 2] { _ = queue.add(Order { item: har_gow, portions }) }
   expect queue.waiting() == [(har_gow, 4), (har_gow, 5)]
 }
 
 test "a batch that has been taken can't be joined" {
-  var queue = OrderQueue<8>.new(6)
+  var queue = OrderQueue<8>.new(QueueId(1), 6)
   _ = queue.add(Order { item: har_gow, customer: 1 })
   expect queue.serve_customers() == [1]
   _ = queue.add(Order { item: har_gow, customer: 2 })
@@ -50,7 +60,7 @@ test "a batch that has been taken can't be joined" {
 }
 
 test "a refusal says why, and changes nothing" {
-  var queue = OrderQueue<1>.new(6)
+  var queue = OrderQueue<1>.new(QueueId(1), 6)
   _ = queue.add(Order { item: har_gow })
   before = copy queue
   expect queue.add(Order {
@@ -75,14 +85,14 @@ test "a refusal says why, and changes nothing" {
 
 test "the largest capacity doesn't overflow" {
   largest = (1 << 32) - 1
-  var queue = OrderQueue<4>.new(largest)
+  var queue = OrderQueue<4>.new(QueueId(1), largest)
   for portions in [largest - 1, 1, largest, 1] { _ = queue.add(Order { item: har_gow, portions }) }
   expect queue.waiting() == [(har_gow, largest), (har_gow, largest), (har_gow, 1)]
   expect queue.portion_count == 2 * largest + 1
 }
 
 test "canceling any one of a batch's orders leaves the others, and the batch's place" {
-  var queue = OrderQueue<8>.new(6), tickets = List<Ticket>()
+  var queue = OrderQueue<8>.new(QueueId(1), 6), tickets = List<Ticket>()
   for customer in 0..3 { tickets.push(queue.add(Order { item: har_gow, customer })) }
   _ = queue.add(Order { item: siu_mai })
   leaver = each(0..3)
@@ -92,7 +102,7 @@ test "canceling any one of a batch's orders leaves the others, and the batch's p
 }
 
 test "canceling a batch's only order removes it, and opens the item's previous batch" {
-  var queue = OrderQueue<8>.new(6)
+  var queue = OrderQueue<8>.new(QueueId(1), 6)
   _ = queue.add(Order { item: har_gow, portions: 4 })
   _ = queue.cancel(queue.add(Order { item: har_gow, portions: 3 }))
   _ = queue.add(Order { item: har_gow, portions: 2 })
@@ -100,7 +110,7 @@ test "canceling a batch's only order removes it, and opens the item's previous b
 }
 
 test "an old ticket doesn't cancel the order that reuses its record" {
-  var queue = OrderQueue<1>.new(6)
+  var queue = OrderQueue<1>.new(QueueId(1), 6)
   stale = queue.add(Order { item: har_gow })
   if each(true, false) { _ = queue.cancel(stale) } else { _ = queue.serve_customers() }
   expect queue.cancel(stale) is none

@@ -6,7 +6,7 @@ must only panic explicitly
 must terminate
 
 import ./lookahead { cached_orders }
-import ./orderqueue { Batch, Capacity, Order, OrderQueue, Ticket }
+import ./orderqueue { Batch, Capacity, Order, OrderQueue, QueueId, Ticket }
 
 pub type Step = add(Order) | cancel(Ticket) | take_next | look(Ticket)
 
@@ -15,25 +15,25 @@ const large = cached_orders + 1
 // Stet proves generic code for each size that's used, and not for all sizes at once. These are the
 // smallest, the README's example, those on each side of where the code changes, and one near the
 // largest. To prove another, add a line for it, and run `stet prove proved.stet`.
-pub fn use_each_size(capacity: Capacity, seed: u64, steps: [Step]) {
-  use_size<1>(capacity, seed, steps)
-  use_size<64>(capacity, seed, steps)
-  use_size<cached_orders>(capacity, seed, steps)
-  use_size<large>(capacity, seed, steps)
-  use_size<8_000_000>(capacity, seed, steps)
+pub fn use_each_size(id: QueueId, capacity: Capacity, seed: u64, steps: [Step]) {
+  use_size<1>(id, capacity, seed, steps)
+  use_size<64>(id, capacity, seed, steps)
+  use_size<cached_orders>(id, capacity, seed, steps)
+  use_size<large>(id, capacity, seed, steps)
+  use_size<8_000_000>(id, capacity, seed, steps)
 }
 
-fn use_size<n>(capacity: Capacity, seed: u64, steps: [Step]) {
-  var queue = OrderQueue<n>.boxed(capacity, seed)
+fn use_size<n>(id: QueueId, capacity: Capacity, seed: u64, steps: [Step]) {
+  var queue = OrderQueue<n>.boxed(id, capacity, seed)
   if steps.first() is some(step) { take_step_safely(edit queue.value, step) }
   _ = take_steps(edit queue.value, steps)
-  if n <= large { _ = make_on_the_stack<n>(capacity, seed) }
+  if n <= large { _ = make_on_the_stack<n>(id, capacity, seed) }
 }
 
-fn make_on_the_stack<n>(capacity: Capacity, seed: u64) -> Int {
+fn make_on_the_stack<n>(id: QueueId, capacity: Capacity, seed: u64) -> Int {
   claim never allocates
 
-  OrderQueue<n>.new(capacity, seed).order_count
+  OrderQueue<n>.new(id, capacity, seed).order_count
 }
 
 // What holds over a queue's whole life, from any state and for any calls.

@@ -1,12 +1,12 @@
 // Times each call, on queues of several sizes, with orders that do and don't merge.
 
-import orderqueue { Item, Order, OrderQueue, Ticket }
+import orderqueue { Item, Order, OrderQueue, QueueId, Ticket }
 import random
 
 const calls = 4_000_000
 
 fn time_queue<n>(dishes: Int) {
-  var queue = OrderQueue<n>.boxed(6), rng = random.new(1)
+  var queue = OrderQueue<n>.boxed(QueueId(1), 6), rng = random.new(1)
   var tickets = List<Ticket>(), orders = List<Order>(), served = 0, canceled = 0
   var adding = 0s, canceling = 0s, taking = 0s, adds = 0, cancels = 0, takes = 0
 

@@ -2,7 +2,7 @@
 // `restaurant` or `central`, and with none it runs both. What it prints depends on every answer
 // that the queue gave, so two builds can be compared. The times go to the log.
 
-import orderqueue { Order, OrderQueue, Ticket }
+import orderqueue { Order, OrderQueue, QueueId, Ticket }
 import random
 import ./requests { draw_requests, request_count }
 
@@ -15,7 +15,7 @@ fn run_service<n>(name: Str, orders: Int, dishes: Int) {
   var rng = random.new(1)
   requests = draw_requests(dishes, edit rng)
   start = Clock.monotonic()
-  var queue = OrderQueue<n>.boxed(6), regretted = List<Ticket>()
+  var queue = OrderQueue<n>.boxed(QueueId(1), 6), regretted = List<Ticket>()
   var added = 0, canceled = 0, too_late = 0, batches = 0, checksum: u64 = 0, add_percent = 0
 
   while added < orders {

@@ -1,6 +1,6 @@
 // A few minutes in a dim sum kitchen, whose steamer holds six baskets.
 
-import orderqueue { Item, Order, OrderQueue }
+import orderqueue { Item, Order, OrderQueue, QueueId }
 
 const menu: List<Text> = ["har gow", "siu mai"]
 const no_pork: u32 = 1
@@ -14,7 +14,7 @@ fn name_of(item: Item) -> Text {
 
 fn main() {
   // Up to 64 orders can wait, and a batch holds up to 6 portions.
-  var queue = OrderQueue<64>.new(6)
+  var queue = OrderQueue<64>.new(QueueId(1), 6)
 
   _ = queue.add(Order { item: har_gow, customer: 1 })
   _ = queue.add(Order { item: siu_mai, portions: 2, customer: 7 })

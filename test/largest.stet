@@ -1,7 +1,7 @@
 // Fills, thins and drains a queue of nearly the largest size that Stet allows. A call that took
 // linear time would keep this running for hours.
 
-import orderqueue { Item, Order, OrderQueue, Ticket }
+import orderqueue { Item, Order, OrderQueue, QueueId, Ticket }
 
 const orders = 8_000_000
 
@@ -24,7 +24,7 @@ fn fill_and_drain(edit queue: OrderQueue<orders>, item_of: fn(u32) -> Item) {
 }
 
 fn main() {
-  var queue = OrderQueue<orders>.boxed(2)
+  var queue = OrderQueue<orders>.boxed(QueueId(1), 2)
   fill_and_drain(edit queue, _ => Item { dish: 1 })
   fill_and_drain(edit queue, number => Item { dish: number })
   fill_and_drain(edit queue, number => Item { dish: 1, variation: number })

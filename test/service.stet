@@ -2,7 +2,7 @@
 // and compares every answer with a plain queue's. The list in tests/model.tests is plainer still,
 // but too slow for this many waiting orders.
 
-import orderqueue { Batch, Item, Order, OrderQueue, Ticket }
+import orderqueue { Batch, Item, Order, OrderQueue, QueueId, Ticket }
 import random
 import /bench/requests { draw_requests, request_count }
 
@@ -91,7 +91,7 @@ fn compare_lines<n>(queue: OrderQueue<n>, plain: PlainQueue) {
 fn compare<n>(orders: Int, dishes: Int, are_all_different: Bool = false) {
   var rng = random.new(2)
   requests = draw_requests(dishes, edit rng)
-  var queue = OrderQueue<n>.boxed(capacity, rng.next()), plain = PlainQueue {}
+  var queue = OrderQueue<n>.boxed(QueueId(1), capacity, rng.next()), plain = PlainQueue {}
   var tickets = List<Ticket>(), regretted = List<Ticket>(), add_percent = 0
 
   while tickets.size < orders {

@@ -1,7 +1,7 @@
 // Checks what a customer would complain about, using only what goes into the queue and comes out.
 // It doesn't know how orders are merged, so it can't share a mistake with the model.
 
-import orderqueue { Batch, Item, Order, OrderQueue, Ticket }
+import orderqueue { Batch, Item, Order, OrderQueue, QueueId, Ticket }
 import random
 
 type Choice = u32 where it < 2
@@ -82,7 +82,7 @@ fn expect_no_harm<n>(edit queue: OrderQueue<n>, edit ledger: Ledger, steps: [Ste
 }
 
 test "no portion is lost, served twice, mixed up or pushed back" (steps: List<Step>, seed: u64) {
-  var queue = OrderQueue<12>.new(capacity, seed), ledger = Ledger {}
+  var queue = OrderQueue<12>.new(QueueId(1), capacity, seed), ledger = Ledger {}
   expect_no_harm(edit queue, edit ledger, steps)
 }
 
@@ -90,7 +90,9 @@ test "no portion is lost, served twice, mixed up or pushed back" (steps: List<St
 // than that many wait. Most of the backlog's items differ, so that they crowd the hash table.
 test "no harm comes to a large queue that's nearly full" (steps: List<Step>, seed: u64) {
   set_time_limit(120s)
-  var queue = OrderQueue<8300>.new(capacity, seed), ledger = Ledger {}, rng = random.new(seed)
+  var queue = OrderQueue<8300>.new(QueueId(1), capacity, seed)
+  var ledger = Ledger {}
+  var rng = random.new(seed)
   for customer in 0..8295 {
     item = Item { dish: u32(rng.below(if rng.chance(0.05) { 2 } else { 1 << 32 })) }
     order = Order { item, portions: 1 + rng.below(capacity), customer }

@@ -1,6 +1,6 @@
 // Compares the queue with a plain list of batches, which is searched from end to end.
 
-import orderqueue { Batch, Item, Order, OrderQueue, Refusal, Ticket }
+import orderqueue { Batch, Item, Order, OrderQueue, QueueId, Refusal, Ticket }
 import random
 
 data PlainBatch { item: Item, orders: List<(Ticket, Order)> }
@@ -46,7 +46,8 @@ fn compare<n>(seed: u64, steps: Int, busy: Int, backlog: Int = 0) {
   var rng = random.new(seed)
   capacity = 1 + rng.below(8)
   dishes = 1 + rng.below(busy)
-  var queue = OrderQueue<n>.new(capacity, seed), plain = PlainQueue { capacity, max_orders: n }
+  var queue = OrderQueue<n>.new(QueueId(1), capacity, seed)
+  var plain = PlainQueue { capacity, max_orders: n }
   var tickets = List<Ticket>(), add_chance = 0.9
   for dish in 0..backlog {
     order = Order { item: Item { dish: u32(dish) } }

@@ -1,12 +1,12 @@
 // Checks a kitchen that has more than one queue, where a ticket may be offered to the wrong one.
 
-import orderqueue { Item, Order, OrderQueue }
+import orderqueue { Item, Order, OrderQueue, QueueId }
 
 const table_4 = Order { item: Item { dish: 1 }, portions: 2, customer: 4 }
 const table_9 = Order { item: Item { dish: 2 }, portions: 3, customer: 9 }
 
 test "a ticket cancels nothing in another queue, and still works once in its own" {
-  var steamer = OrderQueue<64>.new(6), fryer = OrderQueue<64>.new(6)
+  var steamer = OrderQueue<64>.new(QueueId(1), 6), fryer = OrderQueue<64>.new(QueueId(2), 6)
   ticket = steamer.add(table_4)
   _ = fryer.add(table_9)
   expect fryer.cancel(ticket) is none
@@ -17,9 +17,9 @@ test "a ticket cancels nothing in another queue, and still works once in its own
 }
 
 test "a lunch ticket doesn't cancel the same order at dinner" {
-  var queue = OrderQueue<64>.new(6)
+  var queue = OrderQueue<64>.new(QueueId(1), 6)
   lunch = queue.add(table_4)
-  queue = OrderQueue<64>.new(6)
+  queue = OrderQueue<64>.new(QueueId(2), 6)
   dinner = queue.add(table_4)
   expect not queue.is_waiting(lunch)
   expect queue.cancel(lunch) is none

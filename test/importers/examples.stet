@@ -1,7 +1,7 @@
 // Whole programs, as users have written them.
 
 import io
-import ./project { Program, function }
+import ./project { Program, function, import_line }
 
 pub fn examples() -> List<Program> {
   [
@@ -21,7 +21,7 @@ pub fn examples() -> List<Program> {
 
 fn readme_example() -> Program {
   readme = io.read_text("README.md")
-  rest = readme.cut_text("```stet\nimport kitchen/orderqueue \{ Item, Order, OrderQueue }").1
+  rest = readme.cut_text("```stet\n{import_line}").1
     else panic("README.md has no example that starts with that import")
 
   Program {
@@ -67,7 +67,7 @@ fn with_every_call(make: Str) -> Program {
 
 fn with_two_orders(make: Str, steps: [Text], prints: List<Text>) -> Program {
   setup = """
-    var queue = {make}(6)
+    var queue = {make}(QueueId(1), 6)
     first = queue.add(Order \{ item: Item \{ dish: 1 }, portions: 2, customer: 4 })
     _ = queue.add(Order \{ item: Item \{ dish: 1 }, portions: 1, customer: 5 })
     _ = first
@@ -79,7 +79,7 @@ fn with_two_orders(make: Str, steps: [Text], prints: List<Text>) -> Program {
 fn with_two_queues() -> Program {
   code = `
     fn main() {
-      var small = OrderQueue<1>.new(6), large = OrderQueue<8193>.boxed(6)
+      var small = OrderQueue<1>.new(QueueId(1), 6), large = OrderQueue<8193>.boxed(QueueId(2), 6)
       for customer in 1..=3 {
         order = Order { item: Item { dish: 1 }, portions: customer + 1, customer }
         _ = small.add(order) catch :queue_full { Console.print("no room for {customer}") }
@@ -123,7 +123,7 @@ fn relying_on_the_calls() -> Program {
     }
 
     fn main() {
-      var queue = OrderQueue<100>.new(6)
+      var queue = OrderQueue<100>.new(QueueId(1), 6)
       _ = queue.add(Order { item: Item { dish: 1 }, portions: 2, customer: 4 })
       _ = regret(edit queue, Order { item: Item { dish: 1 }, customer: 5 })
       Console.print("batch of {serve_one(edit queue)}")

@@ -62,7 +62,7 @@ const all_uses: List<Use> = [
   // It may also use another queue.
   Use {
     code: `
-      var trolley = OrderQueue<3>.new(6)
+      var trolley = OrderQueue<3>.new(QueueId(2), 6)
       _ = queue.take_next((_, order) => {
         spare = trolley.add(order) catch _ { return }
         _ = trolley.add(order) catch _ { return }
@@ -114,7 +114,7 @@ fn draw_size(edit rng: Rng) -> Int {
 
 fn program_for(chosen: [Use], size: Int) -> Program {
   setup = """
-    var queue = OrderQueue<{size}>.{if size <= 2000 { "new" } else { "boxed" }}(6)
+    var queue = OrderQueue<{size}>.{if size <= 2000 { "new" } else { "boxed" }}(QueueId(1), 6)
     ticket = queue.add(Order \{ item: Item \{ dish: 1 }, portions: 2, customer: 4 })
     _ = ticket
     """

@@ -4,6 +4,8 @@ import exec { Command, Start }
 import io
 import json
 
+pub const import_line = `import kitchen/orderqueue { Item, Order, OrderQueue, QueueId }`
+
 // A program's code, without its import of the package, and the lines that it should print.
 pub data Program { code: Text, prints: List<Text>, has_claims: Bool = false }
 
@@ -39,7 +41,7 @@ pub fn Project.can_ship(self, program: Program) -> Bool {
   _ = io.remove_tree("{@folder}/proofs")
   _ = io.remove_tree("{@folder}/out")
 
-  source = "import kitchen/orderqueue \{ Item, Order, OrderQueue }\n{program.code}\n"
+  source = "{import_line}\n{program.code}\n"
   io.save("{@folder}/src/main.stet", source)
   printed = {
     // A proof at the user's size, with the user's closure, is one that could fail. So a program
