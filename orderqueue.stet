@@ -46,6 +46,7 @@ pub fn QueueId.new(number: IdNumber) -> QueueId { QueueId { number } }
 // Stands for one order. Use it only with the queue that it came from. A queue numbers its orders
 // from 1, and never reuses a number.
 pub type Ticket {
+  pub readonly queue_id: QueueId,  // The id of the queue that gave it.
   pub readonly number: Int,
   index: u32,
   batch: u32,  // With this, `cancel` can fetch the record and its batch from memory together.
@@ -175,7 +176,8 @@ pub inline fn OrderQueue.add<n>(edit self, order: Order) -> Ticket fails Refusal
   claim if order.portions > @capacity { fails :larger_than_batch }
   claim if fails and 1 <= order.portions <= @capacity { fails :queue_full }
 
-  // Tickets are numbered 1, 2, 3 and so on.
+  // Tickets show the queue's id, and are numbered 1, 2, 3 and so on.
+  claim if succeeds { result.queue_id == @id }
   claim if succeeds {
     result.number == @tickets_issued() == (old self).tickets_issued() + 1
   }
@@ -257,7 +259,7 @@ pub inline fn OrderQueue.add<n>(edit self, order: Order) -> Ticket fails Refusal
   @kept = proof_only(after.orders)
   prove @ledger() == after
   proof joining_is_fair(old self, order, open.id)
-  Ticket { number, index, batch }
+  Ticket { queue_id: @id, number, index, batch }
 }
 
 // Removes a waiting order and returns it, or returns none if it was already served or canceled.
@@ -400,7 +402,7 @@ pub inline fn OrderQueue.take_next<n>(edit self, serve: fn(Ticket, Order)) -> Ba
     proof ledgers.the_chain_covers_a_batch(before, entry.id, index)
     record = @records[index]
     release(edit @records, edit @spare_records, edit @order_count, index)
-    ticket = Ticket { number: record.number, index, batch: entry.id }
+    ticket = Ticket { queue_id: @id, number: record.number, index, batch: entry.id }
     hand_over(ticket, record.order_of(entry.item), serve)
     if index == entry.last_order {
       @records[record.next].previous = 0

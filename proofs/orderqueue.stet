@@ -61,6 +61,7 @@ proof fn joining_is_fair<n>(queue: OrderQueue<n>, order: Order, open: BatchId<n>
   if open != 0 {
     ledgers.a_batch_holds_its_orders(queue.ledger(), open)
     last = Ticket {
+      queue_id: queue.id,
       number: queue.records[batch.last_order].number,
       index: u32(batch.last_order),
       batch: open,
