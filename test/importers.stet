@@ -1,8 +1,10 @@
-// Proves, releases and runs programs in a project that has added this package. Stet treats an added
-// package differently from a project's own code, so the demo can't stand in for these.
+// Proves, releases and runs programs in a project that has added this package, and checks that
+// misuses are refused there. Stet treats an added package differently from a project's own code, so
+// the demo can't stand in for these.
 
 import io
 import ./importers/examples { examples }
+import ./importers/misuses { misuses }
 import ./importers/mixes { mixes }
 import ./importers/project { Project }
 
@@ -11,7 +13,10 @@ fn main() {
     project = Project(folder)
     programs = examples() + mixes()
     programs.count(program => not project.can_ship(program))
+      + misuses().count(misuse => not project.refuses(misuse))
   })
 
-  if failures > 0 { panic("{failures} of the programs can't be shipped") }
+  if failures > 0 {
+    panic("{failures} of the programs weren't shipped or refused as they should be")
+  }
 }

@@ -9,6 +9,9 @@ pub const import_line = `import kitchen/orderqueue { Item, Order, OrderQueue, Qu
 // A program's code, without its import of the package, and the lines that it should print.
 pub data Program { code: Text, prints: List<Text>, has_claims: Bool = false }
 
+// A program that mustn't build, and the name of the error that Stet should give for it.
+pub data Misuse { code: Text, error: Text }
+
 // The code of a function that takes no arguments.
 pub fn function(name: Str, statements: [Text]) -> Text {
   "fn {name}() \{\n  {statements.join("\n").replace("\n", "\n  ")}\n}"
@@ -41,8 +44,7 @@ pub fn Project.can_ship(self, program: Program) -> Bool {
   _ = io.remove_tree("{@folder}/proofs")
   _ = io.remove_tree("{@folder}/out")
 
-  source = "{import_line}\n{program.code}\n"
-  io.save("{@folder}/src/main.stet", source)
+  source = @save_main(program.code)
   printed = {
     // A proof at the user's size, with the user's closure, is one that could fail. So a program
     // that claims nothing mustn't be asked for any.
@@ -65,6 +67,23 @@ pub fn Project.can_ship(self, program: Program) -> Bool {
   }
 
   is_right
+}
+
+// Whether a build is refused, and for the right reason. If not, this prints what happened.
+pub fn Project.refuses(self, misuse: Misuse) -> Bool {
+  source = @save_main(misuse.code)
+  build = exec.run("stet build", Start { folder: @folder })
+  if build.code() == 1 and build.error.contains(": error: {misuse.error}: ") { return true }
+
+  Console.print("Expected {misuse.error} for:\n{source}\nbut got:\n{build.error.utf8_lossy()}")
+  false
+}
+
+// Makes `code` the project's program, and returns the whole file.
+fn Project.save_main(self, code: Str) -> Text {
+  source = "{import_line}\n{code}\n"
+  io.save("{@folder}/src/main.stet", source)
+  source
 }
 
 fn Project.run(self, command: Command) -> Text { exec.output(command, Start { folder: @folder }) }
