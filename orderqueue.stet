@@ -270,6 +270,7 @@ pub inline fn OrderQueue.cancel<n>(edit self, ticket: Ticket) -> Order? {
   claim (result is not none) == (old self).is_waiting(ticket)
   claim if result is none { identical(self, old self) }
   claim not @is_waiting(ticket)
+  claim if ticket.queue_id != @id { result is none }
 
   // It returns the order that was added, and no other order changes or moves.
   claim result == (old self).order_for(ticket)
@@ -458,6 +459,7 @@ pub fn OrderQueue.each_batch<n>(self, visit: fn(Batch)) {
 pub fn OrderQueue.is_waiting<n>(self, ticket: Ticket) -> Bool {
   claim never allocates
   claim result == (@order_for(ticket) is not none)
+  claim if ticket.queue_id != @id { not result }
 
   @records.get(ticket.index) is some(record) and record.number == ticket.number
 }

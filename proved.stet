@@ -36,6 +36,27 @@ fn make_on_the_stack<n>(id: QueueId, capacity: Capacity, seed: u64) -> Int {
   OrderQueue<n>.new(id, capacity, seed).order_count
 }
 
+// Two customers each offer their ticket to the other's queue, and both will still get their food.
+pub fn mix_up_tickets(
+  edit steamer: OrderQueue<64>,
+  edit fryer: OrderQueue<large>,
+  steamed: Order,
+  fried: Order,
+) -> (Ticket, Ticket) {
+  claim if succeeds and steamer.id != fryer.id {
+    steamer.order_for(result.0) == steamed and fryer.order_for(result.1) == fried
+  }
+
+  tickets = (steamer.add(steamed), fryer.add(fried))
+  _ = fryer.cancel(tickets.0)
+  _ = steamer.cancel(tickets.1)
+  tickets
+}
+
+pub proof fn tickets_of_different_queues_differ(a: Ticket, b: Ticket) {
+  claim if a.queue_id.number != b.queue_id.number { a != b }
+}
+
 // What holds over a queue's whole life, from any state and for any calls.
 fn take_steps<n>(edit queue: OrderQueue<n>, steps: [Step]) -> ProofOnly<Bool> {
   // A claim on `take_next` or `each_batch` would cover its caller's closure too, and stop that from

@@ -46,7 +46,7 @@ fn compare<n>(seed: u64, steps: Int, busy: Int, backlog: Int = 0) {
   var rng = random.new(seed)
   capacity = 1 + rng.below(8)
   dishes = 1 + rng.below(busy)
-  var queue = OrderQueue<n>.new(QueueId(1), capacity, seed)
+  var queue = OrderQueue<n>.new(QueueId(Int(rng.next() >> 1)), capacity, seed)
   var plain = PlainQueue { capacity, max_orders: n }
   var tickets = List<Ticket>(), add_chance = 0.9
   for dish in 0..backlog {
