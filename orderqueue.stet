@@ -43,8 +43,7 @@ pub data QueueId { number: IdNumber }
 
 pub fn QueueId.new(number: IdNumber) -> QueueId { QueueId { number } }
 
-// Stands for one order. Use it only with the queue that it came from. A queue numbers its orders
-// from 1, and never reuses a number.
+// Stands for one order in one queue. A queue numbers its orders from 1, and never reuses a number.
 pub type Ticket {
   pub readonly queue_id: QueueId,  // The id of the queue that gave it.
   pub readonly number: Int,
@@ -262,8 +261,8 @@ pub inline fn OrderQueue.add<n>(edit self, order: Order) -> Ticket fails Refusal
   Ticket { queue_id: @id, number, index, batch }
 }
 
-// Removes a waiting order and returns it, or returns none if it was already served or canceled.
-// Its batch keeps its place in the queue, unless no order is left in it.
+// Removes a waiting order and returns it, or returns none if it was already served or canceled, or
+// the ticket is another queue's. Its batch keeps its place, unless no order is left in it.
 pub inline fn OrderQueue.cancel<n>(edit self, ticket: Ticket) -> Order? {
   require n > 0
   claim never allocates
@@ -455,13 +454,15 @@ pub fn OrderQueue.each_batch<n>(self, visit: fn(Batch)) {
   }
 }
 
-// Whether a ticket's order has yet to be served or canceled.
+// Whether a ticket is this queue's, and its order has yet to be served or canceled.
 pub fn OrderQueue.is_waiting<n>(self, ticket: Ticket) -> Bool {
   claim never allocates
   claim result == (@order_for(ticket) is not none)
   claim if ticket.queue_id != @id { not result }
 
-  @records.get(ticket.index) is some(record) and record.number == ticket.number
+  ticket.queue_id == @id
+    and @records.get(ticket.index) is some(record)
+    and record.number == ticket.number
 }
 
 pub fn OrderQueue.batch_count<n>(self) -> Size {

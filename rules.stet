@@ -57,7 +57,7 @@ pub spec fn OrderQueue.can_join<n>(self, ticket: Ticket, order: Order) -> Bool {
 }
 
 spec fn OrderQueue.has_record_of<n>(self, ticket: Ticket) -> Bool {
-  ticket.index <= n and @records[ticket.index].number == ticket.number
+  ticket.queue_id == @id and ticket.index <= n and @records[ticket.index].number == ticket.number
 }
 
 // Orders for different dishes, variations or dietary notes never share a batch.
