@@ -29,14 +29,15 @@ longer example, which `stet build demo/main.stet -o tmp/demo && tmp/demo` builds
 
 | Call | What it does |
 |-|-|
-| `OrderQueue<n>.new(id, capacity)` | Makes a queue for `n` waiting orders, whose batches hold up to `capacity` portions. |
+| `OrderQueue<n>.new(id, capacity)` | Makes a queue for `n` waiting orders, whose batches hold up to `capacity` portions. It must have room for at least one order, so `n` can't be 0. |
 | `OrderQueue<n>.boxed(id, capacity)` | The same on the heap. Use it for more than a few thousand orders. |
 | `add(order)` | Returns a ticket, or fails with `:no_portions`, `:larger_than_batch` or `:queue_full`. |
-| `cancel(ticket)` | Removes the order and returns it, or returns none if it has already left. |
+| `cancel(ticket)` | Removes the order and returns it, or returns none if it has already left or the ticket is another queue's. |
 | `take_next(serve)` | Removes the oldest batch and returns it, or none. Calls `serve(ticket, order)` for each of its orders, which is one more step apiece. |
 | `peek()`, `each_batch(visit)` | Show the next batch, or all of them in order. |
-| `is_waiting(ticket)` | Says whether the order has yet to be served or canceled. |
+| `is_waiting(ticket)` | Says whether the ticket is this queue's, and its order has yet to be served or canceled. |
 | `order_count`, `portion_count`, `batch_count()` | Count what's waiting. |
+| `id`, `ticket.queue_id` | Show the queue's id, and that of the queue that gave a ticket. You can't change either. |
 
 - An `Item` is three numbers of your choice: `dish`, `variation` and dietary `notes`. Orders merge
   only if all three are equal.
@@ -44,9 +45,12 @@ longer example, which `stet build demo/main.stet -o tmp/demo && tmp/demo` builds
   back. So orders for one item are served in the order they came.
 - An order is never split, and a queue has one capacity for all of its dishes.
 - A batch keeps its place until it's taken, or all of its orders are canceled.
-- **A ticket is only for the queue that gave it,** and nothing checks that. Every queue's first
-  ticket is the same, and later ones often are too, so in another queue it can cancel someone else's
-  order. If you have several queues, or replace one, keep track of which each ticket came from.
+- Every queue needs an id. Write `QueueId(number)`, with any number from 0 to 2^63 - 1, and read
+  that back as `id.number`. In a queue with a different id, a ticket is never waiting and cancels
+  nothing.
+- **Keeping ids different is your job,** even when one queue replaces another. Two queues with the
+  same id can't be told apart, so one's ticket can cancel someone else's order in the other. A copy
+  of a queue has its original's id.
 - If strangers choose the items' numbers, pass `seed:` a random number when you make the queue, so
   that they can't plan collisions and make each call take linear time. The hash isn't cryptographic.
 - A queue takes 144 bytes for each of its `n` orders, falling to 132 in a large one. Stet limits a
@@ -101,7 +105,7 @@ bench/main.stet times each call by itself. These are the best of five runs, in n
 | 1,000,000 | all different | 124 | 305 | 104 |
 
 ## What's proved, and what's tested
-**Proved,** for any orders, capacity and seed, at the sizes that are listed below:
+**Proved,** for any orders, id, capacity and seed, at the sizes that are listed below:
 - Every portion is served once, canceled or still waiting. An order that has left never comes back.
 - Orders for different dishes, variations or dietary notes never share a batch.
 - No batch holds more portions than its capacity.
@@ -113,6 +117,9 @@ bench/main.stet times each call by itself. These are the best of five runs, in n
   `:queue_full` only if nothing else is wrong with the order.
 - `cancel` returns the order that was added, exactly when `is_waiting` was true of its ticket, and
   removes no other. If it returns none, it changes nothing.
+- A queue keeps the id that it was given, and its tickets show that id. A ticket with another id is
+  never waiting there, and canceling it returns none and changes nothing. Tickets with different ids
+  are never equal.
 - `take_next` removes the batch at the front, and returns what `peek` showed: its item, and the
   total of its orders. It gives `serve` each of those orders once, as it was added, oldest first,
   and no others. Each comes with a ticket that's `==` to the one that `add` returned. It returns
@@ -136,19 +143,19 @@ your own size, add a line to proved.stet in this folder, and run `stet prove pro
   served, so don't use that queue again.
 - The claims on `take_next` are proved with this project's closures. Yours can't reach the queue
   during the call, but Stet counts it as new code.
-- A ticket from another queue may match one of this queue's orders.
+- A ticket from another queue with the same id may match one of this queue's orders.
 
 **Only tested,** against a plain list (tests/model.tests) and a record of what's owed
 (tests/harm.tests), on small queues and on large ones that are nearly full:
 - What `each_batch` shows.
-- That the seed never changes an answer.
+- That the seed never changes an answer, and that the id changes none for a queue's own tickets.
 
-Those tests cover the proved rules too. test/service.stet compares the benchmark's service with a
-plain queue, call by call, at sizes of 1,000, 8,192, 8,193 and 200,000. Expected constant time is
-only tested, by counting probes and by running eight million orders through one queue. Nothing is
-proved about whether a large queue's guesses at what to fetch are good ones, since no answer depends
-on them.
+Those tests cover the proved rules too, and tests/several_queues.tests offers tickets to the wrong
+queue. test/service.stet compares the benchmark's service with a plain queue, call by call, at sizes
+of 1,000, 8,192, 8,193 and 200,000. Expected constant time is only tested, by counting probes and by
+running eight million orders through one queue. Nothing is proved about whether a large queue's
+guesses at what to fetch are good ones, since no answer depends on them.
 
 That your program can be released is tested too. test/importers.stet adds the package to a new
 project, and there proves, releases and runs the example above, and many mixes of calls, sizes and
-serving code.
+serving code. It also checks that a program doesn't build if it leaves out an id, or changes one.
