@@ -4,18 +4,27 @@
 None.
 
 ## Rules that must always hold
-1. Every portion that I ordered is served once, canceled or still waiting.
+1. My order is accepted entirely or not at all. Every portion of it is served once, canceled or
+   still waiting, so those three always add up to what I ordered.
 2. My order never shares a batch with a different dish, variation or dietary note.
 3. No batch holds more portions than its capacity.
-4. Joining a batch never moves it backward. Batches are served in the order they were started.
-5. If the open batch for my item has room for my order, my order joins it.
-6. If my queues have different ids, my ticket cancels my order and nobody else's, whichever queue
-   it's offered to. It does nothing once that order has left.
-7. Adding, canceling and taking a batch never allocate. They take expected constant time, for items
-   that weren't chosen against the queue's seed.
-8. If my program uses the package as README.md describes, I can prove and release it, with any
+4. Joining, splitting and cutting never move a batch backward. Batches are served in the order they
+   were started.
+5. If the open batch for my item has room for my order, my order joins it. If I let my order be
+   split, it fills whatever room that batch has, and the rest starts batches at the back. Otherwise
+   it stays whole.
+6. If my queues have different ids, my ticket cancels or cuts my order and nobody else's, whichever
+   queue it's offered to. It does nothing once that order's last part has left. Each of my parts is
+   served with a ticket that equals mine.
+7. A cut comes off the end of my order. What's left keeps its ticket and its position. Neither
+   splitting nor cutting touches anyone else's order.
+8. No call on a queue allocates. A call takes expected constant time for each part that it adds,
+   serves or removes, however many more the order has, and so do asking and refusing. That's for
+   items that weren't chosen against the queue's seed.
+9. If my program uses the package as README.md describes, I can prove and release it, with any
    calls, size and serving code. I needn't write a claim, edit the package, grant it any permission
    or take an extra step. That needn't hold if I say `must not panic` or `must terminate`, so long
    as README.md says so.
-9. A queue has the id that I gave it, and its tickets show that id. Nobody can alter either. My
-   program doesn't build unless it gives one, and a capacity or a seed is never taken for one.
+10. A queue has the id that I gave it, and its tickets show that id. Nobody can alter either. My
+    program doesn't build unless it gives one, and a capacity or a seed is never taken for one.
+11. A queue can have as many as 7,000,000 places.
