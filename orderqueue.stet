@@ -319,6 +319,18 @@ pub inline fn OrderQueue.cancel<n>(edit self, ticket: Ticket) -> Order? {
   record.order_of(entry.item)
 }
 
+// Cancels up to this many of an order's portions, and returns how many that was. What's left keeps
+// its ticket and its position.
+pub fn OrderQueue.cut<n>(edit self, ticket: Ticket, portions: Int) -> Int {
+  require n > 0
+  claim never allocates
+
+  waiting = @portions_waiting(ticket)
+  if portions < 1 or waiting == 0 { return 0 }
+  if portions < waiting { @trim(ticket.index, u32(portions)) } else { _ = @cancel(ticket) }
+  min(portions, waiting)
+}
+
 // Removes the batch that was started first and returns it, or returns none if the queue is empty.
 // It calls `serve` with each of the batch's orders, oldest first.
 pub inline fn OrderQueue.take_next<n>(edit self, serve: fn(Ticket, Order)) -> Batch? {
@@ -465,10 +477,27 @@ pub fn OrderQueue.is_waiting<n>(self, ticket: Ticket) -> Bool {
     and record.number == ticket.number
 }
 
+// How many of a ticket's portions have yet to be served or canceled. It's 0 for another queue's.
+pub fn OrderQueue.portions_waiting<n>(self, ticket: Ticket) -> Int {
+  claim never allocates
+
+  if @is_waiting(ticket) { @records[ticket.index].portions } else { 0 }
+}
+
 pub fn OrderQueue.batch_count<n>(self) -> Size {
   claim result == live_count(@ledger().batches)
 
   @batches.size
+}
+
+// Cancels some of a record's portions, but not all.
+fn OrderQueue.trim<n>(edit self, index: RecordIndex<n>, portions: u32) {
+  @records[index].portions -= portions
+  @portion_count -= portions
+
+  slot = @batches.anchors[@records[index].batch].slot
+  entry = @batches.slots[slot]
+  @batches.fill(slot, entry.room + portions, entry.last_order)
 }
 
 fn OrderQueue.batch_at<n>(self, slot: Slot<n>) -> Batch {

@@ -117,3 +117,29 @@ test "an old ticket doesn't cancel the order that reuses its record" {
   fresh = queue.add(Order { item: har_gow })
   expect queue.cancel(stale) is none and not queue.is_waiting(stale) and queue.is_waiting(fresh)
 }
+
+test "a cut order keeps its ticket and its position, and the room can be used again" {
+  var queue = OrderQueue<8>.new(QueueId(1), 6)
+  ticket = queue.add(Order { item: har_gow, portions: 5, customer: 1 })
+  _ = queue.add(Order { item: har_gow, customer: 2 })
+  _ = queue.add(Order { item: siu_mai })
+  expect queue.cut(ticket, 3) == 3 and queue.portions_waiting(ticket) == 2
+  _ = queue.add(Order { item: har_gow, portions: 3, customer: 3 })
+  expect queue.waiting() == [(har_gow, 6), (siu_mai, 1)] and queue.portion_count == 7
+  expect queue.serve_customers() == [1, 2, 3] and queue.portions_waiting(ticket) == 0
+}
+
+test "cutting by all that's waiting, or more, cancels the order" {
+  var queue = OrderQueue<8>.new(QueueId(1), 6)
+  ticket = queue.add(Order { item: har_gow, portions: 5 })
+  expect queue.cut(ticket, each(5, 6, 1 << 32, Int.max_value())) == 5
+  expect not queue.is_waiting(ticket) and queue.order_count == 0 and queue.peek() is none
+  expect queue.cut(ticket, 1) == 0
+}
+
+test "cutting by less than 1 changes nothing" {
+  var queue = OrderQueue<8>.new(QueueId(1), 6)
+  ticket = queue.add(Order { item: har_gow, portions: 5 })
+  expect queue.cut(ticket, each(0, -1, Int.min_value())) == 0
+  expect queue.portions_waiting(ticket) == 5 and queue.waiting() == [(har_gow, 5)]
+}
