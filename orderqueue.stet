@@ -23,7 +23,7 @@ pub type Item = items.Item
 // The most portions that one batch may hold.
 pub type Capacity = Int where 1 <= it < 1 << 32
 
-// A number of orders, from 0 to n.
+// A number of orders or places, from 0 to n.
 pub type Count<n> = spares.Count<n>
 
 // The number in a queue's id, from 0 to 2^63 - 1.
@@ -66,7 +66,7 @@ Refusal is Shown {
   }
 }
 
-// An order as it's stored. Records never move, and name their batch by id, so that moving it
+// A part as it's stored. Records never move, and name their batch by id, so that moving it
 // doesn't touch them. All of an item's records are linked by index, oldest first. So each batch is
 // a stretch of that list, and the record before that stretch is in the item's previous batch.
 data Record<n> {
@@ -78,7 +78,7 @@ data Record<n> {
   next: RecordIndex<n> = 0,
 }
 
-// Has room for n waiting orders, even if none of them merge.
+// Has n places. An order's portions in one batch are a part, and each waiting part uses a place.
 pub type OrderQueue<n> {
   // Record 0 is in no batch. It absorbs writes to a neighbor that doesn't exist.
   //
@@ -86,7 +86,7 @@ pub type OrderQueue<n> {
   // them, so that none of either lies across two lines.
   records: [Record<n>; n + 1] = [Record<n> {}; n + 1],
   batches: BatchTable<n>,
-  spare_records: [Spare<n>; n] = [0; n],  // A stack, whose top is at `order_count`.
+  spare_records: [Spare<n>; n] = [0; n],  // A stack, whose top is at `part_count`.
   lookahead: Lookahead<n>,
   last_number: Int = 0,
   kept: ProofOnly<List<Kept>> = proof_only(blank_orders(n)),
@@ -95,10 +95,11 @@ pub type OrderQueue<n> {
   pub readonly capacity: Capacity,
   pub readonly order_count: Count<n> = 0,  // The waiting orders, and their portions.
   pub readonly portion_count: Size = 0,
+  pub readonly part_count: Count<n> = 0,  // The places in use. Each waiting part has one.
 }
   // The table matches its model (line.stet), and the records match a valid ledger (ledger.stet).
   claim @batches.is_valid()
-  claim are_kept(@records, @kept) and are_counted(@records, @spare_records, @order_count)
+  claim are_kept(@records, @kept) and are_counted(@records, @spare_records, @part_count)
   claim @ledger().is_valid() and @portion_count == total_portions(@kept)
 
   // The id and the capacity stay the same, and a ticket's number is never used again.
@@ -116,7 +117,7 @@ pub type OrderQueue<n> {
 pub fn OrderQueue.new<n>(id: QueueId, capacity: Capacity, seed: u64 = 0) -> OrderQueue<n> {
   require n > 0
   claim result.capacity == capacity and result.order_count == 0 and result.portion_count == 0
-  claim result.id == id and result.tickets_issued() == 0
+  claim result.part_count == 0 and result.id == id and result.tickets_issued() == 0
 
   hasher = items.Hasher(seed)
   proof a_blank_queue_is_valid<n>(capacity, hasher)
@@ -127,7 +128,7 @@ pub fn OrderQueue.new<n>(id: QueueId, capacity: Capacity, seed: u64 = 0) -> Orde
 pub fn OrderQueue.boxed<n>(id: QueueId, capacity: Capacity, seed: u64 = 0) -> Box<OrderQueue<n>> {
   require n > 0
   claim result.capacity == capacity and result.order_count == 0 and result.portion_count == 0
-  claim result.id == id and result.tickets_issued() == 0
+  claim result.part_count == 0 and result.id == id and result.tickets_issued() == 0
 
   // Written this way, even a development build makes the queue in place. Calling `new`, leaving
   // a field to its default, making a blank inside its array or putting an array before the numbers
@@ -142,6 +143,7 @@ pub fn OrderQueue.boxed<n>(id: QueueId, capacity: Capacity, seed: u64 = 0) -> Bo
     capacity,
     order_count: 0,
     portion_count: 0,
+    part_count: 0,
     last_number: 0,
     kept: proof_only(blank_orders(n)),
     batches: BatchTable {
@@ -167,7 +169,7 @@ pub fn OrderQueue.boxed<n>(id: QueueId, capacity: Capacity, seed: u64 = 0) -> Bo
 pub inline fn OrderQueue.add<n>(edit self, order: Order) -> Ticket fails Refusal {
   require n > 0
   claim never allocates
-  claim succeeds == (1 <= order.portions <= @capacity and old @order_count < n)
+  claim succeeds == (1 <= order.portions <= @capacity and old @part_count < n)
   claim if fails { identical(self, old self) }
 
   // A refusal gives the true reason. It's :queue_full only if nothing is wrong with the order.
@@ -210,55 +212,9 @@ pub inline fn OrderQueue.add<n>(edit self, order: Order) -> Ticket fails Refusal
 
   if order.portions < 1 { fail :no_portions }
   if order.portions > @capacity { fail :larger_than_batch }
-  if @order_count >= n { fail :queue_full }
+  if @part_count >= n { fail :queue_full }
 
-  if n > cached_orders {
-    @batches.slots.prefetch(@batches.home_of(order.item))
-    @records.prefetch(spare_at(@spare_records, min(@order_count + 8, n - 1)))
-  }
-
-  spec before = @ledger()
-  index = spare_at(@spare_records, @order_count)
-  proof ledgers.a_free_record_means_a_free_id(before, index)
-  proof ledgers.the_total_is_bounded(before)
-  @order_count += 1
-  @portion_count += order.portions
-  @last_number += 1
-  number = @last_number
-
-  portions = u32(order.portions)
-  edit record = @records[index]
-  record.number = number
-  record.customer = order.customer
-  record.portions = portions
-  record.next = 0
-
-  slot = @batches.find(order.item)
-  open = @batches.slots[slot]
-  record.previous = open.last_order
-  @records[open.last_order].next = index
-
-  starts_batch = portions > open.room
-  if n <= cached_orders {
-    @batches.start_if(starts_batch, slot, order.item, index)
-  } else if starts_batch {
-    @batches.start_if(true, slot, order.item, index)
-    @batches.prefetch_after_start(slot)
-    @lookahead.note_start(@batches.slots[slot].id)
-  }
-
-  capacity = u32(@capacity)
-  @batches.fill(slot, (if starts_batch { capacity } else { open.room }) - portions, index)
-  batch = @batches.slots[slot].id
-  @records[index].batch = batch
-
-  spec held = @batches.model.batches[batch]
-  spec after = before.with_order(index, open.last_order, portions, batch, held)
-  proof ledgers.adding_keeps_it_valid(before, index, portions, open.id, batch, held)
-  @kept = proof_only(after.orders)
-  prove @ledger() == after
-  proof joining_is_fair(old self, order, open.id)
-  Ticket { queue_id: @id, number, index, batch }
+  @add_part(order)
 }
 
 // Removes a waiting order and returns it, or returns none if it was already served or canceled, or
@@ -291,32 +247,7 @@ pub inline fn OrderQueue.cancel<n>(edit self, ticket: Ticket) -> Order? {
   }
 
   if not @is_waiting(ticket) { return none }
-  index: RecordIndex<n> = ticket.index
-  spec before = @ledger()
-  proof ledgers.canceling_keeps_it_valid(before, index)
-  record = @records[index]
-  @records[record.previous].next = record.next
-  @records[record.next].previous = record.previous
-  release(edit @records, edit @spare_records, edit @order_count, index)
-  deduct(edit @portion_count, record.portions)
-
-  proof anchors_lead_to_batches(@batches, record.batch)
-  Anchor { slot, first_order } = @batches.anchors[record.batch]
-  if first_order == index { @batches.set_first_order(record.batch, record.next) }
-
-  entry = @batches.slots[slot]
-  room = entry.room + record.portions
-  @batches.fill(
-    slot,
-    room,
-    if entry.last_order == index { record.previous } else { entry.last_order },
-  )
-  if room == @capacity { @batches.remove(slot, @records[record.previous].batch) }
-
-  @kept = proof_only(before.without_order(index).orders)
-  prove @ledger() == before.without_order(index)
-  prove every at in 0..n + 1 { @records[at].number != ticket.number }
-  record.order_of(entry.item)
+  @remove_part(ticket.index)
 }
 
 // Cancels up to this many of an order's portions, and returns how many that was. What's left keeps
@@ -327,7 +258,7 @@ pub fn OrderQueue.cut<n>(edit self, ticket: Ticket, portions: Int) -> Int {
 
   waiting = @portions_waiting(ticket)
   if portions < 1 or waiting == 0 { return 0 }
-  if portions < waiting { @trim(ticket.index, u32(portions)) } else { _ = @cancel(ticket) }
+  if portions < waiting { @trim_part(ticket.index, u32(portions)) } else { _ = @cancel(ticket) }
   min(portions, waiting)
 }
 
@@ -377,7 +308,7 @@ pub inline fn OrderQueue.take_next<n>(edit self, serve: fn(Ticket, Order)) -> Ba
   batch = @batch_at(slot)
   if n > cached_orders {
     @lookahead.note_take(entry.id, ids => {
-      if @order_count > cached_orders { prefetch_batches(ids, @batches, @records) }
+      if @part_count > cached_orders { prefetch_batches(ids, @batches, @records) }
     })
   }
 
@@ -389,7 +320,7 @@ pub inline fn OrderQueue.take_next<n>(edit self, serve: fn(Ticket, Order)) -> Ba
 
   loop {
     invariant before.is_in(index, entry.id)
-    invariant are_counted(@records, @spare_records, @order_count)
+    invariant are_counted(@records, @spare_records, @part_count)
     invariant every at in 0..n + 1 {
       is_served =
         before.is_in(at, entry.id) and before.orders[at].number < before.orders[index].number
@@ -409,11 +340,12 @@ pub inline fn OrderQueue.take_next<n>(edit self, serve: fn(Ticket, Order)) -> Ba
       }
     }
 
-    decreases @order_count
+    decreases @part_count
 
     proof ledgers.the_chain_covers_a_batch(before, entry.id, index)
     record = @records[index]
-    release(edit @records, edit @spare_records, edit @order_count, index)
+    release(edit @records, edit @spare_records, edit @part_count, index)
+    count_out(edit @order_count)
     ticket = Ticket { queue_id: @id, number: record.number, index, batch: entry.id }
     hand_over(ticket, record.order_of(entry.item), serve)
     if index == entry.last_order {
@@ -490,8 +422,93 @@ pub fn OrderQueue.batch_count<n>(self) -> Size {
   @batches.size
 }
 
-// Cancels some of a record's portions, but not all.
-fn OrderQueue.trim<n>(edit self, index: RecordIndex<n>, portions: u32) {
+// Puts a part in its item's open batch if it fits there, or else in a new batch at the back.
+inline fn OrderQueue.add_part<n>(edit self, order: Order) -> Ticket {
+  require @part_count < n, 1 <= order.portions <= @capacity
+
+  if n > cached_orders {
+    @batches.slots.prefetch(@batches.home_of(order.item))
+    @records.prefetch(spare_at(@spare_records, min(@part_count + 8, n - 1)))
+  }
+
+  spec before = @ledger()
+  index = spare_at(@spare_records, @part_count)
+  proof ledgers.a_free_record_means_a_free_id(before, index)
+  proof ledgers.the_total_is_bounded(before)
+  @part_count += 1
+  @order_count += 1
+  @portion_count += order.portions
+  @last_number += 1
+  number = @last_number
+
+  portions = u32(order.portions)
+  edit record = @records[index]
+  record.number = number
+  record.customer = order.customer
+  record.portions = portions
+  record.next = 0
+
+  slot = @batches.find(order.item)
+  open = @batches.slots[slot]
+  record.previous = open.last_order
+  @records[open.last_order].next = index
+
+  starts_batch = portions > open.room
+  if n <= cached_orders {
+    @batches.start_if(starts_batch, slot, order.item, index)
+  } else if starts_batch {
+    @batches.start_if(true, slot, order.item, index)
+    @batches.prefetch_after_start(slot)
+    @lookahead.note_start(@batches.slots[slot].id)
+  }
+
+  capacity = u32(@capacity)
+  @batches.fill(slot, (if starts_batch { capacity } else { open.room }) - portions, index)
+  batch = @batches.slots[slot].id
+  @records[index].batch = batch
+
+  spec held = @batches.model.batches[batch]
+  spec after = before.with_order(index, open.last_order, portions, batch, held)
+  proof ledgers.adding_keeps_it_valid(before, index, portions, open.id, batch, held)
+  @kept = proof_only(after.orders)
+  prove @ledger() == after
+  proof joining_is_fair(old self, order, open.id)
+  Ticket { queue_id: @id, number, index, batch }
+}
+
+// Cancels a waiting part, and returns it. Its batch keeps its position, unless it's left empty.
+inline fn OrderQueue.remove_part<n>(edit self, index: RecordIndex<n>) -> Order {
+  require n > 0
+
+  spec before = @ledger()
+  proof ledgers.canceling_keeps_it_valid(before, index)
+  record = @records[index]
+  @records[record.previous].next = record.next
+  @records[record.next].previous = record.previous
+  release(edit @records, edit @spare_records, edit @part_count, index)
+  count_out(edit @order_count)
+  deduct(edit @portion_count, record.portions)
+
+  proof anchors_lead_to_batches(@batches, record.batch)
+  Anchor { slot, first_order } = @batches.anchors[record.batch]
+  if first_order == index { @batches.set_first_order(record.batch, record.next) }
+
+  entry = @batches.slots[slot]
+  room = entry.room + record.portions
+  @batches.fill(
+    slot,
+    room,
+    if entry.last_order == index { record.previous } else { entry.last_order },
+  )
+  if room == @capacity { @batches.remove(slot, @records[record.previous].batch) }
+
+  @kept = proof_only(before.without_order(index).orders)
+  prove @ledger() == before.without_order(index)
+  record.order_of(entry.item)
+}
+
+// Cancels some of a part's portions, but not all.
+fn OrderQueue.trim_part<n>(edit self, index: RecordIndex<n>, portions: u32) {
   @records[index].portions -= portions
   @portion_count -= portions
 
@@ -508,7 +525,7 @@ fn OrderQueue.batch_at<n>(self, slot: Slot<n>) -> Batch {
 // proved.stet shows that none goes round it.
 inline fn hand_over(ticket: Ticket, order: Order, serve: fn(Ticket, Order)) { serve(ticket, order) }
 
-// Frees the record of an order that has left its batch.
+// Frees the record of a part that has left its batch.
 inline fn release<n>(
   edit records: [Record<n>; n + 1],
   edit spares: [Spare<n>; n],
@@ -523,13 +540,20 @@ inline fn release<n>(
   put_back(edit spares, edit count, index)
 }
 
-// This keeps a guard out of `take_next`. There, claims can't show that one never fails, since each
-// caller's closure makes a new instance of it. So this mustn't be `inline`.
+// These two keep guards out of `take_next`. There, claims can't show that one never fails, since
+// each caller's closure makes a new instance of it. So these mustn't be `inline`.
 fn deduct(edit total: Size, portions: Int) {
   proved require 0 <= portions <= total
   claim total == old total - portions
 
   total -= portions
+}
+
+fn count_out<n>(edit count: Count<n>) {
+  proved require count > 0
+  claim count == old count - 1
+
+  count -= 1
 }
 
 fn Record.order_of<n>(self, item: Item) -> Order {

@@ -104,7 +104,7 @@ fn expect_same<n>(queue: OrderQueue<n>, plain: PlainQueue) {
   queue.each_batch(batch => waiting.push(batch))
   expect waiting == plain.batches.map(batch => batch.summary())
   expect queue.peek() == waiting.first() and queue.batch_count() == waiting.size
-  expect queue.order_count == plain.order_count()
+  expect queue.order_count == plain.order_count() and queue.part_count == plain.order_count()
   expect queue.portion_count == waiting.sum(batch => batch.portions)
 }
 
