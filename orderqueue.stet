@@ -1,7 +1,8 @@
 // A queue that merges waiting orders for the same item into batches.
 //
 // An order joins its item's newest batch if that has room, and otherwise starts a batch at the back
-// of the queue. Everything is held in fixed arrays, so using a queue never allocates.
+// of the queue. One that may be split does both, and is served in parts. Everything is held in
+// fixed arrays, so using a queue never allocates.
 
 pub module
 
@@ -16,6 +17,7 @@ import ./ledger as ledgers { Kept, Ledger, blank_orders, total_portions }
 import ./line { Line, is_newest_for, live_count }
 import ./lookahead { Lookahead, cached_orders, reach }
 import ./spares { Spare, has_no_repeats, number_at, put_back, spare_at }
+import ./splits { SplitId, Splits }
 
 // A dish, its variation and its dietary notes. Orders share a batch only if all three are equal.
 pub type Item = items.Item
@@ -47,8 +49,11 @@ pub fn QueueId.new(number: IdNumber) -> QueueId { QueueId { number } }
 pub type Ticket {
   pub readonly queue_id: QueueId,  // The id of the queue that gave it.
   pub readonly number: Int,
+
+  // A whole order's record and batch, so that `cancel` can fetch the two from memory together. For
+  // a split order, they're its id in splits.stet, and 0.
   index: u32,
-  batch: u32,  // With this, `cancel` can fetch the record and its batch from memory together.
+  batch: u32,
 }
   claim @number >= 1
 
@@ -68,9 +73,10 @@ Refusal is Shown {
 
 // A part as it's stored. Records never move, and name their batch by id, so that moving it
 // doesn't touch them. All of an item's records are linked by index, oldest first. So each batch is
-// a stretch of that list, and the record before that stretch is in the item's previous batch.
+// a stretch of that list, and the record before that stretch is in the item's previous batch. An
+// order's parts are a stretch of it too.
 data Record<n> {
-  number: Int = 0,  // This is 0 in a free record.
+  number: Int = 0,  // Its ticket's. This is 0 in a free record.
   customer: Int = 0,
   portions: u32 = 0,
   batch: BatchId<n> = 0,
@@ -88,6 +94,7 @@ pub type OrderQueue<n> {
   batches: BatchTable<n>,
   spare_records: [Spare<n>; n] = [0; n],  // A stack, whose top is at `part_count`.
   lookahead: Lookahead<n>,
+  splits: Splits<n> = Splits<n> {},
   last_number: Int = 0,
   kept: ProofOnly<List<Kept>> = proof_only(blank_orders(n)),
 
@@ -109,8 +116,10 @@ pub type OrderQueue<n> {
     }
   }
 
-  // Only `add` uses up a number.
-  claim every pub method except [add] { @tickets_issued() == (old self).tickets_issued() }
+  // Only adding uses up a number.
+  claim every pub method except [add, add_in_parts] {
+    @tickets_issued() == (old self).tickets_issued()
+  }
 
 // Makes an empty queue. The seed changes where items are stored, and never the results. If
 // strangers choose the items' numbers, pass a random one, so that they can't plan collisions.
@@ -161,11 +170,18 @@ pub fn OrderQueue.boxed<n>(id: QueueId, capacity: Capacity, seed: u64 = 0) -> Bo
       cursor: 0,
       log: [0; min(n / (cached_orders + 1), 1) * (n + 1 + reach)],
     },
+    splits: Splits {
+      size: 0,
+      waiting: [0; n + 1],
+      last_parts: [0; n + 1],
+      owners: [0; n + 1],
+      spare_ids: [0; n],
+    },
   })
 }
 
-// Adds an order to its item's open batch, or else starts a batch at the back of the queue. An order
-// is never split. A refusal changes nothing.
+// Adds a whole order to its item's open batch, or else starts a batch at the back of the queue. A
+// refusal changes nothing.
 pub inline fn OrderQueue.add<n>(edit self, order: Order) -> Ticket fails Refusal {
   require n > 0
   claim never allocates
@@ -214,11 +230,37 @@ pub inline fn OrderQueue.add<n>(edit self, order: Order) -> Ticket fails Refusal
   if order.portions > @capacity { fail :larger_than_batch }
   if @part_count >= n { fail :queue_full }
 
-  @add_part(order)
+  @add_part(order, 0)
 }
 
-// Removes a waiting order and returns it, or returns none if it was already served or canceled, or
-// the ticket is another queue's. Its batch keeps its place, unless no order is left in it.
+// Adds an order that may be split. It fills whatever room its item's open batch has, and the rest
+// starts batches at the back of the queue. A refusal changes nothing.
+pub fn OrderQueue.add_in_parts<n>(edit self, order: Order) -> Ticket fails Refusal {
+  require n > 0
+  claim never allocates
+
+  if order.portions < 1 { fail :no_portions }
+  if @part_count >= n { fail :queue_full }
+
+  room = @batches.slots[@batches.find(order.item)].room
+  first = min(order.portions, if room > 0 { Int(room) } else { @capacity })
+  var left = order.portions - first
+  if left > (n - @part_count - 1) * @capacity { fail :queue_full }
+
+  split = @splits.next_id()
+  ticket = @add_part(Order { ..order, portions: first }, split)
+  while left > 0 {
+    portions = min(left, @capacity)
+    _ = @add_part(Order { ..order, portions }, split)
+    left -= portions
+  }
+
+  ticket
+}
+
+// Removes an order's waiting parts, and returns the order with just their portions. It returns none
+// if the order has left, or the ticket is another queue's. A batch keeps its position, unless no
+// order is left in it.
 pub inline fn OrderQueue.cancel<n>(edit self, ticket: Ticket) -> Order? {
   require n > 0
   claim never allocates
@@ -246,24 +288,33 @@ pub inline fn OrderQueue.cancel<n>(edit self, ticket: Ticket) -> Order? {
     @batches.slots.prefetch(@batches.anchors[ticket.batch].slot)
   }
 
-  if not @is_waiting(ticket) { return none }
-  @remove_part(ticket.index)
+  var order = @remove_part(try @last_part_of(ticket))
+  if ticket.is_split() { order.portions += @cut(ticket, Int.max_value()) }
+  order
 }
 
-// Cancels up to this many of an order's portions, and returns how many that was. What's left keeps
-// its ticket and its position.
+// Cancels up to this many of an order's portions, and returns how many that was. They come off its
+// last part first. What's left keeps its ticket and its position.
 pub fn OrderQueue.cut<n>(edit self, ticket: Ticket, portions: Int) -> Int {
   require n > 0
   claim never allocates
 
-  waiting = @portions_waiting(ticket)
-  if portions < 1 or waiting == 0 { return 0 }
-  if portions < waiting { @trim_part(ticket.index, u32(portions)) } else { _ = @cancel(ticket) }
-  min(portions, waiting)
+  var canceled = 0
+  while canceled < portions and @last_part_of(ticket) is some(index) {
+    left = portions - canceled
+    if left < @records[index].portions {
+      @trim_part(index, u32(left))
+      return portions
+    }
+
+    canceled += @remove_part(index).portions
+  }
+
+  canceled
 }
 
 // Removes the batch that was started first and returns it, or returns none if the queue is empty.
-// It calls `serve` with each of the batch's orders, oldest first.
+// It calls `serve` with each of the batch's parts, oldest first, as an order for just that part.
 pub inline fn OrderQueue.take_next<n>(edit self, serve: fn(Ticket, Order)) -> Batch? {
   require n > 0
   spec front = (old self).front_place()
@@ -345,8 +396,10 @@ pub inline fn OrderQueue.take_next<n>(edit self, serve: fn(Ticket, Order)) -> Ba
     proof ledgers.the_chain_covers_a_batch(before, entry.id, index)
     record = @records[index]
     release(edit @records, edit @spare_records, edit @part_count, index)
-    count_out(edit @order_count)
-    ticket = Ticket { queue_id: @id, number: record.number, index, batch: entry.id }
+    split = @splits.owner_of(index)
+    to_come = if split == 0 { 0 } else { @splits.remove_part(index, record.portions, 0) }
+    if to_come == 0 { count_out(edit @order_count) }
+    ticket = ticket_for(@id, record.number, split, index, entry.id)
     hand_over(ticket, record.order_of(entry.item), serve)
     if index == entry.last_order {
       @records[record.next].previous = 0
@@ -398,22 +451,21 @@ pub fn OrderQueue.each_batch<n>(self, visit: fn(Batch)) {
   }
 }
 
-// Whether a ticket is this queue's, and its order has yet to be served or canceled.
+// Whether a ticket is this queue's, and any of its order has yet to be served or canceled.
 pub fn OrderQueue.is_waiting<n>(self, ticket: Ticket) -> Bool {
   claim never allocates
   claim result == (@order_for(ticket) is not none)
   claim if ticket.queue_id != @id { not result }
 
-  ticket.queue_id == @id
-    and @records.get(ticket.index) is some(record)
-    and record.number == ticket.number
+  @last_part_of(ticket) is not none
 }
 
 // How many of a ticket's portions have yet to be served or canceled. It's 0 for another queue's.
 pub fn OrderQueue.portions_waiting<n>(self, ticket: Ticket) -> Int {
   claim never allocates
 
-  if @is_waiting(ticket) { @records[ticket.index].portions } else { 0 }
+  index = @last_part_of(ticket) else return 0
+  if ticket.is_split() { @splits.waiting[ticket.index] } else { @records[index].portions }
 }
 
 pub fn OrderQueue.batch_count<n>(self) -> Size {
@@ -422,8 +474,18 @@ pub fn OrderQueue.batch_count<n>(self) -> Size {
   @batches.size
 }
 
-// Puts a part in its item's open batch if it fits there, or else in a new batch at the back.
-inline fn OrderQueue.add_part<n>(edit self, order: Order) -> Ticket {
+// Returns the record of a waiting order's last part.
+inline fn OrderQueue.last_part_of<n>(self, ticket: Ticket) -> RecordIndex<n>? {
+  if ticket.queue_id != @id or ticket.index > n { return none }
+  split = if ticket.is_split() { ticket.index } else { 0 }
+  index: RecordIndex<n> = if ticket.is_split() { @splits.last_parts[split] } else { ticket.index }
+  if @records[index].number != ticket.number or @splits.owner_of(index) != split { return none }
+  index
+}
+
+// Puts a part in its item's open batch if it fits there, or else in a new batch at the back. It
+// starts a new order, unless `split` is the id of the one that's being added.
+inline fn OrderQueue.add_part<n>(edit self, order: Order, split: SplitId<n>) -> Ticket {
   require @part_count < n, 1 <= order.portions <= @capacity
 
   if n > cached_orders {
@@ -436,12 +498,16 @@ inline fn OrderQueue.add_part<n>(edit self, order: Order) -> Ticket {
   proof ledgers.a_free_record_means_a_free_id(before, index)
   proof ledgers.the_total_is_bounded(before)
   @part_count += 1
-  @order_count += 1
   @portion_count += order.portions
-  @last_number += 1
-  number = @last_number
+  if split == 0 or @splits.waiting[split] == 0 {
+    @order_count += 1
+    @last_number += 1
+  }
 
+  number = @last_number
   portions = u32(order.portions)
+  if split != 0 { @splits.add_part(split, index, portions) }
+
   edit record = @records[index]
   record.number = number
   record.customer = order.customer
@@ -473,10 +539,11 @@ inline fn OrderQueue.add_part<n>(edit self, order: Order) -> Ticket {
   @kept = proof_only(after.orders)
   prove @ledger() == after
   proof joining_is_fair(old self, order, open.id)
-  Ticket { queue_id: @id, number, index, batch }
+  ticket_for(@id, number, split, index, batch)
 }
 
-// Cancels a waiting part, and returns it. Its batch keeps its position, unless it's left empty.
+// Cancels an order's last part, and returns it. Its batch keeps its position, unless it's left
+// empty.
 inline fn OrderQueue.remove_part<n>(edit self, index: RecordIndex<n>) -> Order {
   require n > 0
 
@@ -486,8 +553,11 @@ inline fn OrderQueue.remove_part<n>(edit self, index: RecordIndex<n>) -> Order {
   @records[record.previous].next = record.next
   @records[record.next].previous = record.previous
   release(edit @records, edit @spare_records, edit @part_count, index)
-  count_out(edit @order_count)
   deduct(edit @portion_count, record.portions)
+  if @splits.owner_of(index) == 0
+      or @splits.remove_part(index, record.portions, record.previous) == 0 {
+    count_out(edit @order_count)
+  }
 
   proof anchors_lead_to_batches(@batches, record.batch)
   Anchor { slot, first_order } = @batches.anchors[record.batch]
@@ -511,6 +581,8 @@ inline fn OrderQueue.remove_part<n>(edit self, index: RecordIndex<n>) -> Order {
 fn OrderQueue.trim_part<n>(edit self, index: RecordIndex<n>, portions: u32) {
   @records[index].portions -= portions
   @portion_count -= portions
+  split = @splits.owner_of(index)
+  if split != 0 { @splits.waiting[split] -= portions }
 
   slot = @batches.anchors[@records[index].batch].slot
   entry = @batches.slots[slot]
@@ -555,6 +627,16 @@ fn count_out<n>(edit count: Count<n>) {
 
   count -= 1
 }
+
+inline fn ticket_for(queue_id: QueueId, number: Int, split: u32, index: u32, batch: u32) -> Ticket {
+  if split == 0 {
+    Ticket { queue_id, number, index, batch }
+  } else {
+    Ticket { queue_id, number, index: split, batch: 0 }
+  }
+}
+
+inline fn Ticket.is_split(self) -> Bool { @batch == 0 }
 
 fn Record.order_of<n>(self, item: Item) -> Order {
   Order { item, portions: @portions, customer: @customer }

@@ -20,7 +20,7 @@ pub fn use_each_size(id: QueueId, capacity: Capacity, seed: u64, steps: [Step]) 
   use_size<64>(id, capacity, seed, steps)
   use_size<cached_orders>(id, capacity, seed, steps)
   use_size<large>(id, capacity, seed, steps)
-  use_size<8_000_000>(id, capacity, seed, steps)
+  use_size<7_000_000>(id, capacity, seed, steps)
 }
 
 fn use_size<n>(id: QueueId, capacity: Capacity, seed: u64, steps: [Step]) {

@@ -3,7 +3,7 @@
 
 import orderqueue { Item, Order, OrderQueue, QueueId, Ticket }
 
-const orders = 8_000_000
+const orders = 7_000_000
 
 fn fill_and_drain(edit queue: OrderQueue<orders>, item_of: fn(u32) -> Item) {
   var tickets = List<Ticket>(), times_left = List.filled(orders, u8(0))

@@ -12,7 +12,7 @@ pub fn examples() -> List<Program> {
     with_every_call("OrderQueue<8>.new"),
     with_every_call("OrderQueue<1000>.new"),
     with_every_call("OrderQueue<200_000>.boxed"),
-    with_every_call("OrderQueue<8_100_000>.boxed"),
+    with_every_call("OrderQueue<7_000_000>.boxed"),
     with_two_queues(),
     with_proved_guards(),
     relying_on_the_calls(),

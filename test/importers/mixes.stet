@@ -88,7 +88,7 @@ const unrelated_claim = `
   }
   `
 
-const largest_size = 8_100_000
+const largest_size = 7_000_000
 
 // Each use alone, and then some random sets of them.
 pub fn mixes() -> List<Program> {

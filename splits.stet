@@ -1,0 +1,62 @@
+// The waiting orders that may be in several parts. A whole order is just its record.
+//
+// A split order's parts leave from both ends, so no record lasts as long as it does. It gets an id
+// here instead, which its ticket holds.
+
+import ./batch_table { RecordIndex }
+import ./spares { Count, Spare, put_back, spare_at }
+
+// Ids start at 1. A whole order has 0.
+pub type SplitId<n> = u32 where it <= n
+
+// Has room for n orders. One array of records would need padding, which the largest queue can't
+// spare.
+pub data Splits<n> {
+  // These two are by id, and are 0 for an id that's not in use.
+  waiting: [Size; n + 1] = [0; n + 1],  // The total portions of the order's waiting parts.
+  last_parts: [RecordIndex<n>; n + 1] = [0; n + 1],
+
+  owners: [SplitId<n>; n + 1] = [0; n + 1],  // By record, the order that it's a part of.
+  spare_ids: [Spare<n>; n] = [0; n],         // A stack, whose top is at `size`.
+  size: Count<n> = 0,
+}
+
+// Testing `size` first saves a queue of whole orders from fetching anything here.
+pub inline fn Splits.owner_of<n>(self, index: RecordIndex<n>) -> SplitId<n> {
+  if @size == 0 { 0 } else { @owners[index] }
+}
+
+// The id for the next order. It's in use from that order's first part on.
+pub fn Splits.next_id<n>(self) -> SplitId<n> {
+  require @size < n
+
+  spare_at(@spare_ids, @size)
+}
+
+// Puts a part at the end of an order.
+internal fn Splits.add_part<n>(edit self, id: SplitId<n>, index: RecordIndex<n>, portions: u32) {
+  if @waiting[id] == 0 { @size += 1 }
+  @waiting[id] += portions
+  @last_parts[id] = index
+  @owners[index] = id
+}
+
+// Removes an order's first or last part, and returns how many of its portions still wait.
+// `previous` is the record before that part in its item's list.
+internal fn Splits.remove_part<n>(
+  edit self,
+  index: RecordIndex<n>,
+  portions: u32,
+  previous: RecordIndex<n>,
+) -> Size {
+  id = replace(edit @owners[index], 0)
+  @waiting[id] -= portions
+  if @waiting[id] == 0 {
+    @last_parts[id] = 0
+    put_back(edit @spare_ids, edit @size, id)
+  } else if @last_parts[id] == index {
+    @last_parts[id] = previous
+  }
+
+  @waiting[id]
+}
