@@ -140,13 +140,15 @@ pub fn OrderQueue.boxed<n>(id: QueueId, capacity: Capacity, seed: u64 = 0) -> Bo
   claim result.part_count == 0 and result.id == id and result.tickets_issued() == 0
 
   // Written this way, even a development build makes the queue in place. Calling `new`, leaving
-  // a field to its default, making a blank inside its array or putting an array before the numbers
-  // could put it on the stack.
+  // a field to its default, making a blank inside its array or writing a ranged Int as a literal
+  // after an array could put it on the stack.
   hasher = items.Hasher(seed)
   proof a_blank_queue_is_valid<n>(capacity, hasher)
   entry = Entry<n> {}
   anchor = Anchor<n> {}
   record = Record<n> {}
+  no_orders: Count<n> = 0
+  no_portions: Size = 0
   Box.of(OrderQueue<n> {
     id,
     capacity,
@@ -171,8 +173,8 @@ pub fn OrderQueue.boxed<n>(id: QueueId, capacity: Capacity, seed: u64 = 0) -> Bo
       log: [0; min(n / (cached_orders + 1), 1) * (n + 1 + reach)],
     },
     splits: Splits {
-      size: 0,
-      waiting: [0; n + 1],
+      size: no_orders,
+      waiting: [no_portions; n + 1],
       last_parts: [0; n + 1],
       owners: [0; n + 1],
       spare_ids: [0; n],
@@ -317,6 +319,14 @@ pub fn OrderQueue.cut<n>(edit self, ticket: Ticket, portions: Int) -> Int {
 // It calls `serve` with each of the batch's parts, oldest first, as an order for just that part.
 pub inline fn OrderQueue.take_next<n>(edit self, serve: fn(Ticket, Order)) -> Batch? {
   require n > 0
+
+  @take_next_parts((ticket, order, _) => serve(ticket, order))
+}
+
+// Like `take_next`, but also tells `serve` how many of the order's portions are still to come.
+// That's 0 for its last part.
+pub inline fn OrderQueue.take_next_parts<n>(edit self, serve: fn(Ticket, Order, Int)) -> Batch? {
+  require n > 0
   spec front = (old self).front_place()
   claim result == (old self).peek()
   claim if result is some(batch) {
@@ -335,19 +345,19 @@ pub inline fn OrderQueue.take_next<n>(edit self, serve: fn(Ticket, Order)) -> Ba
   }
 
   // Each of those is served just once, as it was ordered and with its own ticket. Nothing else is.
-  claim before hand_over(ticket, order, _) {
+  claim before hand_over(ticket, order, _, _) {
     (old self).order_for(ticket) == order
       and (old self).place_of(ticket) == front
       and (old self).is_original(ticket)
   } except [serve]
 
-  claim before hand_over(ticket, _, _) {
-    every hand_over(earlier, _, _) returned _ { earlier.number < ticket.number }
+  claim before hand_over(ticket, _, _, _) {
+    every hand_over(earlier, _, _, _) returned _ { earlier.number < ticket.number }
   } except [serve]
 
   claim every ticket: Ticket {
     if (old self).is_waiting(ticket) and (old self).place_of(ticket) == front {
-      any hand_over(served, _, _) returned _ { served.number == ticket.number }
+      any hand_over(served, _, _, _) returned _ { served.number == ticket.number }
     }
   }
 
@@ -381,13 +391,13 @@ pub inline fn OrderQueue.take_next<n>(edit self, serve: fn(Ticket, Order)) -> Ba
       }
     }
 
-    invariant every hand_over(earlier, _, _) returned _ {
+    invariant every hand_over(earlier, _, _, _) returned _ {
       earlier.number < before.orders[index].number
     }
 
     invariant every at in 0..n + 1 {
       if before.is_in(at, entry.id) and before.orders[at].number < before.orders[index].number {
-        any hand_over(served, _, _) returned _ { served.number == before.orders[at].number }
+        any hand_over(served, _, _, _) returned _ { served.number == before.orders[at].number }
       }
     }
 
@@ -400,7 +410,7 @@ pub inline fn OrderQueue.take_next<n>(edit self, serve: fn(Ticket, Order)) -> Ba
     to_come = if split == 0 { 0 } else { @splits.remove_part(index, record.portions, 0) }
     if to_come == 0 { count_out(edit @order_count) }
     ticket = ticket_for(@id, record.number, split, index, entry.id)
-    hand_over(ticket, record.order_of(entry.item), serve)
+    hand_over(ticket, record.order_of(entry.item), to_come, serve)
     if index == entry.last_order {
       @records[record.next].previous = 0
       @kept = proof_only(after.orders)
@@ -593,9 +603,11 @@ fn OrderQueue.batch_at<n>(self, slot: Slot<n>) -> Batch {
   Batch { item: @batches.slots[slot].item, portions: @capacity - @batches.slots[slot].room }
 }
 
-// A claim can't name the calls of a closure, so `take_next` makes them all through this.
+// A claim can't name the calls of a closure, so `take_next_parts` makes them all through this.
 // proved.stet shows that none goes round it.
-inline fn hand_over(ticket: Ticket, order: Order, serve: fn(Ticket, Order)) { serve(ticket, order) }
+inline fn hand_over(ticket: Ticket, order: Order, to_come: Int, serve: fn(Ticket, Order, Int)) {
+  serve(ticket, order, to_come)
+}
 
 // Frees the record of a part that has left its batch.
 inline fn release<n>(

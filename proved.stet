@@ -127,7 +127,7 @@ fn take_step<n>(edit queue: OrderQueue<n>, step: Step) -> Portions {
 // caller's closure receives each order that's handed over, and nothing more.
 fn serve_next<n>(edit queue: OrderQueue<n>) -> Batch? {
   claim receive.calls.size == orderqueue.hand_over.calls.size
-  claim not any orderqueue.hand_over(ticket, order, _) returned _ {
+  claim not any orderqueue.hand_over(ticket, order, _, _) returned _ {
     receive(ticket, order) never called
   }
 

@@ -17,9 +17,10 @@ fn batches<n>(queue: OrderQueue<n>) -> List<Int> {
   portions
 }
 
-fn take_batch<n>(edit queue: OrderQueue<n>) -> List<(Ticket, Order)> {
-  var served = List<(Ticket, Order)>()
-  _ = queue.take_next((ticket, order) => served.push((ticket, order)))
+// Each part of the next batch, with the portions that are still to come.
+fn take_batch<n>(edit queue: OrderQueue<n>) -> List<(Ticket, Order, Int)> {
+  var served = List<(Ticket, Order, Int)>()
+  _ = queue.take_next_parts((ticket, order, to_come) => served.push((ticket, order, to_come)))
   served
 }
 
@@ -41,12 +42,19 @@ test "a party's order fills the open batch, starts more, and is served in parts"
   expect queue.order_count == 4 and queue.portion_count == 24 and queue.part_count == 7
 
   party = tickets[2]
-  expect take_batch(edit queue) == [(tickets[0], har_gow(4, 1)), (party, har_gow(2, 3))]
-  expect take_batch(edit queue) == [(tickets[1], siu_mai(2, 2))]
-  expect take_batch(edit queue) == [(party, har_gow(6, 3))]
-  expect take_batch(edit queue) == [(party, har_gow(6, 3))]
-  expect take_batch(edit queue) == [(party, har_gow(1, 3)), (tickets[3], har_gow(3, 4))]
+  expect take_batch(edit queue) == [(tickets[0], har_gow(4, 1), 0), (party, har_gow(2, 3), 13)]
+  expect take_batch(edit queue) == [(tickets[1], siu_mai(2, 2), 0)]
+  expect take_batch(edit queue) == [(party, har_gow(6, 3), 7)]
+  expect take_batch(edit queue) == [(party, har_gow(6, 3), 1)]
+  expect take_batch(edit queue) == [(party, har_gow(1, 3), 0), (tickets[3], har_gow(3, 4), 0)]
   expect queue.order_count == 0 and queue.part_count == 0 and not queue.is_waiting(party)
+}
+
+test "serving code that doesn't ask what's to come still gets each part" {
+  var queue = OrderQueue<64>.new(QueueId(1), 6), served = List<(Ticket, Order)>()
+  party = queue.add_in_parts(har_gow(8, 3))
+  while queue.take_next((ticket, order) => served.push((ticket, order))) is not none {}
+  expect served == [(party, har_gow(6, 3)), (party, har_gow(2, 3))]
 }
 
 test "canceling an order that's partly served returns the portions that were waiting" {
@@ -68,7 +76,7 @@ test "a cut comes off the last part first, and nothing moves up" {
   expect queue.cut(first, 0) == 0 and queue.cut(first, -1) == 0 and queue.cut(first, 1) == 1
   expect queue.cut(party, 100) == 12 and not queue.is_waiting(party)
   expect batches(queue) == [3, 2, 6, 1]
-  expect take_batch(edit queue) == [(first, har_gow(3, 1))]
+  expect take_batch(edit queue) == [(first, har_gow(3, 1), 0)]
 }
 
 test "room that a cut frees is used again, but only for the same item" {
