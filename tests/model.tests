@@ -3,39 +3,96 @@
 import orderqueue { Batch, Item, Order, OrderQueue, QueueId, Refusal, Ticket }
 import random
 
-data PlainBatch { item: Item, orders: List<(Ticket, Order)> }
-data PlainQueue { capacity: Int, max_orders: Int, batches: List<PlainBatch> = [] }
+// Each of `parts` is an order for just that part's portions.
+data PlainBatch { item: Item, parts: List<(Ticket, Order)> }
+data PlainQueue { capacity: Int, places: Int, batches: List<PlainBatch> = [] }
 
 fn PlainBatch.summary(self) -> Batch {
-  Batch { item: @item, portions: @orders.sum(((_, order)) => order.portions) }
+  Batch { item: @item, portions: @parts.sum(((_, order)) => order.portions) }
 }
 
-fn PlainQueue.order_count(self) -> Int { @batches.sum(batch => batch.orders.size) }
+fn PlainQueue.part_count(self) -> Int { @batches.sum(batch => batch.parts.size) }
 
-fn PlainQueue.refusal(self, order: Order) -> Refusal? {
+fn PlainQueue.order_count(self) -> Int {
+  var numbers = Set<Int>()
+  for batch in @batches {
+    for (ticket, _) in batch.parts { numbers.add(ticket.number) }
+  }
+
+  numbers.size
+}
+
+fn PlainQueue.portions_waiting(self, ticket: Ticket) -> Int {
+  @batches.sum(batch => batch.parts.sum(((held, part)) => if held == ticket {
+    part.portions
+  } else {
+    0
+  }))
+}
+
+// The portions of each part of an order that may be split, dealt out one at a time.
+fn PlainQueue.split(self, order: Order) -> List<Int> {
+  var filled = @batches.last_where(batch => batch.item == order.item)?.summary().portions else 0
+  var parts = List<Int>()
+  for _ in 0..order.portions {
+    if filled == @capacity { filled = 0 }
+    if filled == 0 or parts.is_empty() { parts.push(0) }
+    parts[parts.size - 1] += 1
+    filled += 1
+  }
+
+  parts
+}
+
+fn PlainQueue.refusal(self, order: Order, may_split: Bool) -> Refusal? {
   if order.portions < 1 { return :no_portions }
-  if order.portions > @capacity { return :larger_than_batch }
-  if @order_count() == @max_orders { :queue_full } else { none }
+  if order.portions > @capacity and not may_split { return :larger_than_batch }
+  needed = if may_split { @split(order).size } else { 1 }
+  if @part_count() + needed > @places { :queue_full } else { none }
+}
+
+fn PlainQueue.add_in_parts(edit self, ticket: Ticket, order: Order) {
+  for portions in @split(order) { @add(ticket, Order { ..order, portions }) }
 }
 
 fn PlainQueue.add(edit self, ticket: Ticket, order: Order) {
   newest = @batches.find_last_where(batch => batch.item == order.item)
   if newest is some(at) and @batches[at].summary().portions + order.portions <= @capacity {
-    @batches[at].orders.push((ticket, order))
+    @batches[at].parts.push((ticket, order))
   } else {
-    @batches.push(PlainBatch { item: order.item, orders: [(ticket, order)] })
+    @batches.push(PlainBatch { item: order.item, parts: [(ticket, order)] })
   }
 }
 
 fn PlainQueue.cancel(edit self, ticket: Ticket) -> Order? {
   var canceled: Order? = none
   for edit batch in @batches {
-    if batch.orders.find_where(((held, _)) => held == ticket) is some(at) {
-      canceled = batch.orders.remove(at).1
+    if batch.parts.find_where(((held, _)) => held == ticket) is some(at) {
+      part = batch.parts.remove(at).1
+      canceled = Order { ..part, portions: part.portions + (canceled?.portions else 0) }
     }
   }
 
-  @batches.retain(batch => not batch.orders.is_empty())
+  @batches.retain(batch => not batch.parts.is_empty())
+  canceled
+}
+
+// Takes one portion at a time off the order's last part.
+fn PlainQueue.cut(edit self, ticket: Ticket, portions: Int) -> Int {
+  var canceled = 0
+  while canceled < portions {
+    edit batch =
+      @batches.last_where(batch => batch.parts.any(((held, _)) => held == ticket)) else break
+
+    for edit part in batch.parts {
+      if part.0 == ticket { part.1.portions -= 1 }
+    }
+
+    batch.parts.retain(((_, part)) => part.portions > 0)
+    canceled += 1
+  }
+
+  @batches.retain(batch => not batch.parts.is_empty())
   canceled
 }
 
@@ -47,13 +104,14 @@ fn compare<n>(seed: u64, steps: Int, busy: Int, backlog: Int = 0) {
   capacity = 1 + rng.below(8)
   dishes = 1 + rng.below(busy)
   var queue = OrderQueue<n>.new(QueueId(Int(rng.next() >> 1)), capacity, seed)
-  var plain = PlainQueue { capacity, max_orders: n }
+  var plain = PlainQueue { capacity, places: n }
   var tickets = List<Ticket>(), add_chance = 0.9
+  split_chance = [0.0, 0.1, 0.5][rng.below(3)]
   for dish in 0..backlog {
     order = Order { item: Item { dish: u32(dish) } }
     ticket = queue.add(order)
     tickets.push(ticket)
-    plain.batches.push(PlainBatch { item: order.item, orders: [(ticket, order)] })
+    plain.batches.push(PlainBatch { item: order.item, parts: [(ticket, order)] })
   }
 
   for step in 0..steps {
@@ -65,28 +123,42 @@ fn compare<n>(seed: u64, steps: Int, busy: Int, backlog: Int = 0) {
         notes: u32(rng.below(4) / 3),
       }
 
-      portions = if rng.chance(0.5) { 1 } else { rng.below(capacity + 2) }
+      may_split = rng.chance(split_chance)
+      most = if may_split { 4 * capacity } else { capacity + 1 }
+      portions = if rng.chance(0.5) { 1 } else { rng.below(most + 1) }
       order = Order { item, portions, customer: step }
-      if plain.refusal(order) is some(expected) {
-        expect refusal_of(edit queue, order) == expected
+      if plain.refusal(order, may_split) is some(expected) {
+        expect refusal_of(edit queue, order, may_split) == expected
       } else {
-        ticket = queue.add(order)
+        ticket = add(edit queue, order, may_split)
         expect ticket.number == tickets.size + 1
         tickets.push(ticket)
-        plain.add(ticket, order)
+        if may_split { plain.add_in_parts(ticket, order) } else { plain.add(ticket, order) }
       }
     } else if rng.chance(0.7) and rng.choice(tickets.last_items(2 * busy)) is some(ticket) {
-      canceled = plain.cancel(ticket)
-      expect queue.is_waiting(ticket) == (canceled is not none)
-      expect queue.cancel(ticket) == canceled
+      if rng.chance(0.4) {
+        portions = rng.between(-1, 2 * capacity)
+        expect queue.cut(ticket, portions) == plain.cut(ticket, portions)
+        expect queue.portions_waiting(ticket) == plain.portions_waiting(ticket)
+      } else {
+        canceled = plain.cancel(ticket)
+        expect queue.is_waiting(ticket) == (canceled is not none)
+        expect queue.portions_waiting(ticket) == (canceled?.portions else 0)
+        expect queue.cancel(ticket) == canceled
+      }
     } else {
-      var served = List<(Ticket, Order)>()
-      taken = queue.take_next((ticket, order) => served.push((ticket, order)))
+      var served = List<(Ticket, Order)>(), to_come = List<Int>()
+      taken = queue.take_next_parts((ticket, order, rest) => {
+        served.push((ticket, order))
+        to_come.push(rest)
+      })
+
       if plain.batches.is_empty() {
         expect taken is none and served.is_empty()
       } else {
         front = plain.batches.remove(0)
-        expect taken == front.summary() and served == front.orders
+        expect taken == front.summary() and served == front.parts
+        expect to_come == served.map(((ticket, _)) => plain.portions_waiting(ticket))
       }
     }
 
@@ -94,8 +166,12 @@ fn compare<n>(seed: u64, steps: Int, busy: Int, backlog: Int = 0) {
   }
 }
 
-fn refusal_of<n>(edit queue: OrderQueue<n>, order: Order) -> Refusal? {
-  _ = queue.add(order) catch reason { return reason }
+fn add<n>(edit queue: OrderQueue<n>, order: Order, may_split: Bool) -> Ticket {
+  if may_split { queue.add_in_parts(order) } else { queue.add(order) }
+}
+
+fn refusal_of<n>(edit queue: OrderQueue<n>, order: Order, may_split: Bool) -> Refusal? {
+  _ = add(edit queue, order, may_split) catch reason { return reason }
   none
 }
 
@@ -104,7 +180,7 @@ fn expect_same<n>(queue: OrderQueue<n>, plain: PlainQueue) {
   queue.each_batch(batch => waiting.push(batch))
   expect waiting == plain.batches.map(batch => batch.summary())
   expect queue.peek() == waiting.first() and queue.batch_count() == waiting.size
-  expect queue.order_count == plain.order_count() and queue.part_count == plain.order_count()
+  expect queue.order_count == plain.order_count() and queue.part_count == plain.part_count()
   expect queue.portion_count == waiting.sum(batch => batch.portions)
 }
 
