@@ -74,6 +74,8 @@ test "a refusal says why, and changes nothing" {
   }) fails :larger_than_batch
 
   expect queue.add(Order { item: har_gow }) fails :queue_full
+  expect queue.add_in_parts(Order { item: har_gow }) fails :queue_full
+  expect queue.splits == before.splits and queue.part_count == 1
   expect queue.records == before.records and queue.spare_records == before.spare_records
   expect queue.batches.slots == before.batches.slots
     and queue.batches.anchors == before.batches.anchors

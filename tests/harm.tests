@@ -6,7 +6,14 @@ import random
 
 type Choice = u32 where it < 2
 type Portions = Int where 1 <= it <= capacity
-type Step = add(Choice, Choice, Portions) | cancel(u8) | serve
+type PartyPortions = Int where 1 <= it <= 5 * capacity
+
+type Step =
+  | add(Choice, Choice, Portions)
+  | add_in_parts(Choice, Choice, PartyPortions)
+  | cancel(u8)
+  | cut(u8, i8)
+  | serve
 
 const capacity = 4
 
@@ -14,6 +21,7 @@ const capacity = 4
 data Ledger {
   tickets: List<Ticket> = [],
   owed: Map<Int, Order> = Map(),
+  may_split: Set<Int> = Set(),
   last_served: Map<Item, Int> = Map(),
 }
 
@@ -22,12 +30,23 @@ fn Ledger.note(edit self, ticket: Ticket, order: Order) {
   @tickets.push(ticket)
 }
 
-fn Ledger.cross_off(edit self, ticket: Ticket) -> Order? {
+// Crosses up to this many portions off what a ticket is owed, and returns an order for those.
+fn Ledger.cross_off(edit self, ticket: Ticket, portions: Int) -> Order? {
   order = try @owed.swap_remove(ticket.number)
+  if portions < order.portions {
+    @owed[ticket.number] = Order { ..order, portions: order.portions - portions }
+  }
 
   // Nobody who asked for the same thing later was served while this order waited.
-  expect (@last_served.get(order.item) else 0) < ticket.number
-  order
+  latest = @last_served.get(order.item) else 0
+  expect latest < ticket.number or (latest == ticket.number and @may_split.has(ticket.number))
+  Order { ..order, portions: min(portions, order.portions) }
+}
+
+fn Ledger.portions_owed(self, ticket: Ticket) -> Int { @owed.get(ticket.number)?.portions else 0 }
+
+fn Ledger.recent_ticket(self, pick: u8) -> Ticket? {
+  if @tickets.is_empty() { none } else { @tickets[@tickets.size - 1 - Int(pick) % @tickets.size] }
 }
 
 fn waiting<n>(queue: OrderQueue<n>) -> List<Batch> {
@@ -36,14 +55,40 @@ fn waiting<n>(queue: OrderQueue<n>) -> List<Batch> {
   batches
 }
 
+fn add<n>(edit queue: OrderQueue<n>, edit ledger: Ledger, order: Order, may_split: Bool) {
+  before = waiting(queue)
+  ticket = (if may_split {
+    queue.add_in_parts(order)
+  } else {
+    queue.add(order)
+  }) catch :queue_full {
+    // Nobody is turned away if there's a place for each batch that their order could touch.
+    most_parts = if may_split { order.portions.ceil_div(capacity) + 1 } else { 1 }
+    expect queue.part_count + most_parts > n and waiting(queue) == before
+    return
+  }
+
+  ledger.note(ticket, order)
+  if may_split { ledger.may_split.add(ticket.number) }
+  after = waiting(queue)
+  for at, batch in before {
+    expect after[at].item == batch.item and after[at].portions >= batch.portions
+  }
+}
+
 // Serves a batch, and crosses its orders off the list of what's owed.
 fn serve<n>(edit queue: OrderQueue<n>, edit ledger: Ledger) {
-  var served = List<(Ticket, Order)>()
-  batch = queue.take_next((ticket, order) => served.push((ticket, order))) else return
+  var served = List<(Ticket, Order, Int)>()
+  batch = queue.take_next_parts((ticket, order, to_come) => served.push((ticket, order, to_come)))
+    else return
+
   expect 1 <= batch.portions <= capacity
-  expect batch.portions == served.sum(((_, order)) => order.portions)
-  for (ticket, order) in served {
-    expect ledger.cross_off(ticket) == order and order.item == batch.item
+  expect batch.portions == served.sum(((_, order, _)) => order.portions)
+  for (ticket, order, to_come) in served {
+    expect ticket == ledger.tickets[ticket.number - 1]
+    expect ledger.cross_off(ticket, order.portions) == order and order.item == batch.item
+    expect to_come == ledger.portions_owed(ticket)
+    expect to_come == 0 or ledger.may_split.has(ticket.number)
     ledger.last_served[order.item] = ticket.number
   }
 }
@@ -53,28 +98,38 @@ fn expect_no_harm<n>(edit queue: OrderQueue<n>, edit ledger: Ledger, steps: [Ste
   for customer, step in steps {
     match step {
       :add(dish, notes, portions) => {
-        before = waiting(queue)
-        order = Order { item: Item { dish, notes }, portions, customer }
-        ticket = queue.add(order) catch :queue_full {
-          expect ledger.owed.size == n
-          continue
-        }
-
-        ledger.note(ticket, order)
-        after = waiting(queue)
-        for at, batch in before {
-          expect after[at].item == batch.item and after[at].portions >= batch.portions
-        }
+        add(
+          edit queue,
+          edit ledger,
+          Order { item: Item { dish, notes }, portions, customer },
+          false,
+        )
       }
-      :cancel(pick) => if not ledger.tickets.is_empty() {
-        ticket = ledger.tickets[ledger.tickets.size - 1 - Int(pick) % ledger.tickets.size]
-        expect queue.cancel(ticket) == ledger.cross_off(ticket)
+      :add_in_parts(dish, notes, portions) => {
+        add(edit queue, edit ledger, Order { item: Item { dish, notes }, portions, customer }, true)
+      }
+      :cancel(pick) => if ledger.recent_ticket(pick) is some(ticket) {
+        expect queue.cancel(ticket) == ledger.cross_off(ticket, Int.max_value())
+      }
+      :cut(pick, portions) => if ledger.recent_ticket(pick) is some(ticket) {
+        expect queue.cut(ticket, portions)
+          == (ledger.cross_off(ticket, max(portions, 0))?.portions else 0)
       }
       :serve => serve(edit queue, edit ledger)
     }
 
     expect waiting(queue).sum(batch => batch.portions)
       == ledger.owed.values().sum(order => order.portions)
+    expect queue.order_count == ledger.owed.size
+
+    // Each whole order uses one place, and no other uses more than it has portions.
+    expect ledger.owed.size <= queue.part_count <= ledger.owed.entry_list().sum(entry => {
+      if ledger.may_split.has(entry.key) { entry.value.portions } else { 1 }
+    })
+
+    for ticket in ledger.tickets.last_items(256) {
+      expect queue.portions_waiting(ticket) == ledger.portions_owed(ticket)
+    }
   }
 
   while queue.peek() is not none { serve(edit queue, edit ledger) }

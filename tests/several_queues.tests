@@ -75,13 +75,25 @@ type Portions = Int where 1 <= it <= 4
 type Dish = u32 where it < 3
 type Bit = Int where 0 <= it < 63
 type Station = steamer | fryer
-type Step = add(Dish, Portions) | cancel(u8) | serve
+
+type Step =
+  | add(Dish, Portions)
+  | add_in_parts(Dish, Portions)
+  | cancel(u8)
+  | cut(u8, Portions)
+  | serve
 
 // What a customer knows. `station` is where they really ordered, whatever their ticket says.
 data Customer { station: Station, ticket: Ticket, owed: Order? }
 
 fn Customer.owed_at(self, station: Station) -> Order? {
   if station == @station { @owed } else { none }
+}
+
+fn Customer.cross_off(edit self, portions: Int) {
+  order = @owed else return
+  left = order.portions - portions
+  @owed = if left == 0 { none } else { Order { ..order, portions: left } }
 }
 
 // Takes a step at one station, where any customer may turn up. An order's `customer` is an index
@@ -93,19 +105,30 @@ fn take_step<n>(
   edit customers: List<Customer>,
 ) {
   match step {
-    :add(dish, portions) => if portions <= queue.capacity and queue.order_count < n {
+    :add(dish, portions) => if portions <= queue.capacity and queue.part_count < n {
       order = Order { item: Item { dish }, portions, customer: customers.size }
       customers.push(Customer { station, ticket: queue.add(order), owed: order })
+    }
+    :add_in_parts(dish, portions) => if queue.part_count + portions <= n {
+      order = Order { item: Item { dish }, portions, customer: customers.size }
+      customers.push(Customer { station, ticket: queue.add_in_parts(order), owed: order })
     }
     :cancel(pick) => if not customers.is_empty() {
       edit customer = customers[Int(pick) % customers.size]
       expect queue.cancel(customer.ticket) == customer.owed_at(station)
       if customer.station == station { customer.owed = none }
     }
-    :serve => _ = queue.take_next((ticket, order) => {
+    :cut(pick, portions) => if not customers.is_empty() {
+      edit customer = customers[Int(pick) % customers.size]
+      canceled = queue.cut(customer.ticket, portions)
+      expect canceled == min(portions, customer.owed_at(station)?.portions else 0)
+      customer.cross_off(canceled)
+    }
+    :serve => _ = queue.take_next_parts((ticket, order, to_come) => {
       edit customer = customers[order.customer]
-      expect ticket == customer.ticket and order == customer.owed_at(station)
-      customer.owed = none
+      expect ticket == customer.ticket
+      expect Order { ..order, portions: order.portions + to_come } == customer.owed_at(station)
+      customer.cross_off(order.portions)
     })
   }
 
@@ -113,6 +136,7 @@ fn take_step<n>(
     == customers.sum(customer => customer.owed_at(station)?.portions else 0)
   for customer in customers {
     expect queue.is_waiting(customer.ticket) == (customer.owed_at(station) is not none)
+    expect queue.portions_waiting(customer.ticket) == (customer.owed_at(station)?.portions else 0)
   }
 }
 
@@ -134,7 +158,7 @@ fn run_kitchen<m, n>(kitchen: Kitchen, steps: [(Station, Step)]) {
   }
 }
 
-test "my ticket cancels only my order, whichever queue it's offered to" (
+test "my ticket cancels or cuts only my order, whichever queue it's offered to" (
   kitchen: Kitchen,
   steps: List<(Station, Step)>,
 ) {
