@@ -1,21 +1,24 @@
 // The waiting orders and their batches, as proofs see them, and what each call does to them. None
 // of this is compiled, and it's proved once for every size.
+//
+// Here each part of a split order counts as an order of its own. book.stet says whose it is.
 
+import ./item { Item }
 import ./line { Held, is_first, is_just_before, is_live, is_newest_for, live_count }
 
 // The part of an order's record that decides where it goes.
 pub spec data Kept {
-  number: Int = 0,
+  rank: Int = 0,  // One that was added later has a higher rank. A free record has 0.
   portions: Int = 0,
   batch: Int = 0,
   previous: Int = 0,
   next: Int = 0,
 }
 
-pub spec data Ledger { orders: List<Kept>, batches: List<Held>, capacity: Int, last_number: Int }
+pub spec data Ledger { orders: List<Kept>, batches: List<Held>, capacity: Int }
 
 pub spec fn Ledger.has(self, index: Int) -> Bool {
-  0 < index < @orders.size and @orders[index].number != 0
+  0 < index < @orders.size and @orders[index].rank != 0
 }
 
 pub spec fn Ledger.is_in(self, index: Int, id: Int) -> Bool {
@@ -31,11 +34,11 @@ pub spec fn Ledger.batch_of(self, index: Int) -> Held {
 }
 
 pub spec fn portions_in(orders: [Kept], id: Int) -> Int {
-  orders.sum(order => if order.number != 0 and order.batch == id { order.portions } else { 0 })
+  orders.sum(order => if order.rank != 0 and order.batch == id { order.portions } else { 0 })
 }
 
 pub spec fn total_portions(orders: [Kept]) -> Int {
-  orders.sum(order => if order.number != 0 { order.portions } else { 0 })
+  orders.sum(order => if order.rank != 0 { order.portions } else { 0 })
 }
 
 pub spec fn Ledger.is_valid(self) -> Bool {
@@ -46,24 +49,23 @@ pub spec fn Ledger.is_valid(self) -> Bool {
   @is_filed() and @is_chained() and @is_bounded() and @adds_up()
 }
 
-// Each order is in a batch and has its own number, and each batch has its own place.
+// Each order is in a batch and has its own rank, and each batch has its own place.
 pub spec fn Ledger.is_filed(self) -> Bool {
   @orders.size == @batches.size
     and @orders.size > 0
-    and @last_number >= 0
-    and @orders[0].number == 0
+    and @orders[0].rank == 0
     and @orders[0].batch == 0
     and @batches[0].place == 0
     and (every at in 0..@orders.size {
       if @has(at) {
-        1 <= @orders[at].number <= @last_number
+        @orders[at].rank >= 1
           and 1 <= @orders[at].portions <= @capacity
           and is_live(@batches, @orders[at].batch)
       }
     })
     and (every a in 0..@orders.size {
       every b in 0..@orders.size {
-        if @has(a) and @has(b) and a != b { @orders[a].number != @orders[b].number }
+        if @has(a) and @has(b) and a != b { @orders[a].rank != @orders[b].rank }
       }
     })
     and every a in 0..@batches.size {
@@ -79,7 +81,7 @@ spec fn Ledger.is_before(self, a: Int, b: Int) -> Bool {
   @has(a)
     and @has(b)
     and @batch_of(a).item == @batch_of(b).item
-    and @orders[a].number < @orders[b].number
+    and @orders[a].rank < @orders[b].rank
 }
 
 // An item's orders are linked oldest first, skipping none, and their batches are in that order too.
@@ -96,9 +98,9 @@ spec fn Ledger.is_chained(self) -> Bool {
         if @is_before(a, b) {
           @batch_of(a).place <= @batch_of(b).place
             and @has(@orders[a].next)
-            and @orders[@orders[a].next].number <= @orders[b].number
+            and @orders[@orders[a].next].rank <= @orders[b].rank
             and @has(@orders[b].previous)
-            and @orders[a].number <= @orders[@orders[b].previous].number
+            and @orders[a].rank <= @orders[@orders[b].previous].rank
         }
       }
     }
@@ -116,7 +118,7 @@ spec fn Ledger.is_bounded(self) -> Bool {
         Held { first_order, last_order, .. } = @batch_of(at)
         @has(first_order)
           and @has(last_order)
-          and @orders[first_order].number <= @orders[at].number <= @orders[last_order].number
+          and @orders[first_order].rank <= @orders[at].rank <= @orders[last_order].rank
       }
     }
 }
@@ -141,6 +143,14 @@ pub spec fn Ledger.moves_nothing_from(self, before: Ledger) -> Bool {
 
 // Adding
 
+pub spec fn next_rank(orders: [Kept]) -> Int {
+  opaque
+
+  claim result > 0 and every order in orders { order.rank < result }
+
+  1 + orders.sum(order => max(order.rank, 0))
+}
+
 // Puts an order in the batch `id`, which becomes `batch`. It follows `previous` in its item's
 // chain.
 pub spec fn Ledger.with_order(
@@ -156,10 +166,9 @@ pub spec fn Ledger.with_order(
   Ledger {
     orders: @orders
       .with_item_at(previous, Kept { ..@orders[previous], next: index })
-      .with_item_at(index, Kept { number: @last_number + 1, portions, batch: id, previous }),
+      .with_item_at(index, Kept { rank: next_rank(@orders), portions, batch: id, previous }),
     batches: @batches.with_item_at(id, batch),
     capacity: @capacity,
-    last_number: @last_number + 1,
   }
 }
 
@@ -223,7 +232,7 @@ pub spec fn Ledger.without_order(self, index: Int) -> Ledger {
   var orders = copy @orders
   orders = orders.with_item_at(previous, Kept { ..orders[previous], next })
   orders = orders.with_item_at(next, Kept { ..orders[next], previous })
-  orders = orders.with_item_at(index, Kept { ..orders[index], number: 0 })
+  orders = orders.with_item_at(index, Kept { ..orders[index], rank: 0 })
 
   batch = @batches[id]
   left = Held {
@@ -291,6 +300,37 @@ pub proof fn canceling_keeps_it_valid(ledger: Ledger, index: Int) {
   prove after.is_bounded()
 }
 
+// Cutting
+
+pub spec fn Ledger.with_fewer_portions(self, index: Int, portions: Int) -> Ledger {
+  require @has(index) and 0 <= @orders[index].batch < @batches.size
+
+  order = @orders[index]
+  batch = @batches[order.batch]
+  Ledger {
+    ..self,
+    orders: @orders.with_item_at(index, Kept { ..order, portions: order.portions - portions }),
+    batches: @batches.with_item_at(order.batch, Held { ..batch, room: batch.room + portions }),
+  }
+}
+
+pub proof fn cutting_keeps_it_valid(ledger: Ledger, index: Int, portions: Int) {
+  spec after = ledger.with_fewer_portions(index, portions)
+
+  require ledger.is_valid(), ledger.has(index), 0 < portions < ledger.orders[index].portions
+
+  claim ledger.batch_of(index).room + portions < ledger.capacity
+  claim after.is_valid() and after.moves_nothing_from(ledger)
+  claim 0 <= total_portions(after.orders) == total_portions(ledger.orders) - portions
+
+  unfold ledger.is_valid()
+  portions_cover(ledger, index)
+  prove after.is_filed()
+  prove after.is_chained()
+  prove after.is_bounded()
+  prove after.adds_up()
+}
+
 // Taking
 
 pub spec fn Ledger.without_batch(self, id: Int) -> Ledger {
@@ -308,7 +348,7 @@ pub spec fn Ledger.without_batch(self, id: Int) -> Ledger {
 }
 
 spec fn cleared(order: Kept, id: Int) -> Kept {
-  Kept { ..order, number: if order.batch == id { 0 } else { order.number } }
+  Kept { ..order, rank: if order.batch == id { 0 } else { order.rank } }
 }
 
 proof fn clearing_adds_up(orders: [Kept], id: Int, other: Int) {
@@ -329,9 +369,9 @@ pub proof fn taking_keeps_it_valid(ledger: Ledger, id: Int) {
     and ledger.is_in(ledger.batches[id].last_order, id)
   claim every at in 0..ledger.orders.size {
     if ledger.is_in(at, id) {
-      ledger.orders[ledger.batches[id].first_order].number
-        <= ledger.orders[at].number
-        <= ledger.orders[ledger.batches[id].last_order].number
+      ledger.orders[ledger.batches[id].first_order].rank
+        <= ledger.orders[at].rank
+        <= ledger.orders[ledger.batches[id].last_order].rank
     }
   }
 
@@ -341,7 +381,7 @@ pub proof fn taking_keeps_it_valid(ledger: Ledger, id: Int) {
     after.has(at) == (ledger.has(at) and ledger.orders[at].batch != id)
       and if after.has(at) {
         after.batch_of(at) == ledger.batch_of(at)
-          and after.orders[at].number == ledger.orders[at].number
+          and after.orders[at].rank == ledger.orders[at].rank
           and after.orders[at].next == ledger.orders[at].next
       }
   }
@@ -372,10 +412,10 @@ pub proof fn the_chain_covers_a_batch(ledger: Ledger, id: Int, index: Int) {
 
   claim if index != ledger.batch_of(index).last_order {
     ledger.is_in(next, id)
-      and ledger.orders[index].number < ledger.orders[next].number
+      and ledger.orders[index].rank < ledger.orders[next].rank
       and every at in 0..ledger.orders.size {
-        if ledger.is_in(at, id) and ledger.orders[at].number > ledger.orders[index].number {
-          ledger.orders[at].number >= ledger.orders[next].number
+        if ledger.is_in(at, id) and ledger.orders[at].rank > ledger.orders[index].rank {
+          ledger.orders[at].rank >= ledger.orders[next].rank
         }
       }
   }
@@ -393,7 +433,7 @@ pub spec fn blank_orders(n: Int) -> [Kept] {
 }
 
 pub proof fn an_empty_one_is_valid(ledger: Ledger) {
-  require ledger.orders.size == ledger.batches.size > 0, ledger.last_number == 0
+  require ledger.orders.size == ledger.batches.size > 0
   require every order in ledger.orders { order == Kept {} }
   require every batch in ledger.batches { batch.place == 0 }
   claim ledger.is_valid() and total_portions(ledger.orders) == 0
@@ -408,7 +448,7 @@ pub proof fn the_total_is_bounded(ledger: Ledger) {
 pub spec fn Ledger.portions_at(self, place: Int) -> Int {
   opaque
 
-  @orders.sum(order => if order.number != 0 and place_in(@batches, order.batch) == place {
+  @orders.sum(order => if order.rank != 0 and place_in(@batches, order.batch) == place {
     order.portions
   } else {
     0
@@ -428,4 +468,20 @@ pub proof fn a_batch_holds_its_orders(ledger: Ledger, id: Int) {
   claim ledger.is_in(batch.first_order, id) and ledger.is_in(batch.last_order, id)
 
   prove ledger.portions_at(batch.place) == portions_in(ledger.orders, id)
+}
+
+// The item's newest batch, or a blank if it has none.
+pub spec fn Ledger.open_batch(self, item: Item) -> Held {
+  opaque
+
+  @batches.first_where(
+    batch => batch.place > 0 and batch.item == item and every other in @batches {
+      if other.item == item { other.place <= batch.place }
+    }
+  ) else Held {}
+}
+
+pub proof fn the_newest_batch_is_open(ledger: Ledger, id: Int, item: Item) {
+  require ledger.is_valid(), is_newest_for(ledger.batches, id, item)
+  claim ledger.open_batch(item) == if id == 0 { Held {} } else { ledger.batches[id] }
 }

@@ -383,8 +383,7 @@ pub inline fn OrderQueue.take_next_parts<n>(edit self, serve: fn(Ticket, Order, 
     invariant before.is_in(index, entry.id)
     invariant are_counted(@records, @spare_records, @part_count)
     invariant every at in 0..n + 1 {
-      is_served =
-        before.is_in(at, entry.id) and before.orders[at].number < before.orders[index].number
+      is_served = before.is_in(at, entry.id) and before.orders[at].rank < before.orders[index].rank
       @records[at] == Record {
         ..(old @records)[at],
         number: if is_served { 0 } else { (old @records)[at].number },
@@ -392,12 +391,12 @@ pub inline fn OrderQueue.take_next_parts<n>(edit self, serve: fn(Ticket, Order, 
     }
 
     invariant every hand_over(earlier, _, _, _) returned _ {
-      earlier.number < before.orders[index].number
+      earlier.number < (old @records)[index].number
     }
 
     invariant every at in 0..n + 1 {
-      if before.is_in(at, entry.id) and before.orders[at].number < before.orders[index].number {
-        any hand_over(served, _, _, _) returned _ { served.number == before.orders[at].number }
+      if before.is_in(at, entry.id) and before.orders[at].rank < before.orders[index].rank {
+        any hand_over(served, _, _, _) returned _ { served.number == (old @records)[at].number }
       }
     }
 

@@ -3,20 +3,18 @@
 part of orderqueue
 
 spec fn OrderQueue.ledger<n>(self) -> Ledger {
-  Ledger {
-    orders: @kept,
-    batches: @batches.model.batches,
-    capacity: @capacity,
-    last_number: @last_number,
-  }
+  Ledger { orders: @kept, batches: @batches.model.batches, capacity: @capacity }
 }
 
-spec fn Record.kept<n>(self) -> Kept {
-  Kept { number: @number, portions: @portions, batch: @batch, previous: @previous, next: @next }
+spec fn Record.kept<n>(self, rank: Int) -> Kept {
+  Kept { rank, portions: @portions, batch: @batch, previous: @previous, next: @next }
 }
 
 spec fn are_kept<n>(records: [Record<n>; n + 1], kept: [Kept]) -> Bool {
-  kept.size == n + 1 and every at in 0..n + 1 { kept[at] == records[at].kept() }
+  kept.size == n + 1 and every at in 0..n + 1 {
+    kept[at] == records[at].kept(kept[at].rank)
+      and (kept[at].rank == 0) == (records[at].number == 0)
+  }
 }
 
 // Each record is either counted as in use, or is on the stack of spares just once.
@@ -29,12 +27,7 @@ spec fn are_counted<n>(records: [Record<n>; n + 1], spares: [Spare<n>; n], count
 proof fn a_blank_queue_is_valid<n>(capacity: Capacity, hasher: items.Hasher) {
   spec table = BatchTable<n> { hasher }
   spec records = [Record<n> {}; n + 1]
-  spec blank = Ledger {
-    orders: blank_orders(n),
-    batches: table.model.batches,
-    capacity,
-    last_number: 0,
-  }
+  spec blank = Ledger { orders: blank_orders(n), batches: table.model.batches, capacity }
 
   claim table.is_valid() and blank.is_valid() and total_portions(blank.orders) == 0
   claim are_kept(records, blank.orders) and are_counted(records, [0; n], 0)
