@@ -6,7 +6,7 @@
 
 pub module
 
-part rules, proofs/orderqueue
+part book, rules, proofs/orderqueue
 
 import ./batch_table {
   Anchor, BatchId, BatchTable, Entry, RecordIndex, Slot, a_blank_table_is_valid,
