@@ -73,6 +73,22 @@ spec fn Book.standing(self, ticket: Ticket) -> Standing {
   Standing { item, portions: @portions_with(at), customer, place, is_original }
 }
 
+spec fn Standing.less(self, portions: Int) -> Standing {
+  if portions >= @portions {
+    Standing {}
+  } else {
+    Standing { ..self, portions: @portions - portions }
+  }
+}
+
+// The portions that a ticket has in the batch with this place.
+spec fn Book.portions_in(self, ticket: Ticket, place: Int) -> Int {
+  opaque
+
+  if @standing(ticket) == Standing {} { return 0 }
+  @parts.first_where(part => part.number == ticket.number and part.place == place)?.portions else 0
+}
+
 // Whether this is the ticket that was given for the order that has a part at this index.
 spec fn Book.is_ticket_for(self, ticket: Ticket, at: Int) -> Bool {
   Part { number, batch, split, .. } = @part(at)

@@ -6,15 +6,15 @@
 
 pub module
 
-part book, rules, proofs/orderqueue
+part book, rules, proofs/agreement, proofs/book, proofs/orderqueue
 
 import ./batch_table {
   Anchor, BatchId, BatchTable, Entry, RecordIndex, Slot, a_blank_table_is_valid,
   anchors_lead_to_batches, roomy, the_front_is_first, the_line_leads_on,
 }
 import ./item as items
-import ./ledger as ledgers { Kept, Ledger, blank_orders, total_portions }
-import ./line { Line, is_newest_for, live_count }
+import ./ledger as ledgers { Kept, Ledger, blank_orders, next_rank, total_portions }
+import ./line { Held, Line, is_first, is_newest_for, live_count }
 import ./lookahead { Lookahead, cached_orders, reach }
 import ./spares { Spare, has_no_repeats, number_at, put_back, spare_at }
 import ./splits { SplitId, Splits }

@@ -104,3 +104,68 @@ pub proof fn original_tickets_match<n>(queue: OrderQueue<n>) {
     }
   }
 }
+
+// Whether each of a queue's places holds what it did, unless it's this order's before or after.
+spec fn Book.changes_only(self, before: Book, number: Int) -> Bool {
+  @parts.size == before.parts.size and every at in 0..@parts.size {
+    (was, now) = (before.parts[at], @parts[at])
+    now == was
+      or ((was.number == number or was.number == 0) and (now.number == number or now == Part {}))
+  }
+}
+
+// Whether a new order's parts fill the room in its item's open batch, and then whole batches behind
+// every other. If `may_end_short`, its last part needn't fill its batch.
+spec fn Book.has_dealt(
+  self,
+  before: Book,
+  number: Int,
+  open: Held,
+  capacity: Int,
+  may_end_short: Bool,
+) -> Bool {
+  (open.room <= 0 or any part in @parts { part.number == number and part.place == open.place })
+    and every part in @parts {
+      if part.number == number {
+        may_be_short = may_end_short and part.is_last
+        (part.place == open.place
+            and open.room > 0
+            and (part.portions == open.room or may_be_short))
+          or ((part.portions == capacity or may_be_short)
+            and every other in before.parts { other.place < part.place })
+      }
+    }
+}
+
+// Whether each of an order's parts has gone, or is where it was and no larger, and none has lost a
+// portion unless all its later parts have gone.
+spec fn Book.is_cut_from_the_end(self, before: Book, number: Int) -> Bool {
+  (every at in 0..@parts.size {
+    (was, now) = (before.part(at), @parts[at])
+    if now.number == number {
+      now == Part { ..was, portions: now.portions, is_last: now.is_last }
+        and now.portions <= was.portions
+    }
+  })
+    and every a in 0..@parts.size {
+      every b in 0..@parts.size {
+        if before.part(a).number == number
+            and @parts[b].number == number
+            and before.part(a).place < @parts[b].place {
+          @parts[a].portions == before.part(a).portions
+        }
+      }
+    }
+}
+
+// Whether the parts in one batch have gone and no other has changed, and each ticket has lost just
+// the portions that it had there.
+spec fn Book.has_served(self, before: Book, place: Int) -> Bool {
+  @parts.size == before.parts.size
+    and (every at in 0..@parts.size {
+      @parts[at] == if before.parts[at].place == place { Part {} } else { before.parts[at] }
+    })
+    and every ticket: Ticket {
+      @standing(ticket) == before.standing(ticket).less(before.portions_in(ticket, place))
+    }
+}

@@ -1,0 +1,192 @@
+// The book and the ledger describe the same parts. This is proved once for every size.
+
+part of orderqueue
+
+spec fn agree(book: Book, ledger: Ledger) -> Bool {
+  opaque
+
+  claim if result { book.is_valid() and ledger.is_valid() }
+
+  book.is_valid()
+    and ledger.is_valid()
+    and have_the_same_parts(book, ledger)
+    and are_in_the_same_order(book, ledger)
+}
+
+spec fn have_the_same_parts(book: Book, ledger: Ledger) -> Bool {
+  book.parts.size == ledger.orders.size and every at in 0..book.parts.size {
+    book.has(at) == ledger.has(at)
+      and if book.has(at) {
+        book.parts[at].portions == ledger.orders[at].portions
+          and book.parts[at].batch == ledger.orders[at].batch
+          and book.parts[at].item == ledger.batch_of(at).item
+          and book.parts[at].place == ledger.batch_of(at).place
+      }
+  }
+}
+
+spec fn are_in_the_same_order(book: Book, ledger: Ledger) -> Bool {
+  every a in 0..ledger.orders.size {
+    every b in 0..ledger.orders.size {
+      if ledger.has(a) and ledger.orders[a].rank < ledger.orders[b].rank {
+        book.part(a).number <= book.part(b).number
+      }
+    }
+  }
+}
+
+proof fn the_parts_match(book: Book, ledger: Ledger) {
+  require agree(book, ledger)
+  claim have_the_same_parts(book, ledger)
+}
+
+// For one item, a part with a lower number is never in a later batch.
+proof fn numbers_follow_the_line(book: Book, ledger: Ledger) {
+  require agree(book, ledger)
+  claim every a in 0..book.parts.size {
+    every b in 0..book.parts.size {
+      if 0 < book.parts[a].number < book.parts[b].number
+          and book.parts[a].item == book.parts[b].item {
+        book.parts[a].place <= book.parts[b].place
+      }
+    }
+  }
+
+  unfold agree(book, ledger)
+  unfold ledger.is_valid()
+}
+
+proof fn adding_keeps_them_agreed(
+  book: Book,
+  before: Ledger,
+  after: Ledger,
+  index: Int,
+  part: Part,
+) {
+  require agree(book, before), book.can_add(index, part), after.is_valid()
+  require after.moves_nothing_from(before), after.orders.size == before.orders.size
+  require every at in 0..after.orders.size {
+    at == index or after.orders[at] == Kept { ..before.orders[at], next: after.orders[at].next }
+  }
+
+  require after.orders[index].rank == next_rank(before.orders)
+  require after.orders[index].portions == part.portions, after.orders[index].batch == part.batch
+  require after.batch_of(index).item == part.item, after.batch_of(index).place == part.place
+  claim agree(book.with_part(index, part), after)
+
+  unfold agree(book, before)
+  adding_a_part(book, index, part)
+  prove have_the_same_parts(book.with_part(index, part), after)
+  prove are_in_the_same_order(book.with_part(index, part), after)
+}
+
+// An order's parts are next to each other in their item's list.
+proof fn the_previous_record_is_next_to_last(book: Book, ledger: Ledger, index: Int) {
+  spec previous = ledger.orders[index].previous
+
+  require agree(book, ledger), book.part(index).is_last
+
+  claim book.is_next_to_last(previous, index)
+
+  unfold agree(book, ledger)
+  unfold book.is_valid()
+  unfold ledger.is_valid()
+  prove every at in 0..book.parts.size {
+    if at != index and book.parts[at].number == book.parts[index].number {
+      book.parts[at].place < book.parts[index].place
+        and ledger.orders[at].rank < ledger.orders[index].rank
+    }
+  }
+}
+
+proof fn canceling_keeps_them_agreed(book: Book, ledger: Ledger, index: Int) {
+  spec previous = ledger.orders[index].previous
+  spec new_book = book.without_part(index, previous)
+  spec new_ledger = ledger.without_order(index)
+
+  require agree(book, ledger), book.part(index).is_last
+
+  claim agree(new_book, new_ledger) and book.is_next_to_last(previous, index)
+
+  unfold agree(book, ledger)
+  ledgers.canceling_keeps_it_valid(ledger, index)
+  the_previous_record_is_next_to_last(book, ledger, index)
+  removing_a_part(book, index, previous)
+  prove have_the_same_parts(new_book, new_ledger)
+  prove are_in_the_same_order(new_book, new_ledger)
+}
+
+proof fn cutting_keeps_them_agreed(book: Book, ledger: Ledger, index: Int, portions: Int) {
+  spec new_book = book.with_fewer_portions(index, portions)
+  spec new_ledger = ledger.with_fewer_portions(index, portions)
+
+  require agree(book, ledger), 0 < portions < book.part(index).portions
+
+  claim agree(new_book, new_ledger)
+
+  unfold agree(book, ledger)
+  ledgers.cutting_keeps_it_valid(ledger, index, portions)
+  trimming_a_part(book, index, portions)
+  prove have_the_same_parts(new_book, new_ledger)
+  prove are_in_the_same_order(new_book, new_ledger)
+}
+
+proof fn taking_keeps_them_agreed(book: Book, ledger: Ledger, id: Int, new_book: Book) {
+  spec new_ledger = ledger.without_batch(id)
+
+  require agree(book, ledger), is_first(ledger.batches, id), new_book.is_valid()
+  require new_book.has_served(book, ledger.batches[id].place)
+
+  claim agree(new_book, new_ledger)
+
+  unfold agree(book, ledger)
+  ledgers.taking_keeps_it_valid(ledger, id)
+  prove have_the_same_parts(new_book, new_ledger)
+  prove are_in_the_same_order(new_book, new_ledger)
+}
+
+// Within a batch, ranks and ticket numbers put the parts in the same order.
+proof fn a_batch_is_in_ticket_order(book: Book, ledger: Ledger, id: Int, index: Int) {
+  require agree(book, ledger), ledger.is_in(index, id)
+  claim every at in 0..book.parts.size {
+    ledger.is_in(at, id) == (book.parts[at].place == ledger.batches[id].place)
+      and if ledger.is_in(at, id) {
+        (ledger.orders[at].rank < ledger.orders[index].rank)
+            == (book.parts[at].number < book.parts[index].number)
+          and (at == index or book.parts[at].number != book.parts[index].number)
+      }
+  }
+
+  unfold agree(book, ledger)
+  unfold book.is_valid()
+}
+
+// Following the links from a batch's first record reaches each of its parts in ticket order.
+proof fn the_links_follow_the_tickets(book: Book, ledger: Ledger, id: Int, index: Int) {
+  spec next = ledger.orders[index].next
+  spec batch = ledger.batches[id]
+
+  require agree(book, ledger), is_first(ledger.batches, id), ledger.is_in(index, id)
+
+  claim book.is_front(batch.place) and book.has(index)
+  claim book.parts[index].place == batch.place and book.parts[index].item == batch.item
+  claim book.parts[index].batch == id
+    and book.parts[index].portions == ledger.orders[index].portions
+  claim if index == batch.first_order {
+    book.has_none_between(batch.place, 0, book.parts[index].number)
+  }
+
+  claim if index == batch.last_order {
+    book.has_none_between(batch.place, book.parts[index].number, book.last_number + 1)
+  } else {
+    ledger.is_in(next, id)
+      and book.parts[index].number < book.parts[next].number
+      and book.has_none_between(batch.place, book.parts[index].number, book.parts[next].number)
+  }
+
+  the_parts_match(book, ledger)
+  ledgers.taking_keeps_it_valid(ledger, id)
+  ledgers.the_chain_covers_a_batch(ledger, id, index)
+  a_batch_is_in_ticket_order(book, ledger, id, index)
+  if index != batch.last_order { a_batch_is_in_ticket_order(book, ledger, id, next) }
+}
