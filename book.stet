@@ -64,7 +64,11 @@ spec fn Book.last_part_of(self, ticket: Ticket) -> Int {
 spec fn Book.standing(self, ticket: Ticket) -> Standing {
   opaque
 
-  claim if @is_valid() and result != Standing {} { result.portions > 0 and result.place > 0 }
+  claim if @is_valid() and result != Standing {} {
+    0 < result.portions <= @parts.size * (1 << 32) and result.place > 0
+  } by {
+    an_order_covers_its_part(self, @last_part_of(ticket))
+  }
 
   at = @last_part_of(ticket)
   if at == 0 { return Standing {} }
@@ -204,8 +208,8 @@ proof fn an_order_covers_its_part(book: Book, index: Int) {
 // Adding
 
 spec fn Book.with_part(self, index: Int, part: Part) -> Book {
-  require 0 <= index < @parts.size, 0 <= part.split < @splits.size
-  require 0 <= @splits[part.split].last_part < @parts.size
+  if not (0 <= index < @parts.size and 0 <= part.split < @splits.size) { return self }
+  if not (0 <= @splits[part.split].last_part < @parts.size) { return self }
 
   Split { waiting, last_part } = @splits[part.split]
   split = Split { waiting: waiting + part.portions, last_part: index }
@@ -274,8 +278,8 @@ proof fn adding_a_part(book: Book, index: Int, part: Part) {
 
 // `previous` becomes the order's last part, if this one was and there are others.
 spec fn Book.without_part(self, index: Int, previous: Int) -> Book {
-  require 0 <= index < @parts.size, 0 <= previous < @parts.size
-  require 0 <= @parts[index].split < @splits.size
+  if not (0 <= index < @parts.size and 0 <= previous < @parts.size) { return self }
+  if not (0 <= @parts[index].split < @splits.size) { return self }
 
   part = @parts[index]
   waiting = @portions_with(index) - part.portions

@@ -474,14 +474,38 @@ pub proof fn a_batch_holds_its_orders(ledger: Ledger, id: Int) {
 pub spec fn Ledger.open_batch(self, item: Item) -> Held {
   opaque
 
-  @batches.first_where(
-    batch => batch.place > 0 and batch.item == item and every other in @batches {
-      if other.item == item { other.place <= batch.place }
-    }
-  ) else Held {}
+  newest_for(@batches, item)
+}
+
+spec fn newest_for(batches: [Held], item: Item) -> Held {
+  claim result == Held {} or (result.item == item and result.place > 0 and batches.has(result))
+  claim every batch in batches {
+    if batch.item == item { batch.place <= result.place }
+  }
+
+  last = batches.last() else return Held {}
+  newest = newest_for(batches[..batches.size - 1], item)
+  if last.item == item and last.place > newest.place { last } else { newest }
 }
 
 pub proof fn the_newest_batch_is_open(ledger: Ledger, id: Int, item: Item) {
   require ledger.is_valid(), is_newest_for(ledger.batches, id, item)
   claim ledger.open_batch(item) == if id == 0 { Held {} } else { ledger.batches[id] }
+}
+
+pub proof fn the_open_batch_is_newest(ledger: Ledger, item: Item) {
+  spec open = ledger.open_batch(item)
+
+  require ledger.is_valid()
+
+  claim every at in 0..ledger.orders.size {
+    if ledger.has(at) and ledger.batch_of(at).item == item {
+      ledger.batch_of(at).place <= open.place
+    }
+  }
+
+  claim open == Held {}
+    or (ledger.has(open.last_order)
+      and ledger.batch_of(open.last_order) == open
+      and open.item == item)
 }

@@ -97,6 +97,7 @@ pub type OrderQueue<n> {
   splits: Splits<n> = Splits<n> {},
   last_number: Int = 0,
   kept: ProofOnly<List<Kept>> = proof_only(blank_orders(n)),
+  book: ProofOnly<Book>,
 
   pub readonly id: QueueId,
   pub readonly capacity: Capacity,
@@ -108,6 +109,10 @@ pub type OrderQueue<n> {
   claim @batches.is_valid()
   claim are_kept(@records, @kept) and are_counted(@records, @spare_records, @part_count)
   claim @ledger().is_valid() and @portion_count == total_portions(@kept)
+
+  // The book (book.stet) says which order each part belongs to, and the counts match it.
+  claim agree(@book, @ledger()) and @book.id == @id and @book.last_number == @last_number
+  claim are_booked(@records, @splits, @part_count, @order_count, @book)
 
   // The id and the capacity stay the same, and a ticket's number is never used again.
   claim every pub method {
@@ -129,8 +134,14 @@ pub fn OrderQueue.new<n>(id: QueueId, capacity: Capacity, seed: u64 = 0) -> Orde
   claim result.part_count == 0 and result.id == id and result.tickets_issued() == 0
 
   hasher = items.Hasher(seed)
-  proof a_blank_queue_is_valid<n>(capacity, hasher)
-  OrderQueue<n> { id, capacity, batches: BatchTable { hasher }, lookahead: Lookahead<n>.new() }
+  proof a_blank_queue_is_valid<n>(id, capacity, hasher)
+  OrderQueue<n> {
+    id,
+    capacity,
+    batches: BatchTable { hasher },
+    lookahead: Lookahead<n>.new(),
+    book: proof_only(Book.empty(id, n)),
+  }
 }
 
 // Like `new`, but for a queue that's too large for the stack. This is its only allocation.
@@ -143,7 +154,7 @@ pub fn OrderQueue.boxed<n>(id: QueueId, capacity: Capacity, seed: u64 = 0) -> Bo
   // a field to its default, making a blank inside its array or writing a ranged Int as a literal
   // after an array could put it on the stack.
   hasher = items.Hasher(seed)
-  proof a_blank_queue_is_valid<n>(capacity, hasher)
+  proof a_blank_queue_is_valid<n>(id, capacity, hasher)
   entry = Entry<n> {}
   anchor = Anchor<n> {}
   record = Record<n> {}
@@ -157,6 +168,7 @@ pub fn OrderQueue.boxed<n>(id: QueueId, capacity: Capacity, seed: u64 = 0) -> Bo
     part_count: 0,
     last_number: 0,
     kept: proof_only(blank_orders(n)),
+    book: proof_only(Book.empty(id, n)),
     batches: BatchTable {
       size: 0,
       hasher,
@@ -208,11 +220,12 @@ pub inline fn OrderQueue.add<n>(edit self, order: Order) -> Ticket fails Refusal
       and @has_issued(result)
       and not (old self).has_issued(result)
       and @order_count == old @order_count + 1
+      and @part_count == old @part_count + 1
       and @portion_count == old @portion_count + order.portions
   }
 
   claim if succeeds {
-    every other: Ticket {
+    @book.changes_only((old self).book, result.number) and every other: Ticket {
       other.number == result.number or @leaves_alone(old self, other)
     }
   }
@@ -232,31 +245,88 @@ pub inline fn OrderQueue.add<n>(edit self, order: Order) -> Ticket fails Refusal
   if order.portions > @capacity { fail :larger_than_batch }
   if @part_count >= n { fail :queue_full }
 
-  @add_part(order, 0)
+  proof joining_is_fair(self, order)
+  proof tickets_lead_to_parts(@book)
+  spec start = @book
+  spec at = number_at(@spare_records, @part_count)
+  ticket = @add_part(order, 0, @next_number())
+  proof adding_a_part(start, at, @book.parts[at])
+  ticket
 }
 
 // Adds an order that may be split. It fills whatever room its item's open batch has, and the rest
 // starts batches at the back of the queue. A refusal changes nothing.
 pub fn OrderQueue.add_in_parts<n>(edit self, order: Order) -> Ticket fails Refusal {
   require n > 0
+  spec start = (old self).book
+  spec open = (old self).ledger().open_batch(order.item)
+  spec needed = (old self).parts_needed(order)
   claim never allocates
+  claim succeeds == (order.portions >= 1 and old @part_count + needed <= n)
+  claim if fails { identical(self, old self) }
+  claim if order.portions < 1 { fails :no_portions }
+  claim if fails and order.portions >= 1 { fails :queue_full }
+
+  // All of it now waits, as one order under one new ticket.
+  claim if succeeds {
+    result.queue_id == @id
+      and result.number == @tickets_issued() == (old self).tickets_issued() + 1
+      and @order_for(result) == order
+      and @is_original(result)
+      and @order_count == old @order_count + 1
+      and @part_count == old @part_count + needed
+      and @portion_count == old @portion_count + order.portions
+  }
+
+  // It fills the open batch and then new ones at the back, and no other order changes or moves.
+  claim if succeeds { @book.has_dealt(start, result.number, open, @capacity, true) }
+  claim if succeeds {
+    @book.changes_only(start, result.number) and every other: Ticket {
+      other.number == result.number or @leaves_alone(old self, other)
+    }
+  }
 
   if order.portions < 1 { fail :no_portions }
+  proof the_open_batch_is_the_newest(start, @ledger(), order.item)
+  proof counting_batches(max(order.portions - open.room, 0), @capacity, 0)
+  prove needed >= 1
   if @part_count >= n { fail :queue_full }
 
-  room = @batches.slots[@batches.find(order.item)].room
+  slot = @batches.find(order.item)
+  proof ledgers.the_newest_batch_is_open(@ledger(), @batches.slots[slot].id, order.item)
+  room = @batches.slots[slot].room
   first = min(order.portions, if room > 0 { Int(room) } else { @capacity })
   var left = order.portions - first
+  proof counting_batches(left, @capacity, n - @part_count - 1)
+  prove needed == 1 + batches_for(left, @capacity)
   if left > (n - @part_count - 1) * @capacity { fail :queue_full }
 
+  proof a_split_id_is_free(self)
   split = @splits.next_id()
-  ticket = @add_part(Order { ..order, portions: first }, split)
+  spec at = number_at(@spare_records, @part_count)
+  first_part = Order { ..order, portions: first }
+  ticket = @add_part(first_part, split, @next_number())
+  proof dealing_starts(start, @book, at, ticket, order, first_part, open, @capacity)
   while left > 0 {
+    invariant @id == old @id and @capacity == old @capacity and @last_number == ticket.number
+    invariant left >= 0 and @part_count + batches_for(left, @capacity) == old @part_count + needed
+    invariant @order_count == old @order_count + 1
+    invariant @portion_count == old @portion_count + order.portions - left
+    invariant @book.is_dealing(start, ticket, order, left, open, @capacity)
+    invariant left == 0 or @room_for(order.item) == 0
+    decreases left
+
+    proof counting_batches(left, @capacity, 0)
+    spec before = @book
+    spec next = number_at(@spare_records, @part_count)
     portions = min(left, @capacity)
-    _ = @add_part(Order { ..order, portions }, split)
+    _ = @add_part(Order { ..order, portions }, split, ticket.number)
+    proof dealing_goes_on(start, before, @book, next, ticket, order, left, open, @capacity)
     left -= portions
   }
 
+  proof counting_batches(0, @capacity, 0)
+  proof dealing_ends(start, @book, ticket, order, open, @capacity)
   ticket
 }
 
@@ -271,8 +341,9 @@ pub inline fn OrderQueue.cancel<n>(edit self, ticket: Ticket) -> Order? {
   claim not @is_waiting(ticket)
   claim if ticket.queue_id != @id { result is none }
 
-  // It returns the order that was added, and no other order changes or moves.
+  // It returns all that was waiting of the order, and no other order changes or moves.
   claim result == (old self).order_for(ticket)
+  claim @book.changes_only((old self).book, ticket.number)
   claim every other: Ticket {
     if result is not none and other.number == ticket.number {
       not @is_waiting(other)
@@ -290,8 +361,19 @@ pub inline fn OrderQueue.cancel<n>(edit self, ticket: Ticket) -> Order? {
     @batches.slots.prefetch(@batches.anchors[ticket.batch].slot)
   }
 
-  var order = @remove_part(try @last_part_of(ticket))
-  if ticket.is_split() { order.portions += @cut(ticket, Int.max_value()) }
+  spec start = @book
+  index = try @last_part_of(ticket)
+  proof one_number_is_one_order(start, ticket)
+  var order = @remove_part(index)
+  if ticket.is_split() {
+    spec middle = @book
+    rest = @cut(ticket, Int.max_value())
+    proof cuts_add_up(start, middle, @book, ticket.number, order.portions, rest)
+    order.portions += rest
+  }
+
+  prove @book.has_cut(start, ticket.number, order.portions)
+  prove order.portions == start.standing(ticket).portions
   order
 }
 
@@ -299,19 +381,44 @@ pub inline fn OrderQueue.cancel<n>(edit self, ticket: Ticket) -> Order? {
 // last part first. What's left keeps its ticket and its position.
 pub fn OrderQueue.cut<n>(edit self, ticket: Ticket, portions: Int) -> Int {
   require n > 0
+  spec start = (old self).book
+  spec waiting = (old self).portions_waiting(ticket)
   claim never allocates
+  claim result == min(max(portions, 0), waiting)
+  claim if result == 0 { identical(self, old self) }
+  claim @portions_waiting(ticket) == waiting - result
+  claim @portion_count == old @portion_count - result
+  claim @order_count == old @order_count - Int(0 < result == waiting)
 
+  // The portions come off the order's end, and no other order changes or moves.
+  claim @book.has_cut(start, ticket.number, result)
+
+  prove waiting == start.standing(ticket).portions and waiting >= 0
   var canceled = 0
   while canceled < portions and @last_part_of(ticket) is some(index) {
+    invariant @id == old @id and @capacity == old @capacity and @last_number == old @last_number
+    invariant 0 <= canceled <= min(max(portions, 0), waiting)
+      and if canceled == 0 { identical(self, old self) }
+    invariant @book.standing(ticket).portions == waiting - canceled
+    invariant @portion_count == old @portion_count - canceled
+    invariant @order_count == old @order_count - Int(0 < canceled == waiting)
+    invariant @book.has_cut(start, ticket.number, canceled)
+    decreases waiting - canceled
+
+    spec middle = @book
     left = portions - canceled
     if left < @records[index].portions {
       @trim_part(index, u32(left))
+      proof cuts_add_up(start, middle, @book, ticket.number, canceled, left)
       return portions
     }
 
-    canceled += @remove_part(index).portions
+    part = @remove_part(index)
+    proof cuts_add_up(start, middle, @book, ticket.number, canceled, part.portions)
+    canceled += part.portions
   }
 
+  prove canceled >= portions or @book.standing(ticket).portions == 0
   canceled
 }
 
@@ -319,6 +426,12 @@ pub fn OrderQueue.cut<n>(edit self, ticket: Ticket, portions: Int) -> Int {
 // It calls `serve` with each of the batch's parts, oldest first, as an order for just that part.
 pub inline fn OrderQueue.take_next<n>(edit self, serve: fn(Ticket, Order)) -> Batch? {
   require n > 0
+  claim result == (old self).peek() and @has_lost_its_front(old self)
+  claim if result is some(batch) {
+    @portion_count == old @portion_count - batch.portions
+  } else {
+    identical(self, old self)
+  }
 
   @take_next_parts((ticket, order, _) => serve(ticket, order))
 }
@@ -327,27 +440,21 @@ pub inline fn OrderQueue.take_next<n>(edit self, serve: fn(Ticket, Order)) -> Ba
 // That's 0 for its last part.
 pub inline fn OrderQueue.take_next_parts<n>(edit self, serve: fn(Ticket, Order, Int)) -> Batch? {
   require n > 0
-  spec front = (old self).front_place()
-  claim result == (old self).peek()
+  claim result == (old self).peek() and @has_lost_its_front(old self)
   claim if result is some(batch) {
     @portion_count == old @portion_count - batch.portions
   } else {
     identical(self, old self)
   }
 
-  // The orders of the front batch leave, and no other order changes or moves.
-  claim every ticket: Ticket {
-    if (old self).place_of(ticket) == front {
-      not @is_waiting(ticket)
-    } else {
-      @leaves_alone(old self, ticket)
-    }
-  }
-
-  // Each of those is served just once, as it was ordered and with its own ticket. Nothing else is.
-  claim before hand_over(ticket, order, _, _) {
-    (old self).order_for(ticket) == order
-      and (old self).place_of(ticket) == front
+  // Each part of that batch is served just once, with its order's own ticket. Nothing else is.
+  claim before hand_over(ticket, part, to_come, _) {
+    (old self).order_for(ticket) is some(order)
+      and part.item == order.item
+      and part.customer == order.customer
+      and part.portions == (old self).portions_in_front(ticket)
+      and part.portions >= 1
+      and to_come == order.portions - part.portions
       and (old self).is_original(ticket)
   } except [serve]
 
@@ -356,15 +463,22 @@ pub inline fn OrderQueue.take_next_parts<n>(edit self, serve: fn(Ticket, Order, 
   } except [serve]
 
   claim every ticket: Ticket {
-    if (old self).is_waiting(ticket) and (old self).place_of(ticket) == front {
+    if (old self).portions_in_front(ticket) > 0 {
       any hand_over(served, _, _, _) returned _ { served.number == ticket.number }
     }
   }
 
   spec before = @ledger()
+  spec start = @book
+  spec front = @front_place()
   proof the_front_is_first(@batches)
+  proof a_ticket_in_a_batch_has_a_part(start, front)
   slot = @batches.front()
-  if slot == @batches.ends() { return none }
+  if slot == @batches.ends() {
+    proof nothing_is_served(start)
+    return none
+  }
+
   entry = @batches.slots[slot]
   batch = @batch_at(slot)
   if n > cached_orders {
@@ -379,44 +493,68 @@ pub inline fn OrderQueue.take_next_parts<n>(edit self, serve: fn(Ticket, Order, 
   @batches.remove(slot, 0)
   deduct(edit @portion_count, batch.portions)
 
+  proof the_links_follow_the_tickets(start, before, entry.id, index)
+  proof serving_starts(start, front, start.parts[index].number)
   loop {
     invariant before.is_in(index, entry.id)
     invariant are_counted(@records, @spare_records, @part_count)
-    invariant every at in 0..n + 1 {
-      is_served = before.is_in(at, entry.id) and before.orders[at].rank < before.orders[index].rank
-      @records[at] == Record {
-        ..(old @records)[at],
-        number: if is_served { 0 } else { (old @records)[at].number },
-      }
-    }
-
+    invariant only_numbers_differ(@records, old @records)
+    invariant @book.is_valid() and @book.is_serving(start, front, start.parts[index].number)
+    invariant are_booked(@records, @splits, @part_count, @order_count, @book)
     invariant every hand_over(earlier, _, _, _) returned _ {
-      earlier.number < (old @records)[index].number
+      earlier.number < start.parts[index].number
     }
 
     invariant every at in 0..n + 1 {
-      if before.is_in(at, entry.id) and before.orders[at].rank < before.orders[index].rank {
-        any hand_over(served, _, _, _) returned _ { served.number == (old @records)[at].number }
+      if start.parts[at].place == front and start.parts[at].number < start.parts[index].number {
+        any hand_over(served, _, _, _) returned _ { served.number == start.parts[at].number }
       }
     }
 
     decreases @part_count
 
-    proof ledgers.the_chain_covers_a_batch(before, entry.id, index)
+    proof the_links_follow_the_tickets(start, before, entry.id, index)
+    proof serving_a_part(start, @book, index)
+    proof a_record_is_booked(@records, @splits, @part_count, @order_count, @book, index)
     record = @records[index]
-    release(edit @records, edit @spare_records, edit @part_count, index)
     split = @splits.owner_of(index)
-    to_come = if split == 0 { 0 } else { @splits.remove_part(index, record.portions, 0) }
-    if to_come == 0 { count_out(edit @order_count) }
+    to_come = release(
+      edit @records,
+      edit @spare_records,
+      edit @splits,
+      edit @part_count,
+      edit @order_count,
+      @book,
+      index,
+      0,
+    )
+    @book = proof_only(@book.without_part(index, 0))
+
     ticket = ticket_for(@id, record.number, split, index, entry.id)
+    proof a_part_leads_to_its_ticket(start, index, ticket)
     hand_over(ticket, record.order_of(entry.item), to_come, serve)
     if index == entry.last_order {
+      proof serving_ends(start, @book, front, record.number)
+      proof taking_keeps_them_agreed(start, before, entry.id, @book)
+      spec freed = @records
       @records[record.next].previous = 0
+      proof taking_keeps_the_records(
+        old self,
+        entry.id,
+        freed,
+        @records,
+        @spare_records,
+        @splits,
+        @part_count,
+        @order_count,
+        @book,
+      )
       @kept = proof_only(after.orders)
       prove @ledger() == after
       return batch
     }
 
+    proof serving_skips(start, @book, front, record.number, start.parts[record.next].number)
     index = record.next
   }
 }
@@ -437,6 +575,9 @@ pub fn OrderQueue.peek<n>(self) -> Batch? {
   }
 
   proof the_front_is_first(@batches)
+  proof the_counts_are_nested(@book)
+  proof the_parts_match(@book, @ledger())
+  proof tickets_lead_to_parts(@book)
   proof if @batches.front() != n + 1 {
     ledgers.a_batch_holds_its_orders(@ledger(), @batches.slots[@batches.front()].id)
   }
@@ -472,6 +613,7 @@ pub fn OrderQueue.is_waiting<n>(self, ticket: Ticket) -> Bool {
 // How many of a ticket's portions have yet to be served or canceled. It's 0 for another queue's.
 pub fn OrderQueue.portions_waiting<n>(self, ticket: Ticket) -> Int {
   claim never allocates
+  claim result == (@order_for(ticket)?.portions else 0) and (result > 0) == @is_waiting(ticket)
 
   index = @last_part_of(ticket) else return 0
   if ticket.is_split() { @splits.waiting[ticket.index] } else { @records[index].portions }
@@ -483,8 +625,36 @@ pub fn OrderQueue.batch_count<n>(self) -> Size {
   @batches.size
 }
 
+inline fn OrderQueue.next_number<n>(self) -> Int {
+  if @last_number == Int.max_value() { panic("the queue has run out of ticket numbers") }
+  @last_number + 1
+}
+
 // Returns the record of a waiting order's last part.
 inline fn OrderQueue.last_part_of<n>(self, ticket: Ticket) -> RecordIndex<n>? {
+  spec standing = @book.standing(ticket)
+  claim if result is some(index) {
+    last = @book.parts[index]
+    last.is_last
+      and last.number == ticket.number
+      and last.split == (if ticket.batch == 0 { ticket.index } else { 0 })
+      and (last.split == 0) == (ticket.batch != 0)
+      and standing.portions == @book.portions_with(index)
+      and standing.portions >= last.portions
+      and standing.item == last.item
+      and standing.customer == last.customer
+      and ticket.queue_id == @id
+  } else {
+    standing == Standing {}
+  }
+
+  proof unfold are_booked(@records, @splits, @part_count, @order_count, @book)
+  proof the_counts_are_nested(@book)
+  proof tickets_lead_to_parts(@book)
+  proof if @book.last_part_of(ticket) != 0 {
+    an_order_covers_its_part(@book, @book.last_part_of(ticket))
+  }
+
   if ticket.queue_id != @id or ticket.index > n { return none }
   split = if ticket.is_split() { ticket.index } else { 0 }
   index: RecordIndex<n> = if ticket.is_split() { @splits.last_parts[split] } else { ticket.index }
@@ -493,9 +663,39 @@ inline fn OrderQueue.last_part_of<n>(self, ticket: Ticket) -> RecordIndex<n>? {
 }
 
 // Puts a part in its item's open batch if it fits there, or else in a new batch at the back. It
-// starts a new order, unless `split` is the id of the one that's being added.
-inline fn OrderQueue.add_part<n>(edit self, order: Order, split: SplitId<n>) -> Ticket {
+// starts an order if `number` is the next ticket's, and otherwise continues the latest order.
+inline fn OrderQueue.add_part<n>(
+  edit self,
+  order: Order,
+  split: SplitId<n>,
+  number: Int,
+) -> Ticket {
+  spec start = (old self).book
+  spec newest = (old self).ledger().open_batch(order.item)
+  spec is_first = start.split(split).waiting == 0
+  spec at = number_at(old @spare_records, old @part_count)
   require @part_count < n, 1 <= order.portions <= @capacity
+  proved require number == @last_number + Int(is_first),
+    not is_first or split == 0 or @splits.is_next(split)
+  proved require if not is_first {
+    last = start.part(start.split(split).last_part)
+    last.number == @last_number
+      and last.item == order.item
+      and last.customer == order.customer
+      and newest.room == 0
+  }
+
+  claim @id == old @id and @capacity == old @capacity and @part_count == old @part_count + 1
+  claim @portion_count == old @portion_count + order.portions
+  claim @order_count == old @order_count + Int(is_first)
+  claim result.number == @last_number == number
+  claim @book.has_added(start, at, result, order, split)
+  claim if order.portions <= newest.room {
+    @book.parts[at].place == newest.place and @room_for(order.item) == newest.room - order.portions
+  } else {
+    @room_for(order.item) == @capacity - order.portions
+      and every other in start.parts { other.place < @book.parts[at].place }
+  }
 
   if n > cached_orders {
     @batches.slots.prefetch(@batches.home_of(order.item))
@@ -506,14 +706,12 @@ inline fn OrderQueue.add_part<n>(edit self, order: Order, split: SplitId<n>) -> 
   index = spare_at(@spare_records, @part_count)
   proof ledgers.a_free_record_means_a_free_id(before, index)
   proof ledgers.the_total_is_bounded(before)
+  proof a_part_can_be_booked(self, split)
   @part_count += 1
   @portion_count += order.portions
-  if split == 0 or @splits.waiting[split] == 0 {
-    @order_count += 1
-    @last_number += 1
-  }
+  @order_count += Int(number > @last_number)
+  @last_number = number
 
-  number = @last_number
   portions = u32(order.portions)
   if split != 0 { @splits.add_part(split, index, portions) }
 
@@ -547,26 +745,66 @@ inline fn OrderQueue.add_part<n>(edit self, order: Order, split: SplitId<n>) -> 
   proof ledgers.adding_keeps_it_valid(before, index, portions, open.id, batch, held)
   @kept = proof_only(after.orders)
   prove @ledger() == after
-  proof joining_is_fair(old self, order, open.id)
+  prove are_kept(@records, @kept)
+  prove are_counted(@records, @spare_records, @part_count)
+
+  spec added = Part {
+    number,
+    item: order.item,
+    portions,
+    customer: order.customer,
+    place: held.place,
+    is_last: true,
+    batch,
+    split,
+  }
+
+  proof ledgers.the_newest_batch_is_open(before, open.id, order.item)
+  proof ledgers.the_newest_batch_is_open(after, batch, order.item)
+  proof a_new_part_has_room(start, before, index, held.place)
+  prove start.can_add(index, added)
+  proof adding_keeps_it_booked(old self, @records, @splits, index, added)
+  proof adding_keeps_them_agreed(start, before, after, index, added)
+  @book = proof_only(start.with_part(index, added))
   ticket_for(@id, number, split, index, batch)
 }
 
 // Cancels an order's last part, and returns it. Its batch keeps its position, unless it's left
 // empty.
 inline fn OrderQueue.remove_part<n>(edit self, index: RecordIndex<n>) -> Order {
+  spec start = (old self).book
+  spec part = start.parts[index]
   require n > 0
+  proved require part.is_last
+  claim @id == old @id and @capacity == old @capacity and @last_number == old @last_number
+  claim result.item == part.item and result.customer == part.customer
+  claim result.portions == part.portions and @portion_count == old @portion_count - part.portions
+  claim @order_count == old @order_count - Int(start.portions_with(index) == part.portions)
+  claim @book.has_cut(start, part.number, part.portions)
 
   spec before = @ledger()
+  proof the_parts_match(start, before)
   proof ledgers.canceling_keeps_it_valid(before, index)
+  proof canceling_keeps_them_agreed(start, before, index)
+  proof a_record_is_booked(@records, @splits, @part_count, @order_count, start, index)
   record = @records[index]
+  proof removing_the_last_part_cuts(start, index, record.previous)
+  proof unfold are_booked(@records, @splits, @part_count, @order_count, @book)
   @records[record.previous].next = record.next
   @records[record.next].previous = record.previous
-  release(edit @records, edit @spare_records, edit @part_count, index)
+  proof unfold are_booked(@records, @splits, @part_count, @order_count, @book)
+  _ = release(
+    edit @records,
+    edit @spare_records,
+    edit @splits,
+    edit @part_count,
+    edit @order_count,
+    @book,
+    index,
+    record.previous,
+  )
+  @book = proof_only(start.without_part(index, record.previous))
   deduct(edit @portion_count, record.portions)
-  if @splits.owner_of(index) == 0
-      or @splits.remove_part(index, record.portions, record.previous) == 0 {
-    count_out(edit @order_count)
-  }
 
   proof anchors_lead_to_batches(@batches, record.batch)
   Anchor { slot, first_order } = @batches.anchors[record.batch]
@@ -582,20 +820,41 @@ inline fn OrderQueue.remove_part<n>(edit self, index: RecordIndex<n>) -> Order {
   if room == @capacity { @batches.remove(slot, @records[record.previous].batch) }
 
   @kept = proof_only(before.without_order(index).orders)
+  prove @batches.model.batches == before.without_order(index).batches
   prove @ledger() == before.without_order(index)
   record.order_of(entry.item)
 }
 
-// Cancels some of a part's portions, but not all.
+// Cancels some of the portions of an order's last part, but not all.
 fn OrderQueue.trim_part<n>(edit self, index: RecordIndex<n>, portions: u32) {
+  spec start = (old self).book
+  proved require start.parts[index].is_last, 0 < portions < @records[index].portions
+  claim @id == old @id and @capacity == old @capacity and @last_number == old @last_number
+  claim @order_count == old @order_count and @portion_count == old @portion_count - portions
+  claim @book.has_cut(start, start.parts[index].number, portions)
+
+  spec before = @ledger()
+  proof unfold are_booked(@records, @splits, @part_count, @order_count, @book)
+  proof the_counts_are_nested(start)
+  proof an_order_covers_its_part(start, index)
+  proof ledgers.cutting_keeps_it_valid(before, index, portions)
+  proof cutting_keeps_them_agreed(start, before, index, portions)
+  proof trimming_a_part(start, index, portions)
+  proof trimming_the_last_part_cuts(start, index, portions)
   @records[index].portions -= portions
   @portion_count -= portions
   split = @splits.owner_of(index)
   if split != 0 { @splits.waiting[split] -= portions }
 
+  proof anchors_lead_to_batches(@batches, @records[index].batch)
   slot = @batches.anchors[@records[index].batch].slot
   entry = @batches.slots[slot]
   @batches.fill(slot, entry.room + portions, entry.last_order)
+
+  @kept = proof_only(before.with_fewer_portions(index, portions).orders)
+  prove @ledger() == before.with_fewer_portions(index, portions)
+  @book = proof_only(start.with_fewer_portions(index, portions))
+  proof unfold are_booked(@records, @splits, @part_count, @order_count, @book)
 }
 
 fn OrderQueue.batch_at<n>(self, slot: Slot<n>) -> Batch {
@@ -608,23 +867,46 @@ inline fn hand_over(ticket: Ticket, order: Order, to_come: Int, serve: fn(Ticket
   serve(ticket, order, to_come)
 }
 
-// Frees the record of a part that has left its batch.
+// Frees the place of an order's first or last part, which has left its batch. It returns how many
+// of the order's portions still wait. `previous` is the record before the part, if that was the
+// last.
 inline fn release<n>(
   edit records: [Record<n>; n + 1],
   edit spares: [Spare<n>; n],
-  edit count: Count<n>,
+  edit splits: Splits<n>,
+  edit part_count: Count<n>,
+  edit order_count: Count<n>,
+  book: ProofOnly<Book>,
   index: RecordIndex<n>,
-) {
-  proved require are_counted(records, spares, count), index > 0, records[index].number != 0
-  claim are_counted(records, spares, count) and count == old count - 1
+  previous: RecordIndex<n>,
+) -> Size {
+  spec after = book.without_part(index, previous)
+  proved require are_counted(records, spares, part_count), book.is_valid(), book.has(index)
+  proved require are_booked(records, splits, part_count, order_count, book)
+  proved require not book.part(index).is_last or book.is_next_to_last(previous, index)
+  claim are_counted(records, spares, part_count) and part_count == old part_count - 1
+  claim after.is_valid() and are_booked(records, splits, part_count, order_count, after)
   claim records == (old records).with_item_at(index, Record { ..(old records)[index], number: 0 })
+  claim result == book.portions_with(index) - book.part(index).portions
+  claim order_count == old order_count - Int(result == 0)
 
+  proof unfold are_booked(records, splits, part_count, order_count, book)
+  proof the_counts_are_nested(book)
+  proof an_order_covers_its_part(book, index)
+  proof removing_a_part(book, index, previous)
+  portions = records[index].portions
   records[index].number = 0
-  put_back(edit spares, edit count, index)
+  put_back(edit spares, edit part_count, index)
+
+  is_whole = splits.owner_of(index) == 0
+  to_come = if is_whole { 0 } else { splits.remove_part(index, portions, previous) }
+  if to_come == 0 { count_out(edit order_count) }
+  proof unfold are_booked(records, splits, part_count, order_count, after)
+  to_come
 }
 
-// These two keep guards out of `take_next`. There, claims can't show that one never fails, since
-// each caller's closure makes a new instance of it. So these mustn't be `inline`.
+// These two keep guards out of `take_next_parts`. There, claims can't show that one never fails,
+// since each caller's closure makes a new instance of it. So these mustn't be `inline`.
 fn deduct(edit total: Size, portions: Int) {
   proved require 0 <= portions <= total
   claim total == old total - portions
@@ -640,6 +922,8 @@ fn count_out<n>(edit count: Count<n>) {
 }
 
 inline fn ticket_for(queue_id: QueueId, number: Int, split: u32, index: u32, batch: u32) -> Ticket {
+  proved require number >= 1
+
   if split == 0 {
     Ticket { queue_id, number, index, batch }
   } else {

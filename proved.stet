@@ -8,7 +8,14 @@ must terminate
 import ./lookahead { cached_orders }
 import ./orderqueue { Batch, Capacity, Order, OrderQueue, QueueId, Ticket }
 
-pub type Step = add(Order) | cancel(Ticket) | take_next | look(Ticket)
+pub type Step =
+  | add(Order)
+  | add_in_parts(Order)
+  | cancel(Ticket)
+  | cut(Ticket, Int)
+  | take_next
+  | take_next_parts
+  | look(Ticket, Order)
 
 const large = cached_orders + 1
 
@@ -69,8 +76,8 @@ fn take_steps<n>(edit queue: OrderQueue<n>, steps: [Step]) -> ProofOnly<Bool> {
   // Every portion that was ordered has been served or canceled, or is still waiting.
   claim result
 
-  // An order is the same, and in the same place, for as long as it waits. Once it has left, it
-  // never comes back.
+  // An order is for the same item and customer for as long as it waits, and each of its parts stays
+  // in its batch. Neither grows, and once one has left, it never comes back.
   claim orders_stay_or_leave(old queue, queue)
 
   spec var ordered: Int = queue.portion_count
@@ -85,12 +92,25 @@ fn take_steps<n>(edit queue: OrderQueue<n>, steps: [Step]) -> ProofOnly<Bool> {
 }
 
 spec fn orders_stay_or_leave<n>(before: OrderQueue<n>, after: OrderQueue<n>) -> Bool {
-  every ticket: Ticket {
+  (every ticket: Ticket {
     if before.has_issued(ticket) {
       after.has_issued(ticket)
-        and (after.order_for(ticket) is none or after.leaves_alone(before, ticket))
+        and if after.order_for(ticket) is some(now) {
+          before.order_for(ticket) is some(was)
+            and now.item == was.item
+            and now.customer == was.customer
+            and now.portions <= was.portions
+            and after.is_original(ticket) == before.is_original(ticket)
+        }
     }
-  }
+  })
+    and before.tickets_issued() <= after.tickets_issued()
+    and every at in 0..n + 1 {
+      (was, now) = (before.parts()[at], after.parts()[at])
+      if 0 < now.number <= before.tickets_issued() {
+        now.number == was.number and now.place == was.place and now.portions <= was.portions
+      }
+    }
 }
 
 // `must only panic explicitly` would allow a call of `panic`. This shows that there's none to reach
@@ -114,16 +134,22 @@ fn take_step<n>(edit queue: OrderQueue<n>, step: Step) -> Portions {
       _ = queue.add(order) catch _ { return Portions {} }
       Portions { ordered: order.portions }
     }
+    :add_in_parts(order) => {
+      _ = queue.add_in_parts(order) catch _ { return Portions {} }
+      Portions { ordered: order.portions }
+    }
     :cancel(chosen) => Portions { canceled: queue.cancel(chosen)?.portions else 0 }
+    :cut(chosen, portions) => Portions { canceled: queue.cut(chosen, portions) }
     :take_next => Portions { served: serve_next(edit queue)?.portions else 0 }
-    :look(chosen) => {
-      look_at(queue, chosen)
+    :take_next_parts => Portions { served: serve_next_parts(edit queue)?.portions else 0 }
+    :look(chosen, order) => {
+      look_at(queue, chosen, order)
       Portions {}
     }
   }
 }
 
-// The claims on `take_next` can only speak of its calls of `hand_over`. These show that the
+// The claims on `take_next_parts` can only speak of its calls of `hand_over`. These show that the
 // caller's closure receives each order that's handed over, and nothing more.
 fn serve_next<n>(edit queue: OrderQueue<n>) -> Batch? {
   claim receive.calls.size == orderqueue.hand_over.calls.size
@@ -134,17 +160,32 @@ fn serve_next<n>(edit queue: OrderQueue<n>) -> Batch? {
   queue.take_next((ticket, order) => receive(ticket, order))
 }
 
-// This stands for a user's serving code.
+fn serve_next_parts<n>(edit queue: OrderQueue<n>) -> Batch? {
+  claim receive_part.calls.size == orderqueue.hand_over.calls.size
+  claim not any orderqueue.hand_over(ticket, order, to_come, _) returned _ {
+    receive_part(ticket, order, to_come) never called
+  }
+
+  queue.take_next_parts((ticket, order, to_come) => receive_part(ticket, order, to_come))
+}
+
+// These stand for a user's serving code.
 fn receive(_ticket: Ticket, _order: Order) {}
 
-fn look_at<n>(queue: OrderQueue<n>, ticket: Ticket) {
+fn receive_part(_ticket: Ticket, _order: Order, _to_come: Int) {}
+
+fn look_at<n>(queue: OrderQueue<n>, ticket: Ticket, order: Order) {
   _ = queue.is_waiting(ticket)
+  _ = queue.portions_waiting(ticket)
   _ = queue.peek()
   _ = queue.batch_count()
   queue.each_batch(_ => {})
 
   // The rules in rules.stet are only proved at a size where they're used.
   proof {
+    orderqueue.parts_belong_to_orders(queue)
+    orderqueue.orders_are_their_parts(queue, ticket)
+    orderqueue.room_is_in_the_newest_batch(queue, order)
     orderqueue.batches_are_not_mixed(queue)
     orderqueue.batches_are_not_overfull(queue)
     orderqueue.nobody_is_overtaken(queue)

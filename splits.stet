@@ -4,7 +4,7 @@
 // here instead, which its ticket holds.
 
 import ./batch_table { RecordIndex }
-import ./spares { Count, Spare, put_back, spare_at }
+import ./spares { Count, Spare, has_no_repeats, number_at, put_back, spare_at }
 
 // Ids start at 1. A whole order has 0.
 pub type SplitId<n> = u32 where it <= n
@@ -21,6 +21,36 @@ pub data Splits<n> {
   size: Count<n> = 0,
 }
 
+// No id is on the stack of spares twice, or while it's in use.
+pub spec fn Splits.has_spares<n>(self) -> Bool {
+  has_no_repeats(@spare_ids, @size)
+    and every at in @size..n { @waiting[number_at(@spare_ids, at)] == 0 }
+}
+
+pub spec fn Splits.is_next<n>(self, id: SplitId<n>) -> Bool {
+  @size < n and id == number_at(@spare_ids, @size)
+}
+
+// Whether this is `before` with one more part at the end of an order.
+pub spec fn Splits.has_added<n>(
+  self,
+  before: Splits<n>,
+  id: Int,
+  index: Int,
+  portions: Int,
+) -> Bool {
+  opaque
+
+  0 <= id <= n
+    and @has_spares()
+    and @size == before.size + Int(before.waiting[id] == 0)
+    and every at in 0..n + 1 {
+      @waiting[at] == before.waiting[at] + (if at == id { portions } else { 0 })
+        and @last_parts[at] == (if at == id { index } else { before.last_parts[at] })
+        and @owners[at] == (if at == index { id } else { before.owners[at] })
+    }
+}
+
 // Testing `size` first saves a queue of whole orders from fetching anything here.
 pub inline fn Splits.owner_of<n>(self, index: RecordIndex<n>) -> SplitId<n> {
   if @size == 0 { 0 } else { @owners[index] }
@@ -35,6 +65,9 @@ pub fn Splits.next_id<n>(self) -> SplitId<n> {
 
 // Puts a part at the end of an order.
 internal fn Splits.add_part<n>(edit self, id: SplitId<n>, index: RecordIndex<n>, portions: u32) {
+  proved require @has_spares(), @waiting[id] > 0 or @is_next(id), @waiting[id] + portions <= 1 << 56
+  claim @has_added(old self, id, index, portions)
+
   if @waiting[id] == 0 { @size += 1 }
   @waiting[id] += portions
   @last_parts[id] = index
@@ -49,6 +82,19 @@ internal fn Splits.remove_part<n>(
   portions: u32,
   previous: RecordIndex<n>,
 ) -> Size {
+  spec was = old self
+  spec owner = was.owners[index]
+  spec last = was.last_parts[owner]
+  proved require @has_spares(), @size > 0, owner > 0, 0 < portions <= @waiting[owner]
+  claim @has_spares() and @size == was.size - Int(result == 0)
+  claim result == was.waiting[owner] - portions
+  claim @waiting == was.waiting.with_item_at(owner, result)
+  claim @last_parts == was.last_parts.with_item_at(
+    owner,
+    if result == 0 { 0 } else if last == index { previous } else { last },
+  )
+  claim @owners == was.owners.with_item_at(index, 0)
+
   id = replace(edit @owners[index], 0)
   @waiting[id] -= portions
   if @waiting[id] == 0 {

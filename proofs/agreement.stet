@@ -40,6 +40,36 @@ proof fn the_parts_match(book: Book, ledger: Ledger) {
   claim have_the_same_parts(book, ledger)
 }
 
+proof fn the_totals_match(book: Book, ledger: Ledger) {
+  require agree(book, ledger)
+  claim book.parts.sum(part => part.portions) == total_portions(ledger.orders)
+
+  the_parts_match(book, ledger)
+}
+
+proof fn one_place_is_one_item(book: Book, ledger: Ledger) {
+  require agree(book, ledger)
+  claim every a in book.parts {
+    every b in book.parts {
+      if a.place == b.place { a.item == b.item }
+    }
+  }
+
+  the_parts_match(book, ledger)
+}
+
+proof fn a_batch_is_its_parts(book: Book, ledger: Ledger, index: Int) {
+  spec place = book.part(index).place
+
+  require agree(book, ledger), book.has(index)
+
+  claim portions_placed(book.parts, place) == ledger.portions_at(place) <= ledger.capacity
+
+  the_parts_match(book, ledger)
+  ledgers.a_batch_holds_its_orders(ledger, book.parts[index].batch)
+  unfold ledger.portions_at(place)
+}
+
 // For one item, a part with a lower number is never in a later batch.
 proof fn numbers_follow_the_line(book: Book, ledger: Ledger) {
   require agree(book, ledger)
@@ -54,6 +84,38 @@ proof fn numbers_follow_the_line(book: Book, ledger: Ledger) {
 
   unfold agree(book, ledger)
   unfold ledger.is_valid()
+}
+
+proof fn the_open_batch_is_the_newest(book: Book, ledger: Ledger, item: Item) {
+  spec open = ledger.open_batch(item)
+  spec last = book.part(open.last_order)
+
+  require agree(book, ledger)
+
+  claim every part in book.parts {
+    if part.item == item { part.place <= open.place }
+  }
+
+  claim open == Held {}
+    or (last.number != 0
+      and last.item == item
+      and last.place == open.place
+      and open.room >= 0
+      and open.room + ledger.portions_at(open.place) == ledger.capacity)
+
+  the_parts_match(book, ledger)
+  ledgers.the_open_batch_is_newest(ledger, item)
+  if open != Held {} { ledgers.a_batch_holds_its_orders(ledger, last.batch) }
+}
+
+proof fn a_new_part_has_room(book: Book, ledger: Ledger, index: Int, place: Int) {
+  require agree(book, ledger), not ledger.has(index), place > 0
+  claim not book.has(index)
+  claim if every batch in ledger.batches { batch.place < place } {
+    every part in book.parts { part.place < place }
+  }
+
+  the_parts_match(book, ledger)
 }
 
 proof fn adding_keeps_them_agreed(

@@ -3,35 +3,196 @@
 
 part of orderqueue
 
+proof fn tickets_lead_to_parts(book: Book) {
+  require book.is_valid()
+  claim every ticket: Ticket {
+    standing = book.standing(ticket)
+    last = book.part(book.last_part_of(ticket))
+    if book.last_part_of(ticket) == 0 {
+      standing == Standing {}
+    } else {
+      last.is_last
+        and last.number == ticket.number
+        and standing.portions == book.portions_with(book.last_part_of(ticket))
+        and standing.item == last.item
+        and standing.customer == last.customer
+        and standing.place == last.place
+    }
+  }
+}
+
+proof fn a_ticket_has_its_parts(book: Book, ticket: Ticket) {
+  spec standing = book.standing(ticket)
+
+  require book.is_valid(), standing != Standing {}
+
+  claim standing.portions == portions_numbered(book.parts, ticket.number)
+  claim any part in book.parts { part.number == ticket.number and part.is_last }
+  claim every part in book.parts {
+    if part.number == ticket.number {
+      part.item == standing.item
+        and part.customer == standing.customer
+        and part.place <= standing.place
+        and part.is_last == (part.place == standing.place)
+    }
+  }
+
+  unfold book.is_valid()
+  tickets_lead_to_parts(book)
+  spec last = book.part(book.last_part_of(ticket))
+  prove every part in book.parts {
+    if last.split != 0 { (part.number == last.number) == (part.split == last.split) }
+  }
+}
+
 // Adding
 
-proof fn dealing_a_part(
+proof fn counting_batches(portions: Int, capacity: Capacity, most: Int) {
+  spec count = batches_for(portions, capacity)
+
+  require portions >= 0
+
+  claim count >= 0 and (count == 0) == (portions == 0)
+  claim (count <= most) == (portions <= most * capacity)
+  claim portions == 0 or count == 1 + batches_for(max(portions - capacity, 0), capacity)
+}
+
+// Whether the first parts of a new order have been added, and `left` of its portions haven't.
+spec fn Book.is_dealing(
+  self,
+  start: Book,
+  ticket: Ticket,
+  order: Order,
+  left: Int,
+  open: Held,
+  capacity: Int,
+) -> Bool {
+  opaque
+
+  claim if result {
+    split = @split(ticket.index)
+    last = @part(split.last_part)
+    ticket.batch == 0
+      and ticket.number == @last_number == last.number
+      and split.waiting > 0
+      and last.item == order.item
+      and last.customer == order.customer
+  }
+
+  at = @split(ticket.index).last_part
+  last = @part(at)
+  ticket.batch == 0
+    and ticket.number == @last_number == start.last_number + 1
+    and 0 < @split(ticket.index).waiting == order.portions - left
+    and last.item == order.item
+    and last.customer == order.customer
+    and last.split == ticket.index
+    and @is_ticket_for(ticket, at)
+    and @has_dealt(start, ticket.number, open, capacity, left == 0)
+    and @changes_only(start, ticket.number)
+    and every other: Ticket {
+      other.number == ticket.number or @standing(other) == start.standing(other)
+    }
+}
+
+// Whether this book is `before` with one more part, which is for all of `order`.
+spec fn Book.has_added(
+  self,
+  before: Book,
+  index: Int,
+  ticket: Ticket,
+  order: Order,
+  split: Int,
+) -> Bool {
+  part = @part(index)
+  before.can_add(index, part)
+    and self == before.with_part(index, part)
+    and @is_ticket_for(ticket, index)
+    and part.item == order.item
+    and part.portions == order.portions
+    and part.customer == order.customer
+    and part.split == split
+}
+
+proof fn dealing_starts(
   start: Book,
   book: Book,
   index: Int,
-  part: Part,
+  ticket: Ticket,
+  order: Order,
+  first: Order,
   open: Held,
   capacity: Int,
 ) {
-  spec after = book.with_part(index, part)
+  spec part = book.part(index)
 
-  require start.is_valid(), book.is_valid(), book.can_add(index, part)
-  require part.number == start.last_number + 1
-  require book.changes_only(start, part.number)
-  require book == start or book.has_dealt(start, part.number, open, capacity, false)
-  require if book == start and open.room > 0 {
+  require start.is_valid(), part.split > 0, start.split(part.split).waiting == 0
+  require book.has_added(start, index, ticket, first, part.split)
+  require first.item == order.item, first.customer == order.customer
+  require first.portions == min(order.portions, if open.room > 0 { open.room } else { capacity })
+  require if open.room > 0 {
     part.place == open.place
   } else {
-    every other in book.parts { other.place < part.place }
+    every other in start.parts { other.place < part.place }
   }
 
-  claim after.changes_only(start, part.number)
-  claim after.has_dealt(start, part.number, open, capacity, true)
-  claim if part.portions == (if book == start and open.room > 0 { open.room } else { capacity }) {
-    after.has_dealt(start, part.number, open, capacity, false)
+  claim book.is_dealing(start, ticket, order, order.portions - first.portions, open, capacity)
+
+  adding_a_part(start, index, part)
+  prove book.parts[index] == part
+  prove book.changes_only(start, ticket.number)
+  prove book.has_dealt(start, ticket.number, open, capacity, first.portions == order.portions)
+}
+
+proof fn dealing_goes_on(
+  start: Book,
+  before: Book,
+  book: Book,
+  index: Int,
+  ticket: Ticket,
+  order: Order,
+  left: Int,
+  open: Held,
+  capacity: Int,
+) {
+  spec part = book.part(index)
+
+  require start.is_valid(), before.is_valid()
+  require left > 0, before.is_dealing(start, ticket, order, left, open, capacity)
+  require before.can_add(index, part), book == before.with_part(index, part)
+  require part.split == ticket.index, part.portions == min(left, capacity)
+  require every other in before.parts { other.place < part.place }
+
+  claim book.is_dealing(start, ticket, order, left - part.portions, open, capacity)
+
+  unfold before.is_dealing(start, ticket, order, left, open, capacity)
+  adding_a_part(before, index, part)
+  prove every other in start.parts { other.place < part.place }
+  prove book.changes_only(start, ticket.number)
+  prove book.has_dealt(start, ticket.number, open, capacity, left == part.portions)
+}
+
+proof fn dealing_ends(
+  start: Book,
+  book: Book,
+  ticket: Ticket,
+  order: Order,
+  open: Held,
+  capacity: Int,
+) {
+  spec standing = book.standing(ticket)
+
+  require book.is_valid(), book.is_dealing(start, ticket, order, 0, open, capacity)
+
+  claim standing.item == order.item and standing.customer == order.customer
+  claim standing.portions == order.portions and standing.is_original
+  claim book.has_dealt(start, ticket.number, open, capacity, true)
+  claim book.changes_only(start, ticket.number) and every other: Ticket {
+    other.number == ticket.number or book.standing(other) == start.standing(other)
   }
 
-  prove after.parts[index] == part
+  unfold book.is_dealing(start, ticket, order, 0, open, capacity)
+  a_part_leads_to_its_ticket(book, book.split(ticket.index).last_part, ticket)
 }
 
 // Cutting
@@ -96,6 +257,7 @@ spec fn Book.is_serving(self, before: Book, place: Int, next: Int) -> Bool {
 
   @parts.size == before.parts.size
     and @id == before.id
+    and @last_number == before.last_number
     and (every at in 0..@parts.size {
       was = before.parts[at]
       @parts[at] == if was.place == place and was.number < next { Part {} } else { was }
@@ -154,11 +316,27 @@ proof fn serving_a_part(before: Book, book: Book, index: Int) {
   }
 }
 
-proof fn serving_ends(before: Book, book: Book, place: Int) {
-  require before.is_valid(), book.is_serving(before, place, before.last_number + 1)
+proof fn serving_ends(before: Book, book: Book, place: Int, done: Int) {
+  require before.is_valid(), place > 0, book.is_serving(before, place, done + 1)
+  require before.has_none_between(place, done, before.last_number + 1)
   claim book.has_served(before, place)
+    and book.id == before.id
+    and book.last_number == before.last_number
 
-  unfold book.is_serving(before, place, before.last_number + 1)
+  unfold book.is_serving(before, place, done + 1)
+}
+
+proof fn nothing_is_served(book: Book) {
+  require book.is_valid()
+  claim book.has_served(book, 0)
+}
+
+proof fn a_ticket_in_a_batch_has_a_part(book: Book, place: Int) {
+  claim every ticket: Ticket {
+    if book.portions_in(ticket, place) > 0 {
+      any part in book.parts { part.number == ticket.number and part.place == place }
+    }
+  }
 }
 
 // The ticket that a part is served with is its order's.
