@@ -108,7 +108,7 @@ spec fn Book.is_ticket_for(self, ticket: Ticket, at: Int) -> Bool {
 spec fn Book.is_valid(self) -> Bool {
   opaque
 
-  claim if result { @is_filed() }
+  claim if result { @is_filed() and @order_count() <= @part_count() }
 
   @is_filed() and @is_grouped() and @adds_up()
 }

@@ -126,6 +126,11 @@ pub type OrderQueue<n> {
     @tickets_issued() == (old self).tickets_issued()
   }
 
+  // Only `add_in_parts` makes an order use more than one place.
+  claim every pub method except [add_in_parts] {
+    @part_count - @order_count <= old @part_count - old @order_count
+  }
+
 // Makes an empty queue. The seed changes where items are stored, and never the results. If
 // strangers choose the items' numbers, pass a random one, so that they can't plan collisions.
 pub fn OrderQueue.new<n>(id: QueueId, capacity: Capacity, seed: u64 = 0) -> OrderQueue<n> {
@@ -382,7 +387,7 @@ pub inline fn OrderQueue.cancel<n>(edit self, ticket: Ticket) -> Order? {
 pub fn OrderQueue.cut<n>(edit self, ticket: Ticket, portions: Int) -> Int {
   require n > 0
   spec start = (old self).book
-  spec waiting = (old self).portions_waiting(ticket)
+  spec waiting = start.standing(ticket).portions  // What `portions_waiting` returned.
   claim never allocates
   claim result == min(max(portions, 0), waiting)
   claim if result == 0 { identical(self, old self) }
@@ -393,7 +398,6 @@ pub fn OrderQueue.cut<n>(edit self, ticket: Ticket, portions: Int) -> Int {
   // The portions come off the order's end, and no other order changes or moves.
   claim @book.has_cut(start, ticket.number, result)
 
-  prove waiting == start.standing(ticket).portions and waiting >= 0
   var canceled = 0
   while canceled < portions and @last_part_of(ticket) is some(index) {
     invariant @id == old @id and @capacity == old @capacity and @last_number == old @last_number
@@ -402,12 +406,14 @@ pub fn OrderQueue.cut<n>(edit self, ticket: Ticket, portions: Int) -> Int {
     invariant @book.standing(ticket).portions == waiting - canceled
     invariant @portion_count == old @portion_count - canceled
     invariant @order_count == old @order_count - Int(0 < canceled == waiting)
+    invariant @part_count - @order_count <= old @part_count - old @order_count
     invariant @book.has_cut(start, ticket.number, canceled)
     decreases waiting - canceled
 
     spec middle = @book
     left = portions - canceled
     if left < @records[index].portions {
+      prove portions <= waiting
       @trim_part(index, u32(left))
       proof cuts_add_up(start, middle, @book, ticket.number, canceled, left)
       return portions
@@ -498,6 +504,7 @@ pub inline fn OrderQueue.take_next_parts<n>(edit self, serve: fn(Ticket, Order, 
   loop {
     invariant before.is_in(index, entry.id)
     invariant are_counted(@records, @spare_records, @part_count)
+    invariant @part_count - @order_count <= old @part_count - old @order_count
     invariant only_numbers_differ(@records, old @records)
     invariant @book.is_valid() and @book.is_serving(start, front, start.parts[index].number)
     invariant are_booked(@records, @splits, @part_count, @order_count, @book)
@@ -567,6 +574,14 @@ pub fn OrderQueue.peek<n>(self) -> Batch? {
       result is some(batch)
         and @front_place() <= @place_of(ticket)
         and if @place_of(ticket) == @front_place() { order.item == batch.item }
+    }
+  }
+
+  claim every part in @parts() {
+    if part.number != 0 {
+      result is some(batch)
+        and @front_place() <= part.place
+        and if part.place == @front_place() { part.item == batch.item }
     }
   }
 
@@ -780,7 +795,7 @@ inline fn OrderQueue.remove_part<n>(edit self, index: RecordIndex<n>) -> Order {
   claim result.item == part.item and result.customer == part.customer
   claim result.portions == part.portions and @portion_count == old @portion_count - part.portions
   claim @order_count == old @order_count - Int(start.portions_with(index) == part.portions)
-  claim @book.has_cut(start, part.number, part.portions)
+  claim @part_count == old @part_count - 1 and @book.has_cut(start, part.number, part.portions)
 
   spec before = @ledger()
   proof the_parts_match(start, before)
@@ -831,7 +846,7 @@ fn OrderQueue.trim_part<n>(edit self, index: RecordIndex<n>, portions: u32) {
   proved require start.parts[index].is_last, 0 < portions < @records[index].portions
   claim @id == old @id and @capacity == old @capacity and @last_number == old @last_number
   claim @order_count == old @order_count and @portion_count == old @portion_count - portions
-  claim @book.has_cut(start, start.parts[index].number, portions)
+  claim @part_count == old @part_count and @book.has_cut(start, start.parts[index].number, portions)
 
   spec before = @ledger()
   proof unfold are_booked(@records, @splits, @part_count, @order_count, @book)

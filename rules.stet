@@ -135,7 +135,7 @@ spec fn Book.is_cut_from_the_end(self, before: Book, number: Int) -> Bool {
 }
 
 // Whether the parts in one batch have gone and no other has changed, and each ticket has lost just
-// the portions that it had there.
+// the portions that it had there. An order whose last part was there has left.
 spec fn Book.has_served(self, before: Book, place: Int) -> Bool {
   @parts.size == before.parts.size
     and (every at in 0..@parts.size {
@@ -143,6 +143,7 @@ spec fn Book.has_served(self, before: Book, place: Int) -> Bool {
     })
     and every ticket: Ticket {
       @standing(ticket) == before.standing(ticket).less(before.portions_in(ticket, place))
+        and if before.standing(ticket).place == place { @standing(ticket) == Standing {} }
     }
 }
 

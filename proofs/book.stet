@@ -317,13 +317,21 @@ proof fn serving_a_part(before: Book, book: Book, index: Int) {
 }
 
 proof fn serving_ends(before: Book, book: Book, place: Int, done: Int) {
-  require before.is_valid(), place > 0, book.is_serving(before, place, done + 1)
+  require before.is_valid(), before.is_front(place), book.is_serving(before, place, done + 1)
   require before.has_none_between(place, done, before.last_number + 1)
   claim book.has_served(before, place)
     and book.id == before.id
     and book.last_number == before.last_number
 
   unfold book.is_serving(before, place, done + 1)
+  prove every ticket: Ticket {
+    if before.standing(ticket).place == place {
+      before.portions_in(ticket, place) == before.standing(ticket).portions
+    }
+  } by {
+    an_order_covers_its_part(before, before.last_part_of(ticket))
+    unfold before.is_valid()
+  }
 }
 
 proof fn nothing_is_served(book: Book) {
