@@ -366,20 +366,12 @@ pub inline fn OrderQueue.cancel<n>(edit self, ticket: Ticket) -> Order? {
     @batches.slots.prefetch(@batches.anchors[ticket.batch].slot)
   }
 
-  spec start = @book
   index = try @last_part_of(ticket)
-  proof one_number_is_one_order(start, ticket)
-  var order = @remove_part(index)
-  if ticket.is_split() {
-    spec middle = @book
-    rest = @cut(ticket, Int.max_value())
-    proof cuts_add_up(start, middle, @book, ticket.number, order.portions, rest)
-    order.portions += rest
-  }
+  proof one_number_is_one_order(@book, ticket)
+  if not ticket.is_split() { return @remove_part(index, 0) }
 
-  prove @book.has_cut(start, ticket.number, order.portions)
-  prove order.portions == start.standing(ticket).portions
-  order
+  last_part = @part_at(index)
+  Order { ..last_part, portions: @cut(ticket, Int.max_value()) }
 }
 
 // Cancels up to this many of an order's portions, and returns how many that was. They come off its
@@ -419,7 +411,8 @@ pub fn OrderQueue.cut<n>(edit self, ticket: Ticket, portions: Int) -> Int {
       return portions
     }
 
-    part = @remove_part(index)
+    proof a_record_is_booked(@records, @splits, @part_count, @order_count, @book, index)
+    part = @remove_part(index, @splits.owner_of(index))
     proof cuts_add_up(start, middle, @book, ticket.number, canceled, part.portions)
     canceled += part.portions
   }
@@ -534,6 +527,7 @@ pub inline fn OrderQueue.take_next_parts<n>(edit self, serve: fn(Ticket, Order, 
       @book,
       index,
       0,
+      split,
     )
     @book = proof_only(@book.without_part(index, 0))
 
@@ -785,12 +779,12 @@ inline fn OrderQueue.add_part<n>(
 }
 
 // Cancels an order's last part, and returns it. Its batch keeps its position, unless it's left
-// empty.
-inline fn OrderQueue.remove_part<n>(edit self, index: RecordIndex<n>) -> Order {
+// empty. The caller passes the order's id, so that canceling a whole order needn't look for one.
+inline fn OrderQueue.remove_part<n>(edit self, index: RecordIndex<n>, split: SplitId<n>) -> Order {
   spec start = (old self).book
   spec part = start.parts[index]
   require n > 0
-  proved require part.is_last
+  proved require part.is_last, part.split == split
   claim @id == old @id and @capacity == old @capacity and @last_number == old @last_number
   claim result.item == part.item and result.customer == part.customer
   claim result.portions == part.portions and @portion_count == old @portion_count - part.portions
@@ -817,6 +811,7 @@ inline fn OrderQueue.remove_part<n>(edit self, index: RecordIndex<n>) -> Order {
     @book,
     index,
     record.previous,
+    split,
   )
   @book = proof_only(start.without_part(index, record.previous))
   deduct(edit @portion_count, record.portions)
@@ -872,6 +867,17 @@ fn OrderQueue.trim_part<n>(edit self, index: RecordIndex<n>, portions: u32) {
   proof unfold are_booked(@records, @splits, @part_count, @order_count, @book)
 }
 
+fn OrderQueue.part_at<n>(self, index: RecordIndex<n>) -> Order {
+  proved require @book.has(index)
+  claim result.item == @book.part(index).item and result.customer == @book.part(index).customer
+
+  record = @records[index]
+  proof the_parts_match(@book, @ledger())
+  proof a_record_is_booked(@records, @splits, @part_count, @order_count, @book, index)
+  proof anchors_lead_to_batches(@batches, record.batch)
+  record.order_of(@batches.slots[@batches.anchors[record.batch].slot].item)
+}
+
 fn OrderQueue.batch_at<n>(self, slot: Slot<n>) -> Batch {
   Batch { item: @batches.slots[slot].item, portions: @capacity - @batches.slots[slot].room }
 }
@@ -894,10 +900,12 @@ inline fn release<n>(
   book: ProofOnly<Book>,
   index: RecordIndex<n>,
   previous: RecordIndex<n>,
+  split: SplitId<n>,
 ) -> Size {
   spec after = book.without_part(index, previous)
   proved require are_counted(records, spares, part_count), book.is_valid(), book.has(index)
-  proved require are_booked(records, splits, part_count, order_count, book)
+  proved require are_booked(records, splits, part_count, order_count, book),
+    split == book.part(index).split
   proved require not book.part(index).is_last or book.is_next_to_last(previous, index)
   claim are_counted(records, spares, part_count) and part_count == old part_count - 1
   claim after.is_valid() and are_booked(records, splits, part_count, order_count, after)
@@ -913,8 +921,7 @@ inline fn release<n>(
   records[index].number = 0
   put_back(edit spares, edit part_count, index)
 
-  is_whole = splits.owner_of(index) == 0
-  to_come = if is_whole { 0 } else { splits.remove_part(index, portions, previous) }
+  to_come = if split == 0 { 0 } else { splits.remove_part(index, portions, previous) }
   if to_come == 0 { count_out(edit order_count) }
   proof unfold are_booked(records, splits, part_count, order_count, after)
   to_come
