@@ -1,7 +1,8 @@
 # orderqueue
 A Stet package for a queue that merges waiting orders for the same item into batches, so that six
-tables asking for one dumpling become one trip to the steamer. It lives in fixed arrays. Adding,
-canceling and taking the next batch take expected constant time, and never allocate.
+tables asking for one dumpling become one trip to the steamer. It lives in fixed arrays. No call
+allocates, and each takes expected constant time for each part of an order that it adds, serves or
+removes.
 
 Add it to your program with `stet add PATH/TO/THIS/FOLDER kitchen/orderqueue`, and then:
 
@@ -27,34 +28,68 @@ fn main() {
 That prints tables 4 and 7 with a batch of 3, and then table 6 with a batch of 1. demo/main.stet is a
 longer example, which `stet build demo/main.stet -o tmp/demo && tmp/demo` builds and runs.
 
+A party's order can be split across batches, and cut down while it waits:
+
+```stet
+import kitchen/orderqueue { Item, Order, OrderQueue, QueueId }
+
+fn main() {
+  var queue = OrderQueue<64>.new(QueueId(1), 6)
+  har_gow = Item { dish: 1 }
+  _ = queue.add(Order { item: har_gow, portions: 4, customer: 1 })
+  party = queue.add_in_parts(Order { item: har_gow, portions: 15, customer: 3 })  // 2, 6, 6 and 1.
+  _ = queue.cut(party, 3)  // Now 2, 6 and 4.
+  Console.print("{queue.portions_waiting(party)} portions for the party")
+
+  while queue.take_next_parts((_, part, to_come) => {
+    Console.print("{part.portions} for table {part.customer}, with {to_come} to come")
+  }) is not none {}
+}
+```
+
+The party has 12 portions waiting. It gets 2 along with table 1's 4, then 6, and then 4, with 10, 4
+and 0 to come.
+
 | Call | What it does |
 |-|-|
-| `OrderQueue<n>.new(id, capacity)` | Makes a queue for `n` waiting orders, whose batches hold up to `capacity` portions. It must have room for at least one order, so `n` can't be 0. |
-| `OrderQueue<n>.boxed(id, capacity)` | The same on the heap. Use it for more than a few thousand orders. |
-| `add(order)` | Returns a ticket, or fails with `:no_portions`, `:larger_than_batch` or `:queue_full`. |
-| `cancel(ticket)` | Removes the order and returns it, or returns none if it has already left or the ticket is another queue's. |
-| `take_next(serve)` | Removes the oldest batch and returns it, or none. Calls `serve(ticket, order)` for each of its orders, which is one more step apiece. |
+| `OrderQueue<n>.new(id, capacity)` | Makes a queue with `n` places, whose batches hold up to `capacity` portions. It must have at least one place, so `n` can't be 0. |
+| `OrderQueue<n>.boxed(id, capacity)` | The same on the heap. Use it for more than a few thousand places. |
+| `add(order)` | Adds a whole order. Returns a ticket, or fails with `:no_portions`, `:larger_than_batch` or `:queue_full`. |
+| `add_in_parts(order)` | Adds an order of any size that may be split. Returns one ticket, or fails with `:no_portions` or `:queue_full`. |
+| `cancel(ticket)` | Removes the order, and returns it with just the portions that were waiting. Returns none if it has already left or the ticket is another queue's. |
+| `cut(ticket, portions)` | Cancels up to that many of the order's portions, and returns how many that was. It's 0 if `portions` is below 1, or the ticket isn't waiting. |
+| `take_next(serve)` | Removes the oldest batch and returns it, or none. Calls `serve(ticket, order)` for each of its parts, with an order for just that part's portions. |
+| `take_next_parts(serve)` | The same, but calls `serve(ticket, order, to_come)`. `to_come` is how many of that order's portions still wait, so it's 0 for the last part. |
 | `peek()`, `each_batch(visit)` | Show the next batch, or all of them in order. |
-| `is_waiting(ticket)` | Says whether the ticket is this queue's, and its order has yet to be served or canceled. |
-| `order_count`, `portion_count`, `batch_count()` | Count what's waiting. |
+| `portions_waiting(ticket)` | Says how many of the order's portions are waiting. It's 0 if the order has left or the ticket is another queue's. |
+| `is_waiting(ticket)` | Says whether that's above 0. |
+| `order_count`, `portion_count`, `batch_count()` | Count what's waiting. A split order counts once, until its last part leaves. |
+| `part_count` | Counts the places in use. |
 | `id`, `ticket.queue_id` | Show the queue's id, and that of the queue that gave a ticket. You can't change either. |
 
 - An `Item` is three numbers of your choice: `dish`, `variation` and dietary `notes`. Orders merge
   only if all three are equal.
-- An order joins its item's newest batch if it fits there whole. Otherwise it starts a batch at the
+- An order's portions in one batch are a part, and each waiting part uses one of the queue's `n`
+  places. A whole order is one part.
+- A whole order joins its item's newest batch if it fits there. Otherwise it starts a batch at the
   back. So orders for one item are served in the order they came.
-- An order is never split, and a queue has one capacity for all of its dishes.
-- A batch keeps its place until it's taken, or all of its orders are canceled.
+- An order that may be split first fills whatever room its item's newest batch has. The rest starts
+  batches at the back, all full but perhaps the last. If there aren't places for all its parts, it's
+  refused, even if it would have fitted whole.
+- A cut comes off an order's last part first. What's left keeps its ticket and its position.
+- Nothing moves up to fill a gap, and only room in an item's newest batch is used again.
+- A batch keeps its position until it's taken, or all of its parts are canceled.
+- A queue has one capacity for all of its dishes.
 - Every queue needs an id. Write `QueueId(number)`, with any number from 0 to 2^63 - 1, and read
-  that back as `id.number`. In a queue with a different id, a ticket is never waiting and cancels
-  nothing.
+  that back as `id.number`. In a queue with a different id, a ticket is never waiting, and cancels
+  or cuts nothing.
 - **Keeping ids different is your job,** even when one queue replaces another. Two queues with the
   same id can't be told apart, so one's ticket can cancel someone else's order in the other. A copy
   of a queue has its original's id.
 - If strangers choose the items' numbers, pass `seed:` a random number when you make the queue, so
   that they can't plan collisions and make each call take linear time. The hash isn't cryptographic.
-- A queue takes 144 bytes for each of its `n` orders, falling to 132 in a large one. Stet limits a
-  value to 1 GiB, which is a little over 8.1 million.
+- A queue takes 164 bytes for each of its `n` places, falling to 152 in a large one. Stet limits a
+  value to 1 GiB, which is a little over 7 million.
 
 ## Proving and releasing your program
 Run `stet prove` and `stet release` as usual. You needn't write any claims, or edit the package.
@@ -63,10 +98,13 @@ Run `stet prove` and `stet release` as usual. You needn't write any claims, or e
 - If it has any, they also prove, at your size, that the table's links and the queue's records stay
   consistent. The first time, that takes 10 to 40 seconds for one size. They only prove what each
   call returns if one of your claims relies on that.
-- `stet add` reports 6 unproved guards and 3 loops that may not end, since it doesn't use the
-  package's claims. Your `stet prove` may count some of them too. None stops a release, which
-  keeps the guards as checks at run time. The proofs below cover them all, apart from the count of
-  tickets, and `stet prove deps` repeats those proofs in your project.
+- A claim of yours about any queue has to allow for split orders. For example, `add` needs
+  `part_count` to be below `n`, and not just `order_count`.
+- `stet add` reports a call of `panic`, 17 unproved guards and 3 loops that may not end, since it
+  doesn't use the package's claims. Your `stet prove` may count some of them too. None stops a
+  release, which keeps the guards as checks at run time. The proofs below cover them all, apart from
+  the `panic` for when the tickets' numbers run out, and `stet prove deps` repeats those proofs in
+  your project.
 - Your program can say `must only panic explicitly`. But `must not panic` and `must terminate` reach
   into packages, and Stet refuses those guards and loops under them.
 
@@ -76,13 +114,17 @@ A deletion shifts later entries back and repairs their links. Only an item's new
 and its older ones are parked beside the table, so a popular dish slows nothing down. See
 batch_table.stet.
 
-A queue for up to 8,192 orders fits in the processor's cache, so `add` takes the same steps whether an
-order joins a batch or starts one, and avoids a branch that can't be predicted. A larger queue mostly
-waits for memory, so it fetches the batches that are near the front before they're taken. See
+A split order has an entry of its own, with its last part and its waiting portions, so no call has
+to walk its other parts. A queue doesn't read those entries while none is in use. See splits.stet.
+
+A queue with up to 8,192 places fits in the processor's cache, so `add` takes the same steps whether
+an order joins a batch or starts one, and avoids a branch that can't be predicted. A larger queue
+mostly waits for memory, so it fetches the batches that are near the front before they're taken. See
 lookahead.stet.
 
-The proofs describe the batches in line.stet and the orders in ledger.stet, with no slots or hashing.
-proofs/ ties the arrays to those two. `stet doc orderqueue.stet --code` prints the code without them.
+The proofs describe the batches in line.stet, their parts in ledger.stet and the orders in book.stet,
+with no slots or hashing. proofs/ ties the arrays to those. `stet doc orderqueue.stet --code` prints
+the code without them.
 
 ## Speed
 These were measured on one core of a shared Xeon, where times vary a lot from run to run.
@@ -92,8 +134,8 @@ are for an order's whole life, and include about 13 ns of the benchmark's own wo
 
 | Queue | Dishes | Orders | ns an order, best | Median | Queue's size |
 |-:|-:|-:|-:|-:|-:|
-| 1,000 | 150 | 100 million | 42 | 50 | 144 KB |
-| 200,000 | 20,000 | 30 million | 77 | 116 | 26.5 MB |
+| 1,000 | 150 | 100 million | 42 | 50 | 164 KB |
+| 200,000 | 20,000 | 30 million | 77 | 116 | 30.5 MB |
 
 bench/main.stet times each call by itself. These are the best of five runs, in nanoseconds a call.
 
@@ -106,25 +148,36 @@ bench/main.stet times each call by itself. These are the best of five runs, in n
 
 ## What's proved, and what's tested
 **Proved,** for any orders, id, capacity and seed, at the sizes that are listed below:
-- Every portion is served once, canceled or still waiting. An order that has left never comes back.
+- Every portion is served once, canceled or still waiting. An order's waiting portions start as what
+  was ordered, and fall by just what's served or canceled of it. A part that has left never comes
+  back.
 - Orders for different dishes, variations or dietary notes never share a batch.
 - No batch holds more portions than its capacity.
-- No call changes the place of an order that's still waiting, so joining never moves a batch
-  backward. An order is never in a later batch than one that came after it for the same item.
-- `add` succeeds exactly when the order has from 1 to `capacity` portions and `order_count` is below
+- No call changes the position of a part that's still waiting, so joining, splitting and cutting
+  never move a batch backward. No part of an order is in a later batch than a part of one that came
+  after it for the same item.
+- `add` succeeds exactly when the order has from 1 to `capacity` portions and `part_count` is below
   `n`. The order joins its item's newest batch if it fits, and otherwise goes behind every other.
-  Its ticket has the next number, from 1. A refusal changes nothing, and gives the true reason. It's
-  `:queue_full` only if nothing else is wrong with the order.
-- `cancel` returns the order that was added, exactly when `is_waiting` was true of its ticket, and
-  removes no other. If it returns none, it changes nothing.
+- `add_in_parts` succeeds exactly when the order has a portion, and there are places for all its
+  parts. It fills the room in its item's newest batch, and then batches behind every other, all full
+  but perhaps the last.
+- Either way, all of the order waits, no other changes, and its ticket has the next number, from 1. A
+  refusal changes nothing, and gives the true reason. It's `:queue_full` only if nothing else is wrong
+  with the order.
+- `cancel` returns the order with its waiting portions, exactly when `is_waiting` was true of its
+  ticket. It removes all its parts, and no others. If it returns none, it changes nothing.
+- `cut` cancels as many portions as it's asked to, or all that wait if that's fewer, and returns that
+  number. They come off the last part first, and no other order changes. If it returns 0, it changes
+  nothing.
+- `portions_waiting` is the total of a ticket's parts, and is above 0 exactly when `is_waiting`.
 - A queue keeps the id that it was given, and its tickets show that id. A ticket with another id is
-  never waiting there, and canceling it returns none and changes nothing. Tickets with different ids
-  are never equal.
-- `take_next` removes the batch at the front, and returns what `peek` showed: its item, and the
-  total of its orders. It gives `serve` each of those orders once, as it was added, oldest first,
-  and no others. Each comes with a ticket that's `==` to the one that `add` returned. It returns
-  none only if nothing is waiting.
-- `order_count`, `portion_count` and `batch_count()` count what's waiting.
+  never waiting there, and canceling or cutting it changes nothing. Tickets with different ids are
+  never equal.
+- `take_next` and `take_next_parts` remove the batch at the front, and return what `peek` showed: its
+  item, and the total of its parts. They give `serve` each of those parts once, oldest first, and no
+  others. Each has its order's item and customer, and a ticket that's `==` to the one that was given.
+  `to_come` is what's left of its order. They return none only if nothing is waiting.
+- `order_count`, `part_count`, `portion_count` and `batch_count()` count what's waiting.
 - After a deletion's shifts, every link leads to the right batch, and a search still finds each
   item's newest batch.
 - Every call on a queue ends, and none panics until the tickets' numbers run out, after 2^63 - 1
@@ -135,13 +188,13 @@ in proved.stet. The compiler also checks that `new` and the calls on a queue nev
 a closure that you pass does. That check doesn't cover a JavaScript build.
 
 **Sizes.** Stet proves generic code one size at a time. All of the above is proved for an `n` of 1,
-64, 8,192, 8,193 and 8,000,000, though the largest is only made by `boxed`. To prove all of it for
+64, 8,192, 8,193 and 7,000,000, though the largest is only made by `boxed`. To prove all of it for
 your own size, add a line to proved.stet in this folder, and run `stet prove proved.stet`.
 
 **Where the proofs stop.**
 - They suppose that your closures return. If your `serve` panics, the rest of that batch isn't
   served, so don't use that queue again.
-- The claims on `take_next` are proved with this project's closures. Yours can't reach the queue
+- The claims on taking a batch are proved with this project's closures. Yours can't reach the queue
   during the call, but Stet counts it as new code.
 - A ticket from another queue with the same id may match one of this queue's orders.
 
@@ -152,10 +205,12 @@ your own size, add a line to proved.stet in this folder, and run `stet prove pro
 
 Those tests cover the proved rules too, and tests/several_queues.tests offers tickets to the wrong
 queue. test/service.stet compares the benchmark's service with a plain queue, call by call, at sizes
-of 1,000, 8,192, 8,193 and 200,000. Expected constant time is only tested, by counting probes and by
-running eight million orders through one queue. Nothing is proved about whether a large queue's
+of 1,000, 8,192, 8,193 and 200,000. Expected constant time is only tested, by counting probes, by
+running seven million orders through one queue, and by cutting and serving one order of seven
+million parts. Nothing is proved about whether a large queue's
 guesses at what to fetch are good ones, since no answer depends on them.
 
-That your program can be released is tested too. test/importers.stet adds the package to a new
-project, and there proves, releases and runs the example above, and many mixes of calls, sizes and
-serving code. It also checks that a program doesn't build if it leaves out an id, or changes one.
+That your program can be released is tested too. test/importers.stet and test/provers.stet add the
+package to a new project, and there prove, release and run the examples above, and many mixes of
+calls, sizes and serving code. The first also checks that a program doesn't build if it leaves out
+an id, or changes one.

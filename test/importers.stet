@@ -1,6 +1,6 @@
 // Proves, releases and runs programs in a project that has added this package, and checks that
 // misuses are refused there. Stet treats an added package differently from a project's own code, so
-// the demo can't stand in for these.
+// the demo can't stand in for these. provers.stet has the programs that make claims.
 
 import io
 import ./importers/examples { examples }
@@ -11,7 +11,7 @@ import ./importers/project { Project }
 fn main() {
   failures = io.with_temp_folder(folder => {
     project = Project(folder)
-    programs = examples() + mixes()
+    programs = (examples() + mixes()).filter(program => not program.has_claims)
     programs.count(program => not project.can_ship(program))
       + misuses().count(misuse => not project.refuses(misuse))
   })

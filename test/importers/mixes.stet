@@ -35,6 +35,22 @@ const all_uses: List<Use> = [
   Use { code: `Console.print("{queue.peek()?.portions else 0}")`, prints: "2" },
   Use { code: `Console.print("{queue.take_next((_, _) => {})?.portions else 0}")`, prints: "2" },
   Use { code: `_ = queue.take_next(announce)`, prints: "1 4" },
+  Use {
+    code: `Console.print("{queue.portions_waiting(ticket)} {queue.part_count}")`,
+    prints: "2 1",
+  },
+  Use { code: `Console.print("{queue.cut(ticket, 1)}")`, prints: "1" },
+  Use {
+    code: `_ = queue.take_next_parts((_, _, to_come) => Console.print("{to_come}"))`,
+    prints: "0",
+  },
+  Use {
+    code: `
+      _ = queue.cancel(ticket)
+      Console.print("{queue.add_in_parts(Order { item: Item { dish: 1 }, portions: 6 }).number}")
+      `,
+    prints: "2",
+  },
 
   // Serving code may wait, panic, keep a guard, or have a loop that isn't known to end.
   Use {
