@@ -196,13 +196,6 @@ proof fn an_order_covers_its_part(book: Book, index: Int) {
   claim part.portions <= book.portions_with(index) <= book.parts.size * (1 << 32)
   claim (book.portions_with(index) == part.portions)
     == every at in 0..book.parts.size { at == index or book.parts[at].number != part.number }
-
-  unfold book.is_valid()
-  prove every at in 0..book.parts.size {
-    if part.split != 0 {
-      (book.parts[at].number == part.number) == (book.parts[at].split == part.split)
-    }
-  }
 }
 
 // Adding

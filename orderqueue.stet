@@ -392,6 +392,7 @@ pub fn OrderQueue.cut<n>(edit self, ticket: Ticket, portions: Int) -> Int {
 
   var canceled = 0
   while canceled < portions and @last_part_of(ticket) is some(index) {
+    // So far, this has been a cut by `canceled`.
     invariant @id == old @id and @capacity == old @capacity and @last_number == old @last_number
     invariant 0 <= canceled <= min(max(portions, 0), waiting)
       and if canceled == 0 { identical(self, old self) }
@@ -417,7 +418,6 @@ pub fn OrderQueue.cut<n>(edit self, ticket: Ticket, portions: Int) -> Int {
     canceled += part.portions
   }
 
-  prove canceled >= portions or @book.standing(ticket).portions == 0
   canceled
 }
 
@@ -495,6 +495,7 @@ pub inline fn OrderQueue.take_next_parts<n>(edit self, serve: fn(Ticket, Order, 
   proof the_links_follow_the_tickets(start, before, entry.id, index)
   proof serving_starts(start, front, start.parts[index].number)
   loop {
+    // The parts before `index` have left the book, and the ledger catches up after the last.
     invariant before.is_in(index, entry.id)
     invariant are_counted(@records, @spare_records, @part_count)
     invariant @part_count - @order_count <= old @part_count - old @order_count
@@ -659,7 +660,6 @@ inline fn OrderQueue.last_part_of<n>(self, ticket: Ticket) -> RecordIndex<n>? {
 
   proof unfold are_booked(@records, @splits, @part_count, @order_count, @book)
   proof the_counts_are_nested(@book)
-  proof tickets_lead_to_parts(@book)
   proof if @book.last_part_of(ticket) != 0 {
     an_order_covers_its_part(@book, @book.last_part_of(ticket))
   }
@@ -844,9 +844,7 @@ fn OrderQueue.trim_part<n>(edit self, index: RecordIndex<n>, portions: u32) {
   claim @part_count == old @part_count and @book.has_cut(start, start.parts[index].number, portions)
 
   spec before = @ledger()
-  proof unfold are_booked(@records, @splits, @part_count, @order_count, @book)
   proof the_counts_are_nested(start)
-  proof an_order_covers_its_part(start, index)
   proof ledgers.cutting_keeps_it_valid(before, index, portions)
   proof cutting_keeps_them_agreed(start, before, index, portions)
   proof trimming_a_part(start, index, portions)
@@ -864,7 +862,6 @@ fn OrderQueue.trim_part<n>(edit self, index: RecordIndex<n>, portions: u32) {
   @kept = proof_only(before.with_fewer_portions(index, portions).orders)
   prove @ledger() == before.with_fewer_portions(index, portions)
   @book = proof_only(start.with_fewer_portions(index, portions))
-  proof unfold are_booked(@records, @splits, @part_count, @order_count, @book)
 }
 
 fn OrderQueue.part_at<n>(self, index: RecordIndex<n>) -> Order {
@@ -872,9 +869,6 @@ fn OrderQueue.part_at<n>(self, index: RecordIndex<n>) -> Order {
   claim result.item == @book.part(index).item and result.customer == @book.part(index).customer
 
   record = @records[index]
-  proof the_parts_match(@book, @ledger())
-  proof a_record_is_booked(@records, @splits, @part_count, @order_count, @book, index)
-  proof anchors_lead_to_batches(@batches, record.batch)
   record.order_of(@batches.slots[@batches.anchors[record.batch].slot].item)
 }
 

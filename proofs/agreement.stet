@@ -43,8 +43,6 @@ proof fn the_parts_match(book: Book, ledger: Ledger) {
 proof fn the_totals_match(book: Book, ledger: Ledger) {
   require agree(book, ledger)
   claim book.parts.sum(part => part.portions) == total_portions(ledger.orders)
-
-  the_parts_match(book, ledger)
 }
 
 proof fn one_place_is_one_item(book: Book, ledger: Ledger) {
@@ -54,8 +52,6 @@ proof fn one_place_is_one_item(book: Book, ledger: Ledger) {
       if a.place == b.place { a.item == b.item }
     }
   }
-
-  the_parts_match(book, ledger)
 }
 
 proof fn a_batch_is_its_parts(book: Book, ledger: Ledger, index: Int) {
@@ -67,7 +63,6 @@ proof fn a_batch_is_its_parts(book: Book, ledger: Ledger, index: Int) {
 
   the_parts_match(book, ledger)
   ledgers.a_batch_holds_its_orders(ledger, book.parts[index].batch)
-  unfold ledger.portions_at(place)
 }
 
 // For one item, a part with a lower number is never in a later batch.
@@ -81,9 +76,6 @@ proof fn numbers_follow_the_line(book: Book, ledger: Ledger) {
       }
     }
   }
-
-  unfold agree(book, ledger)
-  unfold ledger.is_valid()
 }
 
 proof fn the_open_batch_is_the_newest(book: Book, ledger: Ledger, item: Item) {
@@ -103,9 +95,7 @@ proof fn the_open_batch_is_the_newest(book: Book, ledger: Ledger, item: Item) {
       and open.room >= 0
       and open.room + ledger.portions_at(open.place) == ledger.capacity)
 
-  the_parts_match(book, ledger)
   ledgers.the_open_batch_is_newest(ledger, item)
-  if open != Held {} { ledgers.a_batch_holds_its_orders(ledger, last.batch) }
 }
 
 proof fn a_new_part_has_room(book: Book, ledger: Ledger, index: Int, place: Int) {
@@ -114,8 +104,6 @@ proof fn a_new_part_has_room(book: Book, ledger: Ledger, index: Int, place: Int)
   claim if every batch in ledger.batches { batch.place < place } {
     every part in book.parts { part.place < place }
   }
-
-  the_parts_match(book, ledger)
 }
 
 proof fn adding_keeps_them_agreed(
@@ -149,16 +137,6 @@ proof fn the_previous_record_is_next_to_last(book: Book, ledger: Ledger, index: 
   require agree(book, ledger), book.part(index).is_last
 
   claim book.is_next_to_last(previous, index)
-
-  unfold agree(book, ledger)
-  unfold book.is_valid()
-  unfold ledger.is_valid()
-  prove every at in 0..book.parts.size {
-    if at != index and book.parts[at].number == book.parts[index].number {
-      book.parts[at].place < book.parts[index].place
-        and ledger.orders[at].rank < ledger.orders[index].rank
-    }
-  }
 }
 
 proof fn canceling_keeps_them_agreed(book: Book, ledger: Ledger, index: Int) {
@@ -218,9 +196,6 @@ proof fn a_batch_is_in_ticket_order(book: Book, ledger: Ledger, id: Int, index: 
           and (at == index or book.parts[at].number != book.parts[index].number)
       }
   }
-
-  unfold agree(book, ledger)
-  unfold book.is_valid()
 }
 
 // Following the links from a batch's first record reaches each of its parts in ticket order.
@@ -247,7 +222,6 @@ proof fn the_links_follow_the_tickets(book: Book, ledger: Ledger, id: Int, index
   }
 
   the_parts_match(book, ledger)
-  ledgers.taking_keeps_it_valid(ledger, id)
   ledgers.the_chain_covers_a_batch(ledger, id, index)
   a_batch_is_in_ticket_order(book, ledger, id, index)
   if index != batch.last_order { a_batch_is_in_ticket_order(book, ledger, id, next) }

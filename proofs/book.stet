@@ -36,13 +36,6 @@ proof fn a_ticket_has_its_parts(book: Book, ticket: Ticket) {
         and part.is_last == (part.place == standing.place)
     }
   }
-
-  unfold book.is_valid()
-  tickets_lead_to_parts(book)
-  spec last = book.part(book.last_part_of(ticket))
-  prove every part in book.parts {
-    if last.split != 0 { (part.number == last.number) == (part.split == last.split) }
-  }
 }
 
 // Adding
@@ -138,10 +131,7 @@ proof fn dealing_starts(
 
   claim book.is_dealing(start, ticket, order, order.portions - first.portions, open, capacity)
 
-  adding_a_part(start, index, part)
   prove book.parts[index] == part
-  prove book.changes_only(start, ticket.number)
-  prove book.has_dealt(start, ticket.number, open, capacity, first.portions == order.portions)
 }
 
 proof fn dealing_goes_on(
@@ -190,9 +180,6 @@ proof fn dealing_ends(
   claim book.changes_only(start, ticket.number) and every other: Ticket {
     other.number == ticket.number or book.standing(other) == start.standing(other)
   }
-
-  unfold book.is_dealing(start, ticket, order, 0, open, capacity)
-  a_part_leads_to_its_ticket(book, book.split(ticket.index).last_part, ticket)
 }
 
 // Cutting
@@ -236,8 +223,6 @@ proof fn one_number_is_one_order(book: Book, ticket: Ticket) {
       book.standing(other).portions <= book.standing(ticket).portions
     }
   }
-
-  unfold book.is_valid()
 }
 
 // Taking
@@ -280,8 +265,6 @@ proof fn serving_skips(before: Book, book: Book, place: Int, done: Int, next: In
   require before.is_valid(), place > 0, done < next, book.is_serving(before, place, done + 1)
   require before.has_none_between(place, done, next)
   claim book.is_serving(before, place, next)
-
-  unfold book.is_serving(before, place, done + 1)
 }
 
 proof fn serving_a_part(before: Book, book: Book, index: Int) {
@@ -297,7 +280,6 @@ proof fn serving_a_part(before: Book, book: Book, index: Int) {
   claim after.is_serving(before, part.place, part.number + 1)
 
   unfold book.is_serving(before, part.place, part.number)
-  unfold before.is_valid()
   an_order_covers_its_part(book, index)
   prove book.part(index) == part
   prove book.is_next_to_last(0, index) or not part.is_last
@@ -322,16 +304,6 @@ proof fn serving_ends(before: Book, book: Book, place: Int, done: Int) {
   claim book.has_served(before, place)
     and book.id == before.id
     and book.last_number == before.last_number
-
-  unfold book.is_serving(before, place, done + 1)
-  prove every ticket: Ticket {
-    if before.standing(ticket).place == place {
-      before.portions_in(ticket, place) == before.standing(ticket).portions
-    }
-  } by {
-    an_order_covers_its_part(before, before.last_part_of(ticket))
-    unfold before.is_valid()
-  }
 }
 
 proof fn nothing_is_served(book: Book) {
@@ -357,6 +329,4 @@ proof fn a_part_leads_to_its_ticket(book: Book, index: Int, ticket: Ticket) {
   claim standing.item == part.item and standing.customer == part.customer and standing.is_original
   claim standing.portions == book.portions_with(index) and standing.place >= part.place
   claim book.portions_in(ticket, part.place) == part.portions
-
-  unfold book.is_valid()
 }

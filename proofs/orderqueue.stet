@@ -91,8 +91,6 @@ proof fn a_record_is_booked<n>(
   claim records[index].number == part.number and records[index].customer == part.customer
   claim records[index].portions == part.portions and records[index].batch == part.batch
   claim splits.owner_of(index) == part.split
-
-  the_counts_are_nested(book)
 }
 
 // Each split order has a part, so a free place means a free id.
@@ -110,12 +108,6 @@ proof fn a_part_can_be_booked<n>(queue: OrderQueue<n>, split: SplitId<n>) {
 
   claim queue.splits.has_spares() and queue.order_count <= queue.part_count
   claim waiting == queue.book.split(split).waiting and waiting <= (n + 1) * (1 << 32)
-
-  unfold are_booked(queue.records, queue.splits, queue.part_count, queue.order_count, queue.book)
-  the_counts_are_nested(queue.book)
-  if waiting > 0 {
-    an_order_covers_its_part(queue.book, queue.splits.last_parts[split])
-  }
 }
 
 proof fn adding_keeps_it_booked<n>(
@@ -186,9 +178,7 @@ proof fn taking_keeps_the_records<n>(
     and are_counted(records, spares, part_count)
   claim are_booked(records, splits, part_count, order_count, book)
 
-  unfold are_booked(freed, splits, part_count, order_count, book)
   the_parts_match(queue.book, ledger)
-  ledgers.taking_keeps_it_valid(ledger, id)
   prove every at in 0..n + 1 {
     (records[at].number == 0) == (not ledger.has(at) or ledger.orders[at].batch == id)
   }
@@ -231,6 +221,5 @@ proof fn joining_is_fair<n>(queue: OrderQueue<n>, order: Order) {
   }
 
   the_open_batch_is_the_newest(queue.book, queue.ledger(), order.item)
-  tickets_lead_to_parts(queue.book)
   if open.place != 0 { a_part_has_a_ticket(queue, u32(open.last_order)) }
 }
