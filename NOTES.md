@@ -14,8 +14,9 @@ None.
    split, it fills whatever room that batch has, and the rest starts batches at the back. Otherwise
    it stays whole.
 6. If my queues have different ids, my ticket cancels or cuts my order and nobody else's, whichever
-   queue it's offered to. It does nothing once that order's last part has left. Each of my parts is
-   served with a ticket that equals mine.
+   queue it's offered to. It does nothing once that order's last part has left, even if a later
+   service uses its number again. Each of my parts is served with a ticket that equals mine, and no
+   other order's ticket does.
 7. A cut comes off the end of my order. What's left keeps its ticket and its position. Neither
    splitting nor cutting touches anyone else's order.
 8. No call on a queue allocates. A call takes expected constant time for each part that it adds,
@@ -28,3 +29,6 @@ None.
 10. A queue has the id that I gave it, and its tickets show that id. Nobody can alter either. My
     program doesn't build unless it gives one, and a capacity or a seed is never taken for one.
 11. A queue can have as many as 7,000,000 places.
+12. Within a service, tickets are numbered 1, 2, 3 and so on, with none skipped or repeated.
+13. A new service starts exactly when I ask for one and nothing is waiting. Asking never loses,
+    changes or moves a waiting order, and takes constant time whatever the queue's size.
