@@ -45,10 +45,15 @@ pub data QueueId { number: IdNumber }
 
 pub fn QueueId.new(number: IdNumber) -> QueueId { QueueId { number } }
 
-// Stands for one order in one queue. A queue numbers its orders from 1, and never reuses a number.
+// Tells a queue's services apart, by how many tickets it gave before each one started. So two only
+// have the same id if the first gave none.
+type ServiceId = Int where it >= 0
+
+// Stands for one order in one queue. Each service numbers its orders from 1.
 pub type Ticket {
   pub readonly queue_id: QueueId,  // The id of the queue that gave it.
   pub readonly number: Int,
+  service: ServiceId,  // Keeps it from matching a later service's order with the same number.
 
   // A whole order's record and batch, so that `cancel` can fetch the two from memory together. For
   // a split order, they're its id in splits.stet, and 0.
@@ -96,6 +101,7 @@ pub type OrderQueue<n> {
   lookahead: Lookahead<n>,
   splits: Splits<n> = Splits<n> {},
   last_number: Int = 0,
+  service: ServiceId = 0,
   kept: ProofOnly<List<Kept>> = proof_only(blank_orders(n)),
   book: ProofOnly<Book>,
 
@@ -172,6 +178,7 @@ pub fn OrderQueue.boxed<n>(id: QueueId, capacity: Capacity, seed: u64 = 0) -> Bo
     portion_count: 0,
     part_count: 0,
     last_number: 0,
+    service: 0,
     kept: proof_only(blank_orders(n)),
     book: proof_only(Book.empty(id, n)),
     batches: BatchTable {
@@ -532,7 +539,7 @@ pub inline fn OrderQueue.take_next_parts<n>(edit self, serve: fn(Ticket, Order, 
     )
     @book = proof_only(@book.without_part(index, 0))
 
-    ticket = ticket_for(@id, record.number, split, index, entry.id)
+    ticket = ticket_for(@id, @service, record.number, split, index, entry.id)
     proof a_part_leads_to_its_ticket(start, index, ticket)
     hand_over(ticket, record.order_of(entry.item), to_come, serve)
     if index == entry.last_order {
@@ -559,6 +566,17 @@ pub inline fn OrderQueue.take_next_parts<n>(edit self, serve: fn(Ticket, Order, 
     proof serving_skips(start, @book, front, record.number, start.parts[record.next].number)
     index = record.next
   }
+}
+
+// Starts a new service if nothing is waiting, and returns whether it did. Its tickets are numbered
+// from 1, and those of earlier services never match its orders.
+pub fn OrderQueue.start_service<n>(edit self) -> Bool {
+  claim never allocates
+
+  if @order_count > 0 { return false }
+  @service += @last_number
+  @last_number = 0
+  true
 }
 
 // Returns the batch that `take_next` would, and leaves it waiting.
@@ -636,7 +654,7 @@ pub fn OrderQueue.batch_count<n>(self) -> Size {
 }
 
 inline fn OrderQueue.next_number<n>(self) -> Int {
-  if @last_number == Int.max_value() { panic("the queue has run out of ticket numbers") }
+  if @service + @last_number == Int.max_value() { panic("the queue has run out of ticket numbers") }
   @last_number + 1
 }
 
@@ -664,7 +682,7 @@ inline fn OrderQueue.last_part_of<n>(self, ticket: Ticket) -> RecordIndex<n>? {
     an_order_covers_its_part(@book, @book.last_part_of(ticket))
   }
 
-  if ticket.queue_id != @id or ticket.index > n { return none }
+  if ticket.queue_id != @id or ticket.service != @service or ticket.index > n { return none }
   split = if ticket.is_split() { ticket.index } else { 0 }
   index: RecordIndex<n> = if ticket.is_split() { @splits.last_parts[split] } else { ticket.index }
   if @records[index].number != ticket.number or @splits.owner_of(index) != split { return none }
@@ -775,7 +793,7 @@ inline fn OrderQueue.add_part<n>(
   proof adding_keeps_it_booked(old self, @records, @splits, index, added)
   proof adding_keeps_them_agreed(start, before, after, index, added)
   @book = proof_only(start.with_part(index, added))
-  ticket_for(@id, number, split, index, batch)
+  ticket_for(@id, @service, number, split, index, batch)
 }
 
 // Cancels an order's last part, and returns it. Its batch keeps its position, unless it's left
@@ -937,13 +955,20 @@ fn count_out<n>(edit count: Count<n>) {
   count -= 1
 }
 
-inline fn ticket_for(queue_id: QueueId, number: Int, split: u32, index: u32, batch: u32) -> Ticket {
+inline fn ticket_for(
+  queue_id: QueueId,
+  service: ServiceId,
+  number: Int,
+  split: u32,
+  index: u32,
+  batch: u32,
+) -> Ticket {
   proved require number >= 1
 
   if split == 0 {
-    Ticket { queue_id, number, index, batch }
+    Ticket { queue_id, service, number, index, batch }
   } else {
-    Ticket { queue_id, number, index: split, batch: 0 }
+    Ticket { queue_id, service, number, index: split, batch: 0 }
   }
 }
 

@@ -201,7 +201,8 @@ proof fn a_part_has_a_ticket<n>(queue: OrderQueue<n>, index: RecordIndex<n>) {
     queue.records, queue.splits, queue.part_count, queue.order_count, queue.book, index,
   )
   record = queue.records[index]
-  ticket = ticket_for(queue.id, record.number, queue.splits.owner_of(index), index, record.batch)
+  split = queue.splits.owner_of(index)
+  ticket = ticket_for(queue.id, queue.service, record.number, split, index, record.batch)
   a_part_leads_to_its_ticket(queue.book, index, ticket)
 }
 

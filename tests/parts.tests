@@ -1,28 +1,7 @@
 // Orders that are split, served and cut in parts.
 
 import orderqueue { Item, Order, OrderQueue, QueueId, Ticket }
-
-fn har_gow(portions: Int, customer: Int = 0) -> Order {
-  Order { item: Item { dish: 1 }, portions, customer }
-}
-
-fn siu_mai(portions: Int, customer: Int = 0) -> Order {
-  Order { item: Item { dish: 2 }, portions, customer }
-}
-
-// The portions of each batch, from the front.
-fn batches<n>(queue: OrderQueue<n>) -> List<Int> {
-  var portions = List<Int>()
-  queue.each_batch(batch => portions.push(batch.portions))
-  portions
-}
-
-// Each part of the next batch, with the portions that are still to come.
-fn take_batch<n>(edit queue: OrderQueue<n>) -> List<(Ticket, Order, Int)> {
-  var served = List<(Ticket, Order, Int)>()
-  _ = queue.take_next_parts((ticket, order, to_come) => served.push((ticket, order, to_come)))
-  served
-}
+import ./helpers { batches, har_gow, siu_mai, take_batch }
 
 // A party of 15, among three smaller orders. Their customers are numbered like their tickets.
 fn add_the_party(edit queue: OrderQueue<64>) -> [Ticket; 4] {
