@@ -14,11 +14,13 @@ type Step =
   | cancel(u8)
   | cut(u8, i8)
   | serve
+  | start_service
 
 const capacity = 4
 
-// What the customers know. Its Ints are ticket numbers.
+// What the customers know. Its Ints are the numbers of this service's tickets.
 data Ledger {
+  stale_tickets: List<Ticket> = [],  // Those of earlier services.
   tickets: List<Ticket> = [],
   owed: Map<Int, Order> = Map(),
   may_split: Set<Int> = Set(),
@@ -93,8 +95,18 @@ fn serve<n>(edit queue: OrderQueue<n>, edit ledger: Ledger) {
   }
 }
 
+// Asks for a new service, which nobody who's owed food should notice.
+fn start_service<n>(edit queue: OrderQueue<n>, edit ledger: Ledger) {
+  before = waiting(queue)
+  has_started = queue.start_service()
+  expect has_started == ledger.owed.is_empty() and waiting(queue) == before
+  if has_started {
+    ledger = Ledger { stale_tickets: ledger.stale_tickets + ledger.tickets }
+  }
+}
+
 // Takes the steps, and then serves all that's left.
-fn expect_no_harm<n>(edit queue: OrderQueue<n>, edit ledger: Ledger, steps: [Step]) {
+fn take_steps<n>(edit queue: OrderQueue<n>, edit ledger: Ledger, steps: [Step]) {
   for customer, step in steps {
     match step {
       :add(dish, notes, portions) => {
@@ -116,6 +128,12 @@ fn expect_no_harm<n>(edit queue: OrderQueue<n>, edit ledger: Ledger, steps: [Ste
           == (ledger.cross_off(ticket, max(portions, 0))?.portions else 0)
       }
       :serve => serve(edit queue, edit ledger)
+      :start_service => start_service(edit queue, edit ledger)
+    }
+
+    for stale in ledger.stale_tickets {
+      expect not queue.is_waiting(stale) and queue.portions_waiting(stale) == 0
+      expect queue.cut(stale, 1) == 0 and queue.cancel(stale) is none
     }
 
     expect waiting(queue).sum(batch => batch.portions)
@@ -134,6 +152,13 @@ fn expect_no_harm<n>(edit queue: OrderQueue<n>, edit ledger: Ledger, steps: [Ste
 
   while queue.peek() is not none { serve(edit queue, edit ledger) }
   expect ledger.owed.is_empty()
+}
+
+// Takes the same steps at lunch and at dinner, so that their tickets are much alike.
+fn expect_no_harm<n>(edit queue: OrderQueue<n>, edit ledger: Ledger, steps: [Step]) {
+  take_steps(edit queue, edit ledger, steps)
+  start_service(edit queue, edit ledger)
+  take_steps(edit queue, edit ledger, steps)
 }
 
 test "no portion is lost, served twice, mixed up or pushed back" (steps: List<Step>, seed: u64) {

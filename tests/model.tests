@@ -5,7 +5,7 @@ import random
 
 // Each of `parts` is an order for just that part's portions.
 data PlainBatch { item: Item, parts: List<(Ticket, Order)> }
-data PlainQueue { capacity: Int, places: Int, batches: List<PlainBatch> = [] }
+data PlainQueue { capacity: Int, places: Int, batches: List<PlainBatch> = [], last_number: Int }
 
 fn PlainBatch.summary(self) -> Batch {
   Batch { item: @item, portions: @parts.sum(((_, order)) => order.portions) }
@@ -96,6 +96,11 @@ fn PlainQueue.cut(edit self, ticket: Ticket, portions: Int) -> Int {
   canceled
 }
 
+fn PlainQueue.start_service(edit self) -> Bool {
+  if @batches.is_empty() { @last_number = 0 }
+  @batches.is_empty()
+}
+
 // Runs random steps on both. The mix changes now and then, so that the queue fills and drains.
 // `busy` is roughly how many orders are in play at a time. Ahead of them wait `backlog` orders for
 // different dishes.
@@ -104,7 +109,7 @@ fn compare<n>(seed: u64, steps: Int, busy: Int, backlog: Int = 0) {
   capacity = 1 + rng.below(8)
   dishes = 1 + rng.below(busy)
   var queue = OrderQueue<n>.new(QueueId(Int(rng.next() >> 1)), capacity, seed)
-  var plain = PlainQueue { capacity, places: n }
+  var plain = PlainQueue { capacity, places: n, last_number: backlog }
   var tickets = List<Ticket>(), add_chance = 0.9
   split_chance = [0.0, 0.1, 0.5][rng.below(3)]
   for dish in 0..backlog {
@@ -116,6 +121,7 @@ fn compare<n>(seed: u64, steps: Int, busy: Int, backlog: Int = 0) {
 
   for step in 0..steps {
     if rng.below(4 * busy) == 0 { add_chance = rng.float() }
+    if rng.chance(0.2) { expect queue.start_service() == plain.start_service() }
     if rng.chance(add_chance) {
       item = Item {
         dish: u32(rng.below(dishes)),
@@ -131,7 +137,8 @@ fn compare<n>(seed: u64, steps: Int, busy: Int, backlog: Int = 0) {
         expect refusal_of(edit queue, order, may_split) == expected
       } else {
         ticket = add(edit queue, order, may_split)
-        expect ticket.number == tickets.size + 1
+        plain.last_number += 1
+        expect ticket.number == plain.last_number and not tickets.has(ticket)
         tickets.push(ticket)
         if may_split { plain.add_in_parts(ticket, order) } else { plain.add(ticket, order) }
       }
