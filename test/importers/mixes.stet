@@ -51,6 +51,16 @@ const all_uses: List<Use> = [
       `,
     prints: "2",
   },
+  Use { code: `Console.print("{queue.start_service()}")`, prints: "false" },
+  Use {
+    code: `
+      _ = queue.cancel(ticket)
+      _ = queue.start_service()
+      next = queue.add(Order { item: Item { dish: 1 } })
+      Console.print("{next.number} {queue.is_waiting(ticket)}")
+      `,
+    prints: "1 false",
+  },
 
   // Serving code may wait, panic, keep a guard, or have a loop that isn't known to end.
   Use {
