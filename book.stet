@@ -17,7 +17,13 @@ pub spec data Part {
 
 spec data Split { waiting: Int = 0, last_part: Int = 0 }
 
-spec data Book { id: QueueId, parts: List<Part>, splits: List<Split>, last_number: Int }
+spec data Book {
+  id: QueueId,
+  service: Int,
+  parts: List<Part>,
+  splits: List<Split>,
+  last_number: Int,
+}
 
 // What a ticket stands for. One that isn't waiting has all the defaults.
 spec data Standing {
@@ -53,17 +59,22 @@ spec fn Book.portions_with(self, at: Int) -> Int {
   if @part(at).split == 0 { @part(at).portions } else { @split(@part(at).split).waiting }
 }
 
+spec fn Book.is_service_of(self, ticket: Ticket) -> Bool {
+  ticket.queue_id == @id and ticket.service == @service
+}
+
 // The index of a ticket's last part, or 0 if it isn't waiting.
 spec fn Book.last_part_of(self, ticket: Ticket) -> Int {
   split = if ticket.batch == 0 { Int(ticket.index) } else { 0 }
   at = if ticket.batch == 0 { @split(split).last_part } else { Int(ticket.index) }
-  is_ours = ticket.queue_id == @id and @part(at).number == ticket.number
+  is_ours = @is_service_of(ticket) and @part(at).number == ticket.number
   if is_ours and @part(at).split == split { at } else { 0 }
 }
 
 spec fn Book.standing(self, ticket: Ticket) -> Standing {
   opaque
 
+  claim @is_service_of(ticket) or result == Standing {}
   claim if @is_valid() and result != Standing {} {
     0 < result.portions <= @parts.size * (1 << 32) and result.place > 0
   } by {
@@ -96,7 +107,7 @@ spec fn Book.portions_in(self, ticket: Ticket, place: Int) -> Int {
 // Whether this is the ticket that was given for the order that has a part at this index.
 spec fn Book.is_ticket_for(self, ticket: Ticket, at: Int) -> Bool {
   Part { number, batch, split, .. } = @part(at)
-  ticket.queue_id == @id
+  @is_service_of(ticket)
     and ticket.number == number
     and if split == 0 {
       ticket.index == at and ticket.batch == batch
@@ -164,13 +175,14 @@ spec fn Book.empty(id: QueueId, n: Int) -> Book {
 
   require n >= 0
   claim result.is_valid() and result.parts.size == n + 1
-  claim result.id == id and result.last_number == 0
+  claim result.id == id and result.service == 0 and result.last_number == 0
   claim result.part_count() == 0 and result.order_count() == 0 and result.split_count() == 0
   claim every part in result.parts { part == Part {} }
   claim every split in result.splits { split == Split {} }
 
   Book {
     id,
+    service: 0,
     parts: range_list(0, n + 1).map(_ => Part {}),
     splits: range_list(0, n + 1).map(_ => Split {}),
     last_number: 0,
@@ -207,7 +219,7 @@ spec fn Book.with_part(self, index: Int, part: Part) -> Book {
   Split { waiting, last_part } = @splits[part.split]
   split = Split { waiting: waiting + part.portions, last_part: index }
   Book {
-    id: @id,
+    ..self,
     parts: @parts
       .with_item_at(last_part, Part { ..@parts[last_part], is_last: false })
       .with_item_at(index, part),
@@ -360,4 +372,19 @@ proof fn trimming_a_part(book: Book, index: Int, portions: Int) {
   prove after.is_filed()
   prove after.is_grouped()
   prove after.adds_up()
+}
+
+// Starting a service
+
+spec fn Book.for_service(self, service: Int) -> Book { Book { ..self, service, last_number: 0 } }
+
+proof fn renumbering_an_empty_book(book: Book, service: Int) {
+  spec after = book.for_service(service)
+
+  require book.is_valid(), book.order_count() == 0
+
+  claim after.is_valid()
+  claim every ticket: Ticket { after.standing(ticket) == book.standing(ticket) }
+
+  the_counts_are_nested(book)
 }

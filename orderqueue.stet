@@ -119,17 +119,22 @@ pub type OrderQueue<n> {
   // The book (book.stet) says which order each part belongs to, and the counts match it.
   claim agree(@book, @ledger()) and @book.id == @id and @book.last_number == @last_number
   claim are_booked(@records, @splits, @part_count, @order_count, @book)
+  claim @book.service == @service and @service + @last_number <= Int.max_value()
 
-  // The id and the capacity stay the same, and a ticket's number is never used again.
+  // The id and the capacity stay the same, and a ticket is never given again.
   claim every pub method {
     @id == old @id and @capacity == old @capacity and every ticket: Ticket {
       if (old self).has_issued(ticket) { @has_issued(ticket) }
     }
   }
 
-  // Only adding uses up a number.
+  // Only adding uses up a number, and only `start_service` makes them begin again.
   claim every pub method except [add, add_in_parts] {
-    @tickets_issued() == (old self).tickets_issued()
+    @tickets_ever_issued() == (old self).tickets_ever_issued()
+  }
+
+  claim every pub method except [start_service] {
+    @earlier_tickets() == (old self).earlier_tickets()
   }
 
   // Only `add_in_parts` makes an order use more than one place.
@@ -219,7 +224,7 @@ pub inline fn OrderQueue.add<n>(edit self, order: Order) -> Ticket fails Refusal
   claim if order.portions > @capacity { fails :larger_than_batch }
   claim if fails and 1 <= order.portions <= @capacity { fails :queue_full }
 
-  // Tickets show the queue's id, and are numbered 1, 2, 3 and so on.
+  // Tickets show the queue's id, and are numbered 1, 2, 3 and so on within a service.
   claim if succeeds { result.queue_id == @id }
   claim if succeeds {
     result.number == @tickets_issued() == (old self).tickets_issued() + 1
@@ -285,6 +290,8 @@ pub fn OrderQueue.add_in_parts<n>(edit self, order: Order) -> Ticket fails Refus
       and result.number == @tickets_issued() == (old self).tickets_issued() + 1
       and @order_for(result) == order
       and @is_original(result)
+      and @has_issued(result)
+      and not (old self).has_issued(result)
       and @order_count == old @order_count + 1
       and @part_count == old @part_count + needed
       and @portion_count == old @portion_count + order.portions
@@ -320,7 +327,7 @@ pub fn OrderQueue.add_in_parts<n>(edit self, order: Order) -> Ticket fails Refus
   ticket = @add_part(first_part, split, @next_number())
   proof dealing_starts(start, @book, at, ticket, order, first_part, open, @capacity)
   while left > 0 {
-    invariant @id == old @id and @capacity == old @capacity and @last_number == ticket.number
+    invariant @is_in_the_same_service(old self) and @last_number == ticket.number
     invariant left >= 0 and @part_count + batches_for(left, @capacity) == old @part_count + needed
     invariant @order_count == old @order_count + 1
     invariant @portion_count == old @portion_count + order.portions - left
@@ -400,7 +407,7 @@ pub fn OrderQueue.cut<n>(edit self, ticket: Ticket, portions: Int) -> Int {
   var canceled = 0
   while canceled < portions and @last_part_of(ticket) is some(index) {
     // So far, this has been a cut by `canceled`.
-    invariant @id == old @id and @capacity == old @capacity and @last_number == old @last_number
+    invariant @is_in_the_same_service(old self) and @last_number == old @last_number
     invariant 0 <= canceled <= min(max(portions, 0), waiting)
       and if canceled == 0 { identical(self, old self) }
     invariant @book.standing(ticket).portions == waiting - canceled
@@ -572,10 +579,21 @@ pub inline fn OrderQueue.take_next_parts<n>(edit self, serve: fn(Ticket, Order, 
 // from 1, and those of earlier services never match its orders.
 pub fn OrderQueue.start_service<n>(edit self) -> Bool {
   claim never allocates
+  claim result == (old @order_count == 0) and result == (old @part_count == 0)
+  claim if result { @tickets_issued() == 0 } else { identical(self, old self) }
 
+  // No order is lost, changed or moved, and the table keeps its seed.
+  claim @parts() == (old self).parts() and every ticket: Ticket { @leaves_alone(old self, ticket) }
+  claim @portion_count == old @portion_count and identical(@batches, old @batches)
+
+  proof the_counts_are_nested(@book)
   if @order_count > 0 { return false }
+
   @service += @last_number
   @last_number = 0
+  proof renumbering_an_empty_book(@book, @service)
+  proof renumbering_keeps_them_agreed(@book, @ledger(), @service)
+  @book = proof_only(@book.for_service(@service))
   true
 }
 
@@ -703,6 +721,7 @@ inline fn OrderQueue.add_part<n>(
   spec at = number_at(old @spare_records, old @part_count)
   require @part_count < n, 1 <= order.portions <= @capacity
   proved require number == @last_number + Int(is_first),
+    @service + number <= Int.max_value(),
     not is_first or split == 0 or @splits.is_next(split)
   proved require if not is_first {
     last = start.part(start.split(split).last_part)
@@ -712,7 +731,7 @@ inline fn OrderQueue.add_part<n>(
       and newest.room == 0
   }
 
-  claim @id == old @id and @capacity == old @capacity and @part_count == old @part_count + 1
+  claim @is_in_the_same_service(old self) and @part_count == old @part_count + 1
   claim @portion_count == old @portion_count + order.portions
   claim @order_count == old @order_count + Int(is_first)
   claim result.number == @last_number == number
@@ -803,7 +822,7 @@ inline fn OrderQueue.remove_part<n>(edit self, index: RecordIndex<n>, split: Spl
   spec part = start.parts[index]
   require n > 0
   proved require part.is_last, part.split == split
-  claim @id == old @id and @capacity == old @capacity and @last_number == old @last_number
+  claim @is_in_the_same_service(old self) and @last_number == old @last_number
   claim result.item == part.item and result.customer == part.customer
   claim result.portions == part.portions and @portion_count == old @portion_count - part.portions
   claim @order_count == old @order_count - Int(start.portions_with(index) == part.portions)
@@ -857,7 +876,7 @@ inline fn OrderQueue.remove_part<n>(edit self, index: RecordIndex<n>, split: Spl
 fn OrderQueue.trim_part<n>(edit self, index: RecordIndex<n>, portions: u32) {
   spec start = (old self).book
   proved require start.parts[index].is_last, 0 < portions < @records[index].portions
-  claim @id == old @id and @capacity == old @capacity and @last_number == old @last_number
+  claim @is_in_the_same_service(old self) and @last_number == old @last_number
   claim @order_count == old @order_count and @portion_count == old @portion_count - portions
   claim @part_count == old @part_count and @book.has_cut(start, start.parts[index].number, portions)
 

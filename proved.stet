@@ -15,6 +15,7 @@ pub type Step =
   | cut(Ticket, Int)
   | take_next
   | take_next_parts
+  | start_service
   | look(Ticket, Order)
 
 const large = cached_orders + 1
@@ -60,6 +61,24 @@ pub fn mix_up_tickets(
   tickets
 }
 
+// A customer comes back with a ticket from lunch, and the next one will still get their dinner.
+pub fn bring_back_a_ticket(
+  edit queue: OrderQueue<64>,
+  lunch: Order,
+  dinner: Order,
+) -> (Ticket, Ticket) {
+  claim if succeeds { result.0 != result.1 and queue.order_for(result.1) == dinner }
+  claim if succeeds and old queue.order_count == 0 { result.1.number == 1 }
+
+  stale = queue.add(lunch)
+  _ = queue.cancel(stale)
+  _ = queue.start_service()
+  fresh = queue.add(dinner)
+  _ = queue.cut(stale, 1)
+  _ = queue.cancel(stale)
+  (stale, fresh)
+}
+
 pub proof fn tickets_of_different_queues_differ(a: Ticket, b: Ticket) {
   claim if a.queue_id.number != b.queue_id.number { a != b }
 }
@@ -77,7 +96,7 @@ fn take_steps<n>(edit queue: OrderQueue<n>, steps: [Step]) -> ProofOnly<Bool> {
   claim result
 
   // An order is for the same item and customer for as long as it waits, and each of its parts stays
-  // in its batch. Neither grows, and once one has left, it never comes back.
+  // in its batch. Neither grows, and once one has left, it never comes back in any service.
   claim orders_stay_or_leave(old queue, queue)
 
   spec var ordered: Int = queue.portion_count
@@ -104,11 +123,14 @@ spec fn orders_stay_or_leave<n>(before: OrderQueue<n>, after: OrderQueue<n>) -> 
         }
     }
   })
-    and before.tickets_issued() <= after.tickets_issued()
+    and before.tickets_ever_issued() <= after.tickets_ever_issued()
     and every at in 0..n + 1 {
       (was, now) = (before.parts()[at], after.parts()[at])
-      if 0 < now.number <= before.tickets_issued() {
-        now.number == was.number and now.place == was.place and now.portions <= was.portions
+      if 0 < now.number <= before.tickets_ever_issued() - after.earlier_tickets() {
+        after.earlier_tickets() == before.earlier_tickets()
+          and now.number == was.number
+          and now.place == was.place
+          and now.portions <= was.portions
       }
     }
 }
@@ -116,7 +138,7 @@ spec fn orders_stay_or_leave<n>(before: OrderQueue<n>, after: OrderQueue<n>) -> 
 // `must only panic explicitly` would allow a call of `panic`. This shows that there's none to reach
 // from any state, for as long as there's a ticket's number left.
 fn take_step_safely<n>(edit queue: OrderQueue<n>, step: Step) {
-  proved require queue.tickets_issued() < Int.max_value()
+  proved require queue.tickets_ever_issued() < Int.max_value()
   claim never panics
 
   _ = take_step(edit queue, step)
@@ -142,6 +164,10 @@ fn take_step<n>(edit queue: OrderQueue<n>, step: Step) -> Portions {
     :cut(chosen, portions) => Portions { canceled: queue.cut(chosen, portions) }
     :take_next => Portions { served: serve_next(edit queue)?.portions else 0 }
     :take_next_parts => Portions { served: serve_next_parts(edit queue)?.portions else 0 }
+    :start_service => {
+      _ = queue.start_service()
+      Portions {}
+    }
     :look(chosen, order) => {
       look_at(queue, chosen, order)
       Portions {}

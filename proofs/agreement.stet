@@ -185,6 +185,13 @@ proof fn taking_keeps_them_agreed(book: Book, ledger: Ledger, id: Int, new_book:
   prove are_in_the_same_order(new_book, new_ledger)
 }
 
+proof fn renumbering_keeps_them_agreed(book: Book, ledger: Ledger, service: Int) {
+  require agree(book, ledger), book.order_count() == 0
+  claim agree(book.for_service(service), ledger)
+
+  renumbering_an_empty_book(book, service)
+}
+
 // Within a batch, ranks and ticket numbers put the parts in the same order.
 proof fn a_batch_is_in_ticket_order(book: Book, ledger: Ledger, id: Int, index: Int) {
   require agree(book, ledger), ledger.is_in(index, id)

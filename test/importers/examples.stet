@@ -27,6 +27,7 @@ pub fn examples() -> List<Program> {
     Program { ..with_a_party(), code: "must only panic explicitly\n{with_a_party().code}" },
     relying_on_parts(),
     with_services(),
+    with_services_and_proved_guards(),
   ]
 }
 
@@ -317,4 +318,10 @@ fn with_services() -> Program {
   refused: List<Text> = ["false", "2", "2", "[3]", "true", "1"]
   canceled: List<Text> = ["3", "true", "no_portions", "larger_than_batch", "1 1", "3"]
   Program { code, prints: started + served + refused + canceled }
+}
+
+// Its `ticket.number - 1` is only safe because of the package's claims, so those are proved too.
+fn with_services_and_proved_guards() -> Program {
+  plain = with_services()
+  Program { ..plain, code: "must only panic explicitly\n{plain.code}", has_claims: true }
 }
