@@ -446,6 +446,19 @@ pub inline fn OrderQueue.take_next<n>(edit self, serve: fn(Ticket, Order)) -> Ba
     identical(self, old self)
   }
 
+  // Each part of that batch is served once, oldest first, with its own ticket. Nothing else is.
+  claim before hand_over(ticket, part, _, _) { (old self).is_due(ticket, part) } except [serve]
+
+  claim before hand_over(ticket, _, _, _) {
+    every hand_over(earlier, _, _, _) returned _ { earlier.number < ticket.number }
+  } except [serve]
+
+  claim every ticket: Ticket {
+    if (old self).portions_in_front(ticket) > 0 {
+      any hand_over(served, _, _, _) returned _ { served.number == ticket.number }
+    }
+  }
+
   @take_next_parts((ticket, order, _) => serve(ticket, order))
 }
 
@@ -460,15 +473,10 @@ pub inline fn OrderQueue.take_next_parts<n>(edit self, serve: fn(Ticket, Order, 
     identical(self, old self)
   }
 
-  // Each part of that batch is served just once, with its order's own ticket. Nothing else is.
+  // Each part of that batch is served once, oldest first, with its own ticket. Nothing else is.
   claim before hand_over(ticket, part, to_come, _) {
-    (old self).order_for(ticket) is some(order)
-      and part.item == order.item
-      and part.customer == order.customer
-      and part.portions == (old self).portions_in_front(ticket)
-      and part.portions >= 1
-      and to_come == order.portions - part.portions
-      and (old self).is_original(ticket)
+    (old self).is_due(ticket, part)
+      and to_come == ((old self).order_for(ticket)?.portions else 0) - part.portions
   } except [serve]
 
   claim before hand_over(ticket, _, _, _) {

@@ -175,12 +175,20 @@ fn take_step<n>(edit queue: OrderQueue<n>, step: Step) -> Portions {
   }
 }
 
-// The claims on `take_next_parts` can only speak of its calls of `hand_over`. These show that the
-// caller's closure receives each order that's handed over, and nothing more.
+// The claims on taking a batch can only speak of the calls of `hand_over`. These show that the
+// caller's closure receives each order that's handed over, before the next one is, and nothing
+// more.
 fn serve_next<n>(edit queue: OrderQueue<n>) -> Batch? {
   claim receive.calls.size == orderqueue.hand_over.calls.size
   claim not any orderqueue.hand_over(ticket, order, _, _) returned _ {
     receive(ticket, order) never called
+  }
+
+  claim before orderqueue.hand_over(_, _, _, _) {
+    receive.calls.size == orderqueue.hand_over.calls.size
+      and every orderqueue.hand_over(ticket, order, _, _) returned _ {
+        receive(ticket, order) called
+      }
   }
 
   queue.take_next((ticket, order) => receive(ticket, order))
@@ -190,6 +198,13 @@ fn serve_next_parts<n>(edit queue: OrderQueue<n>) -> Batch? {
   claim receive_part.calls.size == orderqueue.hand_over.calls.size
   claim not any orderqueue.hand_over(ticket, order, to_come, _) returned _ {
     receive_part(ticket, order, to_come) never called
+  }
+
+  claim before orderqueue.hand_over(_, _, _, _) {
+    receive_part.calls.size == orderqueue.hand_over.calls.size
+      and every orderqueue.hand_over(ticket, order, to_come, _) returned _ {
+        receive_part(ticket, order, to_come) called
+      }
   }
 
   queue.take_next_parts((ticket, order, to_come) => receive_part(ticket, order, to_come))

@@ -28,6 +28,16 @@ pub spec fn OrderQueue.portions_in_front<n>(self, ticket: Ticket) -> Int {
   @book.portions_in(ticket, @front_place())
 }
 
+// Whether `part` is an order's part in the batch that's next, and `ticket` is that order's own.
+pub spec fn OrderQueue.is_due<n>(self, ticket: Ticket, part: Order) -> Bool {
+  @order_for(ticket) is some(order)
+    and part.item == order.item
+    and part.customer == order.customer
+    and part.portions == @portions_in_front(ticket)
+    and part.portions >= 1
+    and @is_original(ticket)
+}
+
 // How many more portions would fit in an item's newest batch, or 0 if it has none.
 pub spec fn OrderQueue.room_for<n>(self, item: Item) -> Int { @ledger().open_batch(item).room }
 
