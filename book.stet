@@ -385,6 +385,4 @@ proof fn renumbering_an_empty_book(book: Book, service: Int) {
 
   claim after.is_valid()
   claim every ticket: Ticket { after.standing(ticket) == book.standing(ticket) }
-
-  the_counts_are_nested(book)
 }

@@ -188,8 +188,6 @@ proof fn taking_keeps_them_agreed(book: Book, ledger: Ledger, id: Int, new_book:
 proof fn renumbering_keeps_them_agreed(book: Book, ledger: Ledger, service: Int) {
   require agree(book, ledger), book.order_count() == 0
   claim agree(book.for_service(service), ledger)
-
-  renumbering_an_empty_book(book, service)
 }
 
 // Within a batch, ranks and ticket numbers put the parts in the same order.
@@ -231,5 +229,4 @@ proof fn the_links_follow_the_tickets(book: Book, ledger: Ledger, id: Int, index
   the_parts_match(book, ledger)
   ledgers.the_chain_covers_a_batch(ledger, id, index)
   a_batch_is_in_ticket_order(book, ledger, id, index)
-  if index != batch.last_order { a_batch_is_in_ticket_order(book, ledger, id, next) }
 }
