@@ -148,6 +148,7 @@ pub fn OrderQueue.new<n>(id: QueueId, capacity: Capacity, seed: u64 = 0) -> Orde
   require n > 0
   claim result.capacity == capacity and result.order_count == 0 and result.portion_count == 0
   claim result.part_count == 0 and result.id == id and result.tickets_issued() == 0
+  claim result.earlier_tickets() == 0
 
   hasher = items.Hasher(seed)
   proof a_blank_queue_is_valid<n>(id, capacity, hasher)
@@ -165,6 +166,7 @@ pub fn OrderQueue.boxed<n>(id: QueueId, capacity: Capacity, seed: u64 = 0) -> Bo
   require n > 0
   claim result.capacity == capacity and result.order_count == 0 and result.portion_count == 0
   claim result.part_count == 0 and result.id == id and result.tickets_issued() == 0
+  claim result.earlier_tickets() == 0
 
   // Written this way, even a development build makes the queue in place. Calling `new`, leaving
   // a field to its default, making a blank inside its array or writing a ranged Int as a literal

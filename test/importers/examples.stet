@@ -28,6 +28,7 @@ pub fn examples() -> List<Program> {
     relying_on_parts(),
     with_services(),
     with_services_and_proved_guards(),
+    relying_on_services(),
   ]
 }
 
@@ -324,4 +325,25 @@ fn with_services() -> Program {
 fn with_services_and_proved_guards() -> Program {
   plain = with_services()
   Program { ..plain, code: "must only panic explicitly\n{plain.code}", has_claims: true }
+}
+
+// Its claim only holds because of what the package claims of starting a service.
+fn relying_on_services() -> Program {
+  code = `
+    pub fn open_for_dinner(edit queue: OrderQueue<200>, order: Order) -> Int {
+      claim if succeeds and old queue.order_count == 0 { result == 1 }
+
+      _ = queue.start_service()
+      queue.add(order).number
+    }
+
+    fn main() {
+      var queue = OrderQueue<200>.new(QueueId(1), 6)
+      order = Order { item: Item { dish: 1 } }
+      _ = queue.cancel(queue.add(order))
+      Console.print("{open_for_dinner(edit queue, order)}")
+    }
+    `
+
+  Program { code, prints: ["1"], has_claims: true }
 }
