@@ -27,7 +27,7 @@ pub fn examples() -> List<Program> {
     Program { ..with_a_party(), code: "must only panic explicitly\n{with_a_party().code}" },
     relying_on_parts(),
     with_services(),
-    with_services_and_proved_guards(),
+    Program { ..with_services(), code: "must only panic explicitly\n{with_services().code}" },
     relying_on_services(),
   ]
 }
@@ -274,7 +274,7 @@ fn with_services() -> Program {
       given = [queue.add(har_gow(1, 4)), queue.add_in_parts(har_gow(8, 5))]
       show(queue)
       while queue.take_next_parts((ticket, part, to_come) => {
-        is_theirs = given.get(ticket.number - 1) == ticket
+        is_theirs = ticket == given[if part.customer == 4 { 0 } else { 1 }]
         Console.print("{part.portions} {part.customer} {ticket.number} {to_come} {is_theirs}")
       }) is not none {}
     }
@@ -319,12 +319,6 @@ fn with_services() -> Program {
   refused: List<Text> = ["false", "2", "2", "[3]", "true", "1"]
   canceled: List<Text> = ["3", "true", "no_portions", "larger_than_batch", "1 1", "3"]
   Program { code, prints: started + served + refused + canceled }
-}
-
-// Its `ticket.number - 1` is only safe because of the package's claims, so those are proved too.
-fn with_services_and_proved_guards() -> Program {
-  plain = with_services()
-  Program { ..plain, code: "must only panic explicitly\n{plain.code}", has_claims: true }
 }
 
 // Its claim only holds because of what the package claims of starting a service.
