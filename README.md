@@ -60,6 +60,7 @@ and 0 to come.
 | `cut(ticket, portions)` | Cancels up to that many of the order's portions, and returns how many that was. It's 0 if `portions` is below 1, or the ticket isn't waiting. |
 | `take_next(serve)` | Removes the oldest batch and returns it, or none. Calls `serve(ticket, order)` for each of its parts, with an order for just that part's portions. |
 | `take_next_parts(serve)` | The same, but calls `serve(ticket, order, to_come)`. `to_come` is how many of that order's portions still wait, so it's 0 for the last part. |
+| `start_service()` | If nothing is waiting, starts a new service, whose tickets are numbered from 1, and returns true. Otherwise it changes nothing, and returns false. |
 | `peek()`, `each_batch(visit)` | Show the next batch, or all of them in order. |
 | `portions_waiting(ticket)` | Says how many of the order's portions are waiting. It's 0 if the order has left or the ticket is another queue's. |
 | `is_waiting(ticket)` | Says whether that's above 0. |
@@ -79,6 +80,10 @@ and 0 to come.
 - A cut comes off an order's last part first. What's left keeps its ticket and its position.
 - Nothing moves up to fill a gap, and only room in an item's newest batch is used again.
 - A batch keeps its position until it's taken, or all of its parts are canceled.
+- `ticket.number` counts 1, 2, 3 and so on within a service. A queue that merely runs empty carries
+  on counting.
+- A ticket from an earlier service is never waiting, and cancels or cuts nothing. It isn't `==` to a
+  later ticket that has the same number.
 - A queue has one capacity for all of its dishes.
 - Every queue needs an id. Write `QueueId(number)`, with any number from 0 to 2^63 - 1, and read
   that back as `id.number`. In a queue with a different id, a ticket is never waiting, and cancels
@@ -99,8 +104,9 @@ Run `stet prove` and `stet release` as usual. You needn't write any claims, or e
   consistent. The first time, that takes 10 to 40 seconds for one size. They only prove what each
   call returns if one of your claims relies on that.
 - A claim of yours about any queue has to allow for split orders. For example, `add` needs
-  `part_count` to be below `n`, and not just `order_count`.
-- `stet add` reports a call of `panic`, 17 unproved guards and 3 loops that may not end, since it
+  `part_count` to be below `n`, and not just `order_count`. It has to allow for earlier services
+  too: `tickets_issued()` counts this service's tickets, and `tickets_ever_issued()` counts them all.
+- `stet add` reports a call of `panic`, 19 unproved guards and 3 loops that may not end, since it
   doesn't use the package's claims. Your `stet prove` may count some of them too. None stops a
   release, which keeps the guards as checks at run time. The proofs below cover them all, apart from
   the `panic` for when the tickets' numbers run out, and `stet prove deps` repeats those proofs in
@@ -177,11 +183,16 @@ bench/main.stet times each call by itself. These are the best of five runs, in n
   item, and the total of its parts. They give `serve` each of those parts once, oldest first, and no
   others. Each has its order's item and customer, and a ticket that's `==` to the one that was given.
   `to_come` is what's left of its order. They return none only if nothing is waiting.
+- `start_service` succeeds exactly when nothing is waiting, and the next ticket then has number 1. No
+  other call makes the numbers begin again. It never loses, changes or moves an order, and keeps the
+  queue's id, capacity and seed. If it's refused, it changes nothing.
+- A queue never gives the same ticket twice. Once its order has left, a ticket is never waiting
+  again, and cancels or cuts nothing, in that service or a later one.
 - `order_count`, `part_count`, `portion_count` and `batch_count()` count what's waiting.
 - After a deletion's shifts, every link leads to the right batch, and a search still finds each
   item's newest batch.
 - Every call on a queue ends, and none panics until the tickets' numbers run out, after 2^63 - 1
-  orders.
+  orders over all its services.
 
 The claims are on the calls in orderqueue.stet, in rules.stet, which also defines their words, and
 in proved.stet. The compiler also checks that `new` and the calls on a queue never allocate, unless
@@ -206,9 +217,9 @@ your own size, add a line to proved.stet in this folder, and run `stet prove pro
 Those tests cover the proved rules too, and tests/several_queues.tests offers tickets to the wrong
 queue. test/service.stet compares the benchmark's service with a plain queue, call by call, at sizes
 of 1,000, 8,192, 8,193 and 200,000. Expected constant time is only tested, by counting probes, by
-running seven million orders through one queue, and by cutting and serving one order of seven
-million parts. Nothing is proved about whether a large queue's
-guesses at what to fetch are good ones, since no answer depends on them.
+running seven million orders through one queue, by cutting and serving one order of seven million
+parts, and by starting a million services in a queue of that size. Nothing is proved about whether a
+large queue's guesses at what to fetch are good ones, since no answer depends on them.
 
 That your program can be released is tested too. test/importers.stet and test/provers.stet add the
 package to a new project, and there prove, release and run the examples above, and many mixes of
