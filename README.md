@@ -160,22 +160,24 @@ bench/main.stet times each call by itself. These are the best of five runs, in n
 - Orders for different dishes, variations or dietary notes never share a batch.
 - No batch holds more portions than its capacity.
 - No call changes the position of a part that's still waiting, so joining, splitting and cutting
-  never move a batch backward. No part of an order is in a later batch than a part of one that came
-  after it for the same item.
+  never move a batch backward.
+- Orders for the same item are served in the order they came.
 - `add` succeeds exactly when the order has from 1 to `capacity` portions and `part_count` is below
   `n`. The order joins its item's newest batch if it fits, and otherwise goes behind every other.
 - `add_in_parts` succeeds exactly when the order has a portion, and there are places for all its
   parts. It fills the room in its item's newest batch, and then batches behind every other, all full
   but perhaps the last.
-- Either way, all of the order waits, no other changes, and its ticket has the next number, from 1. A
-  refusal changes nothing, and gives the true reason. It's `:queue_full` only if nothing else is wrong
-  with the order.
+- When an order is accepted, all of it waits, and no other order changes. Its ticket has the next
+  number, counting from 1.
+- When an order is refused, nothing changes, and you get the true reason. That's `:queue_full` only
+  if nothing else is wrong with the order.
 - `cancel` returns the order with its waiting portions, exactly when `is_waiting` was true of its
   ticket. It removes all its parts, and no others. If it returns none, it changes nothing.
 - `cut` cancels as many portions as it's asked to, or all that wait if that's fewer, and returns that
   number. They come off the last part first, and no other order changes. If it returns 0, it changes
   nothing.
-- `portions_waiting` is the total of a ticket's parts, and is above 0 exactly when `is_waiting`.
+- `portions_waiting` is the total of a ticket's waiting parts. It's above 0 exactly when `is_waiting`
+  is true.
 - A queue keeps the id that it was given, and its tickets show that id. A ticket with another id is
   never waiting there, and canceling or cutting it changes nothing. Tickets with different ids are
   never equal.
@@ -205,9 +207,13 @@ your own size, add a line to proved.stet in this folder, and run `stet prove pro
 **Where the proofs stop.**
 - They suppose that your closures return. If your `serve` panics, the rest of that batch isn't
   served, so don't use that queue again.
-- The claims on taking a batch are proved with this project's closures. Yours can't reach the queue
-  during the call, but Stet counts it as new code.
-- A ticket from another queue with the same id may match one of this queue's orders.
+- Taking a batch is proved with this project's own `serve` closures, and not with yours. But yours
+  can't read or change the queue during the call, since Stet won't build a program that tries.
+- A ticket from another queue with the same id may match one of this queue's orders. That includes a
+  copy of this queue, and one that it replaced.
+- The answers are proved right for any seed, but no proof or test checks that a queue uses the seed
+  that you pass. So they don't cover its protection against planned collisions.
+- The rules about ids start from a `QueueId`. That `QueueId(number)` holds your number is only tested.
 
 **Only tested,** against a plain list (tests/model.tests) and a record of what's owed
 (tests/harm.tests), on small queues and on large ones that are nearly full:
