@@ -39,3 +39,45 @@ README.md or NOTES.md already names the first three.
 README.md also warns that a panic in `serve` loses the rest of the batch. I found no way to use the
 queue afterward in a native program, since an isolated task can't edit its caller's queue. A web page
 wasn't tried.
+
+## 2027-01-08, at 0ed728a, looking where the review above didn't
+**No bug was found.** The code hasn't changed since that review, and its five gaps still stand.
+
+### What was tried
+- **Other targets.** 600,000 random steps against a new plain model, in each of four builds:
+  JavaScript, development JavaScript, Wasm and a library for Python. Sizes were 1, 9, 64 and 8,193,
+  with numbers around 2^31, 2^32, 2^53 and 2^63, and seeds up to 2^64 - 1. Every answer matched.
+- **Other kinds of program.** A web page, a package that depends on this one, and a program that uses
+  that package all released. So did a library for JavaScript, Wasm, Python, C, Rust and Go, though
+  only the first two of those releases were run.
+- **A `serve` that doesn't finish.** After a panic at a batch's second part, a page undid the take,
+  and the next take served the whole batch. A task whose deadline passed during a batch still served
+  all of it. A JavaScript callback that throws is gap 6.
+- **A server,** on four cores, with its queue in `shared_state`. Eight callers made 16,000 requests,
+  and 190 of them panicked partway through a batch. All 6,406 accepted orders got exactly their portions.
+- **Using the queue from inside `serve`,** through a page's vars, functions and live values, a shared
+  type and a port. None builds. From a JavaScript callback, the inner call is refused.
+- **Forging a ticket,** by giving it a JSON form or having a test generate one. Both are refused.
+- **README.md's ways to prove.** `stet prove deps` passed in 6 minutes, and proved.stet with a line
+  added for 200 places passed in 4. A program whose claims rely on all seven calls that change a queue
+  released at 14 sizes from 2 to 7,000,000, in 14 to 32 seconds each. So did programs that say
+  `claim never allocates`, `claim terminates` (of `add`) or `must only panic explicitly`.
+- **Sizes.** `new` worked at 8,192 places in a task, and at 4,096 in Wasm and JavaScript. Filling and
+  emptying 7,000,000 places took 8 s in Wasm, and 92 s and 4.3 GB in JavaScript, on a busy machine.
+  Sizes of 0 and 7,100,000, and `new` at 1,000,000, fail to build or stop at once.
+- **Unlucky seeds.** With seeds 0 to 4,999 and six regularly numbered menus, in a full queue of 10,000
+  places, the slowest took 1.5 times its menu's median when it was timed again.
+
+Not tried: a real browser (the page ran in the simulated one), and `stet verify`. This machine has the
+tools for neither.
+
+### More gaps, for the owner to decide
+Both come from rules that Stet documents, and README.md mentions neither.
+
+6. **If a JavaScript callback throws in `serve`, every waiting order is lost,** and not just the rest of
+   that batch. I exported a type that holds a queue, added six orders in three batches, and threw while
+   serving the first. The handle was then closed, and using it gave an error, in JavaScript and in
+   Wasm. README.md only warns of a panic.
+7. **In `shared_state`, each change copies the whole queue.** That's what saved the batches in the
+   server above, and it's where Stet's guide says to keep a server's orders. But a change that adds one
+   order took 4.4 ms at 200,000 places, against 4 µs at 1,000. Stet logged a warning at the larger size.
