@@ -79,6 +79,25 @@ pub fn Project.refuses(self, misuse: Misuse) -> Bool {
   false
 }
 
+// Releases `code` as a library, and unpacks that where `run_python` can import it.
+pub fn Project.release_for_python(self, name: Str, code: Str) {
+  source: Path = "{@folder}/{name}.stet"
+  io.save(source, "{import_line}\n{code}\n")
+  _ = @run("stet release --lib python {exec.any_argument(source)} -o dist")
+  for file in io.list_names("{@folder}/dist") {
+    wheel: Path = "{@folder}/dist/{file}"
+    if file.ends_with(".whl") {
+      _ = @run("python3 -m zipfile -e {exec.any_argument(wheel)} .")
+    }
+  }
+}
+
+// Returns what a Python script prints.
+pub fn Project.run_python(self, script: Str) -> Text {
+  io.save("{@folder}/host.py", script)
+  @run("python3 host.py")
+}
+
 // Makes `code` the project's program, and returns the whole file.
 fn Project.save_main(self, code: Str) -> Text {
   source = "{import_line}\n{code}\n"
