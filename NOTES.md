@@ -32,3 +32,6 @@ None.
 12. Within a service, tickets are numbered 1, 2, 3 and so on, with none skipped or repeated.
 13. A new service starts exactly when I ask for one and nothing is waiting. Asking never loses,
     changes or moves a waiting order, and takes constant time whatever the queue's size.
+14. If I serve from another language as README.md shows, an error in my own work loses no part,
+    repeats none, and leaves the other batches waiting. A callback that throws inside `serve` loses
+    the whole queue, and README.md says so.

@@ -96,6 +96,75 @@ and 0 to come.
 - A queue takes 164 bytes for each of its `n` places, falling to 152 in a large one. Stet limits a
   value to 1 GiB, which is a little over 7 million.
 
+## Calling from another language
+**Don't run that language's code inside `serve`.** If a callback throws there, Stet closes the object
+that holds the queue. You lose the rest of that batch, and every other waiting order too.
+
+Have your wrapper return the batch's parts as data, and work on them after the call. Put this in
+till.stet, and `stet release --lib python till.stet -o dist` makes a wheel of it:
+
+```stet
+import kitchen/orderqueue { Item, Order, OrderQueue, QueueId }
+
+pub type Till { queue: OrderQueue<64> }
+pub data Slip { number: Int, customer: Int, portions: Int, to_come: Int }
+pub data Tray { dish: u32, portions: Int, slips: List<Slip> }
+
+export fn Till.new(id: orderqueue.IdNumber) -> Till {
+  Till { queue: OrderQueue<64>.new(QueueId(id), 6) }
+}
+
+export fn Till.add(edit self, dish: u32, customer: Int) -> Int fails orderqueue.Refusal {
+  @queue.add(Order { item: Item { dish }, customer }).number
+}
+
+export fn Till.order_count(self) -> Int { @queue.order_count }
+
+// This takes no callback, so none of the caller's code runs while the queue is changing.
+export fn Till.take_next(edit self) -> Tray? {
+  var slips = List<Slip>()
+  batch = try @queue.take_next_parts((ticket, part, to_come) => {
+    Order { customer, portions, .. } = part
+    slips.push(Slip { number: ticket.number, customer, portions, to_come })
+  })
+
+  Tray { dish: batch.item.dish, portions: batch.portions, slips }
+}
+```
+
+Remove each slip from the tray once its work has succeeded. After an error, keep the tray, and finish
+it before you take another. Do the same in JavaScript or any other language.
+
+```python
+from stet_till import Till
+
+def finish(tray, work):
+    while tray.slips:
+        work(tray.slips[0])
+        del tray.slips[0]
+
+def jam(slip):
+    raise OSError("the printer jammed")
+
+with Till(1) as till:
+    for dish, customer in [(1, 1), (1, 2), (2, 3), (2, 4), (3, 5), (3, 6)]:
+        till.add(dish, customer)
+
+    tray = till.take_next()
+    try:
+        finish(tray, jam)
+    except OSError:
+        print(f"jammed with {len(tray.slips)} slips to print, and {till.order_count()} orders waiting")
+
+    while tray is not None:
+        finish(tray, lambda slip: print(f"table {slip.customer}"))
+        print(f"steam {tray.portions} of dish {tray.dish}")
+        tray = till.take_next()
+```
+
+After the jam, the tray still has the slips for tables 1 and 2, and four orders are waiting. All six
+slips are then printed, in three batches.
+
 ## Proving and releasing your program
 Run `stet prove` and `stet release` as usual. You needn't write any claims, or edit the package.
 - If your program has no claims, they prove none of the package's, whatever your size and your
