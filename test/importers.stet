@@ -4,6 +4,7 @@
 
 import io
 import ./importers/examples { examples }
+import ./importers/failing_work { failing_work }
 import ./importers/misuses { misuses }
 import ./importers/mixes { mixes }
 import ./importers/project { Project }
@@ -11,7 +12,7 @@ import ./importers/project { Project }
 fn main() {
   failures = io.with_temp_folder(folder => {
     project = Project(folder)
-    programs = (examples() + mixes()).filter(program => not program.has_claims)
+    programs = (examples() + failing_work() + mixes()).filter(program => not program.has_claims)
     programs.count(program => not project.can_ship(program))
       + misuses().count(misuse => not project.refuses(misuse))
   })

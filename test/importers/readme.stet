@@ -11,3 +11,6 @@ pub fn example_under(heading: Str, language: Str = "stet") -> Text {
   code = section.cut_text("```{language}\n").1 else panic("README.md lacks an example")
   code.cut_text("```").0.trim_prefix(import_line)
 }
+
+// An example with other code in place of its `main`, which has to come last.
+pub fn with_main(example: Str, code: Str) -> Text { "{example.cut_text("fn main()").0}{code}" }
