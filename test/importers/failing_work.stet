@@ -26,6 +26,10 @@ pub fn failing_work() -> List<Program> {
         "13 waiting in [6, 6, 1]",
       ],
     },
+    Program {
+      code: "import random\n{with_main(example, failing_at_random)}",
+      prints: ["every slip was done once"],
+    },
   ]
 }
 
@@ -43,5 +47,71 @@ const jamming_on_a_split_order = `
     var batches = List<Int>()
     queue.each_batch(batch => batches.push(batch.portions))
     Console.print("{queue.portions_waiting(party)} waiting in {batches}")
+  }
+  `
+
+// Two queues get the same drawn orders and cuts, even between a failure and its retry. One's work
+// fails at random. It has to get the same slips done as the other, and leave the same orders
+// waiting.
+const failing_at_random = `
+  type Kitchens {
+    queue: OrderQueue<64>,
+    twin: OrderQueue<64>,
+    tray: Tray = Tray {},
+    unfinished: orderqueue.Batch? = none,
+    done: List<Slip> = [],
+    due: List<Slip> = [],
+  }
+
+  fn Kitchens.serve(edit self, edit rng: random.Rng) {
+    if @unfinished is none {
+      @unfinished = @twin.take_next_parts((ticket, part, to_come) => {
+        @due.push(Slip { ticket, part, to_come })
+      })
+    }
+
+    var has_jammed = false
+    served = serve_batch(edit @queue, edit @tray, slip => {
+      if has_jammed { panic("the work went on after a failure") }
+      has_jammed = rng.chance(0.4)
+      if has_jammed { fail Jammed {} }
+      @done.push(slip)
+    }) catch Jammed(_) {
+      return
+    }
+
+    if has_jammed { panic("a failure didn't reach the caller") }
+    if served != @unfinished.take() { panic("the caller got the wrong batch") }
+    if @done != @due { panic("a slip was lost, repeated or out of turn") }
+  }
+
+  fn run_kitchens(seed: u64) {
+    empty = OrderQueue<64>.new(QueueId(1), 6)
+    var kitchens = Kitchens { queue: empty, twin: empty }, rng = random.new(seed)
+    var tickets = List<orderqueue.Ticket>()
+    while tickets.size < 15 or kitchens.twin.order_count > 0 or kitchens.unfinished is not none {
+      if tickets.size < 15 and rng.chance(0.5) {
+        item = Item { dish: u32(rng.below(3)) }
+        order = Order { item, portions: 1 + rng.below(1 + rng.below(15)), customer: tickets.size }
+        tickets.push(kitchens.queue.add_in_parts(order))
+        _ = kitchens.twin.add_in_parts(order)
+      } else if rng.chance(0.2) and rng.choice(tickets) is some(ticket) {
+        _ = kitchens.queue.cut(ticket, 2)
+        _ = kitchens.twin.cut(ticket, 2)
+      } else {
+        kitchens.serve(edit rng)
+      }
+
+      for ticket in tickets {
+        if kitchens.queue.portions_waiting(ticket) != kitchens.twin.portions_waiting(ticket) {
+          panic("the wrong portions are waiting")
+        }
+      }
+    }
+  }
+
+  fn main() {
+    for seed in 0..1000 { run_kitchens(u64(seed)) }
+    Console.print("every slip was done once")
   }
   `
