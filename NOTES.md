@@ -5,7 +5,8 @@ None.
 
 ## Rules that must always hold
 1. My order is accepted entirely or not at all. Every portion of it is served once, canceled or
-   still waiting, so those three always add up to what I ordered.
+   still waiting, so those three always add up to what I ordered. A part is served once it's handed
+   to the serving code.
 2. My order never shares a batch with a different dish, variation or dietary note.
 3. No batch holds more portions than its capacity.
 4. Joining, splitting and cutting never move a batch backward. Batches are served in the order they
@@ -23,15 +24,15 @@ None.
    serves or removes, however many more the order has, and so do asking and refusing. That's for
    items that weren't chosen against the queue's seed.
 9. If my program uses the package as README.md describes, I can prove and release it, with any
-   calls, size and serving code. I needn't write a claim, edit the package, grant it any permission
-   or take an extra step. That needn't hold if I say `must not panic` or `must terminate`, so long
-   as README.md says so.
+   calls and size, and any serving code that can't fail. I needn't write a claim, edit the package,
+   grant it any permission or take an extra step. That needn't hold if I say `must not panic` or
+   `must terminate`, so long as README.md says so. Serving code that can fail doesn't build.
 10. A queue has the id that I gave it, and its tickets show that id. Nobody can alter either. My
     program doesn't build unless it gives one, and a capacity or a seed is never taken for one.
 11. A queue can have as many as 7,000,000 places.
 12. Within a service, tickets are numbered 1, 2, 3 and so on, with none skipped or repeated.
 13. A new service starts exactly when I ask for one and nothing is waiting. Asking never loses,
     changes or moves a waiting order, and takes constant time whatever the queue's size.
-14. If I serve from another language as README.md shows, an error in my own work loses no part,
-    repeats none, and leaves the other batches waiting. A callback that throws inside `serve` loses
-    the whole queue, and README.md says so.
+14. If I serve as README.md shows, in Stet or from another language, a failure in my own work loses
+    no part, repeats none, and leaves the other batches waiting. A callback that throws inside
+    `serve` loses the whole queue, and README.md says so.

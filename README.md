@@ -58,7 +58,7 @@ and 0 to come.
 | `add_in_parts(order)` | Adds an order of any size that may be split. Returns one ticket, or fails with `:no_portions` or `:queue_full`. |
 | `cancel(ticket)` | Removes the order, and returns it with just the portions that were waiting. Returns none if it has already left or the ticket is another queue's. |
 | `cut(ticket, portions)` | Cancels up to that many of the order's portions, and returns how many that was. It's 0 if `portions` is below 1, or the ticket isn't waiting. |
-| `take_next(serve)` | Removes the oldest batch and returns it, or none. Calls `serve(ticket, order)` for each of its parts, with an order for just that part's portions. |
+| `take_next(serve)` | Removes the oldest batch and returns it, or none. Calls `serve(ticket, order)` for each of its parts, with an order for just that part's portions. `serve` [can't fail](#work-that-can-fail), and [mustn't throw](#calling-from-another-language). |
 | `take_next_parts(serve)` | The same, but calls `serve(ticket, order, to_come)`. `to_come` is how many of that order's portions still wait, so it's 0 for the last part. |
 | `start_service()` | If nothing is waiting, starts a new service, whose tickets are numbered from 1, and returns true. Otherwise it changes nothing, and returns false. |
 | `peek()`, `each_batch(visit)` | Show the next batch, or all of them in order. |
@@ -95,6 +95,81 @@ and 0 to come.
   that they can't plan collisions and make each call take linear time. The hash isn't cryptographic.
 - A queue takes 164 bytes for each of its `n` places, falling to 152 in a large one. Stet limits a
   value to 1 GiB, which is a little over 7 million.
+
+## Work that can fail
+**A part is served once it's handed to `serve`,** whatever your code then does with it. So `serve`
+can't fail, and code that would pass on a failure doesn't build. If you catch one there, that part
+has still left the queue.
+
+For work that can fail, such as printing, have `serve` put the parts on a tray of your own, and do
+the work from there:
+
+```stet
+import kitchen/orderqueue { Item, Order, OrderQueue, QueueId }
+
+data Slip { ticket: orderqueue.Ticket, part: Order, to_come: Int }
+
+// A batch that has left the queue, and the slips that it's still owed.
+type Tray { batch: orderqueue.Batch? = none, slips: Deque<Slip> = Deque() }
+
+// Does `work` for each part of the next batch, and returns the batch. If `work` fails, so does
+// this. Call it again with the same tray, and it carries on from the slip that failed.
+fn serve_batch<n, E>(
+  edit queue: OrderQueue<n>,
+  edit tray: Tray,
+  work: fn(Slip) fails E,
+) -> orderqueue.Batch? fails E {
+  if tray.batch is none {
+    tray.batch = queue.take_next_parts((ticket, part, to_come) => {
+      tray.slips.push_back(Slip { ticket, part, to_come })
+    })
+  }
+
+  while tray.slips.first() is some(slip) {
+    work(slip)
+    _ = tray.slips.pop_front()  // Only once its work has succeeded.
+  }
+
+  tray.batch.take()
+}
+
+// A printer that jams once, on its second slip.
+type Printer { tries: Int = 0 }
+type Jammed {}
+
+fn Printer.print(edit self, slip: Slip) {
+  @tries += 1
+  if @tries == 2 { fail Jammed {} }
+  Console.print("{slip.part.portions} for table {slip.part.customer}, with {slip.to_come} to come")
+}
+
+fn main() {
+  var queue = OrderQueue<64>.new(QueueId(1), 6), tray = Tray {}, printer = Printer {}
+  for customer in [4, 5, 6] { _ = queue.add(Order { item: Item { dish: 1 }, customer }) }
+  _ = queue.add(Order { item: Item { dish: 2 }, customer: 7 })
+
+  for attempt in 1..=2 {
+    served = serve_batch(edit queue, edit tray, slip => printer.print(slip)) catch Jammed(_) {
+      Console.print("attempt {attempt} jammed")
+      continue
+    }
+
+    if served is some(batch) {
+      Console.print("steam {batch.portions} of dish {batch.item.dish}")
+    }
+  }
+
+  queue.each_batch(batch => Console.print("{batch.portions} of dish {batch.item.dish} waiting"))
+}
+```
+
+The first attempt prints table 4's slip, and jams on table 5's. The second prints the slips for 5 and
+6, and returns the batch, which is 3 portions of dish 1. Table 7's order is still waiting.
+
+- Keep the tray for as long as the queue, since it has the only record of its parts. They're no
+  longer waiting, so `cancel` and `cut` don't reach them, and they don't hold up `start_service`.
+- A retry gives `work` the slip that failed again. If your work can fail after it has taken effect,
+  have it find that out before it repeats anything.
 
 ## Calling from another language
 **Don't run that language's code inside `serve`.** If a callback throws there, Stet closes the object
