@@ -145,3 +145,59 @@ test "cutting by less than 1 changes nothing" {
   expect queue.cut(ticket, each(0, -1, Int.min_value())) == 0
   expect queue.portions_waiting(ticket) == 5 and queue.waiting() == [(har_gow, 5)]
 }
+
+// n dishes that collide in this queue, since each one's home is in the first 16th of its table.
+fn OrderQueue.colliding_dishes<n>(self) -> List<Item> {
+  var dishes = List<Item>(), item = Item { dish: 0 }
+  while dishes.size < n {
+    if @batches.home_of(item) - @batches.ends() <= @hashed_slots() / 16 { dishes.push(item) }
+    item.dish += 1
+  }
+
+  dishes
+}
+
+fn OrderQueue.hashed_slots<n>(self) -> Int { @batches.slots.size - (n + 2) }
+
+// Adds an order for each dish, or gives up if that takes more than 4 probes for each.
+fn OrderQueue.adds_quickly<n>(edit self, dishes: [Item]) -> Bool {
+  var probes = 0
+  for item in dishes {
+    distance = Int(@batches.find(item)) - Int(@batches.home_of(item))
+    probes += 1 + distance.floor_mod(@hashed_slots())
+    if probes > 4 * dishes.size { return false }
+    _ = @add(Order { item })
+  }
+
+  true
+}
+
+test "100,000 dishes that collide under seed 0 don't slow a queue with seed 9" {
+  var victim = OrderQueue<100_000>.boxed(QueueId(1), 6)
+  dishes = victim.colliding_dishes()
+  expect not victim.adds_quickly(dishes)
+
+  var queue = OrderQueue<100_000>.boxed(QueueId(1), 6, seed: 9), served = List<Item>()
+  expect queue.adds_quickly(dishes)
+  while queue.take_next((_, order) => served.push(order.item)) is not none {}
+  expect served == dishes
+}
+
+type Making = unboxed | boxed
+
+fn Making.queue(self, seed: u64) -> OrderQueue<256> {
+  match self {
+    :unboxed => OrderQueue<256>.new(QueueId(1), 6, seed)
+    :boxed => OrderQueue<256>.boxed(QueueId(1), 6, seed).value
+  }
+}
+
+type Bit = Int where 0 <= it < 64
+
+test "changing any bit of the seed spoils planned collisions" (seed: u64, bit: Bit) {
+  for making in Making.all {
+    var victim = making.queue(seed), queue = making.queue(seed ^ (u64(1) << bit))
+    dishes = victim.colliding_dishes()
+    expect not victim.adds_quickly(dishes) and queue.adds_quickly(dishes)
+  }
+}
