@@ -36,3 +36,4 @@ None.
 14. If I serve as README.md shows, in Stet or from another language, a failure in my own work loses
     no part, repeats none, and leaves the other batches waiting. A callback that throws inside
     `serve` loses the whole queue, and README.md says so.
+15. A queue uses the seed that I give it, however it's made.

@@ -325,6 +325,7 @@ bench/main.stet times each call by itself. These are the best of five runs, in n
 - A queue keeps the id that it was given, and its tickets show that id. A ticket with another id is
   never waiting there, and canceling or cutting it changes nothing. Tickets with different ids are
   never equal.
+- A queue's hash is made from the seed that you give to `new` or `boxed`, and no call changes it.
 - `take_next` and `take_next_parts` remove the batch at the front, and return what `peek` showed: its
   item, and the total of its parts. They give `serve` each of those parts once, oldest first, and no
   others. Each has its order's item and customer, and a ticket that's `==` to the one that was given.
@@ -355,8 +356,8 @@ your own size, add a line to proved.stet in this folder, and run `stet prove pro
   can't read or change the queue during the call, since Stet won't build a program that tries.
 - A ticket from another queue with the same id may match one of this queue's orders. That includes a
   copy of this queue, and one that it replaced.
-- The answers are proved right for any seed, but no proof or test checks that a queue uses the seed
-  that you pass. So they don't cover its protection against planned collisions.
+- That items which collide under one seed are spread out under another is only tested, by counting
+  probes in queues from both `new` and `boxed`.
 - The rules about ids start from a `QueueId`. That `QueueId(number)` holds your number is only tested.
 
 **Only tested,** against a plain list (tests/model.tests) and a record of what's owed

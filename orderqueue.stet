@@ -128,6 +128,9 @@ pub type OrderQueue<n> {
     }
   }
 
+  // The queue keeps the seed that it was made with.
+  claim every pub method { @batches.hasher == old @batches.hasher }
+
   // Only adding uses up a number, and only `start_service` makes them begin again.
   claim every pub method except [add, add_in_parts] {
     @tickets_ever_issued() == (old self).tickets_ever_issued()
@@ -148,7 +151,7 @@ pub fn OrderQueue.new<n>(id: QueueId, capacity: Capacity, seed: u64 = 0) -> Orde
   require n > 0
   claim result.capacity == capacity and result.order_count == 0 and result.portion_count == 0
   claim result.part_count == 0 and result.id == id and result.tickets_issued() == 0
-  claim result.earlier_tickets() == 0
+  claim result.earlier_tickets() == 0 and result.has_seed(seed)
 
   hasher = items.Hasher(seed)
   proof a_blank_queue_is_valid<n>(id, capacity, hasher)
@@ -166,7 +169,7 @@ pub fn OrderQueue.boxed<n>(id: QueueId, capacity: Capacity, seed: u64 = 0) -> Bo
   require n > 0
   claim result.capacity == capacity and result.order_count == 0 and result.portion_count == 0
   claim result.part_count == 0 and result.id == id and result.tickets_issued() == 0
-  claim result.earlier_tickets() == 0
+  claim result.earlier_tickets() == 0 and result.has_seed(seed)
 
   // Written this way, even a development build makes the queue in place. Calling `new`, leaving
   // a field to its default, making a blank inside its array or writing a ranged Int as a literal

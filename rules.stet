@@ -59,6 +59,11 @@ pub spec fn OrderQueue.front_place<n>(self) -> Int {
   if slot == n + 1 { 0 } else { @batches.model.batches[@batches.slots[slot].id].place }
 }
 
+// Whether this seed decides where the queue stores its items, and looks for them.
+pub spec fn OrderQueue.has_seed<n>(self, seed: u64) -> Bool {
+  @batches.hasher == items.Hasher(seed)
+}
+
 // How many tickets have been given in this service.
 pub spec fn OrderQueue.tickets_issued<n>(self) -> Int { @last_number }
 
