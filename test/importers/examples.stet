@@ -275,6 +275,7 @@ fn with_services() -> Program {
       show(queue)
       while queue.take_next_parts((ticket, part, to_come) => {
         is_theirs = ticket == given[if part.customer == 4 { 0 } else { 1 }]
+          and given.get(ticket.number - 1) == ticket
         Console.print("{part.portions} {part.customer} {ticket.number} {to_come} {is_theirs}")
       }) is not none {}
     }
