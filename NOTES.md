@@ -37,3 +37,4 @@ None.
     no part, repeats none, and leaves the other batches waiting. A callback that throws inside
     `serve` loses the whole queue, and README.md says so.
 15. A queue uses the seed that I give it, however it's made.
+16. My program can rely on any ticket's number being at least 1, with no claim or check of mine.

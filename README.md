@@ -250,13 +250,15 @@ Run `stet prove` and `stet release` as usual. You needn't write any claims, or e
 - A claim of yours about any queue has to allow for split orders. For example, `add` needs
   `part_count` to be below `n`, and not just `order_count`. It has to allow for earlier services
   too: `tickets_issued()` counts this service's tickets, and `tickets_ever_issued()` counts them all.
-- `stet add` reports a call of `panic`, 19 unproved guards and 3 loops that may not end, since it
+- `stet add` reports a call of `panic`, 20 unproved guards and 3 loops that may not end, since it
   doesn't use the package's claims. Your `stet prove` may count some of them too. None stops a
   release, which keeps the guards as checks at run time. The proofs below cover them all, apart from
   the `panic` for when the tickets' numbers run out, and `stet prove deps` repeats those proofs in
   your project.
 - Your program can say `must only panic explicitly`. But `must not panic` and `must terminate` reach
   into packages, and Stet refuses those guards and loops under them.
+- Stet knows that every ticket's number is at least 1. So a sum such as `(ticket.number - 1) % 99 + 1`
+  needs no claim or check of yours, even in `serve`.
 
 ## How it works
 Batches are stored in the slots of a linear-probing hash table, and linked into a line by slot number.

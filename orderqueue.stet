@@ -49,6 +49,9 @@ pub fn QueueId.new(number: IdNumber) -> QueueId { QueueId { number } }
 // have the same id if the first gave none.
 type ServiceId = Int where it >= 0
 
+type TicketNumber = Int where it >= 1
+type TicketCount = Int where it >= 0
+
 // Stands for one order in one queue. Each service numbers its orders from 1.
 pub type Ticket {
   pub readonly queue_id: QueueId,  // The id of the queue that gave it.
@@ -60,7 +63,9 @@ pub type Ticket {
   index: u32,
   batch: u32,
 }
-  claim @number >= 1
+  // A user's sums can rely on this even in `serve`, where a claim doesn't reach. A ranged type on
+  // the field would do that too, but a list of the numbers would no longer be a `List<Int>`.
+  where number >= 1
 
 pub Ticket is Equal
 
@@ -100,7 +105,7 @@ pub type OrderQueue<n> {
   spare_records: [Spare<n>; n] = [0; n],  // A stack, whose top is at `part_count`.
   lookahead: Lookahead<n>,
   splits: Splits<n> = Splits<n> {},
-  last_number: Int = 0,
+  last_number: TicketCount = 0,
   service: ServiceId = 0,
   kept: ProofOnly<List<Kept>> = proof_only(blank_orders(n)),
   book: ProofOnly<Book>,
@@ -546,6 +551,7 @@ pub inline fn OrderQueue.take_next_parts<n>(edit self, serve: fn(Ticket, Order, 
     proof a_record_is_booked(@records, @splits, @part_count, @order_count, @book, index)
     record = @records[index]
     split = @splits.owner_of(index)
+    ticket = ticket_for(@id, @service, record.ticket_number(), split, index, entry.id)
     to_come = release(
       edit @records,
       edit @spare_records,
@@ -559,7 +565,6 @@ pub inline fn OrderQueue.take_next_parts<n>(edit self, serve: fn(Ticket, Order, 
     )
     @book = proof_only(@book.without_part(index, 0))
 
-    ticket = ticket_for(@id, @service, record.number, split, index, entry.id)
     proof a_part_leads_to_its_ticket(start, index, ticket)
     hand_over(ticket, record.order_of(entry.item), to_come, serve)
     if index == entry.last_order {
@@ -684,7 +689,7 @@ pub fn OrderQueue.batch_count<n>(self) -> Size {
   @batches.size
 }
 
-inline fn OrderQueue.next_number<n>(self) -> Int {
+inline fn OrderQueue.next_number<n>(self) -> TicketNumber {
   if @service + @last_number == Int.max_value() { panic("the queue has run out of ticket numbers") }
   @last_number + 1
 }
@@ -726,7 +731,7 @@ inline fn OrderQueue.add_part<n>(
   edit self,
   order: Order,
   split: SplitId<n>,
-  number: Int,
+  number: TicketNumber,
 ) -> Ticket {
   spec start = (old self).book
   spec newest = (old self).ledger().open_batch(order.item)
@@ -971,7 +976,7 @@ inline fn release<n>(
   to_come
 }
 
-// These two keep guards out of `take_next_parts`. There, claims can't show that one never fails,
+// These three keep guards out of `take_next_parts`. There, claims can't show that one never fails,
 // since each caller's closure makes a new instance of it. So these mustn't be `inline`.
 fn deduct(edit total: Size, portions: Int) {
   proved require 0 <= portions <= total
@@ -987,16 +992,21 @@ fn count_out<n>(edit count: Count<n>) {
   count -= 1
 }
 
+fn Record.ticket_number<n>(self) -> TicketNumber {
+  proved require @number >= 1
+  claim result == @number
+
+  @number
+}
+
 inline fn ticket_for(
   queue_id: QueueId,
   service: ServiceId,
-  number: Int,
+  number: TicketNumber,
   split: u32,
   index: u32,
   batch: u32,
 ) -> Ticket {
-  proved require number >= 1
-
   if split == 0 {
     Ticket { queue_id, service, number, index, batch }
   } else {
