@@ -8,15 +8,14 @@ import ./importers/failing_work { failing_work }
 import ./importers/misuses { misuses }
 import ./importers/mixes { mixes }
 import ./importers/project { Project }
+import ./importers/sharing { sharing }
 import ./importers/ticket_numbers { ticket_numbers }
 
 fn main() {
   failures = io.with_temp_folder(folder => {
     project = Project(folder)
-    programs = (examples() + failing_work() + ticket_numbers() + mixes()).filter(
-      program => not program.has_claims
-    )
-    programs.count(program => not project.can_ship(program))
+    programs = examples() + failing_work() + ticket_numbers() + sharing() + mixes()
+    programs.count(program => not program.has_claims and not project.can_ship(program))
       + misuses().count(misuse => not project.refuses(misuse))
   })
 
