@@ -5,10 +5,17 @@ import ./readme { example_under, with_main }
 
 pub fn sharing() -> List<Program> {
   example = example_under("Sharing a queue between tasks")
-  [
-    Program { code: example, prints: ["16667 batches are waiting"] },
-    Program { code: with_main(example, adding_together), prints: ["true 16667"] },
-  ]
+  on_one_core = with_main(example, adding_together)
+  on_several = "import cores\n{on_one_core.replace("tasks.map(", "cores.map(")}"
+
+  var programs: List<Program> = [Program { code: example, prints: ["16667 batches are waiting"] }]
+  for code in [on_one_core, on_several] {
+    for places in ["200_000", "7_000_000"] {
+      programs.push(Program { code: code.replace("200_000", places), prints: ["true 16667"] })
+    }
+  }
+
+  programs
 }
 
 // If each add copied the queue, this would take minutes.
