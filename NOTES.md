@@ -38,3 +38,5 @@ None.
     `serve` loses the whole queue, and README.md says so.
 15. A queue uses the seed that I give it, however it's made.
 16. My program can rely on any ticket's number being at least 1, with no claim or check of mine.
+17. Tasks that share a queue as README.md shows don't copy it. README.md says what a panic costs
+    there, and that each change in `shared_state` copies the whole queue.

@@ -240,6 +240,47 @@ with Till(1) as till:
 After the jam, the tray still has the slips for tables 1 and 2, and four orders are waiting. All six
 slips are then printed, in three batches.
 
+## Sharing a queue between tasks
+**In `shared_state`, each change copies the whole queue,** since it works on a draft. So an add takes
+about 6 microseconds with 1,000 places, and 3 milliseconds with 200,000, however few are in use. In
+return, a panic there only drops the draft.
+
+To share a large queue without copying it, keep it behind a locked port:
+
+```stet
+import kitchen/orderqueue { Item, Order, OrderQueue, QueueId }
+import tasks
+
+type Kitchen { queue: Box<OrderQueue<200_000>> }
+
+// Each call holds the lock from start to finish, and changes the queue in place.
+locked port Orders = Kitchen { add, batch_count }
+
+fn Kitchen.add(edit self, order: Order) -> orderqueue.Ticket fails orderqueue.Refusal {
+  @queue.add(order)
+}
+
+fn Kitchen.batch_count(self) -> Int { @queue.batch_count() }
+
+fn main() {
+  with Orders = Kitchen { queue: OrderQueue<200_000>.boxed(QueueId(1), 6) } {
+    tasks.map_index(4, customer => {
+      for _ in 0..25_000 { _ = Orders.add(Order { item: Item { dish: 1 }, customer }) }
+    })
+
+    Console.print("{Orders.batch_count()} batches are waiting")
+  }
+}
+```
+
+That adds 100,000 orders in a fraction of a second, and prints that 16,667 batches are waiting. If
+your server calls `cores.each`, put the `with` around that call, so that all its cores have one queue.
+
+**A panic in a method that changes the queue ends the whole process,** and not just that task or
+request, so every waiting order is lost. That includes a panic in `serve`. So keep your own work out
+of those methods. To serve, add one that returns the batch's parts, as `Till.take_next` does above,
+and work on them after it has returned.
+
 ## Proving and releasing your program
 Run `stet prove` and `stet release` as usual. You needn't write any claims, or edit the package.
 - If your program has no claims, they prove none of the package's, whatever your size and your
