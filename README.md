@@ -283,6 +283,7 @@ and work on them after it has returned.
 
 ## Proving and releasing your program
 Run `stet prove` and `stet release` as usual. You needn't write any claims, or edit the package.
+That holds for any serving code that can't fail.
 - If your program has no claims, they prove none of the package's, whatever your size and your
   serving code are.
 - If it has any, they also prove, at your size, that the table's links and the queue's records stay
@@ -418,4 +419,9 @@ large queue's guesses at what to fetch are good ones, since no answer depends on
 That your program can be released is tested too. test/importers.stet and test/provers.stet add the
 package to a new project, and there prove, release and run the examples above, and many mixes of
 calls, sizes and serving code. The first also checks that a program doesn't build if it leaves out
-an id, or changes one.
+an id, changes one, or has serving code that can fail.
+
+The ways of retrying work, calling from another language and sharing a queue are only tested, on the
+code in this file. test/importers.stet runs the tray with random orders and failures, and the shared
+queue with four callers, on one core and on several. test/from_python.stet runs the till with random
+errors, and needs `python3`. No other language is tested.
