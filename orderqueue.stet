@@ -551,7 +551,7 @@ pub inline fn OrderQueue.take_next_parts<n>(edit self, serve: fn(Ticket, Order, 
     proof a_record_is_booked(@records, @splits, @part_count, @order_count, @book, index)
     record = @records[index]
     split = @splits.owner_of(index)
-    ticket = ticket_for(@id, @service, record.ticket_number(), split, index, entry.id)
+    ticket = ticket_for(@id, @service, ticket_number(record.number), split, index, entry.id)
     to_come = release(
       edit @records,
       edit @spare_records,
@@ -992,11 +992,11 @@ fn count_out<n>(edit count: Count<n>) {
   count -= 1
 }
 
-fn Record.ticket_number<n>(self) -> TicketNumber {
-  proved require @number >= 1
-  claim result == @number
+fn ticket_number(number: Int) -> TicketNumber {
+  proved require number >= 1
+  claim result == number
 
-  @number
+  number
 }
 
 inline fn ticket_for(
