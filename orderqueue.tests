@@ -1,10 +1,10 @@
+import ./tests/helpers { waiting_batches }
+
 const har_gow = Item { dish: 1 }
 const siu_mai = Item { dish: 2 }
 
 fn OrderQueue.waiting<n>(self) -> List<(Item, Int)> {
-  var batches = List<(Item, Int)>()
-  @each_batch(batch => batches.push((batch.item, batch.portions)))
-  batches
+  waiting_batches(self).map(batch => (batch.item, batch.portions))
 }
 
 // Takes the next batch, and returns whom it's for.

@@ -1,8 +1,9 @@
 // Checks what a customer would complain about, using only what goes into the queue and comes out.
 // It doesn't know how orders are merged, so it can't share a mistake with the model.
 
-import orderqueue { Batch, Item, Order, OrderQueue, QueueId, Ticket }
+import orderqueue { Item, Order, OrderQueue, QueueId, Ticket }
 import random
+import ./helpers { add_order, take_batch, waiting_batches }
 
 type Choice = u32 where it < 2
 type Portions = Int where 1 <= it <= capacity
@@ -51,28 +52,18 @@ fn Ledger.recent_ticket(self, pick: u8) -> Ticket? {
   if @tickets.is_empty() { none } else { @tickets[@tickets.size - 1 - Int(pick) % @tickets.size] }
 }
 
-fn waiting<n>(queue: OrderQueue<n>) -> List<Batch> {
-  var batches = List<Batch>()
-  queue.each_batch(batch => batches.push(batch))
-  batches
-}
-
 fn add<n>(edit queue: OrderQueue<n>, edit ledger: Ledger, order: Order, may_split: Bool) {
-  before = waiting(queue)
-  ticket = (if may_split {
-    queue.add_in_parts(order)
-  } else {
-    queue.add(order)
-  }) catch :queue_full {
+  before = waiting_batches(queue)
+  ticket = add_order(edit queue, order, may_split) catch :queue_full {
     // Nobody is turned away if there's a place for each batch that their order could touch.
     most_parts = if may_split { order.portions.ceil_div(capacity) + 1 } else { 1 }
-    expect queue.part_count + most_parts > n and waiting(queue) == before
+    expect queue.part_count + most_parts > n and waiting_batches(queue) == before
     return
   }
 
   ledger.note(ticket, order)
   if may_split { ledger.may_split.add(ticket.number) }
-  after = waiting(queue)
+  after = waiting_batches(queue)
   for at, batch in before {
     expect after[at].item == batch.item and after[at].portions >= batch.portions
   }
@@ -80,13 +71,11 @@ fn add<n>(edit queue: OrderQueue<n>, edit ledger: Ledger, order: Order, may_spli
 
 // Serves a batch, and crosses its orders off the list of what's owed.
 fn serve<n>(edit queue: OrderQueue<n>, edit ledger: Ledger) {
-  var served = List<(Ticket, Order, Int)>()
-  batch = queue.take_next_parts((ticket, order, to_come) => served.push((ticket, order, to_come)))
-    else return
-
+  taken = take_batch(edit queue)
+  batch = taken.batch else return
   expect 1 <= batch.portions <= capacity
-  expect batch.portions == served.sum(((_, order, _)) => order.portions)
-  for (ticket, order, to_come) in served {
+  expect batch.portions == taken.parts.sum(((_, order, _)) => order.portions)
+  for (ticket, order, to_come) in taken.parts {
     expect ticket == ledger.tickets[ticket.number - 1]
     expect ledger.cross_off(ticket, order.portions) == order and order.item == batch.item
     expect to_come == ledger.portions_owed(ticket)
@@ -97,9 +86,9 @@ fn serve<n>(edit queue: OrderQueue<n>, edit ledger: Ledger) {
 
 // Asks for a new service, which nobody who's owed food should notice.
 fn start_service<n>(edit queue: OrderQueue<n>, edit ledger: Ledger) {
-  before = waiting(queue)
+  before = waiting_batches(queue)
   has_started = queue.start_service()
-  expect has_started == ledger.owed.is_empty() and waiting(queue) == before
+  expect has_started == ledger.owed.is_empty() and waiting_batches(queue) == before
   if has_started {
     ledger = Ledger { stale_tickets: ledger.stale_tickets + ledger.tickets }
   }
@@ -136,7 +125,7 @@ fn take_steps<n>(edit queue: OrderQueue<n>, edit ledger: Ledger, steps: [Step]) 
       expect queue.cut(stale, 1) == 0 and queue.cancel(stale) is none
     }
 
-    expect waiting(queue).sum(batch => batch.portions)
+    expect waiting_batches(queue).sum(batch => batch.portions)
       == ledger.owed.values().sum(order => order.portions)
     expect queue.order_count == ledger.owed.size
 

@@ -1,6 +1,6 @@
 // Short ways to write an order, and to see what a queue holds and serves.
 
-import orderqueue { Item, Order, OrderQueue, Ticket }
+import orderqueue { Batch, Item, Order, OrderQueue, Ticket }
 
 pub fn har_gow(portions: Int, customer: Int = 0) -> Order {
   Order { item: Item { dish: 1 }, portions, customer }
@@ -10,16 +10,26 @@ pub fn siu_mai(portions: Int, customer: Int = 0) -> Order {
   Order { item: Item { dish: 2 }, portions, customer }
 }
 
-// The portions of each batch, from the front.
-pub fn batches<n>(queue: OrderQueue<n>) -> List<Int> {
-  var portions = List<Int>()
-  queue.each_batch(batch => portions.push(batch.portions))
-  portions
+pub fn add_order<n>(edit queue: OrderQueue<n>, order: Order, may_split: Bool) -> Ticket {
+  if may_split { queue.add_in_parts(order) } else { queue.add(order) }
 }
 
-// Each part of the next batch, with the portions that are still to come.
-pub fn take_batch<n>(edit queue: OrderQueue<n>) -> List<(Ticket, Order, Int)> {
-  var served = List<(Ticket, Order, Int)>()
-  _ = queue.take_next_parts((ticket, order, to_come) => served.push((ticket, order, to_come)))
-  served
+pub fn waiting_batches<n>(queue: OrderQueue<n>) -> List<Batch> {
+  var waiting = List<Batch>()
+  queue.each_batch(batch => waiting.push(batch))
+  waiting
+}
+
+// The portions of each batch, from the front.
+pub fn batches<n>(queue: OrderQueue<n>) -> List<Int> {
+  waiting_batches(queue).map(batch => batch.portions)
+}
+
+// A batch that was taken, and each of its parts with the portions that are still to come.
+pub data Taken { batch: Batch?, parts: List<(Ticket, Order, Int)> }
+
+pub fn take_batch<n>(edit queue: OrderQueue<n>) -> Taken {
+  var parts = List<(Ticket, Order, Int)>()
+  batch = queue.take_next_parts((ticket, part, to_come) => parts.push((ticket, part, to_come)))
+  Taken { batch, parts }
 }

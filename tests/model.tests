@@ -2,6 +2,7 @@
 
 import orderqueue { Batch, Item, Order, OrderQueue, QueueId, Refusal, Ticket }
 import random
+import ./helpers { add_order, take_batch, waiting_batches }
 
 // Each of `parts` is an order for just that part's portions.
 data PlainBatch { item: Item, parts: List<(Ticket, Order)> }
@@ -136,7 +137,7 @@ fn compare<n>(seed: u64, steps: Int, busy: Int, backlog: Int = 0) {
       if plain.refusal(order, may_split) is some(expected) {
         expect refusal_of(edit queue, order, may_split) == expected
       } else {
-        ticket = add(edit queue, order, may_split)
+        ticket = add_order(edit queue, order, may_split)
         plain.last_number += 1
         expect ticket.number == plain.last_number and not tickets.has(ticket)
         tickets.push(ticket)
@@ -154,18 +155,13 @@ fn compare<n>(seed: u64, steps: Int, busy: Int, backlog: Int = 0) {
         expect queue.cancel(ticket) == canceled
       }
     } else {
-      var served = List<(Ticket, Order)>(), to_come = List<Int>()
-      taken = queue.take_next_parts((ticket, order, rest) => {
-        served.push((ticket, order))
-        to_come.push(rest)
-      })
-
+      taken = take_batch(edit queue)
       if plain.batches.is_empty() {
-        expect taken is none and served.is_empty()
+        expect taken.batch is none and taken.parts.is_empty()
       } else {
         front = plain.batches.remove(0)
-        expect taken == front.summary() and served == front.parts
-        expect to_come == served.map(((ticket, _)) => plain.portions_waiting(ticket))
+        due = front.parts.map(((ticket, part)) => (ticket, part, plain.portions_waiting(ticket)))
+        expect taken.batch == front.summary() and taken.parts == due
       }
     }
 
@@ -173,18 +169,13 @@ fn compare<n>(seed: u64, steps: Int, busy: Int, backlog: Int = 0) {
   }
 }
 
-fn add<n>(edit queue: OrderQueue<n>, order: Order, may_split: Bool) -> Ticket {
-  if may_split { queue.add_in_parts(order) } else { queue.add(order) }
-}
-
 fn refusal_of<n>(edit queue: OrderQueue<n>, order: Order, may_split: Bool) -> Refusal? {
-  _ = add(edit queue, order, may_split) catch reason { return reason }
+  _ = add_order(edit queue, order, may_split) catch reason { return reason }
   none
 }
 
 fn expect_same<n>(queue: OrderQueue<n>, plain: PlainQueue) {
-  var waiting = List<Batch>()
-  queue.each_batch(batch => waiting.push(batch))
+  waiting = waiting_batches(queue)
   expect waiting == plain.batches.map(batch => batch.summary())
   expect queue.peek() == waiting.first() and queue.batch_count() == waiting.size
   expect queue.order_count == plain.order_count() and queue.part_count == plain.part_count()

@@ -21,11 +21,12 @@ test "a party's order fills the open batch, starts more, and is served in parts"
   expect queue.order_count == 4 and queue.portion_count == 24 and queue.part_count == 7
 
   party = tickets[2]
-  expect take_batch(edit queue) == [(tickets[0], har_gow(4, 1), 0), (party, har_gow(2, 3), 13)]
-  expect take_batch(edit queue) == [(tickets[1], siu_mai(2, 2), 0)]
-  expect take_batch(edit queue) == [(party, har_gow(6, 3), 7)]
-  expect take_batch(edit queue) == [(party, har_gow(6, 3), 1)]
-  expect take_batch(edit queue) == [(party, har_gow(1, 3), 0), (tickets[3], har_gow(3, 4), 0)]
+  expect take_batch(edit queue).parts
+    == [(tickets[0], har_gow(4, 1), 0), (party, har_gow(2, 3), 13)]
+  expect take_batch(edit queue).parts == [(tickets[1], siu_mai(2, 2), 0)]
+  expect take_batch(edit queue).parts == [(party, har_gow(6, 3), 7)]
+  expect take_batch(edit queue).parts == [(party, har_gow(6, 3), 1)]
+  expect take_batch(edit queue).parts == [(party, har_gow(1, 3), 0), (tickets[3], har_gow(3, 4), 0)]
   expect queue.order_count == 0 and queue.part_count == 0 and not queue.is_waiting(party)
 }
 
@@ -39,7 +40,7 @@ test "serving code that doesn't ask what's to come still gets each part" {
 test "canceling an order that's partly served returns the portions that were waiting" {
   var queue = OrderQueue<64>.new(QueueId(1), 6)
   party = add_the_party(edit queue)[2]
-  served_with = take_batch(edit queue)[1].0
+  served_with = take_batch(edit queue).parts[1].0
   expect queue.order_count == 3 and queue.portions_waiting(party) == 13
   expect queue.cancel(served_with) == har_gow(13, 3)
   expect batches(queue) == [2, 3] and queue.order_count == 2 and queue.part_count == 2
@@ -55,7 +56,7 @@ test "a cut comes off the last part first, and nothing moves up" {
   expect queue.cut(first, 0) == 0 and queue.cut(first, -1) == 0 and queue.cut(first, 1) == 1
   expect queue.cut(party, 100) == 12 and not queue.is_waiting(party)
   expect batches(queue) == [3, 2, 6, 1]
-  expect take_batch(edit queue) == [(first, har_gow(3, 1), 0)]
+  expect take_batch(edit queue).parts == [(first, har_gow(3, 1), 0)]
 }
 
 test "room that a cut frees is used again, but only for the same item" {

@@ -1,7 +1,7 @@
 // Starting a new service, whose tickets are numbered from 1.
 
-import orderqueue { OrderQueue, QueueId, Ticket }
-import ./helpers { batches, har_gow, take_batch }
+import orderqueue { OrderQueue, QueueId }
+import ./helpers { add_order, batches, har_gow, take_batch }
 
 test "a new service numbers whole and split orders from 1, and serves them under those numbers" {
   var queue = OrderQueue<64>.new(QueueId(1), 6)
@@ -13,8 +13,8 @@ test "a new service numbers whole and split orders from 1, and serves them under
   whole = queue.add(har_gow(1, 4))
   split = queue.add_in_parts(har_gow(8, 5))
   expect whole.number == 1 and split.number == 2 and batches(queue) == [6, 3]
-  expect take_batch(edit queue) == [(whole, har_gow(1, 4), 0), (split, har_gow(5, 5), 3)]
-  expect take_batch(edit queue) == [(split, har_gow(3, 5), 0)]
+  expect take_batch(edit queue).parts == [(whole, har_gow(1, 4), 0), (split, har_gow(5, 5), 3)]
+  expect take_batch(edit queue).parts == [(split, har_gow(3, 5), 0)]
 }
 
 test "a new service is refused while one part waits, and the numbers carry on" {
@@ -53,20 +53,16 @@ test "an unused queue can start a service twice, and keeps its id, capacity and 
   expect queue.add(har_gow(1)) fails :queue_full
 }
 
-fn order_two(edit queue: OrderQueue<1>, may_split: Bool) -> Ticket {
-  if may_split { queue.add_in_parts(har_gow(2)) } else { queue.add(har_gow(2)) }
-}
-
 // With one place, the two orders have the same record and batch too.
 test "a lunch ticket doesn't touch the dinner order that has its number" {
   var queue = OrderQueue<1>.new(QueueId(1), 6)
-  lunch = order_two(edit queue, each(true, false))
+  lunch = add_order(edit queue, har_gow(2), each(true, false))
   if each(true, false) { _ = queue.cancel(lunch) } else { _ = take_batch(edit queue) }
   for _ in 0..each(1, 2) { expect queue.start_service() }
 
-  dinner = order_two(edit queue, each(true, false))
+  dinner = add_order(edit queue, har_gow(2), each(true, false))
   expect dinner.number == lunch.number and dinner != lunch
   expect not queue.is_waiting(lunch) and queue.portions_waiting(lunch) == 0
   expect queue.cut(lunch, 1) == 0 and queue.cancel(lunch) is none
-  expect take_batch(edit queue) == [(dinner, har_gow(2), 0)]
+  expect take_batch(edit queue).parts == [(dinner, har_gow(2), 0)]
 }
