@@ -2,6 +2,7 @@
 // the hash table's slots from 1, which is how far each is past the one that holds the line's ends.
 
 import random
+import ./tests/probes { probes_for }
 
 fn new_table<n>(seed: u64 = 0) -> BatchTable<n> { BatchTable<n> { hasher: Hasher(seed) } }
 
@@ -152,10 +153,8 @@ fn expect_few_probes(seed: u64, item_of: fn(u32) -> Item) {
   var batches = new_table<4096>(seed), probes = 0
   for number in 0..4096 {
     item = item_of(u32(number))
-    home = batches.home_of(item)
-    slot = batches.find(item)
-    batches.start_if(true, slot, item, 0)
-    probes += 1 + (Int(slot) - Int(home)).floor_mod(8192)
+    probes += probes_for(batches, item)
+    batches.start_if(true, batches.find(item), item, 0)
   }
 
   expect F64(probes) / 4096.0 < 1.75

@@ -1,4 +1,5 @@
 import ./tests/helpers { waiting_batches }
+import ./tests/probes { hashed_slots, probes_for }
 
 const har_gow = Item { dish: 1 }
 const siu_mai = Item { dish: 2 }
@@ -150,21 +151,18 @@ test "cutting by less than 1 changes nothing" {
 fn OrderQueue.colliding_dishes<n>(self) -> List<Item> {
   var dishes = List<Item>(), item = Item { dish: 0 }
   while dishes.size < n {
-    if @batches.home_of(item) - @batches.ends() <= @hashed_slots() / 16 { dishes.push(item) }
+    if @batches.home_of(item) - @batches.ends() <= hashed_slots(@batches) / 16 { dishes.push(item) }
     item.dish += 1
   }
 
   dishes
 }
 
-fn OrderQueue.hashed_slots<n>(self) -> Int { @batches.slots.size - (n + 2) }
-
 // Adds an order for each dish, or gives up if that takes more than 4 probes for each.
 fn OrderQueue.adds_quickly<n>(edit self, dishes: [Item]) -> Bool {
   var probes = 0
   for item in dishes {
-    distance = Int(@batches.find(item)) - Int(@batches.home_of(item))
-    probes += 1 + distance.floor_mod(@hashed_slots())
+    probes += probes_for(@batches, item)
     if probes > 4 * dishes.size { return false }
     _ = @add(Order { item })
   }
