@@ -4,6 +4,7 @@ tables asking for one dumpling become one trip to the steamer. It lives in fixed
 allocates, and each takes expected constant time for each part of an order that it adds, serves or
 removes.
 
+## Adding and serving orders
 Add it to your program with `stet add PATH/TO/THIS/FOLDER kitchen/orderqueue`, and then:
 
 ```stet
@@ -28,6 +29,7 @@ fn main() {
 That prints tables 4 and 7 with a batch of 3, and then table 6 with a batch of 1. demo/main.stet is a
 longer example, which `stet build demo/main.stet -o tmp/demo && tmp/demo` builds and runs.
 
+## Splitting and cutting an order
 A party's order can be split across batches, and cut down while it waits:
 
 ```stet

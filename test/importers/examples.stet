@@ -1,18 +1,24 @@
 // Whole programs, as users have written them.
 
-import io
-import ./project { Program, function, import_line }
+import ./project { Program, function }
+import ./readme { example_under }
 
 pub fn examples() -> List<Program> {
   [
-    readme_example(1, ["table 4", "table 7", "steam 3 of dish 1", "table 6", "steam 1 of dish 1"]),
-    readme_example(2, [
-      "12 portions for the party",
-      "4 for table 1, with 0 to come",
-      "2 for table 3, with 10 to come",
-      "6 for table 3, with 4 to come",
-      "4 for table 3, with 0 to come",
-    ]),
+    Program {
+      code: example_under("Adding and serving orders"),
+      prints: ["table 4", "table 7", "steam 3 of dish 1", "table 6", "steam 1 of dish 1"],
+    },
+    Program {
+      code: example_under("Splitting and cutting an order"),
+      prints: [
+        "12 portions for the party",
+        "4 for table 1, with 0 to come",
+        "2 for table 3, with 10 to come",
+        "6 for table 3, with 4 to come",
+        "4 for table 3, with 0 to come",
+      ],
+    },
     with_two_orders("OrderQueue<64>.new", [cancel_first], ["canceled 2 of dish 1 for 4"]),
     with_two_orders("OrderQueue<64>.new", [serve_all], ["served 4", "served 5", "batch of 3"]),
     with_two_orders("OrderQueue<64>.new", [look], ["2 3 1", "next 3", "waiting 3", "true"]),
@@ -30,15 +36,6 @@ pub fn examples() -> List<Program> {
     Program { ..with_services(), code: "must only panic explicitly\n{with_services().code}" },
     relying_on_services(),
   ]
-}
-
-// `number` counts README.md's examples from 1.
-fn readme_example(number: Int, prints: List<Text>) -> Program {
-  readme = io.read_text("README.md")
-  rest = readme.split_text("```stet\n{import_line}").get(number)
-    else panic("README.md has too few examples that start with that import")
-
-  Program { code: rest.cut_text("```").0, prints }
 }
 
 const cancel_first = `
