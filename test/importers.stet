@@ -3,19 +3,14 @@
 // the demo can't stand in for these. provers.stet has the programs that make claims.
 
 import io
-import ./importers/examples { examples }
-import ./importers/failing_work { failing_work }
 import ./importers/misuses { misuses }
-import ./importers/mixes { mixes }
+import ./importers/programs { programs }
 import ./importers/project { Project }
-import ./importers/sharing { sharing }
-import ./importers/ticket_numbers { ticket_numbers }
 
 fn main() {
   failures = io.with_temp_folder(folder => {
     project = Project(folder)
-    programs = examples() + failing_work() + ticket_numbers() + sharing() + mixes()
-    programs.count(program => not program.has_claims and not project.can_ship(program))
+    programs().count(program => not program.has_claims and not project.can_ship(program))
       + misuses().count(misuse => not project.refuses(misuse))
   })
 

@@ -2,14 +2,13 @@
 // queue at its size, which is slow.
 
 import io
-import ./importers/examples { examples }
-import ./importers/mixes { mixes }
+import ./importers/programs { programs }
 import ./importers/project { Project }
 
 fn main() {
   failures = io.with_temp_folder(folder => {
     project = Project(folder)
-    (examples() + mixes()).count(program => program.has_claims and not project.can_ship(program))
+    programs().count(program => program.has_claims and not project.can_ship(program))
   })
 
   if failures > 0 {
