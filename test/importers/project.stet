@@ -9,6 +9,11 @@ pub const import_line = `import kitchen/orderqueue { Item, Order, OrderQueue, Qu
 // A program's code, without its import of the package, and the lines that it should print.
 pub data Program { code: Text, prints: List<Text>, has_claims: Bool = false }
 
+// The same program, with a line that makes its release prove its own guards.
+pub fn Program.with_proved_guards(self) -> Program {
+  Program { ..self, code: "must only panic explicitly\n{@code}" }
+}
+
 // A program that mustn't build, and the name of the error that Stet should give for it.
 pub data Misuse { code: Text, error: Text }
 

@@ -23,9 +23,9 @@ fn on_two_digits(call: Str, parameters: Str) -> Program {
     """
 
   Program {
-    code: "must only panic explicitly\n{function("main", [body])}",
+    code: function("main", [body]),
     prints: List.filled_by(99, at => "{at + 1}") + ["1"],
-  }
+  }.with_proved_guards()
 }
 
 // Wherever a ticket came from, its number has to be known to be at least 1. These sums need that.
@@ -44,9 +44,9 @@ fn from_every_source(make: Str) -> Program {
     """
 
   Program {
-    code: "must only panic explicitly\n{function("main", [body])}",
+    code: function("main", [body]),
     prints: ["0 6", "1 3", "0 6", "1 3", "1 3"],
-  }
+  }.with_proved_guards()
 }
 
 // A list that's made from tickets' numbers is still a list of Ints.
