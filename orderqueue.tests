@@ -1,4 +1,4 @@
-import ./tests/helpers { waiting_batches }
+import ./tests/helpers { take_batch, waiting_batches }
 import ./tests/probes { hashed_slots, probes_for }
 
 const har_gow = Item { dish: 1 }
@@ -84,6 +84,39 @@ test "a refusal says why, and changes nothing" {
     and queue.batches.hasher == before.batches.hasher
   expect queue.batch_count() == 1 and queue.order_count == 1 and queue.portion_count == 1
   expect queue.lookahead == before.lookahead and queue.last_number == 1 and queue.capacity == 6
+}
+
+test "each refusal prints its reason" {
+  var queue = OrderQueue<1>.new(QueueId(1), 6), printed = List<Text>()
+  _ = queue.add(Order { item: har_gow })
+  for portions in [0, 7, 1] {
+    _ = queue.add(Order { item: har_gow, portions }) catch refusal { printed.push("{refusal}") }
+  }
+
+  expect printed == [
+    "an order needs at least one portion",
+    "the order has more portions than a batch can hold",
+    "the queue has no room for another order",
+  ]
+}
+
+test "the smallest and largest items and customers come back unchanged" {
+  most = u32.max_value()
+  smallest = Item { dish: 0 }
+  largest = Item { dish: most, variation: most, notes: most }
+  orders = [
+    Order { item: smallest, customer: Int.min_value() },
+    Order { item: largest, customer: Int.max_value() },
+    Order { item: smallest, customer: -1 },
+  ]
+
+  var queue = OrderQueue<64>.new(QueueId(1), 6)
+  parts = orders.map(order => (queue.add(order), order, 0))
+  first = take_batch(edit queue)
+  expect first.batch == Batch { item: smallest, portions: 2 }
+    and first.parts == [parts[0], parts[2]]
+  second = take_batch(edit queue)
+  expect second.batch == Batch { item: largest, portions: 1 } and second.parts == [parts[1]]
 }
 
 test "the largest capacity doesn't overflow" {

@@ -114,3 +114,37 @@ test "an old ticket doesn't touch the split order that comes after it" {
   expect queue.portions_waiting(stale) == 0 and queue.cut(stale, 1) == 0
   expect queue.cancel(stale) is none and queue.is_waiting(fresh)
 }
+
+test "a split order is cut in a queue's copy and served in the original, and neither sees the other" {
+  var queue = OrderQueue<64>.new(QueueId(1), 6)
+  ticket = queue.add_in_parts(har_gow(14))
+  var twin = copy queue
+  expect twin.cut(ticket, 9) == 9
+  expect batches(twin) == [5] and batches(queue) == [6, 6, 2]
+  _ = take_batch(edit queue)
+  expect queue.portions_waiting(ticket) == 8 and twin.portions_waiting(ticket) == 5
+}
+
+test "room that a cut left in an older batch is used once the newer ones are canceled" {
+  var queue = OrderQueue<64>.new(QueueId(1), 6)
+  first = queue.add(har_gow(6, 1))
+  _ = queue.add(siu_mai(1, 2))
+  third = queue.add(har_gow(5, 3))
+  expect queue.cut(first, 4) == 4
+  fourth = queue.add_in_parts(har_gow(8, 4))
+  expect batches(queue) == [2, 1, 6, 6, 1]
+  for ticket in [third, fourth] { _ = queue.cancel(ticket) }
+  expect batches(queue) == [2, 1]
+  fifth = queue.add_in_parts(har_gow(5, 5))
+  expect batches(queue) == [6, 1, 1]
+  expect take_batch(edit queue).parts == [(first, har_gow(2, 1), 0), (fifth, har_gow(4, 5), 1)]
+}
+
+test "a cut frees a place only when a whole part has gone" {
+  var queue = OrderQueue<3>.new(QueueId(1), 6)
+  party = queue.add_in_parts(har_gow(14))
+  expect queue.cut(party, 1) == 1
+  expect queue.add(har_gow(1)) fails :queue_full
+  expect queue.cut(party, 1) == 1
+  expect queue.add(har_gow(1)).number == 2 and batches(queue) == [6, 6, 1]
+}

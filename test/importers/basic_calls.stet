@@ -19,6 +19,7 @@ pub fn basic_calls() -> List<Program> {
     with_two_queues(),
     with_every_call("OrderQueue<20_000>.boxed").with_proved_guards(),
     relying_on_the_calls(),
+    using_the_claims_words(),
   ]
 }
 
@@ -118,4 +119,28 @@ fn relying_on_the_calls() -> Program {
     `
 
   Program { code, prints: ["served 4", "batch of 2"], has_claims: true }
+}
+
+// Its claims are written in the words that rules.stet defines.
+fn using_the_claims_words() -> Program {
+  code = `
+    pub fn place(edit queue: OrderQueue<64>, order: Order) -> orderqueue.Ticket {
+      claim if succeeds { queue.order_for(result) == order }
+      claim if succeeds { result.number == queue.tickets_issued() }
+      claim if succeeds {
+        every other: orderqueue.Ticket {
+          other.number == result.number or queue.place_of(other) == (old queue).place_of(other)
+        }
+      }
+
+      queue.add(order)
+    }
+
+    fn main() {
+      var queue = OrderQueue<64>.new(QueueId(1), 6)
+      Console.print("{place(edit queue, Order { item: Item { dish: 1 } }).number}")
+    }
+    `
+
+  Program { code, prints: ["1"], has_claims: true }
 }

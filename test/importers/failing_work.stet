@@ -27,6 +27,19 @@ pub fn failing_work() -> List<Program> {
       ],
     },
     Program {
+      code: with_main(example, retrying_in_a_new_service),
+      prints: [
+        "1 for table 4, with 0 to come",
+        "jammed",
+        "canceled: false",
+        "new service: true",
+        "ticket 1",
+        "1 for table 5, with 0 to come",
+        "batch of 2",
+        "still waiting: true",
+      ],
+    },
+    Program {
       code: "import random\n{with_main(example, failing_at_random)}",
       prints: ["every slip was done once"],
     },
@@ -47,6 +60,25 @@ const jamming_on_a_split_order = `
     var batches = List<Int>()
     queue.each_batch(batch => batches.push(batch.portions))
     Console.print("{queue.portions_waiting(party)} waiting in {batches}")
+  }
+  `
+
+const retrying_in_a_new_service = `
+  fn main() {
+    var queue = OrderQueue<64>.new(QueueId(1), 6), tray = Tray {}, printer = Printer {}
+    _ = queue.add(Order { item: Item { dish: 1 }, customer: 4 })
+    on_the_tray = queue.add(Order { item: Item { dish: 1 }, customer: 5 })
+    _ = serve_batch(edit queue, edit tray, slip => printer.print(slip)) catch Jammed(_) {
+      Console.print("jammed")
+    }
+
+    Console.print("canceled: {queue.cancel(on_the_tray) is not none}")
+    Console.print("new service: {queue.start_service()}")
+    next = queue.add(Order { item: Item { dish: 1 }, customer: 6 })
+    Console.print("ticket {next.number}")
+    batch = serve_batch(edit queue, edit tray, slip => printer.print(slip))
+    Console.print("batch of {batch?.portions else 0}")
+    Console.print("still waiting: {queue.is_waiting(next)}")
   }
   `
 
