@@ -45,11 +45,11 @@ pub data Entry<n> {
 
   // The table only carries these. The queue fills them in.
   room: u32 = 0,  // How many more portions would fit.
-  last_order: RecordIndex<n> = 0,
+  last_part: RecordIndex<n> = 0,
 }
 
 // The rest of a batch, which is found by its id and never moves.
-pub data Anchor<n> { slot: Slot<n> = 0, first_order: RecordIndex<n> = 0 }
+pub data Anchor<n> { slot: Slot<n> = 0, first_part: RecordIndex<n> = 0 }
 
 // Has room for n batches.
 pub data BatchTable<n> {
@@ -122,7 +122,7 @@ internal inline fn BatchTable.start_if<n>(
   is_wanted: Bool,
   slot: Slot<n>,
   item: Item,
-  first_order: RecordIndex<n>,
+  first_part: RecordIndex<n>,
 ) {
   require @size < n
   proved require @is_valid(), @is_slot_for(slot, item), is_wanted or @slots[slot].id != 0
@@ -133,9 +133,9 @@ internal inline fn BatchTable.start_if<n>(
       and @model.batches == (old @model).batches.with_item_at(@slots[slot].id, Held {
         place: (old @model).next_place(),
         item,
-        first_order,
+        first_part,
         room: @slots[slot].room,
-        last_order: @slots[slot].last_order,
+        last_part: @slots[slot].last_part,
       })
   } else {
     @model.batches == (old @model).batches and @slots[slot].id == (old @slots)[slot].id
@@ -144,7 +144,7 @@ internal inline fn BatchTable.start_if<n>(
   proof unfold @is_valid()
   new_id = spare_at(@spare_ids, @size)
   @size += Int(is_wanted)
-  @anchors[new_id] = Anchor { slot, first_order }
+  @anchors[new_id] = Anchor { slot, first_part }
 
   open = @slots[slot]
   @move(slot, if is_wanted { open.id } else { slot })
@@ -170,9 +170,9 @@ internal inline fn BatchTable.start_if<n>(
   spec started = Held {
     place: @model.next_place(),
     item,
-    first_order,
+    first_part,
     room: open.room,
-    last_order: open.last_order,
+    last_part: open.last_part,
   }
 
   proof starting_keeps_order(@model, new_id, started)
@@ -188,40 +188,40 @@ internal inline fn BatchTable.start_if<n>(
   prove @is_hashed(0)
 }
 
-// Sets how many more portions a batch has room for, and which of its orders is the last.
+// Sets how many more portions a batch has room for, and which of its parts is the last.
 internal inline fn BatchTable.fill<n>(
   edit self,
   slot: Slot<n>,
   room: u32,
-  last_order: RecordIndex<n>,
+  last_part: RecordIndex<n>,
 ) {
   spec id = (old @slots)[slot].id
   proved require @is_valid(), @holds_a_batch(slot)
   claim @is_valid() and @holds_a_batch(slot) and @slots[slot].id == id and @size == old @size
   claim @model.batches
-    == (old @model).batches.with_item_at(id, Held { ..(old @model).batches[id], room, last_order })
+    == (old @model).batches.with_item_at(id, Held { ..(old @model).batches[id], room, last_part })
 
   @slots[slot].room = room
-  @slots[slot].last_order = last_order
+  @slots[slot].last_part = last_part
 
-  spec filled = Held { ..@model.batches[id], room, last_order }
+  spec filled = Held { ..@model.batches[id], room, last_part }
   proof filling_keeps_order(@model, id, filled)
   @model = proof_only(@model.with_batch(id, filled))
 }
 
-internal inline fn BatchTable.set_first_order<n>(
+internal inline fn BatchTable.set_first_part<n>(
   edit self,
   id: BatchId<n>,
-  first_order: RecordIndex<n>,
+  first_part: RecordIndex<n>,
 ) {
   proved require @is_valid(), @model.has(id)
   claim @is_valid() and @size == old @size
   claim @model.batches
-    == (old @model).batches.with_item_at(id, Held { ..(old @model).batches[id], first_order })
+    == (old @model).batches.with_item_at(id, Held { ..(old @model).batches[id], first_part })
 
-  @anchors[id].first_order = first_order
+  @anchors[id].first_part = first_part
 
-  spec filled = Held { ..@model.batches[id], first_order }
+  spec filled = Held { ..@model.batches[id], first_part }
   proof filling_keeps_order(@model, id, filled)
   @model = proof_only(@model.with_batch(id, filled))
 }

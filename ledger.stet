@@ -110,15 +110,15 @@ spec fn Ledger.is_chained(self) -> Bool {
 spec fn Ledger.is_bounded(self) -> Bool {
   (every id in 0..@batches.size {
     if is_live(@batches, id) {
-      @is_in(@batches[id].first_order, id) and @is_in(@batches[id].last_order, id)
+      @is_in(@batches[id].first_part, id) and @is_in(@batches[id].last_part, id)
     }
   })
     and every at in 0..@orders.size {
       if @has(at) {
-        Held { first_order, last_order, .. } = @batch_of(at)
-        @has(first_order)
-          and @has(last_order)
-          and @orders[first_order].rank <= @orders[at].rank <= @orders[last_order].rank
+        Held { first_part, last_part, .. } = @batch_of(at)
+        @has(first_part)
+          and @has(last_part)
+          and @orders[first_part].rank <= @orders[at].rank <= @orders[last_part].rank
       }
     }
 }
@@ -180,20 +180,18 @@ pub proof fn adding_keeps_it_valid(
   id: Int,
   batch: Held,
 ) {
-  spec previous = if is_live(ledger.batches, open) { ledger.batches[open].last_order } else { 0 }
+  spec previous = if is_live(ledger.batches, open) { ledger.batches[open].last_part } else { 0 }
   spec after = ledger.with_order(index, previous, portions, id, batch)
 
   require ledger.is_valid(), 0 < index < ledger.orders.size, not ledger.has(index)
   require 1 <= portions <= ledger.capacity, 0 < id < ledger.batches.size
-  require is_newest_for(ledger.batches, open, batch.item),
-    batch.last_order == index,
-    batch.room >= 0
+  require is_newest_for(ledger.batches, open, batch.item), batch.last_part == index, batch.room >= 0
   require if id == open {
     batch
-      == Held { ..ledger.batches[id], room: ledger.batches[id].room - portions, last_order: index }
+      == Held { ..ledger.batches[id], room: ledger.batches[id].room - portions, last_part: index }
   } else {
     not is_live(ledger.batches, id)
-      and batch.first_order == index
+      and batch.first_part == index
       and batch.room == ledger.capacity - portions
       and batch.place > 0
       and every other in ledger.batches { other.place < batch.place }
@@ -216,7 +214,7 @@ pub proof fn a_free_record_means_a_free_id(ledger: Ledger, index: Int) {
   claim live_count(ledger.batches) < ledger.orders.size - 1
 
   if every batch in ledger.batches[1..] { batch.place > 0 } {
-    pigeonhole_in_range(ledger.batches[1..], batch => batch.first_order, 1, ledger.orders.size)
+    pigeonhole_in_range(ledger.batches[1..], batch => batch.first_part, 1, ledger.orders.size)
   }
 }
 
@@ -238,8 +236,8 @@ pub spec fn Ledger.without_order(self, index: Int) -> Ledger {
   left = Held {
     ..batch,
     room: batch.room + portions,
-    first_order: if batch.first_order == index { next } else { batch.first_order },
-    last_order: if batch.last_order == index { previous } else { batch.last_order },
+    first_part: if batch.first_part == index { next } else { batch.first_part },
+    last_part: if batch.last_part == index { previous } else { batch.last_part },
   }
 
   Ledger {
@@ -281,20 +279,20 @@ pub proof fn canceling_keeps_it_valid(ledger: Ledger, index: Int) {
 
   portions_cover(ledger, index)
   spec batch = ledger.batch_of(index)
-  prove index == batch.first_order
-    or (ledger.is_before(batch.first_order, index) and ledger.is_in(order.previous, order.batch))
-  prove index == batch.last_order
-    or (ledger.is_before(index, batch.last_order) and ledger.is_in(order.next, order.batch))
+  prove index == batch.first_part
+    or (ledger.is_before(batch.first_part, index) and ledger.is_in(order.previous, order.batch))
+  prove index == batch.last_part
+    or (ledger.is_before(index, batch.last_part) and ledger.is_in(order.next, order.batch))
   prove every other in 0..ledger.batches.size {
     if is_live(ledger.batches, other)
         and ledger.batches[other].item == batch.item
         and ledger.batches[other].place < batch.place {
-      ledger.is_before(ledger.batches[other].first_order, index)
+      ledger.is_before(ledger.batches[other].first_part, index)
     }
   }
 
   prove (room == ledger.capacity)
-    == (ledger.batch_of(index).first_order == ledger.batch_of(index).last_order)
+    == (ledger.batch_of(index).first_part == ledger.batch_of(index).last_part)
   prove after.is_filed()
   prove after.is_chained()
   prove after.is_bounded()
@@ -335,10 +333,10 @@ pub proof fn cutting_keeps_it_valid(ledger: Ledger, index: Int, portions: Int) {
 
 pub spec fn Ledger.without_batch(self, id: Int) -> Ledger {
   require 0 <= id < @batches.size
-    and 0 <= @batches[id].last_order < @orders.size
-    and 0 <= @orders[@batches[id].last_order].next < @orders.size
+    and 0 <= @batches[id].last_part < @orders.size
+    and 0 <= @orders[@batches[id].last_part].next < @orders.size
 
-  next = @orders[@batches[id].last_order].next
+  next = @orders[@batches[id].last_part].next
   orders = @orders.map(order => cleared(order, id))
   Ledger {
     ..self,
@@ -365,13 +363,13 @@ pub proof fn taking_keeps_it_valid(ledger: Ledger, id: Int) {
 
   claim after.is_valid() and after.moves_nothing_from(ledger)
   claim 0 <= total_portions(after.orders) == total_portions(ledger.orders) - portions
-  claim ledger.is_in(ledger.batches[id].first_order, id)
-    and ledger.is_in(ledger.batches[id].last_order, id)
+  claim ledger.is_in(ledger.batches[id].first_part, id)
+    and ledger.is_in(ledger.batches[id].last_part, id)
   claim every at in 0..ledger.orders.size {
     if ledger.is_in(at, id) {
-      ledger.orders[ledger.batches[id].first_order].rank
+      ledger.orders[ledger.batches[id].first_part].rank
         <= ledger.orders[at].rank
-        <= ledger.orders[ledger.batches[id].last_order].rank
+        <= ledger.orders[ledger.batches[id].last_part].rank
     }
   }
 
@@ -388,7 +386,7 @@ pub proof fn taking_keeps_it_valid(ledger: Ledger, id: Int) {
 
   prove every at in 0..ledger.orders.size {
     if after.has(at) and ledger.is_in(ledger.orders[at].previous, id) {
-      ledger.orders[at].previous == ledger.batches[id].last_order
+      ledger.orders[at].previous == ledger.batches[id].last_part
     }
   }
 
@@ -410,7 +408,7 @@ pub proof fn the_chain_covers_a_batch(ledger: Ledger, id: Int, index: Int) {
 
   require ledger.is_valid(), ledger.is_in(index, id)
 
-  claim if index != ledger.batch_of(index).last_order {
+  claim if index != ledger.batch_of(index).last_part {
     ledger.is_in(next, id)
       and ledger.orders[index].rank < ledger.orders[next].rank
       and every at in 0..ledger.orders.size {
@@ -465,7 +463,7 @@ pub proof fn a_batch_holds_its_orders(ledger: Ledger, id: Int) {
   require ledger.is_valid(), is_live(ledger.batches, id)
 
   claim 1 <= ledger.portions_at(batch.place) == ledger.capacity - batch.room and batch.room >= 0
-  claim ledger.is_in(batch.first_order, id) and ledger.is_in(batch.last_order, id)
+  claim ledger.is_in(batch.first_part, id) and ledger.is_in(batch.last_part, id)
 
   prove ledger.portions_at(batch.place) == portions_in(ledger.orders, id)
 }
@@ -505,7 +503,7 @@ pub proof fn the_open_batch_is_newest(ledger: Ledger, item: Item) {
   }
 
   claim open == Held {}
-    or (ledger.has(open.last_order)
-      and ledger.batch_of(open.last_order) == open
+    or (ledger.has(open.last_part)
+      and ledger.batch_of(open.last_part) == open
       and open.item == item)
 }

@@ -7,8 +7,8 @@ pub spec data Held {
   place: Int = 0,  // A batch with a lower place is nearer the front. An id that's not in use has 0.
   item: Item = Item { dish: 0 },
   room: Int = 0,
-  first_order: Int = 0,
-  last_order: Int = 0,
+  first_part: Int = 0,
+  last_part: Int = 0,
 }
 
 pub spec data Id { id: Int }

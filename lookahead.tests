@@ -1,4 +1,4 @@
-const size = cached_orders + 1
+const size = cached_parts + 1
 
 fn started(ids: [Int]) -> Lookahead<size> {
   var lookahead = Lookahead<size>.new()

@@ -15,7 +15,7 @@ import ./batch_table {
 import ./item as items
 import ./ledger as ledgers { Kept, Ledger, blank_orders, next_rank, total_portions }
 import ./line { Held, Line, is_first, is_newest_for, live_count }
-import ./lookahead { Lookahead, cached_orders, reach }
+import ./lookahead { Lookahead, cached_parts, reach }
 import ./spares { Spare, has_no_repeats, number_at, put_back, spare_at }
 import ./splits { SplitId, Splits }
 
@@ -209,7 +209,7 @@ pub fn OrderQueue.boxed<n>(id: QueueId, capacity: Capacity, seed: u64 = 0) -> Bo
     lookahead: Lookahead {
       end: 0,
       cursor: 0,
-      log: [0; min(n / (cached_orders + 1), 1) * (n + 1 + reach)],
+      log: [0; min(n / (cached_parts + 1), 1) * (n + 1 + reach)],
     },
     splits: Splits {
       size: no_orders,
@@ -385,7 +385,7 @@ pub inline fn OrderQueue.cancel<n>(edit self, ticket: Ticket) -> Order? {
     @order_count == old @order_count - 1 and @portion_count == old @portion_count - order.portions
   }
 
-  if n > cached_orders and ticket.batch <= n {
+  if n > cached_parts and ticket.batch <= n {
     @records.prefetch(ticket.index)
     @batches.slots.prefetch(@batches.anchors[ticket.batch].slot)
   }
@@ -512,15 +512,15 @@ pub inline fn OrderQueue.take_next_parts<n>(edit self, serve: fn(Ticket, Order, 
 
   entry = @batches.slots[slot]
   batch = @batch_at(slot)
-  if n > cached_orders {
+  if n > cached_parts {
     @lookahead.note_take(entry.id, ids => {
-      if @part_count > cached_orders { prefetch_batches(ids, @batches, @records) }
+      if @part_count > cached_parts { prefetch_batches(ids, @batches, @records) }
     })
   }
 
   proof ledgers.taking_keeps_it_valid(before, entry.id)
   spec after = before.without_batch(entry.id)
-  var index: RecordIndex<n> = @batches.anchors[entry.id].first_order
+  var index: RecordIndex<n> = @batches.anchors[entry.id].first_part
   @batches.remove(slot, 0)
   deduct(edit @portion_count, batch.portions)
 
@@ -567,7 +567,7 @@ pub inline fn OrderQueue.take_next_parts<n>(edit self, serve: fn(Ticket, Order, 
 
     proof a_part_leads_to_its_ticket(start, index, ticket)
     hand_over(ticket, record.order_of(entry.item), to_come, serve)
-    if index == entry.last_order {
+    if index == entry.last_part {
       proof serving_ends(start, @book, front, record.number)
       proof taking_keeps_them_agreed(start, before, entry.id, @book)
       spec freed = @records
@@ -761,7 +761,7 @@ inline fn OrderQueue.add_part<n>(
       and every other in start.parts { other.place < @book.parts[at].place }
   }
 
-  if n > cached_orders {
+  if n > cached_parts {
     @batches.slots.prefetch(@batches.home_of(order.item))
     @records.prefetch(spare_at(@spare_records, min(@part_count + 8, n - 1)))
   }
@@ -787,11 +787,11 @@ inline fn OrderQueue.add_part<n>(
 
   slot = @batches.find(order.item)
   open = @batches.slots[slot]
-  record.previous = open.last_order
-  @records[open.last_order].next = index
+  record.previous = open.last_part
+  @records[open.last_part].next = index
 
   starts_batch = portions > open.room
-  if n <= cached_orders {
+  if n <= cached_parts {
     @batches.start_if(starts_batch, slot, order.item, index)
   } else if starts_batch {
     @batches.start_if(true, slot, order.item, index)
@@ -805,7 +805,7 @@ inline fn OrderQueue.add_part<n>(
   @records[index].batch = batch
 
   spec held = @batches.model.batches[batch]
-  spec after = before.with_order(index, open.last_order, portions, batch, held)
+  spec after = before.with_order(index, open.last_part, portions, batch, held)
   proof ledgers.adding_keeps_it_valid(before, index, portions, open.id, batch, held)
   @kept = proof_only(after.orders)
   prove @ledger() == after
@@ -872,15 +872,15 @@ inline fn OrderQueue.remove_part<n>(edit self, index: RecordIndex<n>, split: Spl
   deduct(edit @portion_count, record.portions)
 
   proof anchors_lead_to_batches(@batches, record.batch)
-  Anchor { slot, first_order } = @batches.anchors[record.batch]
-  if first_order == index { @batches.set_first_order(record.batch, record.next) }
+  Anchor { slot, first_part } = @batches.anchors[record.batch]
+  if first_part == index { @batches.set_first_part(record.batch, record.next) }
 
   entry = @batches.slots[slot]
   room = entry.room + record.portions
   @batches.fill(
     slot,
     room,
-    if entry.last_order == index { record.previous } else { entry.last_order },
+    if entry.last_part == index { record.previous } else { entry.last_part },
   )
   if room == @capacity { @batches.remove(slot, @records[record.previous].batch) }
 
@@ -912,7 +912,7 @@ fn OrderQueue.trim_part<n>(edit self, index: RecordIndex<n>, portions: u32) {
   proof anchors_lead_to_batches(@batches, @records[index].batch)
   slot = @batches.anchors[@records[index].batch].slot
   entry = @batches.slots[slot]
-  @batches.fill(slot, entry.room + portions, entry.last_order)
+  @batches.fill(slot, entry.room + portions, entry.last_part)
 
   @kept = proof_only(before.with_fewer_portions(index, portions).orders)
   prove @ledger() == before.with_fewer_portions(index, portions)
@@ -1022,7 +1022,7 @@ fn Record.order_of<n>(self, item: Item) -> Order {
 
 // Starts to fetch the batches that will be taken soon. Each one passes through four stages as it
 // nears the front, and each stage follows the links that the one before fetched. That reaches up to
-// five of its orders, and the record after them, which a take unlinks.
+// five of its parts, and the record after them, which a take unlinks.
 inline fn prefetch_batches<n>(
   ids: [BatchId<n>],
   batches: BatchTable<n>,
@@ -1033,15 +1033,15 @@ inline fn prefetch_batches<n>(
   far = batches.anchors[ids[reach * 3 / 4]]
   batches.slots.prefetch(far.slot)
   batches.slots.prefetch(far.slot + 1)  // A removal looks there for an entry to shift back.
-  records.prefetch(far.first_order)
+  records.prefetch(far.first_part)
 
   middle = batches.anchors[ids[reach / 2]]
-  records.prefetch(records[middle.first_order].next)
-  records.prefetch(batches.slots[middle.slot].last_order)
+  records.prefetch(records[middle.first_part].next)
+  records.prefetch(batches.slots[middle.slot].last_part)
 
   near = batches.anchors[ids[reach / 4]]
-  second = records[near.first_order].next
-  last = batches.slots[near.slot].last_order
+  second = records[near.first_part].next
+  last = batches.slots[near.slot].last_part
   records.prefetch(records[second].next)
   records.prefetch(records[last].previous)
   records.prefetch(records[last].next)

@@ -5,7 +5,7 @@
 must only panic explicitly
 must terminate
 
-import ./lookahead { cached_orders }
+import ./lookahead { cached_parts }
 import ./orderqueue { Batch, Capacity, Order, OrderQueue, QueueId, Ticket }
 
 pub type Step =
@@ -18,7 +18,7 @@ pub type Step =
   | start_service
   | look(Ticket, Order)
 
-const large = cached_orders + 1
+const large = cached_parts + 1
 
 // Stet proves generic code for each size that's used, and not for all sizes at once. These are the
 // smallest, the README's example, those on each side of where the code changes, and one near the
@@ -26,7 +26,7 @@ const large = cached_orders + 1
 pub fn use_each_size(id: QueueId, capacity: Capacity, seed: u64, steps: [Step]) {
   use_size<1>(id, capacity, seed, steps)
   use_size<64>(id, capacity, seed, steps)
-  use_size<cached_orders>(id, capacity, seed, steps)
+  use_size<cached_parts>(id, capacity, seed, steps)
   use_size<large>(id, capacity, seed, steps)
   use_size<7_000_000>(id, capacity, seed, steps)
 }
@@ -176,7 +176,7 @@ fn take_step<n>(edit queue: OrderQueue<n>, step: Step) -> Portions {
 }
 
 // The claims on taking a batch can only speak of the calls of `hand_over`. These show that the
-// caller's closure receives each order that's handed over, before the next one is, and nothing
+// caller's closure receives each part that's handed over, before the next one is, and nothing
 // more.
 fn serve_next<n>(edit queue: OrderQueue<n>) -> Batch? {
   claim receive.calls.size == orderqueue.hand_over.calls.size

@@ -80,7 +80,7 @@ proof fn numbers_follow_the_line(book: Book, ledger: Ledger) {
 
 proof fn the_open_batch_is_the_newest(book: Book, ledger: Ledger, item: Item) {
   spec open = ledger.open_batch(item)
-  spec last = book.part(open.last_order)
+  spec last = book.part(open.last_part)
 
   require agree(book, ledger)
 
@@ -214,11 +214,11 @@ proof fn the_links_follow_the_tickets(book: Book, ledger: Ledger, id: Int, index
   claim book.parts[index].place == batch.place and book.parts[index].item == batch.item
   claim book.parts[index].batch == id
     and book.parts[index].portions == ledger.orders[index].portions
-  claim if index == batch.first_order {
+  claim if index == batch.first_part {
     book.has_none_between(batch.place, 0, book.parts[index].number)
   }
 
-  claim if index == batch.last_order {
+  claim if index == batch.last_part {
     book.has_none_between(batch.place, book.parts[index].number, book.last_number + 1)
   } else {
     ledger.is_in(next, id)

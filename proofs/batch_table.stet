@@ -36,8 +36,8 @@ spec fn BatchTable.stores<n>(self, id: Int) -> Bool {
     and @slots[slot].id == id
     and @slots[slot].item == @model.batches[id].item
     and @slots[slot].room == @model.batches[id].room
-    and @slots[slot].last_order == @model.batches[id].last_order
-    and @anchors[id].first_order == @model.batches[id].first_order
+    and @slots[slot].last_part == @model.batches[id].last_part
+    and @anchors[id].first_part == @model.batches[id].first_part
     and @slots[slot].ahead == @slot_of(@model.ahead[id])
     and @slots[slot].behind == @slot_of(@model.behind[id])
 }
@@ -134,8 +134,8 @@ pub spec fn BatchTable.shows<n>(self, slot: Slot<n>, id: Int) -> Bool {
     and @anchors[id].slot == slot
     and @slots[slot].item == @model.batches[id].item
     and @slots[slot].room == @model.batches[id].room
-    and @slots[slot].last_order == @model.batches[id].last_order
-    and @anchors[id].first_order == @model.batches[id].first_order
+    and @slots[slot].last_part == @model.batches[id].last_part
+    and @anchors[id].first_part == @model.batches[id].first_part
 }
 
 pub proof fn anchors_lead_to_batches<n>(table: BatchTable<n>, id: BatchId<n>) {

@@ -167,7 +167,7 @@ proof fn taking_keeps_the_records<n>(
   require only_numbers_differ(freed, queue.records), are_counted(freed, spares, part_count)
   require are_booked(freed, splits, part_count, order_count, book)
   require {
-    next = ledger.orders.get(ledger.batches[id].last_order)?.next else 0
+    next = ledger.orders.get(ledger.batches[id].last_part)?.next else 0
     every at in 0..n + 1 {
       records[at]
         == Record { ..freed[at], previous: if at == next { 0 } else { freed[at].previous } }
@@ -222,5 +222,5 @@ proof fn joining_is_fair<n>(queue: OrderQueue<n>, order: Order) {
   }
 
   the_open_batch_is_the_newest(queue.book, queue.ledger(), order.item)
-  if open.place != 0 { a_part_has_a_ticket(queue, u32(open.last_order)) }
+  if open.place != 0 { a_part_has_a_ticket(queue, u32(open.last_part)) }
 }

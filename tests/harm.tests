@@ -155,8 +155,8 @@ test "no portion is lost, served twice, mixed up or pushed back" (steps: List<St
   expect_no_harm(edit queue, edit ledger, steps)
 }
 
-// A queue for more than 8,192 orders has code of its own, and some of that only runs while more
-// than that many wait. Most of the backlog's items differ, so that they crowd the hash table.
+// A queue with more than 8,192 places has code of its own, and some of that only runs while more
+// than that many are used. Most of the backlog's items differ, so that they crowd the hash table.
 test "no harm comes to a large queue that's nearly full" (steps: List<Step>, seed: u64) {
   set_time_limit(120s)
   var queue = OrderQueue<8300>.new(QueueId(1), capacity, seed)
