@@ -13,7 +13,7 @@ import ./batch_table {
   anchors_lead_to_batches, roomy, the_front_is_first, the_line_leads_on,
 }
 import ./item as items
-import ./ledger as ledgers { Kept, Ledger, blank_orders, next_rank, total_portions }
+import ./ledger as ledgers { Kept, Ledger, blank_parts, next_rank, total_portions }
 import ./line { Held, Line, is_first, is_newest_for, live_count }
 import ./lookahead { Lookahead, cached_parts, reach }
 import ./spares { Spare, has_no_repeats, number_at, put_back, spare_at }
@@ -107,7 +107,7 @@ pub type OrderQueue<n> {
   splits: Splits<n> = Splits<n> {},
   last_number: TicketCount = 0,
   service: ServiceId = 0,
-  kept: ProofOnly<List<Kept>> = proof_only(blank_orders(n)),
+  kept: ProofOnly<List<Kept>> = proof_only(blank_parts(n)),
   book: ProofOnly<Book>,
 
   pub readonly id: QueueId,
@@ -194,7 +194,7 @@ pub fn OrderQueue.boxed<n>(id: QueueId, capacity: Capacity, seed: u64 = 0) -> Bo
     part_count: 0,
     last_number: 0,
     service: 0,
-    kept: proof_only(blank_orders(n)),
+    kept: proof_only(blank_parts(n)),
     book: proof_only(Book.empty(id, n)),
     batches: BatchTable {
       size: 0,
@@ -583,7 +583,7 @@ pub inline fn OrderQueue.take_next_parts<n>(edit self, serve: fn(Ticket, Order, 
         @order_count,
         @book,
       )
-      @kept = proof_only(after.orders)
+      @kept = proof_only(after.parts)
       prove @ledger() == after
       return batch
     }
@@ -643,7 +643,7 @@ pub fn OrderQueue.peek<n>(self) -> Batch? {
   proof the_parts_match(@book, @ledger())
   proof tickets_lead_to_parts(@book)
   proof if @batches.front() != n + 1 {
-    ledgers.a_batch_holds_its_orders(@ledger(), @batches.slots[@batches.front()].id)
+    ledgers.a_batch_holds_its_parts(@ledger(), @batches.slots[@batches.front()].id)
   }
 
   slot = @batches.front()
@@ -805,9 +805,9 @@ inline fn OrderQueue.add_part<n>(
   @records[index].batch = batch
 
   spec held = @batches.model.batches[batch]
-  spec after = before.with_order(index, open.last_part, portions, batch, held)
+  spec after = before.with_part(index, open.last_part, portions, batch, held)
   proof ledgers.adding_keeps_it_valid(before, index, portions, open.id, batch, held)
-  @kept = proof_only(after.orders)
+  @kept = proof_only(after.parts)
   prove @ledger() == after
   prove are_kept(@records, @kept)
   prove are_counted(@records, @spare_records, @part_count)
@@ -884,9 +884,9 @@ inline fn OrderQueue.remove_part<n>(edit self, index: RecordIndex<n>, split: Spl
   )
   if room == @capacity { @batches.remove(slot, @records[record.previous].batch) }
 
-  @kept = proof_only(before.without_order(index).orders)
-  prove @batches.model.batches == before.without_order(index).batches
-  prove @ledger() == before.without_order(index)
+  @kept = proof_only(before.without_part(index).parts)
+  prove @batches.model.batches == before.without_part(index).batches
+  prove @ledger() == before.without_part(index)
   record.order_of(entry.item)
 }
 
@@ -914,7 +914,7 @@ fn OrderQueue.trim_part<n>(edit self, index: RecordIndex<n>, portions: u32) {
   entry = @batches.slots[slot]
   @batches.fill(slot, entry.room + portions, entry.last_part)
 
-  @kept = proof_only(before.with_fewer_portions(index, portions).orders)
+  @kept = proof_only(before.with_fewer_portions(index, portions).parts)
   prove @ledger() == before.with_fewer_portions(index, portions)
   @book = proof_only(start.with_fewer_portions(index, portions))
 }

@@ -14,11 +14,11 @@ spec fn agree(book: Book, ledger: Ledger) -> Bool {
 }
 
 spec fn have_the_same_parts(book: Book, ledger: Ledger) -> Bool {
-  book.parts.size == ledger.orders.size and every at in 0..book.parts.size {
+  book.parts.size == ledger.parts.size and every at in 0..book.parts.size {
     book.has(at) == ledger.has(at)
       and if book.has(at) {
-        book.parts[at].portions == ledger.orders[at].portions
-          and book.parts[at].batch == ledger.orders[at].batch
+        book.parts[at].portions == ledger.parts[at].portions
+          and book.parts[at].batch == ledger.parts[at].batch
           and book.parts[at].item == ledger.batch_of(at).item
           and book.parts[at].place == ledger.batch_of(at).place
       }
@@ -26,9 +26,9 @@ spec fn have_the_same_parts(book: Book, ledger: Ledger) -> Bool {
 }
 
 spec fn are_in_the_same_order(book: Book, ledger: Ledger) -> Bool {
-  every a in 0..ledger.orders.size {
-    every b in 0..ledger.orders.size {
-      if ledger.has(a) and ledger.orders[a].rank < ledger.orders[b].rank {
+  every a in 0..ledger.parts.size {
+    every b in 0..ledger.parts.size {
+      if ledger.has(a) and ledger.parts[a].rank < ledger.parts[b].rank {
         book.part(a).number <= book.part(b).number
       }
     }
@@ -42,7 +42,7 @@ proof fn the_parts_match(book: Book, ledger: Ledger) {
 
 proof fn the_totals_match(book: Book, ledger: Ledger) {
   require agree(book, ledger)
-  claim book.parts.sum(part => part.portions) == total_portions(ledger.orders)
+  claim book.parts.sum(part => part.portions) == total_portions(ledger.parts)
 }
 
 proof fn one_place_is_one_item(book: Book, ledger: Ledger) {
@@ -62,7 +62,7 @@ proof fn a_batch_is_its_parts(book: Book, ledger: Ledger, index: Int) {
   claim portions_placed(book.parts, place) == ledger.portions_at(place) <= ledger.capacity
 
   the_parts_match(book, ledger)
-  ledgers.a_batch_holds_its_orders(ledger, book.parts[index].batch)
+  ledgers.a_batch_holds_its_parts(ledger, book.parts[index].batch)
 }
 
 // For one item, a part with a lower number is never in a later batch.
@@ -114,13 +114,13 @@ proof fn adding_keeps_them_agreed(
   part: Part,
 ) {
   require agree(book, before), book.can_add(index, part), after.is_valid()
-  require after.moves_nothing_from(before), after.orders.size == before.orders.size
-  require every at in 0..after.orders.size {
-    at == index or after.orders[at] == Kept { ..before.orders[at], next: after.orders[at].next }
+  require after.moves_nothing_from(before), after.parts.size == before.parts.size
+  require every at in 0..after.parts.size {
+    at == index or after.parts[at] == Kept { ..before.parts[at], next: after.parts[at].next }
   }
 
-  require after.orders[index].rank == next_rank(before.orders)
-  require after.orders[index].portions == part.portions, after.orders[index].batch == part.batch
+  require after.parts[index].rank == next_rank(before.parts)
+  require after.parts[index].portions == part.portions, after.parts[index].batch == part.batch
   require after.batch_of(index).item == part.item, after.batch_of(index).place == part.place
   claim agree(book.with_part(index, part), after)
 
@@ -132,7 +132,7 @@ proof fn adding_keeps_them_agreed(
 
 // An order's parts are next to each other in their item's list.
 proof fn the_previous_record_is_next_to_last(book: Book, ledger: Ledger, index: Int) {
-  spec previous = ledger.orders[index].previous
+  spec previous = ledger.parts[index].previous
 
   require agree(book, ledger), book.part(index).is_last
 
@@ -140,9 +140,9 @@ proof fn the_previous_record_is_next_to_last(book: Book, ledger: Ledger, index: 
 }
 
 proof fn canceling_keeps_them_agreed(book: Book, ledger: Ledger, index: Int) {
-  spec previous = ledger.orders[index].previous
+  spec previous = ledger.parts[index].previous
   spec new_book = book.without_part(index, previous)
-  spec new_ledger = ledger.without_order(index)
+  spec new_ledger = ledger.without_part(index)
 
   require agree(book, ledger), book.part(index).is_last
 
@@ -196,7 +196,7 @@ proof fn a_batch_is_in_ticket_order(book: Book, ledger: Ledger, id: Int, index: 
   claim every at in 0..book.parts.size {
     ledger.is_in(at, id) == (book.parts[at].place == ledger.batches[id].place)
       and if ledger.is_in(at, id) {
-        (ledger.orders[at].rank < ledger.orders[index].rank)
+        (ledger.parts[at].rank < ledger.parts[index].rank)
             == (book.parts[at].number < book.parts[index].number)
           and (at == index or book.parts[at].number != book.parts[index].number)
       }
@@ -205,15 +205,14 @@ proof fn a_batch_is_in_ticket_order(book: Book, ledger: Ledger, id: Int, index: 
 
 // Following the links from a batch's first record reaches each of its parts in ticket order.
 proof fn the_links_follow_the_tickets(book: Book, ledger: Ledger, id: Int, index: Int) {
-  spec next = ledger.orders[index].next
+  spec next = ledger.parts[index].next
   spec batch = ledger.batches[id]
 
   require agree(book, ledger), is_first(ledger.batches, id), ledger.is_in(index, id)
 
   claim book.is_front(batch.place) and book.has(index)
   claim book.parts[index].place == batch.place and book.parts[index].item == batch.item
-  claim book.parts[index].batch == id
-    and book.parts[index].portions == ledger.orders[index].portions
+  claim book.parts[index].batch == id and book.parts[index].portions == ledger.parts[index].portions
   claim if index == batch.first_part {
     book.has_none_between(batch.place, 0, book.parts[index].number)
   }

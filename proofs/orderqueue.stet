@@ -3,7 +3,7 @@
 part of orderqueue
 
 spec fn OrderQueue.ledger<n>(self) -> Ledger {
-  Ledger { orders: @kept, batches: @batches.model.batches, capacity: @capacity }
+  Ledger { parts: @kept, batches: @batches.model.batches, capacity: @capacity }
 }
 
 spec fn Record.kept<n>(self, rank: Int) -> Kept {
@@ -63,10 +63,10 @@ spec fn are_booked<n>(
 proof fn a_blank_queue_is_valid<n>(id: QueueId, capacity: Capacity, hasher: items.Hasher) {
   spec table = BatchTable<n> { hasher }
   spec records = [Record<n> {}; n + 1]
-  spec blank = Ledger { orders: blank_orders(n), batches: table.model.batches, capacity }
+  spec blank = Ledger { parts: blank_parts(n), batches: table.model.batches, capacity }
 
-  claim table.is_valid() and blank.is_valid() and total_portions(blank.orders) == 0
-  claim are_kept(records, blank.orders) and are_counted(records, [0; n], 0)
+  claim table.is_valid() and blank.is_valid() and total_portions(blank.parts) == 0
+  claim are_kept(records, blank.parts) and are_counted(records, [0; n], 0)
   claim are_booked(records, Splits<n> {}, 0, 0, Book.empty(id, n))
     and agree(Book.empty(id, n), blank)
 
@@ -167,20 +167,20 @@ proof fn taking_keeps_the_records<n>(
   require only_numbers_differ(freed, queue.records), are_counted(freed, spares, part_count)
   require are_booked(freed, splits, part_count, order_count, book)
   require {
-    next = ledger.orders.get(ledger.batches[id].last_part)?.next else 0
+    next = ledger.parts.get(ledger.batches[id].last_part)?.next else 0
     every at in 0..n + 1 {
       records[at]
         == Record { ..freed[at], previous: if at == next { 0 } else { freed[at].previous } }
     }
   }
 
-  claim are_kept(records, ledger.without_batch(id).orders)
+  claim are_kept(records, ledger.without_batch(id).parts)
     and are_counted(records, spares, part_count)
   claim are_booked(records, splits, part_count, order_count, book)
 
   the_parts_match(queue.book, ledger)
   prove every at in 0..n + 1 {
-    (records[at].number == 0) == (not ledger.has(at) or ledger.orders[at].batch == id)
+    (records[at].number == 0) == (not ledger.has(at) or ledger.parts[at].batch == id)
   }
 }
 
