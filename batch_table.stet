@@ -5,7 +5,7 @@
 // back and leaves no tombstone, so lookups don't slow down as the table ages.
 //
 // An item can have many batches. If all of them were hashed, a popular dish would form one long run
-// for every search to cross. So only its newest batch, the open one, is in the hash table.
+// for every search to cross. So only its newest batch is in the hash table.
 //
 // - Slot 0 holds no batch. An empty slot's links lead there, so it absorbs their repairs.
 // - Slots 1 to n are where the batch with that id is parked while its item has a newer one.
@@ -81,7 +81,7 @@ pub inline fn BatchTable.home_of<n>(self, item: Item) -> Slot<n> {
   u32(first + @hasher.hash(item).mul_high(u64(@slots.size) - first))
 }
 
-// Returns the slot of the item's open batch, or else the empty slot where that batch would go.
+// Returns the slot of the item's newest batch, or else the empty slot where that batch would go.
 internal fn BatchTable.find<n>(self, item: Item) -> Slot<n> {
   proved require n > 0, @is_valid()
   claim @is_slot_for(result, item) and is_newest_for(@model.batches, @slots[result].id, item)
@@ -113,7 +113,7 @@ internal fn BatchTable.find<n>(self, item: Item) -> Slot<n> {
 }
 
 // Starts a batch at the back of the line, in the slot that `find` returned for its item. If the
-// item had an open batch, that one is parked, and keeps its place in the line.
+// slot held a batch, that one is parked, and keeps its place in the line.
 //
 // If `is_wanted` is false, the slot has to hold a batch, and the same steps put that back as it
 // was. That's quicker than a branch that the processor can't predict.
@@ -146,8 +146,8 @@ internal inline fn BatchTable.start_if<n>(
   @size += Int(is_wanted)
   @anchors[new_id] = Anchor { slot, first_part }
 
-  open = @slots[slot]
-  @move(slot, if is_wanted { open.id } else { slot })
+  newest = @slots[slot]
+  @move(slot, if is_wanted { newest.id } else { slot })
 
   // Whatever was in the slot has been parked, so nothing is overwritten.
   prove if is_wanted {
@@ -156,12 +156,12 @@ internal inline fn BatchTable.start_if<n>(
 
   spec parked = self
   back = @back()
-  ahead = if is_wanted { back } else { open.ahead }
-  behind = if is_wanted { @ends() } else { open.behind }
+  ahead = if is_wanted { back } else { newest.ahead }
+  behind = if is_wanted { @ends() } else { newest.behind }
 
   edit entry = @slots[slot]
   entry.item = item
-  entry.id = if is_wanted { new_id } else { open.id }
+  entry.id = if is_wanted { new_id } else { newest.id }
   entry.ahead = ahead
   entry.behind = behind
   @slots[ahead].behind = slot
@@ -171,8 +171,8 @@ internal inline fn BatchTable.start_if<n>(
     place: @model.next_place(),
     item,
     first_part,
-    room: open.room,
-    last_part: open.last_part,
+    room: newest.room,
+    last_part: newest.last_part,
   }
 
   proof starting_keeps_order(@model, new_id, started)
@@ -257,7 +257,7 @@ internal inline fn BatchTable.remove<n>(edit self, slot: Slot<n>, older: BatchId
   prove @is_hashed(slot)
 
   if older != 0 and slot > n {
-    @move(older, slot)  // It's now the item's newest batch, so it opens again.
+    @move(older, slot)  // It's now the item's newest batch, so it's hashed again.
     return
   }
 

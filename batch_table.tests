@@ -106,7 +106,7 @@ test "an item takes one slot of the hash table, however many batches it has" {
   expect batches.hashed_count() == 1 and batches.is_sound()
 }
 
-test "removing an item's newest batch opens the one before it" {
+test "removing an item's newest batch puts the one before it in the hash table" {
   var batches = new_table<4>()
   first = batches.start_dish(7, 1)
   second = batches.start_dish(7, 1)

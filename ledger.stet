@@ -173,17 +173,19 @@ pub proof fn adding_keeps_it_valid(
   ledger: Ledger,
   index: Int,
   portions: Int,
-  open: Int,
+  newest: Int,
   id: Int,
   batch: Held,
 ) {
-  spec previous = if is_live(ledger.batches, open) { ledger.batches[open].last_part } else { 0 }
+  spec previous = if is_live(ledger.batches, newest) { ledger.batches[newest].last_part } else { 0 }
   spec after = ledger.with_part(index, previous, portions, id, batch)
 
   require ledger.is_valid(), 0 < index < ledger.parts.size, not ledger.has(index)
   require 1 <= portions <= ledger.capacity, 0 < id < ledger.batches.size
-  require is_newest_for(ledger.batches, open, batch.item), batch.last_part == index, batch.room >= 0
-  require if id == open {
+  require is_newest_for(ledger.batches, newest, batch.item),
+    batch.last_part == index,
+    batch.room >= 0
+  require if id == newest {
     batch
       == Held { ..ledger.batches[id], room: ledger.batches[id].room - portions, last_part: index }
   } else {
@@ -201,7 +203,7 @@ pub proof fn adding_keeps_it_valid(
   prove after.is_filed()
   prove after.is_chained()
   prove after.is_bounded()
-  prove if id != open { portions_in(ledger.parts, id) == 0 }
+  prove if id != newest { portions_in(ledger.parts, id) == 0 }
   prove after.adds_up()
 }
 
@@ -215,7 +217,7 @@ pub proof fn a_free_record_means_a_free_id(ledger: Ledger, index: Int) {
   }
 }
 
-// Canceling
+// Removing
 
 pub spec fn Ledger.without_part(self, index: Int) -> Ledger {
   require @has(index)
@@ -255,7 +257,7 @@ proof fn portions_cover(ledger: Ledger, index: Int) {
     == every at in 0..ledger.parts.size { at == index or not ledger.is_in(at, id) }
 }
 
-pub proof fn canceling_keeps_it_valid(ledger: Ledger, index: Int) {
+pub proof fn removing_keeps_it_valid(ledger: Ledger, index: Int) {
   spec part = ledger.parts[index]
   spec room = ledger.batch_of(index).room + part.portions
   spec after = ledger.without_part(index)
@@ -295,7 +297,7 @@ pub proof fn canceling_keeps_it_valid(ledger: Ledger, index: Int) {
   prove after.is_bounded()
 }
 
-// Cutting
+// Trimming
 
 pub spec fn Ledger.with_fewer_portions(self, index: Int, portions: Int) -> Ledger {
   require @has(index) and 0 <= @parts[index].batch < @batches.size
@@ -309,7 +311,7 @@ pub spec fn Ledger.with_fewer_portions(self, index: Int, portions: Int) -> Ledge
   }
 }
 
-pub proof fn cutting_keeps_it_valid(ledger: Ledger, index: Int, portions: Int) {
+pub proof fn trimming_keeps_it_valid(ledger: Ledger, index: Int, portions: Int) {
   spec after = ledger.with_fewer_portions(index, portions)
 
   require ledger.is_valid(), ledger.has(index), 0 < portions < ledger.parts[index].portions
@@ -466,7 +468,7 @@ pub proof fn a_batch_holds_its_parts(ledger: Ledger, id: Int) {
 }
 
 // The item's newest batch, or a blank if it has none.
-pub spec fn Ledger.open_batch(self, item: Item) -> Held {
+pub spec fn Ledger.newest_batch(self, item: Item) -> Held {
   opaque
 
   newest_for(@batches, item)
@@ -483,24 +485,24 @@ spec fn newest_for(batches: [Held], item: Item) -> Held {
   if last.item == item and last.place > newest.place { last } else { newest }
 }
 
-pub proof fn the_newest_batch_is_open(ledger: Ledger, id: Int, item: Item) {
+pub proof fn a_search_finds_the_newest_batch(ledger: Ledger, id: Int, item: Item) {
   require ledger.is_valid(), is_newest_for(ledger.batches, id, item)
-  claim ledger.open_batch(item) == if id == 0 { Held {} } else { ledger.batches[id] }
+  claim ledger.newest_batch(item) == if id == 0 { Held {} } else { ledger.batches[id] }
 }
 
-pub proof fn the_open_batch_is_newest(ledger: Ledger, item: Item) {
-  spec open = ledger.open_batch(item)
+pub proof fn no_part_is_behind_the_newest_batch(ledger: Ledger, item: Item) {
+  spec newest = ledger.newest_batch(item)
 
   require ledger.is_valid()
 
   claim every at in 0..ledger.parts.size {
     if ledger.has(at) and ledger.batch_of(at).item == item {
-      ledger.batch_of(at).place <= open.place
+      ledger.batch_of(at).place <= newest.place
     }
   }
 
-  claim open == Held {}
-    or (ledger.has(open.last_part)
-      and ledger.batch_of(open.last_part) == open
-      and open.item == item)
+  claim newest == Held {}
+    or (ledger.has(newest.last_part)
+      and ledger.batch_of(newest.last_part) == newest
+      and newest.item == item)
 }

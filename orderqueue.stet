@@ -221,7 +221,7 @@ pub fn OrderQueue.boxed<n>(id: QueueId, capacity: Capacity, seed: u64 = 0) -> Bo
   })
 }
 
-// Adds a whole order to its item's open batch, or else starts a batch at the back of the queue. A
+// Adds a whole order to its item's newest batch, or else starts a batch at the back of the queue. A
 // refusal changes nothing.
 pub inline fn OrderQueue.add<n>(edit self, order: Order) -> Ticket fails Refusal {
   require n > 0
@@ -281,12 +281,12 @@ pub inline fn OrderQueue.add<n>(edit self, order: Order) -> Ticket fails Refusal
   ticket
 }
 
-// Adds an order that may be split. It fills whatever room its item's open batch has, and the rest
+// Adds an order that may be split. It fills whatever room its item's newest batch has, and the rest
 // starts batches at the back of the queue. A refusal changes nothing.
 pub fn OrderQueue.add_in_parts<n>(edit self, order: Order) -> Ticket fails Refusal {
   require n > 0
   spec start = (old self).book
-  spec open = (old self).ledger().open_batch(order.item)
+  spec newest = (old self).ledger().newest_batch(order.item)
   spec needed = (old self).parts_needed(order)
   claim never allocates
   claim succeeds == (order.portions >= 1 and old @part_count + needed <= n)
@@ -307,8 +307,11 @@ pub fn OrderQueue.add_in_parts<n>(edit self, order: Order) -> Ticket fails Refus
       and @portion_count == old @portion_count + order.portions
   }
 
-  // It fills the open batch and then new ones at the back, and no other order changes or moves.
-  claim if succeeds { @book.has_dealt(start, result.number, open, @capacity, true) }
+  // It fills the newest batch and then new ones at the back, and no other order changes or moves.
+  claim if succeeds {
+    @book.has_dealt(start, result.number, newest, @capacity, true)
+  }
+
   claim if succeeds {
     @book.changes_only(start, result.number) and every other: Ticket {
       other.number == result.number or @leaves_alone(old self, other)
@@ -316,13 +319,13 @@ pub fn OrderQueue.add_in_parts<n>(edit self, order: Order) -> Ticket fails Refus
   }
 
   if order.portions < 1 { fail :no_portions }
-  proof the_open_batch_is_the_newest(start, @ledger(), order.item)
-  proof counting_batches(max(order.portions - open.room, 0), @capacity, 0)
+  proof the_book_shows_the_newest_batch(start, @ledger(), order.item)
+  proof counting_batches(max(order.portions - newest.room, 0), @capacity, 0)
   prove needed >= 1
   if @part_count >= n { fail :queue_full }
 
   slot = @batches.find(order.item)
-  proof ledgers.the_newest_batch_is_open(@ledger(), @batches.slots[slot].id, order.item)
+  proof ledgers.a_search_finds_the_newest_batch(@ledger(), @batches.slots[slot].id, order.item)
   room = @batches.slots[slot].room
   first = min(order.portions, if room > 0 { Int(room) } else { @capacity })
   var left = order.portions - first
@@ -335,13 +338,13 @@ pub fn OrderQueue.add_in_parts<n>(edit self, order: Order) -> Ticket fails Refus
   spec at = number_at(@spare_records, @part_count)
   first_part = Order { ..order, portions: first }
   ticket = @add_part(first_part, split, @next_number())
-  proof dealing_starts(start, @book, at, ticket, order, first_part, open, @capacity)
+  proof dealing_starts(start, @book, at, ticket, order, first_part, newest, @capacity)
   while left > 0 {
     invariant @is_in_the_same_service(old self) and @last_number == ticket.number
     invariant left >= 0 and @part_count + batches_for(left, @capacity) == old @part_count + needed
     invariant @order_count == old @order_count + 1
     invariant @portion_count == old @portion_count + order.portions - left
-    invariant @book.is_dealing(start, ticket, order, left, open, @capacity)
+    invariant @book.is_dealing(start, ticket, order, left, newest, @capacity)
     invariant left == 0 or @room_for(order.item) == 0
     decreases left
 
@@ -350,12 +353,12 @@ pub fn OrderQueue.add_in_parts<n>(edit self, order: Order) -> Ticket fails Refus
     spec next = number_at(@spare_records, @part_count)
     portions = min(left, @capacity)
     _ = @add_part(Order { ..order, portions }, split, ticket.number)
-    proof dealing_goes_on(start, before, @book, next, ticket, order, left, open, @capacity)
+    proof dealing_goes_on(start, before, @book, next, ticket, order, left, newest, @capacity)
     left -= portions
   }
 
   proof counting_batches(0, @capacity, 0)
-  proof dealing_ends(start, @book, ticket, order, open, @capacity)
+  proof dealing_ends(start, @book, ticket, order, newest, @capacity)
   ticket
 }
 
@@ -725,7 +728,7 @@ inline fn OrderQueue.last_part_of<n>(self, ticket: Ticket) -> RecordIndex<n>? {
   index
 }
 
-// Puts a part in its item's open batch if it fits there, or else in a new batch at the back. It
+// Puts a part in its item's newest batch if it fits there, or else in a new batch at the back. It
 // starts an order if `number` is the next ticket's, and otherwise continues the latest order.
 inline fn OrderQueue.add_part<n>(
   edit self,
@@ -734,7 +737,7 @@ inline fn OrderQueue.add_part<n>(
   number: TicketNumber,
 ) -> Ticket {
   spec start = (old self).book
-  spec newest = (old self).ledger().open_batch(order.item)
+  spec newest = (old self).ledger().newest_batch(order.item)
   spec is_first = start.split(split).waiting == 0
   spec at = number_at(old @spare_records, old @part_count)
   require @part_count < n, 1 <= order.portions <= @capacity
@@ -786,11 +789,11 @@ inline fn OrderQueue.add_part<n>(
   record.next = 0
 
   slot = @batches.find(order.item)
-  open = @batches.slots[slot]
-  record.previous = open.last_part
-  @records[open.last_part].next = index
+  entry = @batches.slots[slot]
+  record.previous = entry.last_part
+  @records[entry.last_part].next = index
 
-  starts_batch = portions > open.room
+  starts_batch = portions > entry.room
   if n <= cached_parts {
     @batches.start_if(starts_batch, slot, order.item, index)
   } else if starts_batch {
@@ -800,13 +803,13 @@ inline fn OrderQueue.add_part<n>(
   }
 
   capacity = u32(@capacity)
-  @batches.fill(slot, (if starts_batch { capacity } else { open.room }) - portions, index)
+  @batches.fill(slot, (if starts_batch { capacity } else { entry.room }) - portions, index)
   batch = @batches.slots[slot].id
   @records[index].batch = batch
 
   spec held = @batches.model.batches[batch]
-  spec after = before.with_part(index, open.last_part, portions, batch, held)
-  proof ledgers.adding_keeps_it_valid(before, index, portions, open.id, batch, held)
+  spec after = before.with_part(index, entry.last_part, portions, batch, held)
+  proof ledgers.adding_keeps_it_valid(before, index, portions, entry.id, batch, held)
   @kept = proof_only(after.parts)
   prove @ledger() == after
   prove are_kept(@records, @kept)
@@ -823,8 +826,8 @@ inline fn OrderQueue.add_part<n>(
     split,
   }
 
-  proof ledgers.the_newest_batch_is_open(before, open.id, order.item)
-  proof ledgers.the_newest_batch_is_open(after, batch, order.item)
+  proof ledgers.a_search_finds_the_newest_batch(before, entry.id, order.item)
+  proof ledgers.a_search_finds_the_newest_batch(after, batch, order.item)
   proof a_new_part_has_room(start, before, index, held.place)
   prove start.can_add(index, added)
   proof adding_keeps_it_booked(old self, @records, @splits, index, added)
@@ -848,8 +851,8 @@ inline fn OrderQueue.remove_part<n>(edit self, index: RecordIndex<n>, split: Spl
 
   spec before = @ledger()
   proof the_parts_match(start, before)
-  proof ledgers.canceling_keeps_it_valid(before, index)
-  proof canceling_keeps_them_agreed(start, before, index)
+  proof ledgers.removing_keeps_it_valid(before, index)
+  proof removing_keeps_them_agreed(start, before, index)
   proof a_record_is_booked(@records, @splits, @part_count, @order_count, start, index)
   record = @records[index]
   proof removing_the_last_part_cuts(start, index, record.previous)
@@ -900,8 +903,8 @@ fn OrderQueue.trim_part<n>(edit self, index: RecordIndex<n>, portions: u32) {
 
   spec before = @ledger()
   proof the_counts_are_nested(start)
-  proof ledgers.cutting_keeps_it_valid(before, index, portions)
-  proof cutting_keeps_them_agreed(start, before, index, portions)
+  proof ledgers.trimming_keeps_it_valid(before, index, portions)
+  proof trimming_keeps_them_agreed(start, before, index, portions)
   proof trimming_a_part(start, index, portions)
   proof trimming_the_last_part_cuts(start, index, portions)
   @records[index].portions -= portions

@@ -137,7 +137,7 @@ test "canceling any one of a batch's orders leaves the others, and the batch's p
   expect queue.serve_customers() == [0, 1, 2, 3].filter(customer => customer != leaver)
 }
 
-test "canceling a batch's only order removes it, and opens the item's previous batch" {
+test "canceling a batch's only order removes it, and the item's previous batch can be joined" {
   var queue = OrderQueue<8>.new(QueueId(1), 6)
   _ = queue.add(Order { item: har_gow, portions: 4 })
   _ = queue.cancel(queue.add(Order { item: har_gow, portions: 3 }))

@@ -39,7 +39,7 @@ pub spec fn OrderQueue.is_due<n>(self, ticket: Ticket, part: Order) -> Bool {
 }
 
 // How many more portions would fit in an item's newest batch, or 0 if it has none.
-pub spec fn OrderQueue.room_for<n>(self, item: Item) -> Int { @ledger().open_batch(item).room }
+pub spec fn OrderQueue.room_for<n>(self, item: Item) -> Int { @ledger().newest_batch(item).room }
 
 // How many parts an order would have, if it were split now.
 pub spec fn OrderQueue.parts_needed<n>(self, order: Order) -> Int {
@@ -118,23 +118,23 @@ spec fn Book.changes_only(self, before: Book, number: Int) -> Bool {
   }
 }
 
-// Whether a new order's parts fill the room in its item's open batch, and then whole batches behind
-// every other. If `may_end_short`, its last part needn't fill its batch.
+// Whether a new order's parts fill the room in its item's newest batch, and then whole batches
+// behind every other. If `may_end_short`, its last part needn't fill its batch.
 spec fn Book.has_dealt(
   self,
   before: Book,
   number: Int,
-  open: Held,
+  newest: Held,
   capacity: Int,
   may_end_short: Bool,
 ) -> Bool {
-  (open.room <= 0 or any part in @parts { part.number == number and part.place == open.place })
+  (newest.room <= 0 or any part in @parts { part.number == number and part.place == newest.place })
     and every part in @parts {
       if part.number == number {
         may_be_short = may_end_short and part.is_last
-        (part.place == open.place
-            and open.room > 0
-            and (part.portions == open.room or may_be_short))
+        (part.place == newest.place
+            and newest.room > 0
+            and (part.portions == newest.room or may_be_short))
           or ((part.portions == capacity or may_be_short)
             and every other in before.parts { other.place < part.place })
       }

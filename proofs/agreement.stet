@@ -78,24 +78,24 @@ proof fn numbers_follow_the_line(book: Book, ledger: Ledger) {
   }
 }
 
-proof fn the_open_batch_is_the_newest(book: Book, ledger: Ledger, item: Item) {
-  spec open = ledger.open_batch(item)
-  spec last = book.part(open.last_part)
+proof fn the_book_shows_the_newest_batch(book: Book, ledger: Ledger, item: Item) {
+  spec newest = ledger.newest_batch(item)
+  spec last = book.part(newest.last_part)
 
   require agree(book, ledger)
 
   claim every part in book.parts {
-    if part.item == item { part.place <= open.place }
+    if part.item == item { part.place <= newest.place }
   }
 
-  claim open == Held {}
+  claim newest == Held {}
     or (last.number != 0
       and last.item == item
-      and last.place == open.place
-      and open.room >= 0
-      and open.room + ledger.portions_at(open.place) == ledger.capacity)
+      and last.place == newest.place
+      and newest.room >= 0
+      and newest.room + ledger.portions_at(newest.place) == ledger.capacity)
 
-  ledgers.the_open_batch_is_newest(ledger, item)
+  ledgers.no_part_is_behind_the_newest_batch(ledger, item)
 }
 
 proof fn a_new_part_has_room(book: Book, ledger: Ledger, index: Int, place: Int) {
@@ -139,7 +139,7 @@ proof fn the_previous_record_is_next_to_last(book: Book, ledger: Ledger, index: 
   claim book.is_next_to_last(previous, index)
 }
 
-proof fn canceling_keeps_them_agreed(book: Book, ledger: Ledger, index: Int) {
+proof fn removing_keeps_them_agreed(book: Book, ledger: Ledger, index: Int) {
   spec previous = ledger.parts[index].previous
   spec new_book = book.without_part(index, previous)
   spec new_ledger = ledger.without_part(index)
@@ -149,14 +149,14 @@ proof fn canceling_keeps_them_agreed(book: Book, ledger: Ledger, index: Int) {
   claim agree(new_book, new_ledger) and book.is_next_to_last(previous, index)
 
   unfold agree(book, ledger)
-  ledgers.canceling_keeps_it_valid(ledger, index)
+  ledgers.removing_keeps_it_valid(ledger, index)
   the_previous_record_is_next_to_last(book, ledger, index)
   removing_a_part(book, index, previous)
   prove have_the_same_parts(new_book, new_ledger)
   prove are_in_the_same_order(new_book, new_ledger)
 }
 
-proof fn cutting_keeps_them_agreed(book: Book, ledger: Ledger, index: Int, portions: Int) {
+proof fn trimming_keeps_them_agreed(book: Book, ledger: Ledger, index: Int, portions: Int) {
   spec new_book = book.with_fewer_portions(index, portions)
   spec new_ledger = ledger.with_fewer_portions(index, portions)
 
@@ -165,7 +165,7 @@ proof fn cutting_keeps_them_agreed(book: Book, ledger: Ledger, index: Int, porti
   claim agree(new_book, new_ledger)
 
   unfold agree(book, ledger)
-  ledgers.cutting_keeps_it_valid(ledger, index, portions)
+  ledgers.trimming_keeps_it_valid(ledger, index, portions)
   trimming_a_part(book, index, portions)
   prove have_the_same_parts(new_book, new_ledger)
   prove are_in_the_same_order(new_book, new_ledger)

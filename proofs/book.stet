@@ -57,7 +57,7 @@ spec fn Book.is_dealing(
   ticket: Ticket,
   order: Order,
   left: Int,
-  open: Held,
+  newest: Held,
   capacity: Int,
 ) -> Bool {
   opaque
@@ -81,7 +81,7 @@ spec fn Book.is_dealing(
     and last.customer == order.customer
     and last.split == ticket.index
     and @is_ticket_for(ticket, at)
-    and @has_dealt(start, ticket.number, open, capacity, left == 0)
+    and @has_dealt(start, ticket.number, newest, capacity, left == 0)
     and @changes_only(start, ticket.number)
     and every other: Ticket {
       other.number == ticket.number or @standing(other) == start.standing(other)
@@ -114,7 +114,7 @@ proof fn dealing_starts(
   ticket: Ticket,
   order: Order,
   first: Order,
-  open: Held,
+  newest: Held,
   capacity: Int,
 ) {
   spec part = book.part(index)
@@ -122,14 +122,15 @@ proof fn dealing_starts(
   require start.is_valid(), part.split > 0, start.split(part.split).waiting == 0
   require book.has_added(start, index, ticket, first, part.split)
   require first.item == order.item, first.customer == order.customer
-  require first.portions == min(order.portions, if open.room > 0 { open.room } else { capacity })
-  require if open.room > 0 {
-    part.place == open.place
+  require first.portions
+    == min(order.portions, if newest.room > 0 { newest.room } else { capacity })
+  require if newest.room > 0 {
+    part.place == newest.place
   } else {
     every other in start.parts { other.place < part.place }
   }
 
-  claim book.is_dealing(start, ticket, order, order.portions - first.portions, open, capacity)
+  claim book.is_dealing(start, ticket, order, order.portions - first.portions, newest, capacity)
 
   prove book.parts[index] == part
 }
@@ -142,24 +143,24 @@ proof fn dealing_goes_on(
   ticket: Ticket,
   order: Order,
   left: Int,
-  open: Held,
+  newest: Held,
   capacity: Int,
 ) {
   spec part = book.part(index)
 
   require start.is_valid(), before.is_valid()
-  require left > 0, before.is_dealing(start, ticket, order, left, open, capacity)
+  require left > 0, before.is_dealing(start, ticket, order, left, newest, capacity)
   require before.can_add(index, part), book == before.with_part(index, part)
   require part.split == ticket.index, part.portions == min(left, capacity)
   require every other in before.parts { other.place < part.place }
 
-  claim book.is_dealing(start, ticket, order, left - part.portions, open, capacity)
+  claim book.is_dealing(start, ticket, order, left - part.portions, newest, capacity)
 
-  unfold before.is_dealing(start, ticket, order, left, open, capacity)
+  unfold before.is_dealing(start, ticket, order, left, newest, capacity)
   adding_a_part(before, index, part)
   prove every other in start.parts { other.place < part.place }
   prove book.changes_only(start, ticket.number)
-  prove book.has_dealt(start, ticket.number, open, capacity, left == part.portions)
+  prove book.has_dealt(start, ticket.number, newest, capacity, left == part.portions)
 }
 
 proof fn dealing_ends(
@@ -167,16 +168,16 @@ proof fn dealing_ends(
   book: Book,
   ticket: Ticket,
   order: Order,
-  open: Held,
+  newest: Held,
   capacity: Int,
 ) {
   spec standing = book.standing(ticket)
 
-  require book.is_valid(), book.is_dealing(start, ticket, order, 0, open, capacity)
+  require book.is_valid(), book.is_dealing(start, ticket, order, 0, newest, capacity)
 
   claim standing.item == order.item and standing.customer == order.customer
   claim standing.portions == order.portions and standing.is_original
-  claim book.has_dealt(start, ticket.number, open, capacity, true)
+  claim book.has_dealt(start, ticket.number, newest, capacity, true)
   claim book.changes_only(start, ticket.number) and every other: Ticket {
     other.number == ticket.number or book.standing(other) == start.standing(other)
   }

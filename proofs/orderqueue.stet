@@ -208,19 +208,19 @@ proof fn a_part_has_a_ticket<n>(queue: OrderQueue<n>, index: RecordIndex<n>) {
 
 // The batch that adding finds in the table is the one that `can_join` is about.
 proof fn joining_is_fair<n>(queue: OrderQueue<n>, order: Order) {
-  spec open = queue.ledger().open_batch(order.item)
-  spec fits = order.portions <= open.room
+  spec newest = queue.ledger().newest_batch(order.item)
+  spec fits = order.portions <= newest.room
 
   require order.portions >= 1
 
   claim every ticket: Ticket {
-    if queue.can_join(ticket, order) { fits and queue.place_of(ticket) == open.place }
+    if queue.can_join(ticket, order) { fits and queue.place_of(ticket) == newest.place }
   }
 
   claim if fits {
     any ticket: Ticket { queue.can_join(ticket, order) }
   }
 
-  the_open_batch_is_the_newest(queue.book, queue.ledger(), order.item)
-  if open.place != 0 { a_part_has_a_ticket(queue, u32(open.last_part)) }
+  the_book_shows_the_newest_batch(queue.book, queue.ledger(), order.item)
+  if newest.place != 0 { a_part_has_a_ticket(queue, u32(newest.last_part)) }
 }

@@ -20,7 +20,7 @@ type Step =
 const capacity = 4
 
 // What the customers know. Its Ints are the numbers of this service's tickets.
-data Ledger {
+data Diners {
   stale_tickets: List<Ticket> = [],  // Those of earlier services.
   tickets: List<Ticket> = [],
   owed: Map<Int, Order> = Map(),
@@ -28,13 +28,13 @@ data Ledger {
   last_served: Map<Item, Int> = Map(),
 }
 
-fn Ledger.note(edit self, ticket: Ticket, order: Order) {
+fn Diners.note(edit self, ticket: Ticket, order: Order) {
   @owed[ticket.number] = order
   @tickets.push(ticket)
 }
 
 // Crosses up to this many portions off what a ticket is owed, and returns an order for those.
-fn Ledger.cross_off(edit self, ticket: Ticket, portions: Int) -> Order? {
+fn Diners.cross_off(edit self, ticket: Ticket, portions: Int) -> Order? {
   order = try @owed.swap_remove(ticket.number)
   if portions < order.portions {
     @owed[ticket.number] = Order { ..order, portions: order.portions - portions }
@@ -46,13 +46,13 @@ fn Ledger.cross_off(edit self, ticket: Ticket, portions: Int) -> Order? {
   Order { ..order, portions: min(portions, order.portions) }
 }
 
-fn Ledger.portions_owed(self, ticket: Ticket) -> Int { @owed.get(ticket.number)?.portions else 0 }
+fn Diners.portions_owed(self, ticket: Ticket) -> Int { @owed.get(ticket.number)?.portions else 0 }
 
-fn Ledger.recent_ticket(self, pick: u8) -> Ticket? {
+fn Diners.recent_ticket(self, pick: u8) -> Ticket? {
   if @tickets.is_empty() { none } else { @tickets[@tickets.size - 1 - Int(pick) % @tickets.size] }
 }
 
-fn add<n>(edit queue: OrderQueue<n>, edit ledger: Ledger, order: Order, may_split: Bool) {
+fn add<n>(edit queue: OrderQueue<n>, edit diners: Diners, order: Order, may_split: Bool) {
   before = waiting_batches(queue)
   ticket = add_order(edit queue, order, may_split) catch :queue_full {
     // Nobody is turned away if there's a place for each batch that their order could touch.
@@ -61,8 +61,8 @@ fn add<n>(edit queue: OrderQueue<n>, edit ledger: Ledger, order: Order, may_spli
     return
   }
 
-  ledger.note(ticket, order)
-  if may_split { ledger.may_split.add(ticket.number) }
+  diners.note(ticket, order)
+  if may_split { diners.may_split.add(ticket.number) }
   after = waiting_batches(queue)
   for at, batch in before {
     expect after[at].item == batch.item and after[at].portions >= batch.portions
@@ -70,89 +70,89 @@ fn add<n>(edit queue: OrderQueue<n>, edit ledger: Ledger, order: Order, may_spli
 }
 
 // Serves a batch, and crosses its orders off the list of what's owed.
-fn serve<n>(edit queue: OrderQueue<n>, edit ledger: Ledger) {
+fn serve<n>(edit queue: OrderQueue<n>, edit diners: Diners) {
   taken = take_batch(edit queue)
   batch = taken.batch else return
   expect 1 <= batch.portions <= capacity
   expect batch.portions == taken.parts.sum(((_, order, _)) => order.portions)
   for (ticket, order, to_come) in taken.parts {
-    expect ticket == ledger.tickets[ticket.number - 1]
-    expect ledger.cross_off(ticket, order.portions) == order and order.item == batch.item
-    expect to_come == ledger.portions_owed(ticket)
-    expect to_come == 0 or ledger.may_split.has(ticket.number)
-    ledger.last_served[order.item] = ticket.number
+    expect ticket == diners.tickets[ticket.number - 1]
+    expect diners.cross_off(ticket, order.portions) == order and order.item == batch.item
+    expect to_come == diners.portions_owed(ticket)
+    expect to_come == 0 or diners.may_split.has(ticket.number)
+    diners.last_served[order.item] = ticket.number
   }
 }
 
 // Asks for a new service, which nobody who's owed food should notice.
-fn start_service<n>(edit queue: OrderQueue<n>, edit ledger: Ledger) {
+fn start_service<n>(edit queue: OrderQueue<n>, edit diners: Diners) {
   before = waiting_batches(queue)
   has_started = queue.start_service()
-  expect has_started == ledger.owed.is_empty() and waiting_batches(queue) == before
+  expect has_started == diners.owed.is_empty() and waiting_batches(queue) == before
   if has_started {
-    ledger = Ledger { stale_tickets: ledger.stale_tickets + ledger.tickets }
+    diners = Diners { stale_tickets: diners.stale_tickets + diners.tickets }
   }
 }
 
 // Takes the steps, and then serves all that's left.
-fn take_steps<n>(edit queue: OrderQueue<n>, edit ledger: Ledger, steps: [Step]) {
+fn take_steps<n>(edit queue: OrderQueue<n>, edit diners: Diners, steps: [Step]) {
   for customer, step in steps {
     match step {
       :add(dish, notes, portions) => {
         add(
           edit queue,
-          edit ledger,
+          edit diners,
           Order { item: Item { dish, notes }, portions, customer },
           false,
         )
       }
       :add_in_parts(dish, notes, portions) => {
-        add(edit queue, edit ledger, Order { item: Item { dish, notes }, portions, customer }, true)
+        add(edit queue, edit diners, Order { item: Item { dish, notes }, portions, customer }, true)
       }
-      :cancel(pick) => if ledger.recent_ticket(pick) is some(ticket) {
-        expect queue.cancel(ticket) == ledger.cross_off(ticket, Int.max_value())
+      :cancel(pick) => if diners.recent_ticket(pick) is some(ticket) {
+        expect queue.cancel(ticket) == diners.cross_off(ticket, Int.max_value())
       }
-      :cut(pick, portions) => if ledger.recent_ticket(pick) is some(ticket) {
+      :cut(pick, portions) => if diners.recent_ticket(pick) is some(ticket) {
         expect queue.cut(ticket, portions)
-          == (ledger.cross_off(ticket, max(portions, 0))?.portions else 0)
+          == (diners.cross_off(ticket, max(portions, 0))?.portions else 0)
       }
-      :serve => serve(edit queue, edit ledger)
-      :start_service => start_service(edit queue, edit ledger)
+      :serve => serve(edit queue, edit diners)
+      :start_service => start_service(edit queue, edit diners)
     }
 
-    for stale in ledger.stale_tickets {
+    for stale in diners.stale_tickets {
       expect not queue.is_waiting(stale) and queue.portions_waiting(stale) == 0
       expect queue.cut(stale, 1) == 0 and queue.cancel(stale) is none
     }
 
     expect waiting_batches(queue).sum(batch => batch.portions)
-      == ledger.owed.values().sum(order => order.portions)
-    expect queue.order_count == ledger.owed.size
+      == diners.owed.values().sum(order => order.portions)
+    expect queue.order_count == diners.owed.size
 
     // Each whole order uses one place, and no other uses more than it has portions.
-    expect ledger.owed.size <= queue.part_count <= ledger.owed.entry_list().sum(entry => {
-      if ledger.may_split.has(entry.key) { entry.value.portions } else { 1 }
+    expect diners.owed.size <= queue.part_count <= diners.owed.entry_list().sum(entry => {
+      if diners.may_split.has(entry.key) { entry.value.portions } else { 1 }
     })
 
-    for ticket in ledger.tickets.last_items(256) {
-      expect queue.portions_waiting(ticket) == ledger.portions_owed(ticket)
+    for ticket in diners.tickets.last_items(256) {
+      expect queue.portions_waiting(ticket) == diners.portions_owed(ticket)
     }
   }
 
-  while queue.peek() is not none { serve(edit queue, edit ledger) }
-  expect ledger.owed.is_empty()
+  while queue.peek() is not none { serve(edit queue, edit diners) }
+  expect diners.owed.is_empty()
 }
 
 // Takes the same steps at lunch and at dinner, so that their tickets are much alike.
-fn expect_no_harm<n>(edit queue: OrderQueue<n>, edit ledger: Ledger, steps: [Step]) {
-  take_steps(edit queue, edit ledger, steps)
-  start_service(edit queue, edit ledger)
-  take_steps(edit queue, edit ledger, steps)
+fn expect_no_harm<n>(edit queue: OrderQueue<n>, edit diners: Diners, steps: [Step]) {
+  take_steps(edit queue, edit diners, steps)
+  start_service(edit queue, edit diners)
+  take_steps(edit queue, edit diners, steps)
 }
 
 test "no portion is lost, served twice, mixed up or pushed back" (steps: List<Step>, seed: u64) {
-  var queue = OrderQueue<12>.new(QueueId(1), capacity, seed), ledger = Ledger {}
-  expect_no_harm(edit queue, edit ledger, steps)
+  var queue = OrderQueue<12>.new(QueueId(1), capacity, seed), diners = Diners {}
+  expect_no_harm(edit queue, edit diners, steps)
 }
 
 // A queue with more than 8,192 places has code of its own, and some of that only runs while more
@@ -160,13 +160,13 @@ test "no portion is lost, served twice, mixed up or pushed back" (steps: List<St
 test "no harm comes to a large queue that's nearly full" (steps: List<Step>, seed: u64) {
   set_time_limit(120s)
   var queue = OrderQueue<8300>.new(QueueId(1), capacity, seed)
-  var ledger = Ledger {}
+  var diners = Diners {}
   var rng = random.new(seed)
   for customer in 0..8295 {
     item = Item { dish: u32(rng.below(if rng.chance(0.05) { 2 } else { 1 << 32 })) }
     order = Order { item, portions: 1 + rng.below(capacity), customer }
-    ledger.note(queue.add(order), order)
+    diners.note(queue.add(order), order)
   }
 
-  expect_no_harm(edit queue, edit ledger, steps)
+  expect_no_harm(edit queue, edit diners, steps)
 }

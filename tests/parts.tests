@@ -13,7 +13,7 @@ fn add_the_party(edit queue: OrderQueue<64>) -> [Ticket; 4] {
   ]
 }
 
-test "a party's order fills the open batch, starts more, and is served in parts" {
+test "a party's order fills the newest batch, starts more, and is served in parts" {
   var queue = OrderQueue<64>.new(QueueId(1), 6)
   tickets = add_the_party(edit queue)
   expect tickets.map(ticket => ticket.number) == [1, 2, 3, 4]
