@@ -6,6 +6,7 @@
 
 pub module
 
+part parts, prefetch, records, tickets
 part book, rules, proofs/agreement, proofs/book, proofs/orderqueue
 
 import ./batch_table {
@@ -79,19 +80,6 @@ Refusal is Shown {
       :queue_full => "the queue has no room for another order"
     }
   }
-}
-
-// A part as it's stored. Records never move, and name their batch by id, so that moving it
-// doesn't touch them. All of an item's records are linked by index, oldest first. So each batch is
-// a stretch of that list, and the record before that stretch is in the item's previous batch. An
-// order's parts are a stretch of it too.
-data Record<n> {
-  number: Int = 0,  // Its ticket's. This is 0 in a free record.
-  customer: Int = 0,
-  portions: u32 = 0,
-  batch: BatchId<n> = 0,
-  previous: RecordIndex<n> = 0,
-  next: RecordIndex<n> = 0,
 }
 
 // Has n places. An order's portions in one batch are a part, and each waiting part uses a place.
@@ -690,362 +678,4 @@ pub fn OrderQueue.batch_count<n>(self) -> Size {
   claim result == live_count(@ledger().batches)
 
   @batches.size
-}
-
-inline fn OrderQueue.next_number<n>(self) -> TicketNumber {
-  if @service + @last_number == Int.max_value() { panic("the queue has run out of ticket numbers") }
-  @last_number + 1
-}
-
-// Returns the record of a waiting order's last part.
-inline fn OrderQueue.last_part_of<n>(self, ticket: Ticket) -> RecordIndex<n>? {
-  spec standing = @book.standing(ticket)
-  claim if result is some(index) {
-    last = @book.parts[index]
-    last.is_last
-      and last.number == ticket.number
-      and last.split == (if ticket.batch == 0 { ticket.index } else { 0 })
-      and (last.split == 0) == (ticket.batch != 0)
-      and standing.portions == @book.portions_with(index)
-      and standing.portions >= last.portions
-      and standing.item == last.item
-      and standing.customer == last.customer
-      and ticket.queue_id == @id
-  } else {
-    standing == Standing {}
-  }
-
-  proof unfold are_booked(@records, @splits, @part_count, @order_count, @book)
-  proof the_counts_are_nested(@book)
-  proof if @book.last_part_of(ticket) != 0 {
-    an_order_covers_its_part(@book, @book.last_part_of(ticket))
-  }
-
-  if ticket.queue_id != @id or ticket.service != @service or ticket.index > n { return none }
-  split = if ticket.is_split() { ticket.index } else { 0 }
-  index: RecordIndex<n> = if ticket.is_split() { @splits.last_parts[split] } else { ticket.index }
-  if @records[index].number != ticket.number or @splits.owner_of(index) != split { return none }
-  index
-}
-
-// Puts a part in its item's newest batch if it fits there, or else in a new batch at the back. It
-// starts an order if `number` is the next ticket's, and otherwise continues the latest order.
-inline fn OrderQueue.add_part<n>(
-  edit self,
-  order: Order,
-  split: SplitId<n>,
-  number: TicketNumber,
-) -> Ticket {
-  spec start = (old self).book
-  spec newest = (old self).ledger().newest_batch(order.item)
-  spec is_first = start.split(split).waiting == 0
-  spec at = number_at(old @spare_records, old @part_count)
-  require @part_count < n, 1 <= order.portions <= @capacity
-  proved require number == @last_number + Int(is_first),
-    @service + number <= Int.max_value(),
-    not is_first or split == 0 or @splits.is_next(split)
-  proved require if not is_first {
-    last = start.part(start.split(split).last_part)
-    last.number == @last_number
-      and last.item == order.item
-      and last.customer == order.customer
-      and newest.room == 0
-  }
-
-  claim @is_in_the_same_service(old self) and @part_count == old @part_count + 1
-  claim @portion_count == old @portion_count + order.portions
-  claim @order_count == old @order_count + Int(is_first)
-  claim result.number == @last_number == number
-  claim @book.has_added(start, at, result, order, split)
-  claim if order.portions <= newest.room {
-    @book.parts[at].place == newest.place and @room_for(order.item) == newest.room - order.portions
-  } else {
-    @room_for(order.item) == @capacity - order.portions
-      and every other in start.parts { other.place < @book.parts[at].place }
-  }
-
-  if n > cached_parts {
-    @batches.slots.prefetch(@batches.home_of(order.item))
-    @records.prefetch(spare_at(@spare_records, min(@part_count + 8, n - 1)))
-  }
-
-  spec before = @ledger()
-  index = spare_at(@spare_records, @part_count)
-  proof ledgers.a_free_record_means_a_free_id(before, index)
-  proof ledgers.the_total_is_bounded(before)
-  proof a_part_can_be_booked(self, split)
-  @part_count += 1
-  @portion_count += order.portions
-  @order_count += Int(number > @last_number)
-  @last_number = number
-
-  portions = u32(order.portions)
-  if split != 0 { @splits.add_part(split, index, portions) }
-
-  edit record = @records[index]
-  record.number = number
-  record.customer = order.customer
-  record.portions = portions
-  record.next = 0
-
-  slot = @batches.find(order.item)
-  entry = @batches.slots[slot]
-  record.previous = entry.last_part
-  @records[entry.last_part].next = index
-
-  starts_batch = portions > entry.room
-  if n <= cached_parts {
-    @batches.start_if(starts_batch, slot, order.item, index)
-  } else if starts_batch {
-    @batches.start_if(true, slot, order.item, index)
-    @batches.prefetch_after_start(slot)
-    @lookahead.note_start(@batches.slots[slot].id)
-  }
-
-  capacity = u32(@capacity)
-  @batches.fill(slot, (if starts_batch { capacity } else { entry.room }) - portions, index)
-  batch = @batches.slots[slot].id
-  @records[index].batch = batch
-
-  spec held = @batches.model.batches[batch]
-  spec after = before.with_part(index, entry.last_part, portions, batch, held)
-  proof ledgers.adding_keeps_it_valid(before, index, portions, entry.id, batch, held)
-  @kept = proof_only(after.parts)
-  prove @ledger() == after
-  prove are_kept(@records, @kept)
-  prove are_counted(@records, @spare_records, @part_count)
-
-  spec added = Part {
-    number,
-    item: order.item,
-    portions,
-    customer: order.customer,
-    place: held.place,
-    is_last: true,
-    batch,
-    split,
-  }
-
-  proof ledgers.a_search_finds_the_newest_batch(before, entry.id, order.item)
-  proof ledgers.a_search_finds_the_newest_batch(after, batch, order.item)
-  proof a_new_part_has_room(start, before, index, held.place)
-  prove start.can_add(index, added)
-  proof adding_keeps_it_booked(old self, @records, @splits, index, added)
-  proof adding_keeps_them_agreed(start, before, after, index, added)
-  @book = proof_only(start.with_part(index, added))
-  ticket_for(@id, @service, number, split, index, batch)
-}
-
-// Cancels an order's last part, and returns it. Its batch keeps its position, unless it's left
-// empty. The caller passes the order's id, so that canceling a whole order needn't look for one.
-inline fn OrderQueue.remove_part<n>(edit self, index: RecordIndex<n>, split: SplitId<n>) -> Order {
-  spec start = (old self).book
-  spec part = start.parts[index]
-  require n > 0
-  proved require part.is_last, part.split == split
-  claim @is_in_the_same_service(old self) and @last_number == old @last_number
-  claim result.item == part.item and result.customer == part.customer
-  claim result.portions == part.portions and @portion_count == old @portion_count - part.portions
-  claim @order_count == old @order_count - Int(start.portions_with(index) == part.portions)
-  claim @part_count == old @part_count - 1 and @book.has_cut(start, part.number, part.portions)
-
-  spec before = @ledger()
-  proof the_parts_match(start, before)
-  proof ledgers.removing_keeps_it_valid(before, index)
-  proof removing_keeps_them_agreed(start, before, index)
-  proof a_record_is_booked(@records, @splits, @part_count, @order_count, start, index)
-  record = @records[index]
-  proof removing_the_last_part_cuts(start, index, record.previous)
-  proof unfold are_booked(@records, @splits, @part_count, @order_count, @book)
-  @records[record.previous].next = record.next
-  @records[record.next].previous = record.previous
-  proof unfold are_booked(@records, @splits, @part_count, @order_count, @book)
-  _ = release(
-    edit @records,
-    edit @spare_records,
-    edit @splits,
-    edit @part_count,
-    edit @order_count,
-    @book,
-    index,
-    record.previous,
-    split,
-  )
-  @book = proof_only(start.without_part(index, record.previous))
-  deduct(edit @portion_count, record.portions)
-
-  proof anchors_lead_to_batches(@batches, record.batch)
-  Anchor { slot, first_part } = @batches.anchors[record.batch]
-  if first_part == index { @batches.set_first_part(record.batch, record.next) }
-
-  entry = @batches.slots[slot]
-  room = entry.room + record.portions
-  @batches.fill(
-    slot,
-    room,
-    if entry.last_part == index { record.previous } else { entry.last_part },
-  )
-  if room == @capacity { @batches.remove(slot, @records[record.previous].batch) }
-
-  @kept = proof_only(before.without_part(index).parts)
-  prove @batches.model.batches == before.without_part(index).batches
-  prove @ledger() == before.without_part(index)
-  record.order_of(entry.item)
-}
-
-// Cancels some of the portions of an order's last part, but not all.
-fn OrderQueue.trim_part<n>(edit self, index: RecordIndex<n>, portions: u32) {
-  spec start = (old self).book
-  proved require start.parts[index].is_last, 0 < portions < @records[index].portions
-  claim @is_in_the_same_service(old self) and @last_number == old @last_number
-  claim @order_count == old @order_count and @portion_count == old @portion_count - portions
-  claim @part_count == old @part_count and @book.has_cut(start, start.parts[index].number, portions)
-
-  spec before = @ledger()
-  proof the_counts_are_nested(start)
-  proof ledgers.trimming_keeps_it_valid(before, index, portions)
-  proof trimming_keeps_them_agreed(start, before, index, portions)
-  proof trimming_a_part(start, index, portions)
-  proof trimming_the_last_part_cuts(start, index, portions)
-  @records[index].portions -= portions
-  @portion_count -= portions
-  split = @splits.owner_of(index)
-  if split != 0 { @splits.waiting[split] -= portions }
-
-  proof anchors_lead_to_batches(@batches, @records[index].batch)
-  slot = @batches.anchors[@records[index].batch].slot
-  entry = @batches.slots[slot]
-  @batches.fill(slot, entry.room + portions, entry.last_part)
-
-  @kept = proof_only(before.with_fewer_portions(index, portions).parts)
-  prove @ledger() == before.with_fewer_portions(index, portions)
-  @book = proof_only(start.with_fewer_portions(index, portions))
-}
-
-fn OrderQueue.part_at<n>(self, index: RecordIndex<n>) -> Order {
-  proved require @book.has(index)
-  claim result.item == @book.part(index).item and result.customer == @book.part(index).customer
-
-  record = @records[index]
-  record.order_of(@batches.slots[@batches.anchors[record.batch].slot].item)
-}
-
-fn OrderQueue.batch_at<n>(self, slot: Slot<n>) -> Batch {
-  Batch { item: @batches.slots[slot].item, portions: @capacity - @batches.slots[slot].room }
-}
-
-// A claim can't name the calls of a closure, so `take_next_parts` makes them all through this.
-// proved.stet shows that none goes round it.
-inline fn hand_over(ticket: Ticket, order: Order, to_come: Int, serve: fn(Ticket, Order, Int)) {
-  serve(ticket, order, to_come)
-}
-
-// Frees the place of an order's first or last part, which has left its batch. It returns how many
-// of the order's portions still wait. `previous` is the record before the part, if that was the
-// last.
-inline fn release<n>(
-  edit records: [Record<n>; n + 1],
-  edit spares: [Spare<n>; n],
-  edit splits: Splits<n>,
-  edit part_count: Count<n>,
-  edit order_count: Count<n>,
-  book: ProofOnly<Book>,
-  index: RecordIndex<n>,
-  previous: RecordIndex<n>,
-  split: SplitId<n>,
-) -> Size {
-  spec after = book.without_part(index, previous)
-  proved require are_counted(records, spares, part_count), book.is_valid(), book.has(index)
-  proved require are_booked(records, splits, part_count, order_count, book),
-    split == book.part(index).split
-  proved require not book.part(index).is_last or book.is_next_to_last(previous, index)
-  claim are_counted(records, spares, part_count) and part_count == old part_count - 1
-  claim after.is_valid() and are_booked(records, splits, part_count, order_count, after)
-  claim records == (old records).with_item_at(index, Record { ..(old records)[index], number: 0 })
-  claim result == book.portions_with(index) - book.part(index).portions
-  claim order_count == old order_count - Int(result == 0)
-
-  proof unfold are_booked(records, splits, part_count, order_count, book)
-  proof the_counts_are_nested(book)
-  proof an_order_covers_its_part(book, index)
-  proof removing_a_part(book, index, previous)
-  portions = records[index].portions
-  records[index].number = 0
-  put_back(edit spares, edit part_count, index)
-
-  to_come = if split == 0 { 0 } else { splits.remove_part(index, portions, previous) }
-  if to_come == 0 { count_out(edit order_count) }
-  proof unfold are_booked(records, splits, part_count, order_count, after)
-  to_come
-}
-
-// These three keep guards out of `take_next_parts`. There, claims can't show that one never fails,
-// since each caller's closure makes a new instance of it. So these mustn't be `inline`.
-fn deduct(edit total: Size, portions: Int) {
-  proved require 0 <= portions <= total
-  claim total == old total - portions
-
-  total -= portions
-}
-
-fn count_out<n>(edit count: Count<n>) {
-  proved require count > 0
-  claim count == old count - 1
-
-  count -= 1
-}
-
-fn ticket_number(number: Int) -> TicketNumber {
-  proved require number >= 1
-  claim result == number
-
-  number
-}
-
-inline fn ticket_for(
-  queue_id: QueueId,
-  service: ServiceId,
-  number: TicketNumber,
-  split: u32,
-  index: u32,
-  batch: u32,
-) -> Ticket {
-  if split == 0 {
-    Ticket { queue_id, service, number, index, batch }
-  } else {
-    Ticket { queue_id, service, number, index: split, batch: 0 }
-  }
-}
-
-inline fn Ticket.is_split(self) -> Bool { @batch == 0 }
-
-fn Record.order_of<n>(self, item: Item) -> Order {
-  Order { item, portions: @portions, customer: @customer }
-}
-
-// Starts to fetch the batches that will be taken soon. Each one passes through four stages as it
-// nears the front, and each stage follows the links that the one before fetched. That reaches up to
-// five of its parts, and the record after them, which a take unlinks.
-inline fn prefetch_batches<n>(
-  ids: [BatchId<n>],
-  batches: BatchTable<n>,
-  records: [Record<n>; n + 1],
-) {
-  batches.anchors.prefetch(ids[reach])
-
-  far = batches.anchors[ids[reach * 3 / 4]]
-  batches.slots.prefetch(far.slot)
-  batches.slots.prefetch(far.slot + 1)  // A removal looks there for an entry to shift back.
-  records.prefetch(far.first_part)
-
-  middle = batches.anchors[ids[reach / 2]]
-  records.prefetch(records[middle.first_part].next)
-  records.prefetch(batches.slots[middle.slot].last_part)
-
-  near = batches.anchors[ids[reach / 4]]
-  second = records[near.first_part].next
-  last = batches.slots[near.slot].last_part
-  records.prefetch(records[second].next)
-  records.prefetch(records[last].previous)
-  records.prefetch(records[last].next)
 }

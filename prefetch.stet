@@ -1,0 +1,31 @@
+// A large queue mostly waits for memory, so it starts to fetch what it will soon need. No answer
+// depends on any of this.
+
+part of orderqueue
+
+// Starts to fetch the batches that will be taken soon. Each one passes through four stages as it
+// nears the front, and each stage follows the links that the one before fetched. That reaches up to
+// five of its parts, and the record after them, which a take unlinks.
+inline fn prefetch_batches<n>(
+  ids: [BatchId<n>],
+  batches: BatchTable<n>,
+  records: [Record<n>; n + 1],
+) {
+  batches.anchors.prefetch(ids[reach])
+
+  far = batches.anchors[ids[reach * 3 / 4]]
+  batches.slots.prefetch(far.slot)
+  batches.slots.prefetch(far.slot + 1)  // A removal looks there for an entry to shift back.
+  records.prefetch(far.first_part)
+
+  middle = batches.anchors[ids[reach / 2]]
+  records.prefetch(records[middle.first_part].next)
+  records.prefetch(batches.slots[middle.slot].last_part)
+
+  near = batches.anchors[ids[reach / 4]]
+  second = records[near.first_part].next
+  last = batches.slots[near.slot].last_part
+  records.prefetch(records[second].next)
+  records.prefetch(records[last].previous)
+  records.prefetch(records[last].next)
+}

@@ -1,0 +1,94 @@
+// How the queue stores its parts, and frees their places.
+
+part of orderqueue
+
+// A part as it's stored. Records never move, and name their batch by id, so that moving it
+// doesn't touch them. All of an item's records are linked by index, oldest first. So each batch is
+// a stretch of that list, and the record before that stretch is in the item's previous batch. An
+// order's parts are a stretch of it too.
+data Record<n> {
+  number: Int = 0,  // Its ticket's. This is 0 in a free record.
+  customer: Int = 0,
+  portions: u32 = 0,
+  batch: BatchId<n> = 0,
+  previous: RecordIndex<n> = 0,
+  next: RecordIndex<n> = 0,
+}
+
+fn Record.order_of<n>(self, item: Item) -> Order {
+  Order { item, portions: @portions, customer: @customer }
+}
+
+fn OrderQueue.part_at<n>(self, index: RecordIndex<n>) -> Order {
+  proved require @book.has(index)
+  claim result.item == @book.part(index).item and result.customer == @book.part(index).customer
+
+  record = @records[index]
+  record.order_of(@batches.slots[@batches.anchors[record.batch].slot].item)
+}
+
+fn OrderQueue.batch_at<n>(self, slot: Slot<n>) -> Batch {
+  Batch { item: @batches.slots[slot].item, portions: @capacity - @batches.slots[slot].room }
+}
+
+// Frees the place of an order's first or last part, which has left its batch. It returns how many
+// of the order's portions still wait. `previous` is the record before the part, if that was the
+// last.
+inline fn release<n>(
+  edit records: [Record<n>; n + 1],
+  edit spares: [Spare<n>; n],
+  edit splits: Splits<n>,
+  edit part_count: Count<n>,
+  edit order_count: Count<n>,
+  book: ProofOnly<Book>,
+  index: RecordIndex<n>,
+  previous: RecordIndex<n>,
+  split: SplitId<n>,
+) -> Size {
+  spec after = book.without_part(index, previous)
+  proved require are_counted(records, spares, part_count), book.is_valid(), book.has(index)
+  proved require are_booked(records, splits, part_count, order_count, book),
+    split == book.part(index).split
+  proved require not book.part(index).is_last or book.is_next_to_last(previous, index)
+  claim are_counted(records, spares, part_count) and part_count == old part_count - 1
+  claim after.is_valid() and are_booked(records, splits, part_count, order_count, after)
+  claim records == (old records).with_item_at(index, Record { ..(old records)[index], number: 0 })
+  claim result == book.portions_with(index) - book.part(index).portions
+  claim order_count == old order_count - Int(result == 0)
+
+  proof unfold are_booked(records, splits, part_count, order_count, book)
+  proof the_counts_are_nested(book)
+  proof an_order_covers_its_part(book, index)
+  proof removing_a_part(book, index, previous)
+  portions = records[index].portions
+  records[index].number = 0
+  put_back(edit spares, edit part_count, index)
+
+  to_come = if split == 0 { 0 } else { splits.remove_part(index, portions, previous) }
+  if to_come == 0 { count_out(edit order_count) }
+  proof unfold are_booked(records, splits, part_count, order_count, after)
+  to_come
+}
+
+// These three keep guards out of `take_next_parts`. There, claims can't show that one never fails,
+// since each caller's closure makes a new instance of it. So these mustn't be `inline`.
+fn deduct(edit total: Size, portions: Int) {
+  proved require 0 <= portions <= total
+  claim total == old total - portions
+
+  total -= portions
+}
+
+fn count_out<n>(edit count: Count<n>) {
+  proved require count > 0
+  claim count == old count - 1
+
+  count -= 1
+}
+
+fn ticket_number(number: Int) -> TicketNumber {
+  proved require number >= 1
+  claim result == number
+
+  number
+}

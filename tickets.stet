@@ -1,0 +1,56 @@
+// Giving a ticket, and finding the order that one stands for.
+
+part of orderqueue
+
+inline fn OrderQueue.next_number<n>(self) -> TicketNumber {
+  if @service + @last_number == Int.max_value() { panic("the queue has run out of ticket numbers") }
+  @last_number + 1
+}
+
+// Returns the record of a waiting order's last part.
+inline fn OrderQueue.last_part_of<n>(self, ticket: Ticket) -> RecordIndex<n>? {
+  spec standing = @book.standing(ticket)
+  claim if result is some(index) {
+    last = @book.parts[index]
+    last.is_last
+      and last.number == ticket.number
+      and last.split == (if ticket.batch == 0 { ticket.index } else { 0 })
+      and (last.split == 0) == (ticket.batch != 0)
+      and standing.portions == @book.portions_with(index)
+      and standing.portions >= last.portions
+      and standing.item == last.item
+      and standing.customer == last.customer
+      and ticket.queue_id == @id
+  } else {
+    standing == Standing {}
+  }
+
+  proof unfold are_booked(@records, @splits, @part_count, @order_count, @book)
+  proof the_counts_are_nested(@book)
+  proof if @book.last_part_of(ticket) != 0 {
+    an_order_covers_its_part(@book, @book.last_part_of(ticket))
+  }
+
+  if ticket.queue_id != @id or ticket.service != @service or ticket.index > n { return none }
+  split = if ticket.is_split() { ticket.index } else { 0 }
+  index: RecordIndex<n> = if ticket.is_split() { @splits.last_parts[split] } else { ticket.index }
+  if @records[index].number != ticket.number or @splits.owner_of(index) != split { return none }
+  index
+}
+
+inline fn ticket_for(
+  queue_id: QueueId,
+  service: ServiceId,
+  number: TicketNumber,
+  split: u32,
+  index: u32,
+  batch: u32,
+) -> Ticket {
+  if split == 0 {
+    Ticket { queue_id, service, number, index, batch }
+  } else {
+    Ticket { queue_id, service, number, index: split, batch: 0 }
+  }
+}
+
+inline fn Ticket.is_split(self) -> Bool { @batch == 0 }
