@@ -25,23 +25,26 @@ import ./line {
 }
 import ./spares { Count, Spare, has_no_repeats, number_at, put_back, spare_at }
 
-// The hash table has two slots for each of its first `roomy` batches, and one and a half for the
-// rest. Fewer collisions speed up a small table, but a large one waits for memory either way.
+// The hash table has one and a half slots for each batch, and another half for each of the first
+// `roomy`. Fewer collisions speed up a small table, but a large one waits for memory either way.
 pub const roomy = 4096
 
+// A table for n batches. Its slots are slot 0, the n for parking, the ends and the hash table.
+pub type TableFor<n> = BatchTable<n, 1 + n + 1 + (3 * n + min(n, roomy)) / 2>
+
 // Each link has the range of the array that it leads into, so following it needs no guard.
-pub type Slot<n> = u32 where it < (5 * n + min(n, roomy)) / 2 + 2
+pub type Slot<m> = u32 where it < m
 pub type RecordIndex<n> = u32 where it <= n
 
 // A batch keeps its id wherever it moves. Ids start at 1.
 pub type BatchId<n> = u32 where it <= n
 
 // What `add` needs to know of a batch. At 32 bytes, it's half of a cache line.
-pub data Entry<n> {
+pub data Entry<n, m> {
   item: Item = Item { dish: 0 },
   id: BatchId<n> = 0,  // In an empty slot, this and the fields below are 0.
-  ahead: Slot<n> = 0,  // The batch's neighbors in the line.
-  behind: Slot<n> = 0,
+  ahead: Slot<m> = 0,  // The batch's neighbors in the line.
+  behind: Slot<m> = 0,
 
   // The table only carries these. The queue fills them in.
   room: u32 = 0,  // How many more portions would fit.
@@ -49,49 +52,53 @@ pub data Entry<n> {
 }
 
 // The rest of a batch, which is found by its id and never moves.
-pub data Anchor<n> { slot: Slot<n> = 0, first_part: RecordIndex<n> = 0 }
+pub data Anchor<n, m> { slot: Slot<m> = 0, first_part: RecordIndex<n> = 0 }
 
-// Has room for n batches.
-pub data BatchTable<n> {
-  slots: [Entry<n>; (5 * n + min(n, roomy)) / 2 + 2] =
-    [Entry<n> {}; (5 * n + min(n, roomy)) / 2 + 2],
-  anchors: [Anchor<n>; n + 1] = [Anchor<n> {}; n + 1],
+// Has room for n batches, in m slots. `TableFor` works out m. It has to be a parameter, since an
+// array's size can't come from a function or a generic constant.
+pub data BatchTable<n, m> {
+  slots: [Entry<n, m>; m] = [Entry<n, m> {}; m],
+  anchors: [Anchor<n, m>; n + 1] = [Anchor<n, m> {}; n + 1],
   spare_ids: [Spare<n>; n] = [0; n],  // A stack, whose top is at `size`.
   size: Count<n> = 0,
   hasher: Hasher,
   model: ProofOnly<Line> = proof_only(Line.empty(n)),
 }
 
+// These let boxing.stet make blanks without naming m.
+pub fn BatchTable.blank_entry<n, m>() -> Entry<n, m> { Entry {} }
+pub fn BatchTable.blank_anchor<n, m>() -> Anchor<n, m> { Anchor {} }
+
 // Returns the slot of the batch at the front of the line, or `ends()` if there's none.
-pub inline fn BatchTable.front<n>(self) -> Slot<n> { @or_ends(@slots[@ends()].behind) }
+pub inline fn BatchTable.front<n, m>(self) -> Slot<m> { @or_ends(@slots[@ends()].behind) }
 
-inline fn BatchTable.back<n>(self) -> Slot<n> { @or_ends(@slots[@ends()].ahead) }
+inline fn BatchTable.back<n, m>(self) -> Slot<m> { @or_ends(@slots[@ends()].ahead) }
 
-inline fn BatchTable.or_ends<n>(self, link: Slot<n>) -> Slot<n> {
+inline fn BatchTable.or_ends<n, m>(self, link: Slot<m>) -> Slot<m> {
   if link == 0 { @ends() } else { link }
 }
 
-pub inline fn BatchTable.ends<n>(self) -> Slot<n> { u32(n + 1) }
+pub inline fn BatchTable.ends<n, m>(self) -> Slot<m> { u32(n + 1) }
 
 // Returns the slot where a search for the item begins.
-pub inline fn BatchTable.home_of<n>(self, item: Item) -> Slot<n> {
-  claim result == home_for<n>(@hasher, item)
+pub inline fn BatchTable.home_of<n, m>(self, item: Item) -> Slot<m> {
+  claim result == home_for<n, m>(@hasher, item)
 
   first = u64(n + 2)
   u32(first + @hasher.hash(item).mul_high(u64(@slots.size) - first))
 }
 
 // Returns the slot of the item's newest batch, or else the empty slot where that batch would go.
-internal fn BatchTable.find<n>(self, item: Item) -> Slot<n> {
+internal fn BatchTable.find<n, m>(self, item: Item) -> Slot<m> {
   proved require n > 0, @is_valid()
   claim @is_slot_for(result, item) and is_newest_for(@model.batches, @slots[result].id, item)
-  claim @slots[result] == Entry<n> {} or @shows(result, @slots[result].id)
+  claim @slots[result] == Entry<n, m> {} or @shows(result, @slots[result].id)
 
   proof unfold @is_valid()
   proof the_links_agree_with_places(@model)
-  spec home = home_for<n>(@hasher, item)
+  spec home = home_for<n, m>(@hasher, item)
   spec empty = @an_empty_slot()
-  var slot: Slot<n> = @home_of(item)
+  var slot: Slot<m> = @home_of(item)
   while @slots[slot].holds_other_than(item) {
     invariant slot >= n + 2 and not is_on_the_way(home, empty, slot)
     invariant every passed in n + 2..@slots.size {
@@ -117,10 +124,10 @@ internal fn BatchTable.find<n>(self, item: Item) -> Slot<n> {
 //
 // If `is_wanted` is false, the slot has to hold a batch, and the same steps put that back as it
 // was. That's quicker than a branch that the processor can't predict.
-internal inline fn BatchTable.start_if<n>(
+internal inline fn BatchTable.start_if<n, m>(
   edit self,
   is_wanted: Bool,
-  slot: Slot<n>,
+  slot: Slot<m>,
   item: Item,
   first_part: RecordIndex<n>,
 ) {
@@ -189,9 +196,9 @@ internal inline fn BatchTable.start_if<n>(
 }
 
 // Sets how many more portions a batch has room for, and which of its parts is the last.
-internal inline fn BatchTable.fill<n>(
+internal inline fn BatchTable.fill<n, m>(
   edit self,
-  slot: Slot<n>,
+  slot: Slot<m>,
   room: u32,
   last_part: RecordIndex<n>,
 ) {
@@ -209,7 +216,7 @@ internal inline fn BatchTable.fill<n>(
   @model = proof_only(@model.with_batch(id, filled))
 }
 
-internal inline fn BatchTable.set_first_part<n>(
+internal inline fn BatchTable.set_first_part<n, m>(
   edit self,
   id: BatchId<n>,
   first_part: RecordIndex<n>,
@@ -227,7 +234,7 @@ internal inline fn BatchTable.set_first_part<n>(
 }
 
 // Starts to fetch where a new batch would be parked, and the anchor of one that will start soon.
-pub inline fn BatchTable.prefetch_after_start<n>(self, slot: Slot<n>) {
+pub inline fn BatchTable.prefetch_after_start<n, m>(self, slot: Slot<m>) {
   require n > 0
 
   @slots.prefetch(@slots[slot].id)
@@ -236,7 +243,7 @@ pub inline fn BatchTable.prefetch_after_start<n>(self, slot: Slot<n>) {
 
 // Removes a batch from anywhere in the line. Other batches may move to new slots. `older` is the
 // item's waiting batch from just before this one, or 0 if there's none.
-internal inline fn BatchTable.remove<n>(edit self, slot: Slot<n>, older: BatchId<n>) {
+internal inline fn BatchTable.remove<n, m>(edit self, slot: Slot<m>, older: BatchId<n>) {
   require n > 0
   proved require @is_valid(),
     @holds_a_batch(slot),
@@ -270,7 +277,7 @@ internal inline fn BatchTable.remove<n>(edit self, slot: Slot<n>, older: BatchId
 
 // Empties a slot, and shifts back each entry that a search would otherwise no longer reach. The
 // proof needs to know of another slot that's `empty`, to show that this stops before coming round.
-fn BatchTable.close_gap<n>(edit self, emptied: Slot<n>, empty: ProofOnly<Slot<n>>) {
+fn BatchTable.close_gap<n, m>(edit self, emptied: Slot<m>, empty: ProofOnly<Slot<m>>) {
   proved require emptied >= n + 2, empty >= n + 2, empty != emptied, @slots[empty].id == 0
   proved require @is_linked(),
     @parks_older_batches(),
@@ -279,7 +286,7 @@ fn BatchTable.close_gap<n>(edit self, emptied: Slot<n>, empty: ProofOnly<Slot<n>
   claim @is_linked() and @parks_older_batches() and @is_hashed(0)
   claim identical(self, BatchTable { ..old self, slots: @slots, anchors: @anchors })
 
-  var gap: Slot<n> = emptied, slot: Slot<n> = @following(emptied)
+  var gap: Slot<m> = emptied, slot: Slot<m> = @following(emptied)
   while @slots[slot].id != 0 {
     invariant gap >= n + 2
       and slot >= n + 2
@@ -291,7 +298,7 @@ fn BatchTable.close_gap<n>(edit self, emptied: Slot<n>, empty: ProofOnly<Slot<n>
       and not @holds_a_batch(gap)
     invariant every passed in n + 2..@slots.size {
       if passed != gap and is_on_the_way(gap, passed, slot) {
-        not is_on_the_way(home_for<n>(@hasher, @slots[passed].item), gap, passed)
+        not is_on_the_way(home_for<n, m>(@hasher, @slots[passed].item), gap, passed)
       }
     }
 
@@ -311,11 +318,11 @@ fn BatchTable.close_gap<n>(edit self, emptied: Slot<n>, empty: ProofOnly<Slot<n>
 }
 
 // Copies a batch to another slot, and repairs every link to it.
-inline fn BatchTable.move<n>(edit self, source: Slot<n>, target: Slot<n>) {
+inline fn BatchTable.move<n, m>(edit self, source: Slot<m>, target: Slot<m>) {
   spec moved = (old @slots)[source].id
   proved require @is_linked()
   proved require if moved == 0 {
-    target == 0 and @slots[source] == Entry<n> {}
+    target == 0 and @slots[source] == Entry<n, m> {}
   } else {
     @holds_a_batch(source)
       and (target == moved or target >= n + 2)
@@ -345,13 +352,13 @@ inline fn BatchTable.move<n>(edit self, source: Slot<n>, target: Slot<n>) {
   @anchors[id].slot = target
 }
 
-inline fn BatchTable.following<n>(self, slot: Slot<n>) -> Slot<n> {
+inline fn BatchTable.following<n, m>(self, slot: Slot<m>) -> Slot<m> {
   next = slot + 1
   if next >= @slots.size { u32(n + 2) } else { next }
 }
 
 // This is one test, since neither half of it could be predicted alone.
-inline fn Entry.holds_other_than<n>(self, item: Item) -> Bool {
+inline fn Entry.holds_other_than<n, m>(self, item: Item) -> Bool {
   claim result == (@id != 0 and @item != item)
 
   difference =

@@ -4,10 +4,10 @@
 import random
 import ./tests/probes { probes_for }
 
-fn new_table<n>(seed: u64 = 0) -> BatchTable<n> { BatchTable<n> { hasher: Hasher(seed) } }
+fn new_table<n>(seed: u64 = 0) -> TableFor<n> { TableFor<n> { hasher: Hasher(seed) } }
 
 // Starts a batch of the dish, in the first variation that hashes to `home`.
-fn BatchTable.start_dish<n>(edit self, dish: u32, home: u32) -> u32 {
+fn BatchTable.start_dish<n, m>(edit self, dish: u32, home: u32) -> u32 {
   var item = Item { dish }
   while @home_of(item) != @ends() + home { item.variation += 1 }
   slot = @find(item)
@@ -16,7 +16,7 @@ fn BatchTable.start_dish<n>(edit self, dish: u32, home: u32) -> u32 {
 }
 
 // Removes a batch, after searching the line for its item's previous one.
-fn BatchTable.remove_id<n>(edit self, id: u32) {
+fn BatchTable.remove_id<n, m>(edit self, id: u32) {
   slot = @anchors[id].slot
   var older: u32 = 0
   for other in @line() {
@@ -28,7 +28,7 @@ fn BatchTable.remove_id<n>(edit self, id: u32) {
 }
 
 // The slots of the waiting batches, from the front of the line to the back.
-fn BatchTable.line<n>(self) -> List<u32> {
+fn BatchTable.line<n, m>(self) -> List<u32> {
   var line = List<u32>(), slot = @front()
   while slot != @ends() and line.size <= n {
     line.push(slot)
@@ -38,12 +38,12 @@ fn BatchTable.line<n>(self) -> List<u32> {
   line
 }
 
-fn BatchTable.hashed_line<n>(self) -> List<u32> { @line().map(slot => slot - @ends()) }
+fn BatchTable.hashed_line<n, m>(self) -> List<u32> { @line().map(slot => slot - @ends()) }
 
-fn BatchTable.hashed_count<n>(self) -> Int { @slots[n + 2..].count(entry => entry.id != 0) }
+fn BatchTable.hashed_count<n, m>(self) -> Int { @slots[n + 2..].count(entry => entry.id != 0) }
 
 // Whether all the links agree, and a search finds each item's newest batch and nothing else.
-fn BatchTable.is_sound<n>(self) -> Bool {
+fn BatchTable.is_sound<n, m>(self) -> Bool {
   var ahead: u32 = @ends(), newest = Map<Item, u32>()
   for slot in @line() {
     entry = @slots[slot]

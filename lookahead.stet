@@ -19,19 +19,20 @@ const max_steps = 4
 
 type Position<n> = u32 where it <= n
 
-// The log is a ring of n + 1 entries, and takes no space unless the queue is large. Looking past
-// its end finds only zeros, which is cheaper than wrapping around.
-pub data Lookahead<n> {
-  log: [BatchId<n>; min(n / (cached_parts + 1), 1) * (n + 1 + reach)],
-  end: Position<n>,
-  cursor: Position<n>,
+// The log is a ring of n + 1 entries, followed by `reach` zeros. Looking past the ring's end finds
+// those, which is cheaper than wrapping around.
+//
+// Only a large queue has a log. A size can't use `if`, so it's multiplied by 1 if n is more than
+// `cached_parts`, and by 0 if it isn't.
+pub type LookaheadFor<n> = Lookahead<n, (n + 1 + reach) * min(max(n - cached_parts, 0), 1)>
+
+pub data Lookahead<n, log_size> {
+  log: [BatchId<n>; log_size] = [0; log_size],
+  end: Position<n> = 0,
+  cursor: Position<n> = 0,
 }
 
-pub inline fn Lookahead.new<n>() -> Lookahead<n> {
-  Lookahead { end: 0, cursor: 0, log: [0; min(n / (cached_parts + 1), 1) * (n + 1 + reach)] }
-}
-
-pub inline fn Lookahead.note_start<n>(edit self, id: BatchId<n>) {
+pub inline fn Lookahead.note_start<n, log_size>(edit self, id: BatchId<n>) {
   require n > cached_parts
 
   @log[@end] = id
@@ -40,7 +41,7 @@ pub inline fn Lookahead.note_start<n>(edit self, id: BatchId<n>) {
 
 // Moves the cursor past the batch that's being taken. At each step, it calls `look` with the log
 // from that entry on.
-pub inline fn Lookahead.note_take<n>(edit self, id: BatchId<n>, look: fn([BatchId<n>])) {
+pub inline fn Lookahead.note_take<n, log_size>(edit self, id: BatchId<n>, look: fn([BatchId<n>])) {
   require n > cached_parts
 
   for _ in 0..max_steps {

@@ -1,13 +1,13 @@
 const size = cached_parts + 1
 
-fn started(ids: [Int]) -> Lookahead<size> {
-  var lookahead = Lookahead<size>.new()
+fn started(ids: [Int]) -> LookaheadFor<size> {
+  var lookahead = LookaheadFor<size> {}
   for id in ids { lookahead.note_start(u32(id)) }
   lookahead
 }
 
 // Takes a batch, and returns the guess at the next one from each step of the cursor.
-fn Lookahead.guesses<n>(edit self, id: Int) -> List<Int> {
+fn Lookahead.guesses<n, log_size>(edit self, id: Int) -> List<Int> {
   var guesses = List<Int>()
   @note_take(u32(id), ids => guesses.push(ids[1]))
   guesses

@@ -6,17 +6,17 @@
 
 pub module
 
-part parts, prefetch, records, tickets
+part boxing, parts, prefetch, records, tickets
 part book, rules, proofs/agreement, proofs/book, proofs/orderqueue
 
 import ./batch_table {
-  Anchor, BatchId, BatchTable, Entry, RecordIndex, Slot, a_blank_table_is_valid,
-  anchors_lead_to_batches, roomy, the_front_is_first, the_line_leads_on,
+  Anchor, BatchId, Entry, RecordIndex, TableFor, a_blank_table_is_valid, anchors_lead_to_batches,
+  roomy, the_front_is_first, the_line_leads_on,
 }
 import ./item as items
 import ./ledger as ledgers { Kept, Ledger, blank_parts, next_rank, total_portions }
 import ./line { Held, Line, is_first, is_newest_for, live_count }
-import ./lookahead { Lookahead, cached_parts, reach }
+import ./lookahead { LookaheadFor, cached_parts, reach }
 import ./spares { Spare, has_no_repeats, number_at, put_back, spare_at }
 import ./splits { SplitId, Splits }
 
@@ -89,9 +89,9 @@ pub type OrderQueue<n> {
   // A large box starts on a cache line. The records come first, and the table's slots right after
   // them, so that none of either lies across two lines.
   records: [Record<n>; n + 1] = [Record<n> {}; n + 1],
-  batches: BatchTable<n>,
+  batches: TableFor<n>,
   spare_records: [Spare<n>; n] = [0; n],  // A stack, whose top is at `part_count`.
-  lookahead: Lookahead<n>,
+  lookahead: LookaheadFor<n> = LookaheadFor<n> {},
   splits: Splits<n> = Splits<n> {},
   last_number: TicketCount = 0,
   service: ServiceId = 0,
@@ -151,8 +151,7 @@ pub fn OrderQueue.new<n>(id: QueueId, capacity: Capacity, seed: u64 = 0) -> Orde
   OrderQueue<n> {
     id,
     capacity,
-    batches: BatchTable { hasher },
-    lookahead: Lookahead<n>.new(),
+    batches: TableFor<n> { hasher },
     book: proof_only(Book.empty(id, n)),
   }
 }
@@ -164,49 +163,7 @@ pub fn OrderQueue.boxed<n>(id: QueueId, capacity: Capacity, seed: u64 = 0) -> Bo
   claim result.part_count == 0 and result.id == id and result.tickets_issued() == 0
   claim result.earlier_tickets() == 0 and result.has_seed(seed)
 
-  // Written this way, even a development build makes the queue in place. Calling `new`, leaving
-  // a field to its default, making a blank inside its array or writing a ranged Int as a literal
-  // after an array could put it on the stack.
-  hasher = items.Hasher(seed)
-  proof a_blank_queue_is_valid<n>(id, capacity, hasher)
-  entry = Entry<n> {}
-  anchor = Anchor<n> {}
-  record = Record<n> {}
-  no_orders: Count<n> = 0
-  no_portions: Size = 0
-  Box.of(OrderQueue<n> {
-    id,
-    capacity,
-    order_count: 0,
-    portion_count: 0,
-    part_count: 0,
-    last_number: 0,
-    service: 0,
-    kept: proof_only(blank_parts(n)),
-    book: proof_only(Book.empty(id, n)),
-    batches: BatchTable {
-      size: 0,
-      hasher,
-      model: proof_only(Line.empty(n)),
-      slots: [entry; (5 * n + min(n, roomy)) / 2 + 2],
-      anchors: [anchor; n + 1],
-      spare_ids: [0; n],
-    },
-    records: [record; n + 1],
-    spare_records: [0; n],
-    lookahead: Lookahead {
-      end: 0,
-      cursor: 0,
-      log: [0; min(n / (cached_parts + 1), 1) * (n + 1 + reach)],
-    },
-    splits: Splits {
-      size: no_orders,
-      waiting: [no_portions; n + 1],
-      last_parts: [0; n + 1],
-      owners: [0; n + 1],
-      spare_ids: [0; n],
-    },
-  })
+  box_a_blank_queue<n>(id, capacity, items.Hasher(seed))
 }
 
 // Adds a whole order to its item's newest batch, or else starts a batch at the back of the queue. A
@@ -502,7 +459,7 @@ pub inline fn OrderQueue.take_next_parts<n>(edit self, serve: fn(Ticket, Order, 
   }
 
   entry = @batches.slots[slot]
-  batch = @batch_at(slot)
+  batch = @batch_for(entry)
   if n > cached_parts {
     @lookahead.note_take(entry.id, ids => {
       if @part_count > cached_parts { prefetch_batches(ids, @batches, @records) }
@@ -638,20 +595,20 @@ pub fn OrderQueue.peek<n>(self) -> Batch? {
   }
 
   slot = @batches.front()
-  if slot == @batches.ends() { none } else { @batch_at(slot) }
+  if slot == @batches.ends() { none } else { @batch_for(@batches.slots[slot]) }
 }
 
 // Calls `visit` with each waiting batch, from the front of the queue to the back.
 pub fn OrderQueue.each_batch<n>(self, visit: fn(Batch)) {
   proof the_front_is_first(@batches)
-  var slot: Slot<n> = @batches.front()
+  var slot = @batches.front()
   while slot != @batches.ends() {
     // The links only lead to batches, each with a later place than the last.
     invariant slot == n + 1 or @batches.holds_a_batch(slot)
     decreases @batches.places_left(slot)
 
     proof the_line_leads_on(@batches, slot)
-    visit(@batch_at(slot))
+    visit(@batch_for(@batches.slots[slot]))
     slot = @batches.slots[slot].behind
   }
 }

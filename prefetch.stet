@@ -8,7 +8,7 @@ part of orderqueue
 // five of its parts, and the record after them, which a take unlinks.
 inline fn prefetch_batches<n>(
   ids: [BatchId<n>],
-  batches: BatchTable<n>,
+  batches: TableFor<n>,
   records: [Record<n>; n + 1],
 ) {
   batches.anchors.prefetch(ids[reach])

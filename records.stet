@@ -27,8 +27,8 @@ fn OrderQueue.part_at<n>(self, index: RecordIndex<n>) -> Order {
   record.order_of(@batches.slots[@batches.anchors[record.batch].slot].item)
 }
 
-fn OrderQueue.batch_at<n>(self, slot: Slot<n>) -> Batch {
-  Batch { item: @batches.slots[slot].item, portions: @capacity - @batches.slots[slot].room }
+fn OrderQueue.batch_for<n, m>(self, entry: Entry<n, m>) -> Batch {
+  Batch { item: entry.item, portions: @capacity - entry.room }
 }
 
 // Frees the place of an order's first or last part, which has left its batch. It returns how many

@@ -2,7 +2,7 @@
 
 part of batch_table
 
-pub spec fn BatchTable.is_valid<n>(self) -> Bool {
+pub spec fn BatchTable.is_valid<n, m>(self) -> Bool {
   opaque
 
   claim if result {
@@ -12,13 +12,13 @@ pub spec fn BatchTable.is_valid<n>(self) -> Bool {
   @is_linked() and @is_counted() and @parks_older_batches() and @is_hashed(0)
 }
 
-spec fn BatchTable.slot_of<n>(self, id: Int) -> Int {
+spec fn BatchTable.slot_of<n, m>(self, id: Int) -> Int {
   if 0 < id <= n { @anchors[id].slot } else { n + 1 }
 }
 
 // Each of the model's batches is where its anchor says, and its links lead to the slots where its
 // neighbors are now.
-spec fn BatchTable.is_linked<n>(self) -> Bool {
+spec fn BatchTable.is_linked<n, m>(self) -> Bool {
   @model.has_ids(n)
     and @model.is_valid()
     and @front() == @slot_of(@model.behind[0])
@@ -28,7 +28,7 @@ spec fn BatchTable.is_linked<n>(self) -> Bool {
     }
 }
 
-spec fn BatchTable.stores<n>(self, id: Int) -> Bool {
+spec fn BatchTable.stores<n, m>(self, id: Int) -> Bool {
   require @model.has_ids(n), 0 < id <= n
 
   slot = @anchors[id].slot
@@ -42,17 +42,17 @@ spec fn BatchTable.stores<n>(self, id: Int) -> Bool {
     and @slots[slot].behind == @slot_of(@model.behind[id])
 }
 
-pub spec fn BatchTable.holds_a_batch<n>(self, slot: Slot<n>) -> Bool {
+pub spec fn BatchTable.holds_a_batch<n, m>(self, slot: Slot<m>) -> Bool {
   @model.has(@slots[slot].id) and @anchors[@slots[slot].id].slot == slot
 }
 
-spec fn BatchTable.is_counted<n>(self) -> Bool {
+spec fn BatchTable.is_counted<n, m>(self) -> Bool {
   @size == live_count(@model.batches)
     and has_no_repeats(@spare_ids, @size)
     and every at in @size..n { not @model.has(number_at(@spare_ids, at)) }
 }
 
-spec fn BatchTable.parks_older_batches<n>(self) -> Bool {
+spec fn BatchTable.parks_older_batches<n, m>(self) -> Bool {
   every id in 1..n + 1 {
     if @model.has(id) { (@anchors[id].slot > n) == @model.is_newest(id) }
   }
@@ -60,27 +60,27 @@ spec fn BatchTable.parks_older_batches<n>(self) -> Bool {
 
 // The hash table has no stale entry, and no empty slot between an entry and its home. A deletion
 // that's under way leaves a `gap`, of which nothing is said.
-spec fn BatchTable.is_hashed<n>(self, gap: Int) -> Bool {
+spec fn BatchTable.is_hashed<n, m>(self, gap: Int) -> Bool {
   (every slot in n + 2..@slots.size {
     if slot != gap {
-      if @slots[slot].id == 0 { @slots[slot] == Entry<n> {} } else { @holds_a_batch(u32(slot)) }
+      if @slots[slot].id == 0 { @slots[slot] == Entry<n, m> {} } else { @holds_a_batch(u32(slot)) }
     }
   })
     and every slot in n + 2..@slots.size {
       every passed in n + 2..@slots.size {
         if slot != gap and passed != gap and @slots[slot].id != 0 and @slots[passed].id == 0 {
-          not is_on_the_way(home_for<n>(@hasher, @slots[slot].item), passed, slot)
+          not is_on_the_way(home_for<n, m>(@hasher, @slots[slot].item), passed, slot)
         }
       }
     }
 }
 
-spec fn home_for<n>(hasher: Hasher, item: Item) -> Int {
+spec fn home_for<n, m>(hasher: Hasher, item: Item) -> Int {
   opaque
 
-  claim n == 0 or n + 2 <= result < (5 * n + min(n, roomy)) / 2 + 2
+  claim n == 0 or n + 2 <= result < m
 
-  n + 2 + hasher.hash(item).mul_high(u64((5 * n + min(n, roomy)) / 2 - n))
+  n + 2 + hasher.hash(item).mul_high(u64(m - (n + 2)))
 }
 
 // Whether a search that starts at `from` looks at `slot` before it gets to `to`.
@@ -88,12 +88,12 @@ spec fn is_on_the_way(from: Int, slot: Int, to: Int) -> Bool {
   if from <= to { from <= slot < to } else { slot >= from or slot < to }
 }
 
-spec fn BatchTable.steps<n>(self, from: Int, to: Int) -> Int {
+spec fn BatchTable.steps<n, m>(self, from: Int, to: Int) -> Int {
   if from <= to { to - from } else { to - from + @slots.size }
 }
 
 // The hash table has more slots than there are ids, so a search always has somewhere to stop.
-spec fn BatchTable.an_empty_slot<n>(self) -> Int {
+spec fn BatchTable.an_empty_slot<n, m>(self) -> Int {
   opaque
 
   claim if n > 0 and @is_hashed(0) { n + 2 <= result < @slots.size and @slots[result].id == 0 } by {
@@ -103,7 +103,7 @@ spec fn BatchTable.an_empty_slot<n>(self) -> Int {
   n + 2 + (@slots[n + 2..].find_where(entry => entry.id == 0) else 0)
 }
 
-proof fn has_an_empty_slot<n>(table: BatchTable<n>) {
+proof fn has_an_empty_slot<n, m>(table: BatchTable<n, m>) {
   require n > 0, table.is_hashed(0)
   claim any entry in table.slots[n + 2..] { entry.id == 0 }
 
@@ -113,7 +113,7 @@ proof fn has_an_empty_slot<n>(table: BatchTable<n>) {
 }
 
 // Whether a slot has the item's newest batch, or else is empty and where its first would go.
-pub spec fn BatchTable.is_slot_for<n>(self, slot: Slot<n>, item: Item) -> Bool {
+pub spec fn BatchTable.is_slot_for<n, m>(self, slot: Slot<m>, item: Item) -> Bool {
   slot >= n + 2
     and (if @slots[slot].id == 0 {
       every id in 1..n + 1 {
@@ -123,12 +123,14 @@ pub spec fn BatchTable.is_slot_for<n>(self, slot: Slot<n>, item: Item) -> Bool {
       @slots[slot].item == item
     })
     and every passed in n + 2..@slots.size {
-      if @slots[passed].id == 0 { not is_on_the_way(home_for<n>(@hasher, item), passed, slot) }
+      if @slots[passed].id == 0 {
+        not is_on_the_way(home_for<n, m>(@hasher, item), passed, slot)
+      }
     }
 }
 
 // Whether the slot holds the batch with this id, just as the model has it.
-pub spec fn BatchTable.shows<n>(self, slot: Slot<n>, id: Int) -> Bool {
+pub spec fn BatchTable.shows<n, m>(self, slot: Slot<m>, id: Int) -> Bool {
   @model.has(id)
     and @slots[slot].id == id
     and @anchors[id].slot == slot
@@ -138,12 +140,12 @@ pub spec fn BatchTable.shows<n>(self, slot: Slot<n>, id: Int) -> Bool {
     and @anchors[id].first_part == @model.batches[id].first_part
 }
 
-pub proof fn anchors_lead_to_batches<n>(table: BatchTable<n>, id: BatchId<n>) {
+pub proof fn anchors_lead_to_batches<n, m>(table: BatchTable<n, m>, id: BatchId<n>) {
   require table.is_valid(), table.model.has(id)
   claim table.shows(table.anchors[id].slot, id)
 }
 
-pub proof fn the_front_is_first<n>(table: BatchTable<n>) {
+pub proof fn the_front_is_first<n, m>(table: BatchTable<n, m>) {
   spec id = table.slots[table.front()].id
 
   require table.is_valid()
@@ -156,7 +158,7 @@ pub proof fn the_front_is_first<n>(table: BatchTable<n>) {
 }
 
 // How far a slot in the line is from the end of it, at most.
-pub spec fn BatchTable.places_left<n>(self, slot: Slot<n>) -> Int {
+pub spec fn BatchTable.places_left<n, m>(self, slot: Slot<m>) -> Int {
   if slot != n + 1 and @model.has(@slots[slot].id) {
     @model.next_place() - @model.batches[@slots[slot].id].place
   } else {
@@ -164,7 +166,7 @@ pub spec fn BatchTable.places_left<n>(self, slot: Slot<n>) -> Int {
   }
 }
 
-pub proof fn the_line_leads_on<n>(table: BatchTable<n>, slot: Slot<n>) {
+pub proof fn the_line_leads_on<n, m>(table: BatchTable<n, m>, slot: Slot<m>) {
   spec next = table.slots[slot].behind
 
   require table.is_valid(), table.holds_a_batch(slot)
@@ -176,9 +178,9 @@ pub proof fn the_line_leads_on<n>(table: BatchTable<n>, slot: Slot<n>) {
   the_links_agree_with_places(table.model)
 }
 
-pub proof fn a_blank_table_is_valid<n>(table: BatchTable<n>) {
+pub proof fn a_blank_table_is_valid<n, m>(table: BatchTable<n, m>) {
   require table.size == 0, identical(table.model, Line.empty(n))
-  require every entry in table.slots { entry == Entry<n> {} }
+  require every entry in table.slots { entry == Entry<n, m> {} }
   require every id in table.spare_ids { id == 0 }
   claim table.is_valid()
 
@@ -188,7 +190,11 @@ pub proof fn a_blank_table_is_valid<n>(table: BatchTable<n>) {
 
 // A new batch goes in a slot that no other has, and the back of the line and its ends now lead
 // there.
-proof fn appending_keeps_it_linked<n>(before: BatchTable<n>, after: BatchTable<n>, id: BatchId<n>) {
+proof fn appending_keeps_it_linked<n, m>(
+  before: BatchTable<n, m>,
+  after: BatchTable<n, m>,
+  id: BatchId<n>,
+) {
   spec slot = after.anchors[id].slot
 
   require before.is_linked(), id > 0, not before.model.has(id), slot >= n + 2
@@ -213,9 +219,9 @@ proof fn appending_keeps_it_linked<n>(before: BatchTable<n>, after: BatchTable<n
 }
 
 // A batch's two neighbors now lead to each other.
-proof fn unlinking_keeps_it_linked<n>(
-  before: BatchTable<n>,
-  after: BatchTable<n>,
+proof fn unlinking_keeps_it_linked<n, m>(
+  before: BatchTable<n, m>,
+  after: BatchTable<n, m>,
   id: BatchId<n>,
   older: Int,
 ) {

@@ -61,7 +61,7 @@ spec fn are_booked<n>(
 }
 
 proof fn a_blank_queue_is_valid<n>(id: QueueId, capacity: Capacity, hasher: items.Hasher) {
-  spec table = BatchTable<n> { hasher }
+  spec table = TableFor<n> { hasher }
   spec records = [Record<n> {}; n + 1]
   spec blank = Ledger { parts: blank_parts(n), batches: table.model.batches, capacity }
 

@@ -3,10 +3,10 @@
 import /batch_table { BatchTable }
 import /item { Item }
 
-pub fn hashed_slots<n>(batches: BatchTable<n>) -> Int { batches.slots.size - (n + 2) }
+pub fn hashed_slots<n, m>(batches: BatchTable<n, m>) -> Int { batches.slots.size - (n + 2) }
 
 // How many slots a search for the item looks at.
-pub fn probes_for<n>(batches: BatchTable<n>, item: Item) -> Int {
+pub fn probes_for<n, m>(batches: BatchTable<n, m>, item: Item) -> Int {
   distance = Int(batches.find(item)) - Int(batches.home_of(item))
   1 + distance.floor_mod(hashed_slots(batches))
 }
