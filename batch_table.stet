@@ -233,12 +233,16 @@ internal inline fn BatchTable.set_first_part<n, m>(
   @model = proof_only(@model.with_batch(id, filled))
 }
 
+// An anchor is fetched this many starts before it's used, so that it has time to arrive. That's
+// fewer than prefetch.stet's `adds_ahead`, since not every add starts a batch.
+const starts_ahead = 4
+
 // Starts to fetch where a new batch would be parked, and the anchor of one that will start soon.
 pub inline fn BatchTable.prefetch_after_start<n, m>(self, slot: Slot<m>) {
   require n > 0
 
   @slots.prefetch(@slots[slot].id)
-  @anchors.prefetch(spare_at(@spare_ids, min(@size + 4, n - 1)))
+  @anchors.prefetch(spare_at(@spare_ids, min(@size + starts_ahead, n - 1)))
 }
 
 // Removes a batch from anywhere in the line. Other batches may move to new slots. `older` is the

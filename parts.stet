@@ -38,10 +38,7 @@ inline fn OrderQueue.add_part<n>(
       and every other in start.parts { other.place < @book.parts[at].place }
   }
 
-  if n > cached_parts {
-    @batches.slots.prefetch(@batches.home_of(order.item))
-    @records.prefetch(spare_at(@spare_records, min(@part_count + 8, n - 1)))
-  }
+  if n > cached_parts { @prefetch_for_adding(order.item) }
 
   spec before = @ledger()
   index = spare_at(@spare_records, @part_count)

@@ -3,6 +3,15 @@
 
 part of orderqueue
 
+// Spare records end up scattered, so each is fetched this many adds before it's used. One add is
+// too quick to cover a wait for memory. Only speed depends on the number.
+const adds_ahead = 8
+
+inline fn OrderQueue.prefetch_for_adding<n>(self, item: Item) {
+  @batches.slots.prefetch(@batches.home_of(item))
+  @records.prefetch(spare_at(@spare_records, min(@part_count + adds_ahead, n - 1)))
+}
+
 // Starts to fetch the batches that will be taken soon. Each one passes through four stages as it
 // nears the front, and each stage follows the links that the one before fetched. That reaches up to
 // five of its parts, and the record after them, which a take unlinks.

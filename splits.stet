@@ -65,7 +65,8 @@ pub fn Splits.next_id<n>(self) -> SplitId<n> {
 
 // Puts a part at the end of an order.
 internal fn Splits.add_part<n>(edit self, id: SplitId<n>, index: RecordIndex<n>, portions: u32) {
-  proved require @has_spares(), @waiting[id] > 0 or @is_next(id), @waiting[id] + portions <= 1 << 56
+  proved require @has_spares(), @waiting[id] > 0 or @is_next(id)
+  proved require @waiting[id] + portions <= Size.largest()
   claim @has_added(old self, id, index, portions)
 
   if @waiting[id] == 0 { @size += 1 }
