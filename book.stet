@@ -19,7 +19,7 @@ spec data Split { waiting: Int = 0, last_part: Int = 0 }
 
 spec data Book {
   id: QueueId,
-  service: Int,
+  earlier_tickets: Int,
   parts: List<Part>,
   splits: List<Split>,
   last_number: Int,
@@ -60,7 +60,7 @@ spec fn Book.portions_with(self, at: Int) -> Int {
 }
 
 spec fn Book.is_service_of(self, ticket: Ticket) -> Bool {
-  ticket.queue_id == @id and ticket.service == @service
+  ticket.queue_id == @id and ticket.earlier_tickets == @earlier_tickets
 }
 
 // The index of a ticket's last part, or 0 if it isn't waiting.
@@ -175,14 +175,14 @@ spec fn Book.empty(id: QueueId, n: Int) -> Book {
 
   require n >= 0
   claim result.is_valid() and result.parts.size == n + 1
-  claim result.id == id and result.service == 0 and result.last_number == 0
+  claim result.id == id and result.earlier_tickets == 0 and result.last_number == 0
   claim result.part_count() == 0 and result.order_count() == 0 and result.split_count() == 0
   claim every part in result.parts { part == Part {} }
   claim every split in result.splits { split == Split {} }
 
   Book {
     id,
-    service: 0,
+    earlier_tickets: 0,
     parts: range_list(0, n + 1).map(_ => Part {}),
     splits: range_list(0, n + 1).map(_ => Split {}),
     last_number: 0,
@@ -376,10 +376,12 @@ proof fn trimming_a_part(book: Book, index: Int, portions: Int) {
 
 // Starting a service
 
-spec fn Book.for_service(self, service: Int) -> Book { Book { ..self, service, last_number: 0 } }
+spec fn Book.with_new_service(self, earlier_tickets: Int) -> Book {
+  Book { ..self, earlier_tickets, last_number: 0 }
+}
 
-proof fn renumbering_an_empty_book(book: Book, service: Int) {
-  spec after = book.for_service(service)
+proof fn renumbering_an_empty_book(book: Book, earlier_tickets: Int) {
+  spec after = book.with_new_service(earlier_tickets)
 
   require book.is_valid(), book.order_count() == 0
 

@@ -26,7 +26,7 @@ fn box_a_blank_queue<n>(
     portion_count: 0,
     part_count: 0,
     last_number: 0,
-    service: 0,
+    earlier_tickets: 0,
     kept: proof_only(blank_parts(n)),
     book: proof_only(Book.empty(id, n)),
     batches: TableFor<n> {

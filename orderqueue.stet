@@ -46,10 +46,6 @@ pub data QueueId { number: IdNumber }
 
 pub fn QueueId.new(number: IdNumber) -> QueueId { QueueId { number } }
 
-// Tells a queue's services apart, by how many tickets it gave before each one started. So two only
-// have the same id if the first gave none.
-type ServiceId = Int where it >= 0
-
 type TicketNumber = Int where it >= 1
 type TicketCount = Int where it >= 0
 
@@ -57,7 +53,10 @@ type TicketCount = Int where it >= 0
 pub type Ticket {
   pub readonly queue_id: QueueId,  // The id of the queue that gave it.
   pub readonly number: Int,
-  service: ServiceId,  // Keeps it from matching a later service's order with the same number.
+
+  // How many tickets the queue had given before this one's service. That's higher in every later
+  // service, so this ticket can't match an order that has its number there.
+  earlier_tickets: TicketCount,
 
   // A whole order's record and batch, so that `cancel` can fetch the two from memory together. For
   // a split order, they're its id in splits.stet, and 0.
@@ -93,8 +92,8 @@ pub type OrderQueue<n> {
   spare_records: [Spare<n>; n] = [0; n],  // A stack, whose top is at `part_count`.
   lookahead: LookaheadFor<n> = LookaheadFor<n> {},
   splits: Splits<n> = Splits<n> {},
-  last_number: TicketCount = 0,
-  service: ServiceId = 0,
+  last_number: TicketCount = 0,      // The tickets given in this service,
+  earlier_tickets: TicketCount = 0,  // and in all those before it.
   kept: ProofOnly<List<Kept>> = proof_only(blank_parts(n)),
   book: ProofOnly<Book>,
 
@@ -112,7 +111,8 @@ pub type OrderQueue<n> {
   // The book (book.stet) says which order each part belongs to, and the counts match it.
   claim agree(@book, @ledger()) and @book.id == @id and @book.last_number == @last_number
   claim are_booked(@records, @splits, @part_count, @order_count, @book)
-  claim @book.service == @service and @service + @last_number <= Int.max_value()
+  claim @book.earlier_tickets == @earlier_tickets
+    and @earlier_tickets + @last_number <= Int.max_value()
 
   // The id and the capacity stay the same, and a ticket is never given again.
   claim every pub method {
@@ -499,7 +499,7 @@ pub inline fn OrderQueue.take_next_parts<n>(edit self, serve: fn(Ticket, Order, 
     proof a_record_is_booked(@records, @splits, @part_count, @order_count, @book, index)
     record = @records[index]
     split = @splits.owner_of(index)
-    ticket = ticket_for(@id, @service, ticket_number(record.number), split, index, entry.id)
+    ticket = ticket_for(@id, @earlier_tickets, ticket_number(record.number), split, index, entry.id)
     to_come = release(
       edit @records,
       edit @spare_records,
@@ -555,11 +555,11 @@ pub fn OrderQueue.start_service<n>(edit self) -> Bool {
   proof the_counts_are_nested(@book)
   if @order_count > 0 { return false }
 
-  @service += @last_number
+  @earlier_tickets += @last_number
   @last_number = 0
-  proof renumbering_an_empty_book(@book, @service)
-  proof renumbering_keeps_them_agreed(@book, @ledger(), @service)
-  @book = proof_only(@book.for_service(@service))
+  proof renumbering_an_empty_book(@book, @earlier_tickets)
+  proof renumbering_keeps_them_agreed(@book, @ledger(), @earlier_tickets)
+  @book = proof_only(@book.with_new_service(@earlier_tickets))
   true
 }
 

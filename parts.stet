@@ -16,7 +16,7 @@ inline fn OrderQueue.add_part<n>(
   spec at = number_at(old @spare_records, old @part_count)
   require @part_count < n, 1 <= order.portions <= @capacity
   proved require number == @last_number + Int(is_first),
-    @service + number <= Int.max_value(),
+    @earlier_tickets + number <= Int.max_value(),
     not is_first or split == 0 or @splits.is_next(split)
   proved require if not is_first {
     last = start.part(start.split(split).last_part)
@@ -104,7 +104,7 @@ inline fn OrderQueue.add_part<n>(
   proof adding_keeps_it_booked(old self, @records, @splits, index, added)
   proof adding_keeps_them_agreed(start, before, after, index, added)
   @book = proof_only(start.with_part(index, added))
-  ticket_for(@id, @service, number, split, index, batch)
+  ticket_for(@id, @earlier_tickets, number, split, index, batch)
 }
 
 // Cancels an order's last part, and returns it. Its batch keeps its position, unless it's left

@@ -68,19 +68,19 @@ pub spec fn OrderQueue.has_seed<n>(self, seed: u64) -> Bool {
 pub spec fn OrderQueue.tickets_issued<n>(self) -> Int { @last_number }
 
 // How many tickets were given before this service.
-pub spec fn OrderQueue.earlier_tickets<n>(self) -> Int { @service }
+pub spec fn OrderQueue.earlier_tickets<n>(self) -> Int { @earlier_tickets }
 
 // How many tickets have been given in the queue's life.
-pub spec fn OrderQueue.tickets_ever_issued<n>(self) -> Int { @service + @last_number }
+pub spec fn OrderQueue.tickets_ever_issued<n>(self) -> Int { @earlier_tickets + @last_number }
 
 // Whether this ticket's turn has come, in this service or an earlier one.
 pub spec fn OrderQueue.has_issued<n>(self, ticket: Ticket) -> Bool {
-  ticket.service + ticket.number <= @tickets_ever_issued()
+  ticket.earlier_tickets + ticket.number <= @tickets_ever_issued()
 }
 
 // Whether a queue has the id and the capacity that it had before, and is in the same service.
 spec fn OrderQueue.is_in_the_same_service<n>(self, before: OrderQueue<n>) -> Bool {
-  @id == before.id and @capacity == before.capacity and @service == before.service
+  @id == before.id and @capacity == before.capacity and @earlier_tickets == before.earlier_tickets
 }
 
 // Whether this is the very ticket that was given for an order that's still waiting.

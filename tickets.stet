@@ -3,7 +3,10 @@
 part of orderqueue
 
 inline fn OrderQueue.next_number<n>(self) -> TicketNumber {
-  if @service + @last_number == Int.max_value() { panic("the queue has run out of ticket numbers") }
+  if @earlier_tickets + @last_number == Int.max_value() {
+    panic("the queue has run out of ticket numbers")
+  }
+
   @last_number + 1
 }
 
@@ -31,7 +34,10 @@ inline fn OrderQueue.last_part_of<n>(self, ticket: Ticket) -> RecordIndex<n>? {
     an_order_covers_its_part(@book, @book.last_part_of(ticket))
   }
 
-  if ticket.queue_id != @id or ticket.service != @service or ticket.index > n { return none }
+  if ticket.queue_id != @id or ticket.earlier_tickets != @earlier_tickets or ticket.index > n {
+    return none
+  }
+
   split = if ticket.is_split() { ticket.index } else { 0 }
   index: RecordIndex<n> = if ticket.is_split() { @splits.last_parts[split] } else { ticket.index }
   if @records[index].number != ticket.number or @splits.owner_of(index) != split { return none }
@@ -40,16 +46,16 @@ inline fn OrderQueue.last_part_of<n>(self, ticket: Ticket) -> RecordIndex<n>? {
 
 inline fn ticket_for(
   queue_id: QueueId,
-  service: ServiceId,
+  earlier_tickets: TicketCount,
   number: TicketNumber,
   split: u32,
   index: u32,
   batch: u32,
 ) -> Ticket {
   if split == 0 {
-    Ticket { queue_id, service, number, index, batch }
+    Ticket { queue_id, earlier_tickets, number, index, batch }
   } else {
-    Ticket { queue_id, service, number, index: split, batch: 0 }
+    Ticket { queue_id, earlier_tickets, number, index: split, batch: 0 }
   }
 }
 

@@ -185,9 +185,9 @@ proof fn taking_keeps_them_agreed(book: Book, ledger: Ledger, id: Int, new_book:
   prove are_in_the_same_order(new_book, new_ledger)
 }
 
-proof fn renumbering_keeps_them_agreed(book: Book, ledger: Ledger, service: Int) {
+proof fn renumbering_keeps_them_agreed(book: Book, ledger: Ledger, earlier_tickets: Int) {
   require agree(book, ledger), book.order_count() == 0
-  claim agree(book.for_service(service), ledger)
+  claim agree(book.with_new_service(earlier_tickets), ledger)
 }
 
 // Within a batch, ranks and ticket numbers put the parts in the same order.

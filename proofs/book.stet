@@ -243,7 +243,7 @@ spec fn Book.is_serving(self, before: Book, place: Int, next: Int) -> Bool {
 
   @parts.size == before.parts.size
     and @id == before.id
-    and @service == before.service
+    and @earlier_tickets == before.earlier_tickets
     and @last_number == before.last_number
     and (every at in 0..@parts.size {
       was = before.parts[at]
@@ -305,7 +305,7 @@ proof fn serving_ends(before: Book, book: Book, place: Int, done: Int) {
   require before.has_none_between(place, done, before.last_number + 1)
   claim book.has_served(before, place)
     and book.id == before.id
-    and book.service == before.service
+    and book.earlier_tickets == before.earlier_tickets
     and book.last_number == before.last_number
 }
 

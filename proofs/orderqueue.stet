@@ -202,7 +202,7 @@ proof fn a_part_has_a_ticket<n>(queue: OrderQueue<n>, index: RecordIndex<n>) {
   )
   record = queue.records[index]
   split = queue.splits.owner_of(index)
-  ticket = ticket_for(queue.id, queue.service, record.number, split, index, record.batch)
+  ticket = ticket_for(queue.id, queue.earlier_tickets, record.number, split, index, record.batch)
   a_part_leads_to_its_ticket(queue.book, index, ticket)
 }
 
