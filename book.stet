@@ -65,8 +65,8 @@ spec fn Book.is_service_of(self, ticket: Ticket) -> Bool {
 
 // The index of a ticket's last part, or 0 if it isn't waiting.
 spec fn Book.last_part_of(self, ticket: Ticket) -> Int {
-  split = if ticket.batch == 0 { Int(ticket.index) } else { 0 }
-  at = if ticket.batch == 0 { @split(split).last_part } else { Int(ticket.index) }
+  split = ticket.location.split()
+  at = if ticket.location.is_split() { @split(split).last_part } else { ticket.location.record() }
   is_ours = @is_service_of(ticket) and @part(at).number == ticket.number
   if is_ours and @part(at).split == split { at } else { 0 }
 }
@@ -110,9 +110,9 @@ spec fn Book.is_ticket_for(self, ticket: Ticket, at: Int) -> Bool {
   @is_service_of(ticket)
     and ticket.number == number
     and if split == 0 {
-      ticket.index == at and ticket.batch == batch
+      ticket.location.record() == at and ticket.location.batch() == batch
     } else {
-      ticket.index == split and ticket.batch == 0
+      ticket.location.split() == split and ticket.location.is_split()
     }
 }
 

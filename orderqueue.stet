@@ -16,6 +16,7 @@ import ./batch_table {
 import ./item as items
 import ./ledger as ledgers { Kept, Ledger, blank_parts, next_rank, total_portions }
 import ./line { Held, Line, is_first, is_newest_for, live_count }
+import ./location { Location, PackedLocation }
 import ./lookahead { LookaheadFor, cached_parts, reach }
 import ./spares { Spare, has_no_repeats, number_at, put_back, spare_at }
 import ./splits { SplitId, Splits }
@@ -57,11 +58,7 @@ pub type Ticket {
   // How many tickets the queue had given before this one's service. That's higher in every later
   // service, so this ticket can't match an order that has its number there.
   earlier_tickets: TicketCount,
-
-  // A whole order's record and batch, so that `cancel` can fetch the two from memory together. For
-  // a split order, they're its id in splits.stet, and 0.
-  index: u32,
-  batch: u32,
+  location: PackedLocation,
 }
   // A user's sums can rely on this even in `serve`, where a claim doesn't reach. A ranged type on
   // the field would do that too, but a list of the numbers would no longer be a `List<Int>`.
@@ -333,14 +330,11 @@ pub inline fn OrderQueue.cancel<n>(edit self, ticket: Ticket) -> Order? {
     @order_count == old @order_count - 1 and @portion_count == old @portion_count - order.portions
   }
 
-  if n > cached_parts and ticket.batch <= n {
-    @records.prefetch(ticket.index)
-    @batches.slots.prefetch(@batches.anchors[ticket.batch].slot)
-  }
+  if n > cached_parts { @prefetch_for_canceling(ticket) }
 
   index = try @last_part_of(ticket)
   proof one_number_is_one_order(@book, ticket)
-  if not ticket.is_split() { return @remove_part(index, 0) }
+  if ticket.location.unpack() is :whole(_, _) { return @remove_part(index, 0) }
 
   last_part = @part_at(index)
   Order { ..last_part, portions: @cut(ticket, Int.max_value()) }
@@ -628,7 +622,10 @@ pub fn OrderQueue.portions_waiting<n>(self, ticket: Ticket) -> Int {
   claim result == (@order_for(ticket)?.portions else 0) and (result > 0) == @is_waiting(ticket)
 
   index = @last_part_of(ticket) else return 0
-  if ticket.is_split() { @splits.waiting[ticket.index] } else { @records[index].portions }
+  match ticket.location.unpack() {
+    :whole(_, _) => @records[index].portions
+    :split(id) => @splits.waiting[id]
+  }
 }
 
 pub fn OrderQueue.batch_count<n>(self) -> Size {

@@ -12,6 +12,13 @@ inline fn OrderQueue.prefetch_for_adding<n>(self, item: Item) {
   @records.prefetch(spare_at(@spare_records, min(@part_count + adds_ahead, n - 1)))
 }
 
+inline fn OrderQueue.prefetch_for_canceling<n>(self, ticket: Ticket) {
+  if ticket.location.unpack() is :whole(record, batch) and batch <= n {
+    @records.prefetch(record)
+    @batches.slots.prefetch(@batches.anchors[batch].slot)
+  }
+}
+
 // Starts to fetch the batches that will be taken soon. Each one passes through four stages as it
 // nears the front, and each stage follows the links that the one before fetched. That reaches up to
 // five of its parts, and the record after them, which a take unlinks.

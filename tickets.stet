@@ -17,8 +17,8 @@ inline fn OrderQueue.last_part_of<n>(self, ticket: Ticket) -> RecordIndex<n>? {
     last = @book.parts[index]
     last.is_last
       and last.number == ticket.number
-      and last.split == (if ticket.batch == 0 { ticket.index } else { 0 })
-      and (last.split == 0) == (ticket.batch != 0)
+      and last.split == ticket.location.split()
+      and (last.split != 0) == ticket.location.is_split()
       and standing.portions == @book.portions_with(index)
       and standing.portions >= last.portions
       and standing.item == last.item
@@ -34,12 +34,13 @@ inline fn OrderQueue.last_part_of<n>(self, ticket: Ticket) -> RecordIndex<n>? {
     an_order_covers_its_part(@book, @book.last_part_of(ticket))
   }
 
-  if ticket.queue_id != @id or ticket.earlier_tickets != @earlier_tickets or ticket.index > n {
-    return none
+  if ticket.queue_id != @id or ticket.earlier_tickets != @earlier_tickets { return none }
+  (index, split) = match ticket.location.unpack() {
+    :whole(record, _) if record <= n => (record, u32(0))
+    :split(id) if id <= n => (@splits.last_parts[id], id)
+    else => return none  // It's from a larger queue with the same id.
   }
 
-  split = if ticket.is_split() { ticket.index } else { 0 }
-  index: RecordIndex<n> = if ticket.is_split() { @splits.last_parts[split] } else { ticket.index }
   if @records[index].number != ticket.number or @splits.owner_of(index) != split { return none }
   index
 }
@@ -52,11 +53,6 @@ inline fn ticket_for(
   index: u32,
   batch: u32,
 ) -> Ticket {
-  if split == 0 {
-    Ticket { queue_id, earlier_tickets, number, index, batch }
-  } else {
-    Ticket { queue_id, earlier_tickets, number, index: split, batch: 0 }
-  }
+  location: Location = if split == 0 { :whole(index, batch) } else { :split(split) }
+  Ticket { queue_id, earlier_tickets, number, location: location.pack() }
 }
-
-inline fn Ticket.is_split(self) -> Bool { @batch == 0 }

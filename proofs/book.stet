@@ -63,23 +63,23 @@ spec fn Book.is_dealing(
   opaque
 
   claim if result {
-    split = @split(ticket.index)
+    split = @split(ticket.location.split())
     last = @part(split.last_part)
-    ticket.batch == 0
+    ticket.location.is_split()
       and ticket.number == @last_number == last.number
       and split.waiting > 0
       and last.item == order.item
       and last.customer == order.customer
   }
 
-  at = @split(ticket.index).last_part
+  at = @split(ticket.location.split()).last_part
   last = @part(at)
-  ticket.batch == 0
+  ticket.location.is_split()
     and ticket.number == @last_number == start.last_number + 1
-    and 0 < @split(ticket.index).waiting == order.portions - left
+    and 0 < @split(ticket.location.split()).waiting == order.portions - left
     and last.item == order.item
     and last.customer == order.customer
-    and last.split == ticket.index
+    and last.split == ticket.location.split()
     and @is_ticket_for(ticket, at)
     and @has_dealt(start, ticket.number, newest, capacity, left == 0)
     and @changes_only(start, ticket.number)
@@ -151,7 +151,7 @@ proof fn dealing_goes_on(
   require start.is_valid(), before.is_valid()
   require left > 0, before.is_dealing(start, ticket, order, left, newest, capacity)
   require before.can_add(index, part), book == before.with_part(index, part)
-  require part.split == ticket.index, part.portions == min(left, capacity)
+  require part.split == ticket.location.split(), part.portions == min(left, capacity)
   require every other in before.parts { other.place < part.place }
 
   claim book.is_dealing(start, ticket, order, left - part.portions, newest, capacity)

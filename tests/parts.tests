@@ -148,3 +148,11 @@ test "a cut frees a place only when a whole part has gone" {
   expect queue.cut(party, 1) == 1
   expect queue.add(har_gow(1)).number == 2 and batches(queue) == [6, 6, 1]
 }
+
+test "a kitchen can keep a Map by ticket, for whole orders and split ones" {
+  var queue = OrderQueue<64>.new(QueueId(1), 6), names = Map<Ticket, Text>()
+  names[queue.add(har_gow(4))] = "Wong"
+  names[queue.add_in_parts(har_gow(8))] = "Chan"
+  expect take_batch(edit queue).parts.map(((ticket, _, _)) => names.get(ticket) else "nobody")
+    == ["Wong", "Chan"]
+}
