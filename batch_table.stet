@@ -39,6 +39,9 @@ pub type RecordIndex<n> = u32 where it <= n
 // A batch keeps its id wherever it moves. Ids start at 1.
 pub type BatchId<n> = u32 where it <= n
 
+pub const no_record: u32 = 0
+pub const no_batch: u32 = 0
+
 // What `add` needs to know of a batch. At 32 bytes, it's half of a cache line.
 pub data Entry<n, m> {
   item: Item = Item { dish: 0 },
@@ -246,7 +249,7 @@ pub inline fn BatchTable.prefetch_after_start<n, m>(self, slot: Slot<m>) {
 }
 
 // Removes a batch from anywhere in the line. Other batches may move to new slots. `older` is the
-// item's waiting batch from just before this one, or 0 if there's none.
+// item's waiting batch from just before this one, or `no_batch`.
 internal inline fn BatchTable.remove<n, m>(edit self, slot: Slot<m>, older: BatchId<n>) {
   require n > 0
   proved require @is_valid(),
@@ -267,7 +270,7 @@ internal inline fn BatchTable.remove<n, m>(edit self, slot: Slot<m>, older: Batc
   prove @is_counted()
   prove @is_hashed(slot)
 
-  if older != 0 and slot > n {
+  if older != no_batch and slot > n {
     @move(older, slot)  // It's now the item's newest batch, so it's hashed again.
     return
   }

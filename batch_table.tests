@@ -11,14 +11,14 @@ fn BatchTable.start_dish<n, m>(edit self, dish: u32, home: u32) -> u32 {
   var item = Item { dish }
   while @home_of(item) != @ends() + home { item.variation += 1 }
   slot = @find(item)
-  @start_if(true, slot, item, 0)
+  @start_if(true, slot, item, no_record)
   @slots[slot].id
 }
 
 // Removes a batch, after searching the line for its item's previous one.
 fn BatchTable.remove_id<n, m>(edit self, id: u32) {
   slot = @anchors[id].slot
-  var older: u32 = 0
+  var older = no_batch
   for other in @line() {
     if other == slot { break }
     if @slots[other].item == @slots[slot].item { older = @slots[other].id }
@@ -64,7 +64,7 @@ test "a deletion shifts colliding entries back, and the line follows them" {
   var batches = new_table<4>()
   for dish in 0..3 { _ = batches.start_dish(u32(dish), 2) }
   expect batches.hashed_line() == [2, 3, 4]
-  batches.remove(batches.ends() + 2, 0)
+  batches.remove(batches.ends() + 2, no_batch)
   expect batches.hashed_line() == [2, 3]
     and batches.slots[batches.ends() + 2].item.dish == 1
     and batches.is_sound()
@@ -76,7 +76,7 @@ test "a shift wraps around the table's end, and passes over an entry that's at h
   _ = batches.start_dish(1, 1)
   _ = batches.start_dish(2, 8)
   expect batches.hashed_line() == [8, 1, 2]
-  batches.remove(batches.ends() + 8, 0)
+  batches.remove(batches.ends() + 8, no_batch)
   expect batches.hashed_line() == [1, 8] and batches.is_sound()
 }
 
@@ -142,7 +142,7 @@ test "a large table that's full of different items still has a third of its slot
   var batches = new_table<20_000>()
   for dish in 0..20_000 {
     item = Item { dish: u32(dish) }
-    batches.start_if(true, batches.find(item), item, 0)
+    batches.start_if(true, batches.find(item), item, no_record)
   }
 
   expect batches.is_sound() and batches.slots[20_002..].count(entry => entry.id == 0) >= 10_000
@@ -154,7 +154,7 @@ fn expect_few_probes(seed: u64, item_of: fn(u32) -> Item) {
   for number in 0..4096 {
     item = item_of(u32(number))
     probes += probes_for(batches, item)
-    batches.start_if(true, batches.find(item), item, 0)
+    batches.start_if(true, batches.find(item), item, no_record)
   }
 
   expect F64(probes) / 4096.0 < 1.75

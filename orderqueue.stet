@@ -11,7 +11,7 @@ part book, rules, proofs/agreement, proofs/book, proofs/orderqueue
 
 import ./batch_table {
   Anchor, BatchId, Entry, RecordIndex, TableFor, a_blank_table_is_valid, anchors_lead_to_batches,
-  roomy, the_front_is_first, the_line_leads_on,
+  no_batch, no_record, roomy, the_front_is_first, the_line_leads_on,
 }
 import ./item as items
 import ./ledger as ledgers { Kept, Ledger, blank_parts, next_rank, total_portions }
@@ -19,7 +19,7 @@ import ./line { Held, Line, is_first, is_newest_for, live_count }
 import ./location { Location, PackedLocation }
 import ./lookahead { LookaheadFor, cached_parts, reach }
 import ./spares { Spare, has_no_repeats, number_at, put_back, spare_at }
-import ./splits { SplitId, Splits }
+import ./splits { SplitId, Splits, no_split }
 
 // A dish, its variation and its dietary notes. Orders share a batch only if all three are equal.
 pub type Item = items.Item
@@ -218,7 +218,7 @@ pub inline fn OrderQueue.add<n>(edit self, order: Order) -> Ticket fails Refusal
   proof tickets_lead_to_parts(@book)
   spec start = @book
   spec at = number_at(@spare_records, @part_count)
-  ticket = @add_part(order, 0, @next_number())
+  ticket = @add_part(order, no_split, @next_number())
   proof adding_a_part(start, at, @book.parts[at])
   ticket
 }
@@ -334,7 +334,7 @@ pub inline fn OrderQueue.cancel<n>(edit self, ticket: Ticket) -> Order? {
 
   index = try @last_part_of(ticket)
   proof one_number_is_one_order(@book, ticket)
-  if ticket.location.unpack() is :whole(_, _) { return @remove_part(index, 0) }
+  if ticket.location.unpack() is :whole(_, _) { return @remove_part(index, no_split) }
 
   last_part = @part_at(index)
   Order { ..last_part, portions: @cut(ticket, Int.max_value()) }
@@ -463,7 +463,7 @@ pub inline fn OrderQueue.take_next_parts<n>(edit self, serve: fn(Ticket, Order, 
   proof ledgers.taking_keeps_it_valid(before, entry.id)
   spec after = before.without_batch(entry.id)
   var index: RecordIndex<n> = @batches.anchors[entry.id].first_part
-  @batches.remove(slot, 0)
+  @batches.remove(slot, no_batch)
   deduct(edit @portion_count, batch.portions)
 
   proof the_links_follow_the_tickets(start, before, entry.id, index)
@@ -502,10 +502,10 @@ pub inline fn OrderQueue.take_next_parts<n>(edit self, serve: fn(Ticket, Order, 
       edit @order_count,
       @book,
       index,
-      0,
+      no_record,
       split,
     )
-    @book = proof_only(@book.without_part(index, 0))
+    @book = proof_only(@book.without_part(index, no_record))
 
     proof a_part_leads_to_its_ticket(start, index, ticket)
     hand_over(ticket, record.order_of(entry.item), to_come, serve)
@@ -513,7 +513,7 @@ pub inline fn OrderQueue.take_next_parts<n>(edit self, serve: fn(Ticket, Order, 
       proof serving_ends(start, @book, front, record.number)
       proof taking_keeps_them_agreed(start, before, entry.id, @book)
       spec freed = @records
-      @records[record.next].previous = 0
+      @records[record.next].previous = no_record
       proof taking_keeps_the_records(
         old self,
         entry.id,

@@ -51,13 +51,13 @@ inline fn OrderQueue.add_part<n>(
   @last_number = number
 
   portions = u32(order.portions)
-  if split != 0 { @splits.add_part(split, index, portions) }
+  if split != no_split { @splits.add_part(split, index, portions) }
 
   edit record = @records[index]
   record.number = number
   record.customer = order.customer
   record.portions = portions
-  record.next = 0
+  record.next = no_record
 
   slot = @batches.find(order.item)
   entry = @batches.slots[slot]
@@ -181,7 +181,7 @@ fn OrderQueue.trim_part<n>(edit self, index: RecordIndex<n>, portions: u32) {
   @records[index].portions -= portions
   @portion_count -= portions
   split = @splits.owner_of(index)
-  if split != 0 { @splits.waiting[split] -= portions }
+  if split != no_split { @splits.waiting[split] -= portions }
 
   proof anchors_lead_to_batches(@batches, @records[index].batch)
   slot = @batches.anchors[@records[index].batch].slot

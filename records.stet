@@ -64,7 +64,7 @@ inline fn release<n>(
   records[index].number = 0
   put_back(edit spares, edit part_count, index)
 
-  to_come = if split == 0 { 0 } else { splits.remove_part(index, portions, previous) }
+  to_come = if split == no_split { 0 } else { splits.remove_part(index, portions, previous) }
   if to_come == 0 { count_out(edit order_count) }
   proof unfold are_booked(records, splits, part_count, order_count, after)
   to_come

@@ -3,11 +3,13 @@
 // A split order's parts leave from both ends, so no record lasts as long as it does. It gets an id
 // here instead, which its ticket holds.
 
-import ./batch_table { RecordIndex }
+import ./batch_table { RecordIndex, no_record }
 import ./spares { Count, Spare, has_no_repeats, number_at, put_back, spare_at }
 
-// Ids start at 1. A whole order has 0.
+// Ids start at 1. A whole order has `no_split`.
 pub type SplitId<n> = u32 where it <= n
+
+pub const no_split: u32 = 0
 
 // Has room for n orders. One array of records would need padding, which the largest queue can't
 // spare.
@@ -53,7 +55,7 @@ pub spec fn Splits.has_added<n>(
 
 // Testing `size` first saves a queue of whole orders from fetching anything here.
 pub inline fn Splits.owner_of<n>(self, index: RecordIndex<n>) -> SplitId<n> {
-  if @size == 0 { 0 } else { @owners[index] }
+  if @size == 0 { no_split } else { @owners[index] }
 }
 
 // The id for the next order. It's in use from that order's first part on.
@@ -96,10 +98,10 @@ internal fn Splits.remove_part<n>(
   )
   claim @owners == was.owners.with_item_at(index, 0)
 
-  id = replace(edit @owners[index], 0)
+  id = replace(edit @owners[index], no_split)
   @waiting[id] -= portions
   if @waiting[id] == 0 {
-    @last_parts[id] = 0
+    @last_parts[id] = no_record
     put_back(edit @spare_ids, edit @size, id)
   } else if @last_parts[id] == index {
     @last_parts[id] = previous

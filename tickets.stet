@@ -36,7 +36,7 @@ inline fn OrderQueue.last_part_of<n>(self, ticket: Ticket) -> RecordIndex<n>? {
 
   if ticket.queue_id != @id or ticket.earlier_tickets != @earlier_tickets { return none }
   (index, split) = match ticket.location.unpack() {
-    :whole(record, _) if record <= n => (record, u32(0))
+    :whole(record, _) if record <= n => (record, no_split)
     :split(id) if id <= n => (@splits.last_parts[id], id)
     else => return none  // It's from a larger queue with the same id.
   }
@@ -53,6 +53,6 @@ inline fn ticket_for(
   index: u32,
   batch: u32,
 ) -> Ticket {
-  location: Location = if split == 0 { :whole(index, batch) } else { :split(split) }
+  location: Location = if split == no_split { :whole(index, batch) } else { :split(split) }
   Ticket { queue_id, earlier_tickets, number, location: location.pack() }
 }
