@@ -107,7 +107,7 @@ pub type OrderQueue<n> {
 
   // The book (book.stet) says which order each part belongs to, and the counts match it.
   claim agree(@book, @ledger()) and @book.id == @id and @book.last_number == @last_number
-  claim are_booked(@records, @splits, @part_count, @order_count, @book)
+  claim @contents().are_booked()
   claim @book.earlier_tickets == @earlier_tickets
     and @earlier_tickets + @last_number <= Int.max_value()
 
@@ -378,7 +378,7 @@ pub fn OrderQueue.cut<n>(edit self, ticket: Ticket, portions: Int) -> Int {
       return portions
     }
 
-    proof a_record_is_booked(@records, @splits, @part_count, @order_count, @book, index)
+    proof a_record_is_booked(@contents(), index)
     part = @remove_part(index, @splits.owner_of(index))
     proof cuts_add_up(start, middle, @book, ticket.number, canceled, part.portions)
     canceled += part.portions
@@ -475,7 +475,7 @@ pub inline fn OrderQueue.take_next_parts<n>(edit self, serve: fn(Ticket, Order, 
     invariant @part_count - @order_count <= old @part_count - old @order_count
     invariant only_numbers_differ(@records, old @records)
     invariant @book.is_valid() and @book.is_serving(start, front, start.parts[index].number)
-    invariant are_booked(@records, @splits, @part_count, @order_count, @book)
+    invariant @contents().are_booked()
     invariant every hand_over(earlier, _, _, _) returned _ {
       earlier.number < start.parts[index].number
     }
@@ -490,41 +490,31 @@ pub inline fn OrderQueue.take_next_parts<n>(edit self, serve: fn(Ticket, Order, 
 
     proof the_links_follow_the_tickets(start, before, entry.id, index)
     proof serving_a_part(start, @book, index)
-    proof a_record_is_booked(@records, @splits, @part_count, @order_count, @book, index)
+    proof a_record_is_booked(@contents(), index)
     record = @records[index]
     split = @splits.owner_of(index)
     ticket = ticket_for(@id, @earlier_tickets, ticket_number(record.number), split, index, entry.id)
-    to_come = release(
-      edit @records,
-      edit @spare_records,
-      edit @splits,
-      edit @part_count,
-      edit @order_count,
-      @book,
-      index,
-      no_record,
-      split,
-    )
+    spec contents = @contents()
+    proof a_part_can_be_removed(contents, index)
+    free_record(edit @records, edit @spare_records, edit @part_count, index)
+    to_come = if split == no_split {
+      0
+    } else {
+      @splits.remove_part(index, record.portions, no_record)
+    }
+
+    if to_come == 0 { count_out(edit @order_count) }
     @book = proof_only(@book.without_part(index, no_record))
+    proof removing_keeps_it_booked(contents, @contents(), index, no_record)
 
     proof a_part_leads_to_its_ticket(start, index, ticket)
     hand_over(ticket, record.order_of(entry.item), to_come, serve)
     if index == entry.last_part {
       proof serving_ends(start, @book, front, record.number)
       proof taking_keeps_them_agreed(start, before, entry.id, @book)
-      spec freed = @records
+      spec freed = @contents()
       @records[record.next].previous = no_record
-      proof taking_keeps_the_records(
-        old self,
-        entry.id,
-        freed,
-        @records,
-        @spare_records,
-        @splits,
-        @part_count,
-        @order_count,
-        @book,
-      )
+      proof taking_keeps_the_records(old self, entry.id, freed, @contents())
       @kept = proof_only(after.parts)
       prove @ledger() == after
       return batch

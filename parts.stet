@@ -101,9 +101,9 @@ inline fn OrderQueue.add_part<n>(
   proof ledgers.a_search_finds_the_newest_batch(after, batch, order.item)
   proof a_new_part_has_room(start, before, index, held.place)
   prove start.can_add(index, added)
-  proof adding_keeps_it_booked(old self, @records, @splits, index, added)
   proof adding_keeps_them_agreed(start, before, after, index, added)
   @book = proof_only(start.with_part(index, added))
+  proof adding_keeps_it_booked(old self, @contents(), index, added)
   ticket_for(@id, @earlier_tickets, number, split, index, batch)
 }
 
@@ -124,26 +124,27 @@ inline fn OrderQueue.remove_part<n>(edit self, index: RecordIndex<n>, split: Spl
   proof the_parts_match(start, before)
   proof ledgers.removing_keeps_it_valid(before, index)
   proof removing_keeps_them_agreed(start, before, index)
-  proof a_record_is_booked(@records, @splits, @part_count, @order_count, start, index)
+  proof a_record_is_booked(@contents(), index)
+  proof a_part_can_be_removed(@contents(), index)
+  proof removing_the_last_part_cuts(start, index, @records[index].previous)
+
   record = @records[index]
-  proof removing_the_last_part_cuts(start, index, record.previous)
-  proof unfold are_booked(@records, @splits, @part_count, @order_count, @book)
+  free_record(edit @records, edit @spare_records, edit @part_count, index)
+  left = if split == no_split {
+    0
+  } else {
+    @splits.remove_part(index, record.portions, record.previous)
+  }
+
+  if left == 0 { count_out(edit @order_count) }
+  deduct(edit @portion_count, record.portions)
+
+  @book = proof_only(start.without_part(index, record.previous))
+  proof removing_keeps_it_booked((old self).contents(), @contents(), index, record.previous)
+  proof unfold @contents().are_booked()
   @records[record.previous].next = record.next
   @records[record.next].previous = record.previous
-  proof unfold are_booked(@records, @splits, @part_count, @order_count, @book)
-  _ = release(
-    edit @records,
-    edit @spare_records,
-    edit @splits,
-    edit @part_count,
-    edit @order_count,
-    @book,
-    index,
-    record.previous,
-    split,
-  )
-  @book = proof_only(start.without_part(index, record.previous))
-  deduct(edit @portion_count, record.portions)
+  proof unfold @contents().are_booked()
 
   proof anchors_lead_to_batches(@batches, record.batch)
   Anchor { slot, first_part } = @batches.anchors[record.batch]

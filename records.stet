@@ -31,43 +31,20 @@ fn OrderQueue.batch_for<n, m>(self, entry: Entry<n, m>) -> Batch {
   Batch { item: entry.item, portions: @capacity - entry.room }
 }
 
-// Frees the place of an order's first or last part, which has left its batch. It returns how many
-// of the order's portions still wait. `previous` is the record before the part, if that was the
-// last.
-inline fn release<n>(
+// Frees a part's place. This can't be a method, since it's called partway through a change, when
+// the queue's claims don't hold.
+inline fn free_record<n>(
   edit records: [Record<n>; n + 1],
   edit spares: [Spare<n>; n],
-  edit splits: Splits<n>,
   edit part_count: Count<n>,
-  edit order_count: Count<n>,
-  book: ProofOnly<Book>,
   index: RecordIndex<n>,
-  previous: RecordIndex<n>,
-  split: SplitId<n>,
-) -> Size {
-  spec after = book.without_part(index, previous)
-  proved require are_counted(records, spares, part_count), book.is_valid(), book.has(index)
-  proved require are_booked(records, splits, part_count, order_count, book),
-    split == book.part(index).split
-  proved require not book.part(index).is_last or book.is_next_to_last(previous, index)
+) {
+  proved require are_counted(records, spares, part_count), index > 0, records[index].number != 0
   claim are_counted(records, spares, part_count) and part_count == old part_count - 1
-  claim after.is_valid() and are_booked(records, splits, part_count, order_count, after)
   claim records == (old records).with_item_at(index, Record { ..(old records)[index], number: 0 })
-  claim result == book.portions_with(index) - book.part(index).portions
-  claim order_count == old order_count - Int(result == 0)
 
-  proof unfold are_booked(records, splits, part_count, order_count, book)
-  proof the_counts_are_nested(book)
-  proof an_order_covers_its_part(book, index)
-  proof removing_a_part(book, index, previous)
-  portions = records[index].portions
   records[index].number = 0
   put_back(edit spares, edit part_count, index)
-
-  to_come = if split == no_split { 0 } else { splits.remove_part(index, portions, previous) }
-  if to_come == 0 { count_out(edit order_count) }
-  proof unfold are_booked(records, splits, part_count, order_count, after)
-  to_come
 }
 
 // These three keep guards out of `take_next_parts`. There, claims can't show that one never fails,

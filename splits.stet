@@ -53,6 +53,31 @@ pub spec fn Splits.has_added<n>(
     }
 }
 
+pub spec fn Splits.can_remove<n>(self, index: RecordIndex<n>, portions: Int) -> Bool {
+  @has_spares() and @size > 0 and @owners[index] > 0 and 0 < portions <= @waiting[@owners[index]]
+}
+
+// Whether this is `before` without an order's first or last part.
+pub spec fn Splits.has_removed<n>(
+  self,
+  before: Splits<n>,
+  index: RecordIndex<n>,
+  portions: Int,
+  previous: Int,
+) -> Bool {
+  opaque
+
+  id = before.owners[index]
+  left = before.waiting[id] - portions
+  was_last = before.last_parts[id]
+  last = if left == 0 { 0 } else if was_last == index { previous } else { Int(was_last) }
+  @has_spares() and @size == before.size - Int(left == 0) and every at in 0..n + 1 {
+    @waiting[at] == (if at == id { left } else { before.waiting[at] })
+      and @last_parts[at] == (if at == id { last } else { before.last_parts[at] })
+      and @owners[at] == (if at == index { 0 } else { before.owners[at] })
+  }
+}
+
 // Testing `size` first saves a queue of whole orders from fetching anything here.
 pub inline fn Splits.owner_of<n>(self, index: RecordIndex<n>) -> SplitId<n> {
   if @size == 0 { no_split } else { @owners[index] }
@@ -85,18 +110,9 @@ internal fn Splits.remove_part<n>(
   portions: u32,
   previous: RecordIndex<n>,
 ) -> Size {
-  spec was = old self
-  spec owner = was.owners[index]
-  spec last = was.last_parts[owner]
-  proved require @has_spares(), @size > 0, owner > 0, 0 < portions <= @waiting[owner]
-  claim @has_spares() and @size == was.size - Int(result == 0)
-  claim result == was.waiting[owner] - portions
-  claim @waiting == was.waiting.with_item_at(owner, result)
-  claim @last_parts == was.last_parts.with_item_at(
-    owner,
-    if result == 0 { 0 } else if last == index { previous } else { last },
-  )
-  claim @owners == was.owners.with_item_at(index, 0)
+  proved require @can_remove(index, portions)
+  claim @has_removed(old self, index, portions, previous)
+  claim result == (old @waiting)[(old @owners)[index]] - portions
 
   id = replace(edit @owners[index], no_split)
   @waiting[id] -= portions

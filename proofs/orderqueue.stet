@@ -24,39 +24,55 @@ spec fn are_counted<n>(records: [Record<n>; n + 1], spares: [Spare<n>; n], count
     and every at in count..n { records[number_at(spares, at)].number == 0 }
 }
 
-// The records, the split orders and the counts are just as the book has them.
-spec fn are_booked<n>(
+// The fields that change with each part. Partway through a call, the queue's own claims don't hold,
+// so a lemma can't be given the queue. It's given these instead.
+spec data Contents<n> {
   records: [Record<n>; n + 1],
+  spare_records: [Spare<n>; n],
   splits: Splits<n>,
   part_count: Int,
   order_count: Int,
   book: Book,
-) -> Bool {
+}
+
+spec fn OrderQueue.contents<n>(self) -> Contents<n> {
+  Contents<n> {
+    records: @records,
+    spare_records: @spare_records,
+    splits: @splits,
+    part_count: @part_count,
+    order_count: @order_count,
+    book: @book,
+  }
+}
+
+// The records, the split orders and the counts are just as the book has them.
+spec fn Contents.are_booked<n>(self) -> Bool {
   opaque
 
   claim if result {
-    book.parts.size == n + 1
-      and part_count == book.part_count()
-      and order_count == book.order_count()
+    @book.parts.size == n + 1
+      and @part_count == @book.part_count()
+      and @order_count == @book.order_count()
   }
 
-  book.parts.size == n + 1
-    and book.splits.size == n + 1
-    and part_count == book.part_count()
-    and order_count == book.order_count()
-    and splits.has_spares()
-    and splits.size == book.split_count()
+  @book.parts.size == n + 1
+    and @book.splits.size == n + 1
+    and @part_count == @book.part_count()
+    and @order_count == @book.order_count()
+    and @splits.has_spares()
+    and @splits.size == @book.split_count()
     and (every at in 0..n + 1 {
-      book.parts[at].number == records[at].number
-        and book.parts[at].split == splits.owners[at]
-        and if records[at].number != 0 {
-          book.parts[at].customer == records[at].customer
-            and book.parts[at].portions == records[at].portions
-            and book.parts[at].batch == records[at].batch
+      @book.parts[at].number == @records[at].number
+        and @book.parts[at].split == @splits.owners[at]
+        and if @records[at].number != 0 {
+          @book.parts[at].customer == @records[at].customer
+            and @book.parts[at].portions == @records[at].portions
+            and @book.parts[at].batch == @records[at].batch
         }
     })
     and every id in 0..n + 1 {
-      book.splits[id] == Split { waiting: splits.waiting[id], last_part: splits.last_parts[id] }
+      @book.splits[id] == Split { waiting: @splits.waiting[id], last_part: @splits.last_parts[id] }
     }
 }
 
@@ -64,33 +80,32 @@ proof fn a_blank_queue_is_valid<n>(id: QueueId, capacity: Capacity, hasher: item
   spec table = TableFor<n> { hasher }
   spec records = [Record<n> {}; n + 1]
   spec blank = Ledger { parts: blank_parts(n), batches: table.model.batches, capacity }
+  spec contents = Contents<n> {
+    records,
+    spare_records: [0; n],
+    splits: Splits<n> {},
+    part_count: 0,
+    order_count: 0,
+    book: Book.empty(id, n),
+  }
 
   claim table.is_valid() and blank.is_valid() and total_portions(blank.parts) == 0
   claim are_kept(records, blank.parts) and are_counted(records, [0; n], 0)
-  claim are_booked(records, Splits<n> {}, 0, 0, Book.empty(id, n))
-    and agree(Book.empty(id, n), blank)
+  claim contents.are_booked() and agree(contents.book, blank)
 
   a_blank_table_is_valid(table)
   ledgers.an_empty_one_is_valid(blank)
 }
 
-proof fn a_record_is_booked<n>(
-  records: [Record<n>; n + 1],
-  splits: Splits<n>,
-  part_count: Int,
-  order_count: Int,
-  book: Book,
-  index: RecordIndex<n>,
-) {
-  spec part = book.part(index)
+proof fn a_record_is_booked<n>(contents: Contents<n>, index: RecordIndex<n>) {
+  spec part = contents.book.part(index)
+  spec record = contents.records[index]
 
-  require book.is_valid(),
-    book.has(index),
-    are_booked(records, splits, part_count, order_count, book)
+  require contents.book.is_valid(), contents.book.has(index), contents.are_booked()
 
-  claim records[index].number == part.number and records[index].customer == part.customer
-  claim records[index].portions == part.portions and records[index].batch == part.batch
-  claim splits.owner_of(index) == part.split
+  claim record.number == part.number and record.customer == part.customer
+  claim record.portions == part.portions and record.batch == part.batch
+  claim contents.splits.owner_of(index) == part.split
 }
 
 // Each split order has a part, so a free place means a free id.
@@ -99,7 +114,7 @@ proof fn a_split_id_is_free<n>(queue: OrderQueue<n>) {
   claim queue.splits.size < n
     and queue.book.split(number_at(queue.splits.spare_ids, queue.splits.size)).waiting == 0
 
-  unfold are_booked(queue.records, queue.splits, queue.part_count, queue.order_count, queue.book)
+  unfold queue.contents().are_booked()
   the_counts_are_nested(queue.book)
 }
 
@@ -112,37 +127,87 @@ proof fn a_part_can_be_booked<n>(queue: OrderQueue<n>, split: SplitId<n>) {
 
 proof fn adding_keeps_it_booked<n>(
   queue: OrderQueue<n>,
-  records: [Record<n>; n + 1],
-  splits: Splits<n>,
+  after: Contents<n>,
   index: RecordIndex<n>,
   part: Part,
 ) {
-  spec waiting = queue.book.split(part.split).waiting
-  spec order_count = queue.order_count + Int(waiting == 0)
+  spec record = after.records[index]
 
-  require queue.book.can_add(index, part)
-  require records[index].number == part.number, records[index].customer == part.customer
-  require records[index].portions == part.portions, records[index].batch == part.batch
+  require queue.book.can_add(index, part), identical(after.book, queue.book.with_part(index, part))
+  require after.part_count == queue.part_count + 1
+  require after.order_count == queue.order_count + Int(queue.book.split(part.split).waiting == 0)
+  require record.number == part.number, record.customer == part.customer
+  require record.portions == part.portions, record.batch == part.batch
   require every at in 0..n + 1 {
-    at == index or records[at] == Record { ..queue.records[at], next: records[at].next }
+    at == index or after.records[at] == Record { ..queue.records[at], next: after.records[at].next }
   }
 
   require if part.split == 0 {
-    splits == queue.splits
+    after.splits == queue.splits
   } else {
-    splits.has_added(queue.splits, part.split, index, part.portions)
+    after.splits.has_added(queue.splits, part.split, index, part.portions)
   }
 
-  claim are_booked(
-    records,
-    splits,
-    queue.part_count + 1,
-    order_count,
-    queue.book.with_part(index, part),
-  )
+  claim after.are_booked()
 
-  unfold are_booked(queue.records, queue.splits, queue.part_count, queue.order_count, queue.book)
+  unfold queue.contents().are_booked()
   adding_a_part(queue.book, index, part)
+}
+
+// What the code that removes a part needs to know first.
+proof fn a_part_can_be_removed<n>(contents: Contents<n>, index: RecordIndex<n>) {
+  spec part = contents.book.part(index)
+
+  require contents.book.is_valid(), contents.book.has(index), contents.are_booked()
+
+  claim index > 0 and contents.order_count > 0
+  claim if part.split != 0 {
+    contents.splits.can_remove(index, part.portions)
+      and contents.splits.owners[index] == part.split
+      and contents.splits.waiting[part.split] == contents.book.portions_with(index)
+  }
+
+  unfold contents.are_booked()
+  the_counts_are_nested(contents.book)
+  an_order_covers_its_part(contents.book, index)
+}
+
+// Whether these are `before` with one part's record freed, and that part taken off its order.
+spec fn Contents.has_removed<n>(
+  self,
+  before: Contents<n>,
+  index: RecordIndex<n>,
+  previous: RecordIndex<n>,
+) -> Bool {
+  part = before.book.part(index)
+  identical(@book, before.book.without_part(index, previous))
+    and @records
+      == before.records.with_item_at(index, Record { ..before.records[index], number: 0 })
+    and @part_count == before.part_count - 1
+    and @order_count == before.order_count - Int(before.book.portions_with(index) == part.portions)
+    and if part.split == 0 {
+      @splits == before.splits
+    } else {
+      @splits.has_removed(before.splits, index, part.portions, previous)
+    }
+}
+
+proof fn removing_keeps_it_booked<n>(
+  before: Contents<n>,
+  after: Contents<n>,
+  index: RecordIndex<n>,
+  previous: RecordIndex<n>,
+) {
+  require before.book.is_valid(), before.book.has(index), before.are_booked()
+  require not before.book.part(index).is_last or before.book.is_next_to_last(previous, index)
+  require after.has_removed(before, index, previous)
+  claim after.book.is_valid() and after.are_booked()
+
+  unfold before.are_booked()
+  the_counts_are_nested(before.book)
+  an_order_covers_its_part(before.book, index)
+  removing_a_part(before.book, index, previous)
+  unfold after.are_booked()
 }
 
 spec fn only_numbers_differ<n>(a: [Record<n>; n + 1], b: [Record<n>; n + 1]) -> Bool {
@@ -153,34 +218,30 @@ spec fn only_numbers_differ<n>(a: [Record<n>; n + 1], b: [Record<n>; n + 1]) -> 
 proof fn taking_keeps_the_records<n>(
   queue: OrderQueue<n>,
   id: Int,
-  freed: [Record<n>; n + 1],
-  records: [Record<n>; n + 1],
-  spares: [Spare<n>; n],
-  splits: Splits<n>,
-  part_count: Int,
-  order_count: Int,
-  book: Book,
+  freed: Contents<n>,
+  after: Contents<n>,
 ) {
   spec ledger = queue.ledger()
 
-  require is_first(ledger.batches, id), book.has_served(queue.book, ledger.batches[id].place)
-  require only_numbers_differ(freed, queue.records), are_counted(freed, spares, part_count)
-  require are_booked(freed, splits, part_count, order_count, book)
+  require is_first(ledger.batches, id), freed.book.has_served(queue.book, ledger.batches[id].place)
+  require only_numbers_differ(freed.records, queue.records), freed.are_booked()
+  require are_counted(freed.records, freed.spare_records, freed.part_count)
+  require identical(after, Contents { ..freed, records: after.records })
   require {
     next = ledger.parts.get(ledger.batches[id].last_part)?.next else 0
     every at in 0..n + 1 {
-      records[at]
-        == Record { ..freed[at], previous: if at == next { 0 } else { freed[at].previous } }
+      record = freed.records[at]
+      after.records[at]
+        == Record { ..record, previous: if at == next { 0 } else { record.previous } }
     }
   }
 
-  claim are_kept(records, ledger.without_batch(id).parts)
-    and are_counted(records, spares, part_count)
-  claim are_booked(records, splits, part_count, order_count, book)
+  claim are_kept(after.records, ledger.without_batch(id).parts)
+  claim are_counted(after.records, after.spare_records, after.part_count) and after.are_booked()
 
   the_parts_match(queue.book, ledger)
   prove every at in 0..n + 1 {
-    (records[at].number == 0) == (not ledger.has(at) or ledger.parts[at].batch == id)
+    (after.records[at].number == 0) == (not ledger.has(at) or ledger.parts[at].batch == id)
   }
 }
 
@@ -197,9 +258,7 @@ proof fn a_part_has_a_ticket<n>(queue: OrderQueue<n>, index: RecordIndex<n>) {
       and queue.place_of(ticket) >= part.place
   }
 
-  a_record_is_booked(
-    queue.records, queue.splits, queue.part_count, queue.order_count, queue.book, index,
-  )
+  a_record_is_booked(queue.contents(), index)
   record = queue.records[index]
   split = queue.splits.owner_of(index)
   ticket = ticket_for(queue.id, queue.earlier_tickets, record.number, split, index, record.batch)
