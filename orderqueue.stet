@@ -6,8 +6,8 @@
 
 pub module
 
-part boxing, parts, prefetch, records, tickets
-part book, rules, proofs/agreement, proofs/book, proofs/orderqueue
+part boxing, parts, prefetch, records, serving, tickets
+part book, rules, proofs/agreement, proofs/book, proofs/orderqueue, proofs/serving
 
 import ./batch_table {
   Anchor, BatchId, Entry, RecordIndex, TableFor, a_blank_table_is_valid, anchors_lead_to_batches,
@@ -441,88 +441,9 @@ pub inline fn OrderQueue.take_next_parts<n>(edit self, serve: fn(Ticket, Order, 
     }
   }
 
-  spec before = @ledger()
-  spec start = @book
-  spec front = @front_place()
-  proof the_front_is_first(@batches)
-  proof a_ticket_in_a_batch_has_a_part(start, front)
-  slot = @batches.front()
-  if slot == @batches.ends() {
-    proof nothing_is_served(start)
-    return none
-  }
-
-  entry = @batches.slots[slot]
-  batch = @batch_for(entry)
-  if n > cached_parts {
-    @lookahead.note_take(entry.id, ids => {
-      if @part_count > cached_parts { prefetch_batches(ids, @batches, @records) }
-    })
-  }
-
-  proof ledgers.taking_keeps_it_valid(before, entry.id)
-  spec after = before.without_batch(entry.id)
-  var index: RecordIndex<n> = @batches.anchors[entry.id].first_part
-  @batches.remove(slot, no_batch)
-  deduct(edit @portion_count, batch.portions)
-
-  proof the_links_follow_the_tickets(start, before, entry.id, index)
-  proof serving_starts(start, front, start.parts[index].number)
-  loop {
-    // The parts before `index` have left the book, and the ledger catches up after the last.
-    invariant before.is_in(index, entry.id)
-    invariant are_counted(@records, @spare_records, @part_count)
-    invariant @part_count - @order_count <= old @part_count - old @order_count
-    invariant only_numbers_differ(@records, old @records)
-    invariant @book.is_valid() and @book.is_serving(start, front, start.parts[index].number)
-    invariant @contents().are_booked()
-    invariant every hand_over(earlier, _, _, _) returned _ {
-      earlier.number < start.parts[index].number
-    }
-
-    invariant every at in 0..n + 1 {
-      if start.parts[at].place == front and start.parts[at].number < start.parts[index].number {
-        any hand_over(served, _, _, _) returned _ { served.number == start.parts[at].number }
-      }
-    }
-
-    decreases @part_count
-
-    proof the_links_follow_the_tickets(start, before, entry.id, index)
-    proof serving_a_part(start, @book, index)
-    proof a_record_is_booked(@contents(), index)
-    record = @records[index]
-    split = @splits.owner_of(index)
-    ticket = ticket_for(@id, @earlier_tickets, ticket_number(record.number), split, index, entry.id)
-    spec contents = @contents()
-    proof a_part_can_be_removed(contents, index)
-    free_record(edit @records, edit @spare_records, edit @part_count, index)
-    to_come = if split == no_split {
-      0
-    } else {
-      @splits.remove_part(index, record.portions, no_record)
-    }
-
-    if to_come == 0 { count_out(edit @order_count) }
-    @book = proof_only(@book.without_part(index, no_record))
-    proof removing_keeps_it_booked(contents, @contents(), index, no_record)
-
-    proof a_part_leads_to_its_ticket(start, index, ticket)
-    hand_over(ticket, record.order_of(entry.item), to_come, serve)
-    if index == entry.last_part {
-      proof serving_ends(start, @book, front, record.number)
-      proof taking_keeps_them_agreed(start, before, entry.id, @book)
-      spec freed = @contents()
-      @records[record.next].previous = no_record
-      proof taking_keeps_the_records(old self, entry.id, freed, @contents())
-      @kept = proof_only(after.parts)
-      prove @ledger() == after
-      return batch
-    }
-
-    proof serving_skips(start, @book, front, record.number, start.parts[record.next].number)
-    index = record.next
-  }
+  proof nothing_is_served(@book)
+  proof a_ticket_in_a_batch_has_a_part(@book, @front_place())
+  if @batches.front() == @batches.ends() { none } else { @serve_batch(serve) }
 }
 
 // Starts a new service if nothing is waiting, and returns whether it did. Its tickets are numbered

@@ -130,12 +130,7 @@ inline fn OrderQueue.remove_part<n>(edit self, index: RecordIndex<n>, split: Spl
 
   record = @records[index]
   free_record(edit @records, edit @spare_records, edit @part_count, index)
-  left = if split == no_split {
-    0
-  } else {
-    @splits.remove_part(index, record.portions, record.previous)
-  }
-
+  left = @splits.take_off(split, index, record.portions, record.previous)
   if left == 0 { count_out(edit @order_count) }
   deduct(edit @portion_count, record.portions)
 
@@ -192,10 +187,4 @@ fn OrderQueue.trim_part<n>(edit self, index: RecordIndex<n>, portions: u32) {
   @kept = proof_only(before.with_fewer_portions(index, portions).parts)
   prove @ledger() == before.with_fewer_portions(index, portions)
   @book = proof_only(start.with_fewer_portions(index, portions))
-}
-
-// A claim can't name the calls of a closure, so `take_next_parts` makes them all through this.
-// proved.stet shows that none goes round it.
-inline fn hand_over(ticket: Ticket, order: Order, to_come: Int, serve: fn(Ticket, Order, Int)) {
-  serve(ticket, order, to_come)
 }

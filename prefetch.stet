@@ -19,6 +19,12 @@ inline fn OrderQueue.prefetch_for_canceling<n>(self, ticket: Ticket) {
   }
 }
 
+inline fn OrderQueue.prefetch_for_taking<n>(edit self, id: BatchId<n>) {
+  @lookahead.note_take(id, ids => {
+    if @part_count > cached_parts { prefetch_batches(ids, @batches, @records) }
+  })
+}
+
 // Starts to fetch the batches that will be taken soon. Each one passes through four stages as it
 // nears the front, and each stage follows the links that the one before fetched. That reaches up to
 // five of its parts, and the record after them, which a take unlinks.

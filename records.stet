@@ -47,7 +47,7 @@ inline fn free_record<n>(
   put_back(edit spares, edit part_count, index)
 }
 
-// These three keep guards out of `take_next_parts`. There, claims can't show that one never fails,
+// These three keep guards out of `serve_batch`. There, claims can't show that one never fails,
 // since each caller's closure makes a new instance of it. So these mustn't be `inline`.
 fn deduct(edit total: Size, portions: Int) {
   proved require 0 <= portions <= total

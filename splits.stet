@@ -102,9 +102,21 @@ internal fn Splits.add_part<n>(edit self, id: SplitId<n>, index: RecordIndex<n>,
   @owners[index] = id
 }
 
-// Removes an order's first or last part, and returns how many of its portions still wait.
+// Takes an order's first or last part off it, and returns how many of its portions still wait.
 // `previous` is the record before that part in its item's list.
-internal fn Splits.remove_part<n>(
+internal inline fn Splits.take_off<n>(
+  edit self,
+  id: SplitId<n>,
+  index: RecordIndex<n>,
+  portions: u32,
+  previous: RecordIndex<n>,
+) -> Size {
+  proved require id == no_split or @can_remove(index, portions)
+
+  if id == no_split { 0 } else { @remove_part(index, portions, previous) }
+}
+
+fn Splits.remove_part<n>(
   edit self,
   index: RecordIndex<n>,
   portions: u32,

@@ -173,7 +173,7 @@ proof fn a_part_can_be_removed<n>(contents: Contents<n>, index: RecordIndex<n>) 
 }
 
 // Whether these are `before` with one part's record freed, and that part taken off its order.
-spec fn Contents.has_removed<n>(
+spec fn Contents.have_removed<n>(
   self,
   before: Contents<n>,
   index: RecordIndex<n>,
@@ -200,7 +200,7 @@ proof fn removing_keeps_it_booked<n>(
 ) {
   require before.book.is_valid(), before.book.has(index), before.are_booked()
   require not before.book.part(index).is_last or before.book.is_next_to_last(previous, index)
-  require after.has_removed(before, index, previous)
+  require after.have_removed(before, index, previous)
   claim after.book.is_valid() and after.are_booked()
 
   unfold before.are_booked()
@@ -208,41 +208,6 @@ proof fn removing_keeps_it_booked<n>(
   an_order_covers_its_part(before.book, index)
   removing_a_part(before.book, index, previous)
   unfold after.are_booked()
-}
-
-spec fn only_numbers_differ<n>(a: [Record<n>; n + 1], b: [Record<n>; n + 1]) -> Bool {
-  every at in 0..n + 1 { a[at] == Record { ..b[at], number: a[at].number } }
-}
-
-// Once the front batch's records are free, cutting the link back to them finishes taking it.
-proof fn taking_keeps_the_records<n>(
-  queue: OrderQueue<n>,
-  id: Int,
-  freed: Contents<n>,
-  after: Contents<n>,
-) {
-  spec ledger = queue.ledger()
-
-  require is_first(ledger.batches, id), freed.book.has_served(queue.book, ledger.batches[id].place)
-  require only_numbers_differ(freed.records, queue.records), freed.are_booked()
-  require are_counted(freed.records, freed.spare_records, freed.part_count)
-  require identical(after, Contents { ..freed, records: after.records })
-  require {
-    next = ledger.parts.get(ledger.batches[id].last_part)?.next else 0
-    every at in 0..n + 1 {
-      record = freed.records[at]
-      after.records[at]
-        == Record { ..record, previous: if at == next { 0 } else { record.previous } }
-    }
-  }
-
-  claim are_kept(after.records, ledger.without_batch(id).parts)
-  claim are_counted(after.records, after.spare_records, after.part_count) and after.are_booked()
-
-  the_parts_match(queue.book, ledger)
-  prove every at in 0..n + 1 {
-    (after.records[at].number == 0) == (not ledger.has(at) or ledger.parts[at].batch == id)
-  }
 }
 
 // Every waiting part belongs to an order that has a ticket.

@@ -1,0 +1,55 @@
+// Taking the batch at the front of the line. proofs/serving.stet has the reasoning.
+
+part of orderqueue
+
+// Removes the front batch from the table, and then frees and hands over each of its parts in turn.
+inline fn OrderQueue.serve_batch<n>(edit self, serve: fn(Ticket, Order, Int)) -> Batch {
+  require n > 0
+  proved require @has_a_front()
+
+  proof taking_starts(self)
+  slot = @batches.front()
+  entry = @batches.slots[slot]
+  batch = @batch_for(entry)
+  if n > cached_parts { @prefetch_for_taking(entry.id) }
+
+  var index: RecordIndex<n> = @batches.anchors[entry.id].first_part
+  @batches.remove(slot, no_batch)
+  deduct(edit @portion_count, batch.portions)
+
+  loop {
+    // The parts before `index` have left the book, and the ledger catches up after the last.
+    invariant @contents().are_serving(old self, index) and has_handed_over_up_to(old self, index)
+    decreases @part_count
+
+    spec before = @contents()
+    proof a_part_is_due(old self, before, index)
+
+    record = @records[index]
+    split = @splits.owner_of(index)
+    ticket = ticket_for(@id, @earlier_tickets, ticket_number(record.number), split, index, entry.id)
+    free_record(edit @records, edit @spare_records, edit @part_count, index)
+    to_come = @splits.take_off(split, index, record.portions, no_record)
+    if to_come == 0 { count_out(edit @order_count) }
+    hand_over(ticket, record.order_of(entry.item), to_come, serve)
+
+    @book = proof_only(@book.without_part(index, no_record))
+    proof taking_goes_on(old self, before, @contents(), index)
+
+    if index == entry.last_part { break }
+    index = record.next
+  }
+
+  spec freed = @contents()
+  @records[@records[index].next].previous = no_record
+  proof taking_ends(old self, freed, @contents())
+  @kept = proof_only((old self).ledger_without_front().parts)
+  prove @ledger() == (old self).ledger_without_front()
+  batch
+}
+
+// A claim can't name the calls of a closure, so `serve_batch` makes them all through this.
+// proved.stet shows that none goes round it.
+inline fn hand_over(ticket: Ticket, order: Order, to_come: Int, serve: fn(Ticket, Order, Int)) {
+  serve(ticket, order, to_come)
+}
