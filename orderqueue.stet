@@ -6,7 +6,7 @@
 
 pub module
 
-part boxing, parts, prefetch, records, serving, tickets
+part boxing, dealing, parts, prefetch, records, serving, tickets
 part book, rules, proofs/agreement, proofs/book, proofs/orderqueue, proofs/serving
 
 import ./batch_table {
@@ -261,45 +261,8 @@ pub fn OrderQueue.add_in_parts<n>(edit self, order: Order) -> Ticket fails Refus
   }
 
   if order.portions < 1 { fail :no_portions }
-  proof the_book_shows_the_newest_batch(start, @ledger(), order.item)
-  proof counting_batches(max(order.portions - newest.room, 0), @capacity, 0)
-  prove needed >= 1
-  if @part_count >= n { fail :queue_full }
-
-  slot = @batches.find(order.item)
-  proof ledgers.a_search_finds_the_newest_batch(@ledger(), @batches.slots[slot].id, order.item)
-  room = @batches.slots[slot].room
-  first = min(order.portions, if room > 0 { Int(room) } else { @capacity })
-  var left = order.portions - first
-  proof counting_batches(left, @capacity, n - @part_count - 1)
-  prove needed == 1 + batches_for(left, @capacity)
-  if left > (n - @part_count - 1) * @capacity { fail :queue_full }
-
-  proof a_split_id_is_free(self)
-  split = @splits.next_id()
-  spec at = number_at(@spare_records, @part_count)
-  first_part = Order { ..order, portions: first }
-  ticket = @add_part(first_part, split, @next_number())
-  proof dealing_starts(start, @book, at, ticket, order, first_part, newest, @capacity)
-  while left > 0 {
-    invariant @is_in_the_same_service(old self) and @last_number == ticket.number
-    invariant left >= 0 and @part_count + batches_for(left, @capacity) == old @part_count + needed
-    invariant @order_count == old @order_count + 1
-    invariant @portion_count == old @portion_count + order.portions - left
-    invariant @book.is_dealing(start, ticket, order, left, newest, @capacity)
-    invariant left == 0 or @room_for(order.item) == 0
-    decreases left
-
-    proof counting_batches(left, @capacity, 0)
-    spec before = @book
-    spec next = number_at(@spare_records, @part_count)
-    portions = min(left, @capacity)
-    _ = @add_part(Order { ..order, portions }, split, ticket.number)
-    proof dealing_goes_on(start, before, @book, next, ticket, order, left, newest, @capacity)
-    left -= portions
-  }
-
-  proof counting_batches(0, @capacity, 0)
+  first = @first_portions(order) else fail :queue_full
+  ticket = @deal_parts(order, first)
   proof dealing_ends(start, @book, ticket, order, newest, @capacity)
   ticket
 }
@@ -358,15 +321,8 @@ pub fn OrderQueue.cut<n>(edit self, ticket: Ticket, portions: Int) -> Int {
 
   var canceled = 0
   while canceled < portions and @last_part_of(ticket) is some(index) {
-    // So far, this has been a cut by `canceled`.
-    invariant @is_in_the_same_service(old self) and @last_number == old @last_number
     invariant 0 <= canceled <= min(max(portions, 0), waiting)
-      and if canceled == 0 { identical(self, old self) }
-    invariant @book.standing(ticket).portions == waiting - canceled
-    invariant @portion_count == old @portion_count - canceled
-    invariant @order_count == old @order_count - Int(0 < canceled == waiting)
-    invariant @part_count - @order_count <= old @part_count - old @order_count
-    invariant @book.has_cut(start, ticket.number, canceled)
+    invariant @has_cut_so_far(old self, ticket, canceled)
     decreases waiting - canceled
 
     spec middle = @book

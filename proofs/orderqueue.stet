@@ -210,6 +210,24 @@ proof fn removing_keeps_it_booked<n>(
   unfold after.are_booked()
 }
 
+// Whether all that has happened since `start` is a cut of one order by `canceled` portions.
+spec fn OrderQueue.has_cut_so_far<n>(
+  self,
+  start: OrderQueue<n>,
+  ticket: Ticket,
+  canceled: Int,
+) -> Bool {
+  waiting = start.book.standing(ticket).portions
+  @is_in_the_same_service(start)
+    and @last_number == start.last_number
+    and (canceled != 0 or identical(self, start))
+    and @book.standing(ticket).portions == waiting - canceled
+    and @portion_count == start.portion_count - canceled
+    and @order_count == start.order_count - Int(0 < canceled == waiting)
+    and @part_count - @order_count <= start.part_count - start.order_count
+    and @book.has_cut(start.book, ticket.number, canceled)
+}
+
 // Every waiting part belongs to an order that has a ticket.
 proof fn a_part_has_a_ticket<n>(queue: OrderQueue<n>, index: RecordIndex<n>) {
   spec part = queue.book.parts[index]
