@@ -1,11 +1,12 @@
 # orderqueue
-A Stet package for a queue that merges waiting orders for the same item into batches, so that six
-tables asking for one dumpling become one trip to the steamer. It lives in fixed arrays. No call
-allocates, and each takes expected constant time for each part of an order that it adds, serves or
-removes.
+This Stet package is a queue that merges waiting orders for the same item into batches, so that six
+tables asking for one dumpling become one trip to the steamer. You add orders as they arrive, cancel
+any that are no longer wanted, and take the next batch when you're ready to make it. The queue lives
+in fixed arrays, so using it never allocates.
 
 ## Adding and serving orders
-Add it to your program with `stet add PATH/TO/THIS/FOLDER kitchen/orderqueue`, and then:
+Add the package to your project with `stet add PATH/TO/THIS/FOLDER kitchen/orderqueue`. Then put this
+in src/main.stet, and run it with `stet run src/main.stet`:
 
 ```stet
 import kitchen/orderqueue { Item, Order, OrderQueue, QueueId }
@@ -27,10 +28,22 @@ fn main() {
 ```
 
 That prints tables 4 and 7 with a batch of 3, and then table 6 with a batch of 1. demo/main.stet is a
-longer example, which `stet build demo/main.stet -o tmp/demo && tmp/demo` builds and runs.
+longer example.
+
+An **item** is three numbers of your choice: a `dish`, a `variation` and dietary `notes`. An **order**
+asks for some portions of one item, and its `customer` is any number that helps you to deliver it. A
+**batch** is the orders that will be made together, and the queue's **capacity** is the most portions
+that a batch can hold, whatever its dish. Adding an order gives you a **ticket**, which you need to
+cancel that order or ask about it.
+
+Each ticket has a `number` that you can call out. A **service** is one run of those numbers, such as
+lunch or dinner, and `start_service` begins the next.
 
 ## Splitting and cutting an order
-A party's order can be split across batches, and cut down while it waits:
+`add` keeps an order whole, in one batch. For a party's order that may be split across batches, use
+`add_in_parts`. An order's portions in one batch are a **part**, so a whole order has just one. Each
+waiting part uses one of the queue's **places**, of which an `OrderQueue<64>` has 64. You can also
+**cut** any order while it waits, which cancels only some of its portions.
 
 ```stet
 import kitchen/orderqueue { Item, Order, OrderQueue, QueueId }
@@ -52,51 +65,56 @@ fn main() {
 The party has 12 portions waiting. It gets 2 along with table 1's 4, then 6, and then 4, with 10, 4
 and 0 to come.
 
+## The calls
 | Call | What it does |
 |-|-|
-| `OrderQueue<n>.new(id, capacity)` | Makes a queue with `n` places, whose batches hold up to `capacity` portions. It must have at least one place, so `n` can't be 0. |
-| `OrderQueue<n>.boxed(id, capacity)` | The same on the heap. Use it for more than a few thousand places. |
-| `add(order)` | Adds a whole order. Returns a ticket, or fails with `:no_portions`, `:larger_than_batch` or `:queue_full`. |
-| `add_in_parts(order)` | Adds an order of any size that may be split. Returns one ticket, or fails with `:no_portions` or `:queue_full`. |
-| `cancel(ticket)` | Removes the order, and returns it with just the portions that were waiting. Returns none if it has already left or the ticket is another queue's. |
-| `cut(ticket, portions)` | Cancels up to that many of the order's portions, and returns how many that was. It's 0 if `portions` is below 1, or the ticket isn't waiting. |
-| `take_next(serve)` | Removes the oldest batch and returns it, or none. Calls `serve(ticket, order)` for each of its parts, with an order for just that part's portions. `serve` [can't fail](#work-that-can-fail), and [mustn't throw](#calling-from-another-language). |
-| `take_next_parts(serve)` | The same, but calls `serve(ticket, order, to_come)`. `to_come` is how many of that order's portions still wait, so it's 0 for the last part. |
-| `start_service()` | If nothing is waiting, starts a new service, whose tickets are numbered from 1, and returns true. Otherwise it changes nothing, and returns false. |
-| `peek()`, `each_batch(visit)` | Show the next batch, or all of them in order. |
-| `portions_waiting(ticket)` | Says how many of the order's portions are waiting. It's 0 if the order has left or the ticket is another queue's. |
-| `is_waiting(ticket)` | Says whether that's above 0. |
-| `order_count`, `portion_count`, `batch_count()` | Count what's waiting. A split order counts once, until its last part leaves. |
-| `part_count` | Counts the places in use. |
-| `id`, `ticket.queue_id` | Show the queue's id, and that of the queue that gave a ticket. You can't change either. |
+| `OrderQueue<n>.new(id, capacity, seed)` | Makes an empty queue with `n` places. `n` must be at least 1, and the seed is optional. |
+| `OrderQueue<n>.boxed(id, capacity, seed)` | Makes one on the heap. Use it for more than a few thousand places. |
+| `add(order)` | Adds a whole order, and returns its ticket. It fails with `:no_portions` or `:larger_than_batch` unless the order has from 1 to `capacity` portions, and otherwise with `:queue_full` if no place is free. |
+| `add_in_parts(order)` | Adds an order of any size that may be split, and returns one ticket. It fails with `:no_portions`, or with `:queue_full` if there aren't places for all its parts, even if it would have fitted whole. |
+| `cancel(ticket)` | Removes the order, and returns it with just the portions that were waiting. It returns none if the ticket isn't waiting. |
+| `cut(ticket, portions)` | Cancels up to that many of the order's portions, from its last part first, and returns how many that was. That's 0 if `portions` is below 1, or the ticket isn't waiting. |
+| `take_next(serve)` | Removes the front batch and returns it, or returns none if nothing is waiting. It calls `serve(ticket, order)` once for each of the batch's parts, oldest first, with an order for just that part's portions. `serve` [can't fail](#work-that-can-fail), and [mustn't throw](#calling-from-another-language). |
+| `take_next_parts(serve)` | Does the same, but calls `serve(ticket, order, to_come)`. `to_come` is how many of that order's portions still wait, so it's 0 for the last part. |
+| `start_service()` | Starts a new service if nothing is waiting, and returns whether it did. |
+| `peek()`, `each_batch(visit)` | Show the front batch, or all of them in order. |
+| `portions_waiting(ticket)`, `is_waiting(ticket)` | Say how many of the order's portions are waiting, and whether any is. |
+| `order_count`, `part_count`, `portion_count`, `batch_count()` | Count what's waiting. A split order counts as one order until its last part leaves. |
+| `id`, `ticket.queue_id` | Show the queue's id, and that of the queue that gave a ticket. |
 
-- An `Item` is three numbers of your choice: `dish`, `variation` and dietary `notes`. Orders merge
-  only if all three are equal.
-- An order's portions in one batch are a part, and each waiting part uses one of the queue's `n`
-  places. A whole order is one part.
-- A whole order joins its item's newest batch if it fits there. Otherwise it starts a batch at the
-  back. So orders for one item are served in the order they came.
+**Keeping ids different is your job,** even when one queue replaces another. Write `QueueId(number)`,
+with any number from 0 to 2^63 - 1, and read that back as `id.number`. Two queues with the same id
+can't be told apart, so one's ticket can cancel someone else's order in the other. A copy of a queue
+has its original's id.
+
+**If strangers choose the items' numbers, pass a random `seed`.** Otherwise they can plan collisions
+in the queue's hash table, and make each call take linear time. The hash isn't cryptographic.
+
+**If your `serve` panics, don't use that queue again.** The rest of that batch isn't served.
+
+## The rules
+- An order is accepted entirely or not at all. Each of its portions is then served once, canceled or
+  still waiting.
+- Orders for different dishes, variations or dietary notes never share a batch, and no batch holds
+  more than the capacity.
+- A whole order joins its item's newest batch if it fits there, and otherwise starts a batch at the
+  back.
 - An order that may be split first fills whatever room its item's newest batch has. The rest starts
-  batches at the back, all full but perhaps the last. If there aren't places for all its parts, it's
-  refused, even if it would have fitted whole.
-- A cut comes off an order's last part first. What's left keeps its ticket and its position.
-- Nothing moves up to fill a gap, and only room in an item's newest batch is used again.
-- A batch keeps its position until it's taken, or all of its parts are canceled.
-- `ticket.number` counts 1, 2, 3 and so on within a service. A queue that merely runs empty carries
-  on counting.
-- A ticket from an earlier service is never waiting, and cancels or cuts nothing. It isn't `==` to a
-  later ticket that has the same number.
-- A queue has one capacity for all of its dishes.
-- Every queue needs an id. Write `QueueId(number)`, with any number from 0 to 2^63 - 1, and read
-  that back as `id.number`. In a queue with a different id, a ticket is never waiting, and cancels
-  or cuts nothing.
-- **Keeping ids different is your job,** even when one queue replaces another. Two queues with the
-  same id can't be told apart, so one's ticket can cancel someone else's order in the other. A copy
-  of a queue has its original's id.
-- If strangers choose the items' numbers, pass `seed:` a random number when you make the queue, so
-  that they can't plan collisions and make each call take linear time. The hash isn't cryptographic.
-- A queue takes 164 bytes for each of its `n` places, falling to 152 in a large one. Stet limits a
-  value to 1 GiB, which is a little over 7 million.
+  batches at the back, all full but perhaps the last.
+- A batch keeps its position until it's taken or all its parts are canceled, and a part never moves
+  to fill a gap. Orders for one item are served in the order they came.
+- Adding, canceling or cutting one order changes no other. A call that's refused, or that finds
+  nothing to cancel or take, changes nothing at all.
+- An order keeps its ticket when it's cut, and each of its parts is served with a ticket that's `==`
+  to that one.
+- Tickets are numbered 1, 2, 3 and so on within a service. A queue that merely runs empty carries on
+  counting.
+- Once its order has left, a ticket is never waiting again. It isn't `==` to a later service's ticket
+  with the same number.
+- A ticket is never waiting in a queue with a different id, and isn't `==` to any of that queue's.
+- A queue uses the id, the capacity and the seed that you gave it, and no call changes them.
+- Every call ends, and none panics until the tickets' numbers run out, after 2^63 - 1 orders over all
+  of a queue's services.
 
 ## Work that can fail
 **A part is served once it's handed to `serve`,** whatever your code then does with it. So `serve`
@@ -285,7 +303,8 @@ and work on them after it has returned.
 
 ## Proving and releasing your program
 Run `stet prove` and `stet release` as usual. You needn't write any claims, or edit the package.
-That holds for any serving code that can't fail.
+That holds for any serving code that can't fail. If you do write claims, rules.stet has the words
+that they can use.
 - If your program has no claims, they prove none of the package's, whatever your size and your
   serving code are.
 - If it has any, they also prove, at your size, that the table's links and the queue's records stay
@@ -304,126 +323,83 @@ That holds for any serving code that can't fail.
 - Stet knows that every ticket's number is at least 1. So a sum such as `(ticket.number - 1) % 99 + 1`
   needs no claim or check of yours, even in `serve`.
 
-## How it works
-Batches are stored in the slots of a linear-probing hash table, and linked into a line by slot number.
-A deletion shifts later entries back and repairs their links. Only an item's newest batch is hashed,
-and its older ones are parked beside the table, so a popular dish slows nothing down. See
-batch_table.stet.
+## What's proved, and what's tested
+**All [the rules](#the-rules) are proved,** for any orders, id, capacity and seed. So is what each of
+[the calls](#the-calls) changes, returns and serves, apart from `each_batch`. It's also proved that
+after a deletion shifts the hash table's entries, every link leads to the right batch, and a search
+still finds each item's newest batch. The claims are in orderqueue.stet, rules.stet and proved.stet.
 
-A split order has an entry of its own, with its last part and its waiting portions, so no call has
-to walk its other parts. A queue doesn't read those entries while none is in use. See splits.stet.
+The compiler checks that `new` and the calls on a queue never allocate, unless a closure that you pass
+does. That check doesn't cover a JavaScript build.
 
-A queue with up to 8,192 places fits in the processor's cache, so `add` takes the same steps whether
-an order joins a batch or starts one, and avoids a branch that can't be predicted. A larger queue
-mostly waits for memory, so it fetches the batches that are near the front before they're taken. See
-lookahead.stet.
+The proofs have three limits:
+- Stet proves generic code one size at a time. This package is proved for an `n` of 1, 64, 8,192,
+  8,193 and 7,000,000, though the largest is only made by `boxed`. To prove all of it for your own
+  size, add a line to proved.stet in this folder, and run `stet prove proved.stet`.
+- Taking a batch is proved with this project's own `serve` closures, which return, and not with yours.
+  But yours can't read or change the queue during the call, since Stet won't build a program that
+  tries.
+- They can't tell a queue's own ticket from one that another queue with the same id gave.
 
-The proofs describe the batches in line.stet, their parts in ledger.stet and the orders in book.stet,
-with no slots or hashing. proofs/ ties the arrays to those. `stet doc orderqueue.stet --code` prints
-the code without them.
+**The rest is only tested:**
+- What `each_batch` shows is compared with a plain list (tests/model.tests) and with a record of what
+  each customer is owed (tests/harm.tests). Those tests also check that the seed never changes an
+  answer, and that the id changes none for a queue's own tickets. They go over the proved rules too,
+  as test/service.stet does with up to 200,000 places.
+- One test checks that `QueueId(number)` holds your number.
+- Expected constant time is tested by counting probes, by running seven million orders through one
+  queue, by cutting and serving one order of seven million parts, and by starting a million services
+  in a queue of that size. Counting probes also shows that items which collide under one seed are
+  spread out under another.
+- test/importers.stet and test/provers.stet check that your program can be released. They add the
+  package to a new project, and there prove, release and run this file's examples, and many mixes of
+  calls, sizes and serving code. A program mustn't build if it leaves out an id, changes one, or has
+  serving code that can fail.
+- The tray is run with random orders and failures, and the shared queue with four callers, on one core
+  and on several. test/from_python.stet runs the till with random errors, and needs `python3`. No
+  other language is tested.
 
 ## Speed
-These were measured on one core of a shared Xeon, where times vary a lot from run to run.
+A call takes expected constant time for each part that it adds, serves or removes. A queue takes 164
+bytes for each of its places, falling to 152 in a large one. Stet limits a value to 1 GiB, which is a
+little over 7 million places.
 
-bench/service.stet mixes adds, cancels and takes, for a few popular items and a long tail. Its times
-are for an order's whole life, and include about 13 ns of the benchmark's own work.
+These times were measured in January 2027 on one core of a shared Xeon, where they vary a lot from run
+to run. bench/service.stet mixes adds, cancels and takes of whole orders, for a few popular items and
+a long tail. Its times are for an order's whole life, and include the benchmark's own work.
 
-| Queue | Dishes | Orders | ns an order, best | Median | Queue's size |
-|-:|-:|-:|-:|-:|-:|
-| 1,000 | 150 | 100 million | 42 | 50 | 164 KB |
-| 200,000 | 20,000 | 30 million | 77 | 116 | 30.5 MB |
+| Places | Dishes | Orders | ns an order, best of 15 | Median |
+|-:|-:|-:|-:|-:|
+| 1,000 | 150 | 100 million | 36 | 64 |
+| 200,000 | 20,000 | 30 million | 96 | 114 |
 
 bench/main.stet times each call by itself. These are the best of five runs, in nanoseconds a call.
 
 | Waiting orders | Dishes | `add` | `cancel` | `take_next` |
 |-:|-|-:|-:|-:|
-| 1,000 | 100 | 17 | 15 | 26 |
-| 1,000 | all different | 25 | 38 | 24 |
-| 1,000,000 | 100 | 25 | 48 | 46 |
-| 1,000,000 | all different | 124 | 305 | 104 |
+| 1,000 | 100 | 24 | 15 | 30 |
+| 1,000 | all different | 33 | 48 | 29 |
+| 1,000,000 | 100 | 27 | 57 | 49 |
+| 1,000,000 | all different | 137 | 282 | 95 |
 
-## What's proved, and what's tested
-**Proved,** for any orders, id, capacity and seed, at the sizes that are listed below:
-- Every portion is served once, canceled or still waiting. An order's waiting portions start as what
-  was ordered, and fall by just what's served or canceled of it. A part that has left never comes
-  back.
-- Orders for different dishes, variations or dietary notes never share a batch.
-- No batch holds more portions than its capacity.
-- No call changes the position of a part that's still waiting, so joining, splitting and cutting
-  never move a batch backward.
-- Orders for the same item are served in the order they came.
-- `add` succeeds exactly when the order has from 1 to `capacity` portions and `part_count` is below
-  `n`. The order joins its item's newest batch if it fits, and otherwise goes behind every other.
-- `add_in_parts` succeeds exactly when the order has a portion, and there are places for all its
-  parts. It fills the room in its item's newest batch, and then batches behind every other, all full
-  but perhaps the last.
-- When an order is accepted, all of it waits, and no other order changes. Its ticket has the next
-  number, counting from 1.
-- When an order is refused, nothing changes, and you get the true reason. That's `:queue_full` only
-  if nothing else is wrong with the order.
-- `cancel` returns the order with its waiting portions, exactly when `is_waiting` was true of its
-  ticket. It removes all its parts, and no others. If it returns none, it changes nothing.
-- `cut` cancels as many portions as it's asked to, or all that wait if that's fewer, and returns that
-  number. They come off the last part first, and no other order changes. If it returns 0, it changes
-  nothing.
-- `portions_waiting` is the total of a ticket's waiting parts. It's above 0 exactly when `is_waiting`
-  is true.
-- A queue keeps the id that it was given, and its tickets show that id. A ticket with another id is
-  never waiting there, and canceling or cutting it changes nothing. Tickets with different ids are
-  never equal.
-- A queue's hash is made from the seed that you give to `new` or `boxed`, and no call changes it.
-- `take_next` and `take_next_parts` remove the batch at the front, and return what `peek` showed: its
-  item, and the total of its parts. They give `serve` each of those parts once, oldest first, and no
-  others. Each has its order's item and customer, and a ticket that's `==` to the one that was given.
-  `to_come` is what's left of its order. They return none only if nothing is waiting.
-- `start_service` succeeds exactly when nothing is waiting, and the next ticket then has number 1. No
-  other call makes the numbers begin again. It never loses, changes or moves an order, and keeps the
-  queue's id, capacity and seed. If it's refused, it changes nothing.
-- A queue never gives the same ticket twice. Once its order has left, a ticket is never waiting
-  again, and cancels or cuts nothing, in that service or a later one.
-- `order_count`, `part_count`, `portion_count` and `batch_count()` count what's waiting.
-- After a deletion's shifts, every link leads to the right batch, and a search still finds each
-  item's newest batch.
-- Every call on a queue ends, and none panics until the tickets' numbers run out, after 2^63 - 1
-  orders over all its services.
+## How it works
+Batches are stored in the slots of a linear-probing hash table, and linked into a line by slot number.
+A deletion shifts later entries back and repairs their links. Only an item's newest batch is hashed,
+and its older ones are parked beside the table, so a popular dish slows nothing down.
 
-The claims are on the calls in orderqueue.stet, in rules.stet, which also defines their words, and
-in proved.stet. The compiler also checks that `new` and the calls on a queue never allocate, unless
-a closure that you pass does. That check doesn't cover a JavaScript build.
+A queue with up to 8,192 places fits in the processor's cache, so `add` takes the same steps whether
+an order joins a batch or starts one, and avoids a branch that can't be predicted. A larger queue
+mostly waits for memory, so it guesses what it will need and fetches that early. Nothing is proved
+about those guesses, since no answer depends on them.
 
-**Sizes.** Stet proves generic code one size at a time. All of the above is proved for an `n` of 1,
-64, 8,192, 8,193 and 7,000,000, though the largest is only made by `boxed`. To prove all of it for
-your own size, add a line to proved.stet in this folder, and run `stet prove proved.stet`.
+| To read about | See |
+|-|-|
+| The public calls and their claims | orderqueue.stet |
+| The steps that those calls take | parts.stet, dealing.stet, serving.stet and boxing.stet |
+| How batches, parts and split orders are stored | batch_table.stet, records.stet, splits.stet and spares.stet |
+| How a ticket leads to its order | tickets.stet and location.stet |
+| Fetching early | prefetch.stet and lookahead.stet |
+| Batches, parts and orders as the proofs see them | line.stet, ledger.stet and book.stet |
+| Why the arrays match those | proofs/ |
 
-**Where the proofs stop.**
-- They suppose that your closures return. If your `serve` panics, the rest of that batch isn't
-  served, so don't use that queue again.
-- Taking a batch is proved with this project's own `serve` closures, and not with yours. But yours
-  can't read or change the queue during the call, since Stet won't build a program that tries.
-- A ticket from another queue with the same id may match one of this queue's orders. That includes a
-  copy of this queue, and one that it replaced.
-- That items which collide under one seed are spread out under another is only tested, by counting
-  probes in queues from both `new` and `boxed`.
-- The rules about ids start from a `QueueId`. That `QueueId(number)` holds your number is only tested.
-
-**Only tested,** against a plain list (tests/model.tests) and a record of what's owed
-(tests/harm.tests), on small queues and on large ones that are nearly full:
-- What `each_batch` shows.
-- That the seed never changes an answer, and that the id changes none for a queue's own tickets.
-
-Those tests cover the proved rules too, and tests/several_queues.tests offers tickets to the wrong
-queue. test/service.stet compares the benchmark's service with a plain queue, call by call, at sizes
-of 1,000, 8,192, 8,193 and 200,000. Expected constant time is only tested, by counting probes, by
-running seven million orders through one queue, by cutting and serving one order of seven million
-parts, and by starting a million services in a queue of that size. Nothing is proved about whether a
-large queue's guesses at what to fetch are good ones, since no answer depends on them.
-
-That your program can be released is tested too. test/importers.stet and test/provers.stet add the
-package to a new project, and there prove, release and run the examples above, and many mixes of
-calls, sizes and serving code. The first also checks that a program doesn't build if it leaves out
-an id, changes one, or has serving code that can fail.
-
-The ways of retrying work, calling from another language and sharing a queue are only tested, on the
-code in this file. test/importers.stet runs the tray with random orders and failures, and the shared
-queue with four callers, on one core and on several. test/from_python.stet runs the till with random
-errors, and needs `python3`. No other language is tested.
+`stet doc FILE --code` prints any of them without its proofs.
