@@ -6,6 +6,11 @@ part of orderqueue
 inline fn OrderQueue.serve_batch<n>(edit self, serve: fn(Ticket, Order, Int)) -> Batch {
   require n > 0
   proved require @has_a_front()
+  claim result == (old self).batch_for((old @batches).slots[(old @batches).front()])
+  claim @has_lost_its_front(old self) and @portion_count == old @portion_count - result.portions
+  claim @is_in_the_same_service(old self) and @last_number == old @last_number
+  claim @part_count - @order_count <= old @part_count - old @order_count
+  claim has_handed_over_below(old self, @last_number + 1)
 
   proof taking_starts(self)
   slot = @batches.front()
@@ -19,7 +24,8 @@ inline fn OrderQueue.serve_batch<n>(edit self, serve: fn(Ticket, Order, Int)) ->
 
   loop {
     // The parts before `index` have left the book, and the ledger catches up after the last.
-    invariant @contents().are_serving(old self, index) and has_handed_over_up_to(old self, index)
+    invariant @contents().are_serving(old self, index)
+    invariant has_handed_over_below(old self, (old @book).parts[index].number)
     decreases @part_count
 
     spec before = @contents()
@@ -31,11 +37,11 @@ inline fn OrderQueue.serve_batch<n>(edit self, serve: fn(Ticket, Order, Int)) ->
     free_record(edit @records, edit @spare_records, edit @part_count, index)
     to_come = @splits.take_off(split, index, record.portions, no_record)
     if to_come == 0 { count_out(edit @order_count) }
-    hand_over(ticket, record.order_of(entry.item), to_come, serve)
 
     @book = proof_only(@book.without_part(index, no_record))
     proof taking_goes_on(old self, before, @contents(), index)
 
+    hand_over(ticket, record.order_of(entry.item), to_come, serve)
     if index == entry.last_part { break }
     index = record.next
   }

@@ -112,6 +112,12 @@ internal inline fn Splits.take_off<n>(
   previous: RecordIndex<n>,
 ) -> Size {
   proved require id == no_split or @can_remove(index, portions)
+  claim if id == no_split {
+    result == 0 and identical(self, old self)
+  } else {
+    result == (old @waiting)[(old @owners)[index]] - portions
+      and @has_removed(old self, index, portions, previous)
+  }
 
   if id == no_split { 0 } else { @remove_part(index, portions, previous) }
 }

@@ -186,7 +186,7 @@ spec fn Contents.have_removed<n>(
     and @part_count == before.part_count - 1
     and @order_count == before.order_count - Int(before.book.portions_with(index) == part.portions)
     and if part.split == 0 {
-      @splits == before.splits
+      identical(@splits, before.splits)
     } else {
       @splits.has_removed(before.splits, index, part.portions, previous)
     }

@@ -40,12 +40,12 @@ spec fn Contents.have_served<n>(self, start: OrderQueue<n>) -> Bool {
     and @book.last_number == start.last_number
 }
 
-// Whether the front batch's parts before `index` have been handed over, and no later one has.
-spec fn has_handed_over_up_to<n>(start: OrderQueue<n>, index: RecordIndex<n>) -> Bool {
-  (every hand_over(earlier, _, _, _) returned _ { earlier.number < start.book.parts[index].number })
+// Whether the front batch's parts with lower numbers have been handed over, and no higher one has.
+spec fn has_handed_over_below<n>(start: OrderQueue<n>, number: Int) -> Bool {
+  (every hand_over(earlier, _, _, _) returned _ { earlier.number < number })
     and every at in 0..n + 1 {
       if start.book.parts[at].place == start.front_place()
-          and start.book.parts[at].number < start.book.parts[index].number {
+          and start.book.parts[at].number < number {
         any hand_over(served, _, _, _) returned _ { served.number == start.book.parts[at].number }
       }
     }
@@ -79,7 +79,12 @@ proof fn a_part_is_due<n>(start: OrderQueue<n>, now: Contents<n>, index: RecordI
 
   claim index > 0 and now.order_count > 0 and record.number == part.number >= 1
   claim split == part.split and part.batch == start.front_id() > 0
-  claim split == 0 or now.splits.can_remove(index, record.portions)
+  claim now.book.part(index) == part and record.portions == part.portions
+  claim if split != 0 {
+    now.splits.can_remove(index, record.portions)
+      and now.splits.waiting[split] == now.book.portions_with(index)
+  }
+
   claim every ticket: Ticket {
     if start.book.is_ticket_for(ticket, index) {
       start.is_due(ticket, record.order_of(start.front_batch().item))
@@ -163,6 +168,9 @@ proof fn taking_ends<n>(start: OrderQueue<n>, freed: Contents<n>, after: Content
   the_parts_match(start.book, ledger)
   ledgers.taking_keeps_it_valid(ledger, id)
   taking_keeps_them_agreed(start.book, ledger, id, after.book)
+  unfold freed.are_booked()
+  a_batch_is_in_ticket_order(start.book, ledger, id, start.front_batch().last_part)
+  prove every at in 0..n + 1 { after.records[at].number == after.book.parts[at].number }
   prove every at in 0..n + 1 {
     (after.records[at].number == 0) == (not ledger.has(at) or ledger.parts[at].batch == id)
   }
