@@ -32,7 +32,8 @@ pub const roomy = 4096
 // A table for n batches. Its slots are slot 0, the n for parking, the ends and the hash table.
 pub type TableFor<n> = BatchTable<n, 1 + n + 1 + (3 * n + min(n, roomy)) / 2>
 
-// Each link has the range of the array that it leads into, so following it needs no guard.
+// Each link has the range of the array that it leads into, so following it needs no guard. A table
+// has m slots.
 pub type Slot<m> = u32 where it < m
 pub type RecordIndex<n> = u32 where it <= n
 

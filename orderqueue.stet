@@ -3,6 +3,8 @@
 // An order joins its item's newest batch if that has room, and otherwise starts a batch at the back
 // of the queue. One that may be split does both, and is served in parts. Everything is held in
 // fixed arrays, so using a queue never allocates.
+//
+// This file has the public types and calls, with their claims. README.md says where the rest is.
 
 pub module
 

@@ -78,6 +78,7 @@ inline fn OrderQueue.add_part<n>(
   batch = @batches.slots[slot].id
   @records[index].batch = batch
 
+  // The rest, up to the ticket, only brings the ledger and the book up to date.
   spec held = @batches.model.batches[batch]
   spec after = before.with_part(index, entry.last_part, portions, batch, held)
   proof ledgers.adding_keeps_it_valid(before, index, portions, entry.id, batch, held)
@@ -107,7 +108,7 @@ inline fn OrderQueue.add_part<n>(
   ticket_for(@id, @earlier_tickets, number, split, index, batch)
 }
 
-// Cancels an order's last part, and returns it. Its batch keeps its position, unless it's left
+// Removes an order's last part, and returns it. Its batch keeps its position, unless it's left
 // empty. The caller passes the order's id, so that canceling a whole order needn't look for one.
 inline fn OrderQueue.remove_part<n>(edit self, index: RecordIndex<n>, split: SplitId<n>) -> Order {
   spec start = (old self).book
@@ -130,7 +131,7 @@ inline fn OrderQueue.remove_part<n>(edit self, index: RecordIndex<n>, split: Spl
 
   record = @records[index]
   free_record(edit @records, edit @spare_records, edit @part_count, index)
-  left = @splits.take_off(split, index, record.portions, record.previous)
+  left = @splits.remove_part(split, index, record.portions, record.previous)
   if left == 0 { count_out(edit @order_count) }
   deduct(edit @portion_count, record.portions)
 
@@ -160,7 +161,7 @@ inline fn OrderQueue.remove_part<n>(edit self, index: RecordIndex<n>, split: Spl
   record.order_of(entry.item)
 }
 
-// Cancels some of the portions of an order's last part, but not all.
+// Takes some of the portions off an order's last part, but not all.
 fn OrderQueue.trim_part<n>(edit self, index: RecordIndex<n>, portions: u32) {
   spec start = (old self).book
   proved require start.parts[index].is_last, 0 < portions < @records[index].portions

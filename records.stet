@@ -46,26 +46,3 @@ inline fn free_record<n>(
   records[index].number = 0
   put_back(edit spares, edit part_count, index)
 }
-
-// These three keep guards out of `serve_batch`. There, claims can't show that one never fails,
-// since each caller's closure makes a new instance of it. So these mustn't be `inline`.
-fn deduct(edit total: Size, portions: Int) {
-  proved require 0 <= portions <= total
-  claim total == old total - portions
-
-  total -= portions
-}
-
-fn count_out<n>(edit count: Count<n>) {
-  proved require count > 0
-  claim count == old count - 1
-
-  count -= 1
-}
-
-fn ticket_number(number: Int) -> TicketNumber {
-  proved require number >= 1
-  claim result == number
-
-  number
-}

@@ -12,7 +12,7 @@ inline fn OrderQueue.serve_batch<n>(edit self, serve: fn(Ticket, Order, Int)) ->
   claim @part_count - @order_count <= old @part_count - old @order_count
   claim has_handed_over_below(old self, @last_number + 1)
 
-  proof taking_starts(self)
+  proof the_first_part_comes_first(self)
   slot = @batches.front()
   entry = @batches.slots[slot]
   batch = @batch_for(entry)
@@ -35,11 +35,11 @@ inline fn OrderQueue.serve_batch<n>(edit self, serve: fn(Ticket, Order, Int)) ->
     split = @splits.owner_of(index)
     ticket = ticket_for(@id, @earlier_tickets, ticket_number(record.number), split, index, entry.id)
     free_record(edit @records, edit @spare_records, edit @part_count, index)
-    to_come = @splits.take_off(split, index, record.portions, no_record)
+    to_come = @splits.remove_part(split, index, record.portions, no_record)
     if to_come == 0 { count_out(edit @order_count) }
 
     @book = proof_only(@book.without_part(index, no_record))
-    proof taking_goes_on(old self, before, @contents(), index)
+    proof the_next_part_follows(old self, before, @contents(), index)
 
     hand_over(ticket, record.order_of(entry.item), to_come, serve)
     if index == entry.last_part { break }
@@ -48,7 +48,7 @@ inline fn OrderQueue.serve_batch<n>(edit self, serve: fn(Ticket, Order, Int)) ->
 
   spec freed = @contents()
   @records[@records[index].next].previous = no_record
-  proof taking_ends(old self, freed, @contents())
+  proof unlinking_finishes_the_batch(old self, freed, @contents())
   @kept = proof_only((old self).ledger_without_front().parts)
   prove @ledger() == (old self).ledger_without_front()
   batch
@@ -58,4 +58,27 @@ inline fn OrderQueue.serve_batch<n>(edit self, serve: fn(Ticket, Order, Int)) ->
 // proved.stet shows that none goes round it.
 inline fn hand_over(ticket: Ticket, order: Order, to_come: Int, serve: fn(Ticket, Order, Int)) {
   serve(ticket, order, to_come)
+}
+
+// These three keep guards out of `serve_batch`. There, claims can't show that one never fails,
+// since each caller's closure makes a new instance of it. So these mustn't be `inline`.
+fn deduct(edit total: Size, portions: Int) {
+  proved require 0 <= portions <= total
+  claim total == old total - portions
+
+  total -= portions
+}
+
+fn count_out<n>(edit count: Count<n>) {
+  proved require count > 0
+  claim count == old count - 1
+
+  count -= 1
+}
+
+fn ticket_number(number: Int) -> TicketNumber {
+  proved require number >= 1
+  claim result == number
+
+  number
 }

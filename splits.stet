@@ -102,9 +102,9 @@ internal fn Splits.add_part<n>(edit self, id: SplitId<n>, index: RecordIndex<n>,
   @owners[index] = id
 }
 
-// Takes an order's first or last part off it, and returns how many of its portions still wait.
+// Removes an order's first or last part, and returns how many of its portions still wait.
 // `previous` is the record before that part in its item's list.
-internal inline fn Splits.take_off<n>(
+internal inline fn Splits.remove_part<n>(
   edit self,
   id: SplitId<n>,
   index: RecordIndex<n>,
@@ -119,10 +119,11 @@ internal inline fn Splits.take_off<n>(
       and @has_removed(old self, index, portions, previous)
   }
 
-  if id == no_split { 0 } else { @remove_part(index, portions, previous) }
+  if id == no_split { 0 } else { @remove_split_part(index, portions, previous) }
 }
 
-fn Splits.remove_part<n>(
+// This is apart from `remove_part` so that only the test for a whole order is inlined.
+fn Splits.remove_split_part<n>(
   edit self,
   index: RecordIndex<n>,
   portions: u32,

@@ -51,7 +51,7 @@ spec fn has_handed_over_below<n>(start: OrderQueue<n>, number: Int) -> Bool {
     }
 }
 
-proof fn taking_starts<n>(start: OrderQueue<n>) {
+proof fn the_first_part_comes_first<n>(start: OrderQueue<n>) {
   spec id = start.front_id()
   spec first = start.batches.anchors[id].first_part
 
@@ -102,7 +102,7 @@ proof fn a_part_is_due<n>(start: OrderQueue<n>, now: Contents<n>, index: RecordI
   a_part_can_be_removed(now, index)
 }
 
-proof fn taking_goes_on<n>(
+proof fn the_next_part_follows<n>(
   start: OrderQueue<n>,
   before: Contents<n>,
   after: Contents<n>,
@@ -143,7 +143,11 @@ spec fn only_numbers_differ<n>(a: [Record<n>; n + 1], b: [Record<n>; n + 1]) -> 
 }
 
 // Once the front batch's records are free, cutting the link back to them finishes taking it.
-proof fn taking_ends<n>(start: OrderQueue<n>, freed: Contents<n>, after: Contents<n>) {
+proof fn unlinking_finishes_the_batch<n>(
+  start: OrderQueue<n>,
+  freed: Contents<n>,
+  after: Contents<n>,
+) {
   spec id = start.front_id()
   spec ledger = start.ledger()
   spec left = start.ledger_without_front()
