@@ -38,6 +38,8 @@ inline fn OrderQueue.serve_batch<n>(edit self, serve: fn(Ticket, Order, Int)) ->
     to_come = @splits.remove_part(split, index, record.portions, no_record)
     if to_come == 0 { count_out(edit @order_count) }
 
+    // Without this step, the lemma below takes a long search at some sizes.
+    prove to_come == before.book.portions_with(index) - before.book.part(index).portions
     @book = proof_only(@book.without_part(index, no_record))
     proof the_next_part_follows(old self, before, @contents(), index)
 
