@@ -152,7 +152,6 @@ internal inline fn BatchTable.start_if<n, m>(
     @model.batches == (old @model).batches and @slots[slot].id == (old @slots)[slot].id
   }
 
-  proof unfold @is_valid()
   new_id = spare_at(@spare_ids, @size)
   @size += Int(is_wanted)
   @anchors[new_id] = Anchor { slot, first_part }

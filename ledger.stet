@@ -372,7 +372,6 @@ pub proof fn taking_keeps_it_valid(ledger: Ledger, id: Int) {
     }
   }
 
-  unfold ledger.is_valid()
   clearing_adds_up(ledger.parts, id, id)
   prove every at in 0..ledger.parts.size {
     after.has(at) == (ledger.has(at) and ledger.parts[at].batch != id)
@@ -397,8 +396,6 @@ pub proof fn taking_keeps_it_valid(ledger: Ledger, id: Int) {
   } by {
     clearing_adds_up(ledger.parts, id, other)
   }
-
-  prove after.adds_up()
 }
 
 // Following the links from a batch's first part reaches each of the others in turn.
@@ -463,8 +460,6 @@ pub proof fn a_batch_holds_its_parts(ledger: Ledger, id: Int) {
 
   claim 1 <= ledger.portions_at(batch.place) == ledger.capacity - batch.room and batch.room >= 0
   claim ledger.is_in(batch.first_part, id) and ledger.is_in(batch.last_part, id)
-
-  prove ledger.portions_at(batch.place) == portions_in(ledger.parts, id)
 }
 
 // The item's newest batch, or a blank if it has none.

@@ -323,6 +323,7 @@ pub fn OrderQueue.cut<n>(edit self, ticket: Ticket, portions: Int) -> Int {
 
   var canceled = 0
   while canceled < portions and @last_part_of(ticket) is some(index) {
+    // So far, this has been a cut by `canceled`.
     invariant 0 <= canceled <= min(max(portions, 0), waiting)
     invariant @has_cut_so_far(old self, ticket, canceled)
     decreases waiting - canceled
@@ -463,7 +464,6 @@ pub fn OrderQueue.peek<n>(self) -> Batch? {
 
 // Calls `visit` with each waiting batch, from the front of the queue to the back.
 pub fn OrderQueue.each_batch<n>(self, visit: fn(Batch)) {
-  proof the_front_is_first(@batches)
   var slot = @batches.front()
   while slot != @batches.ends() {
     // The links only lead to batches, each with a later place than the last.

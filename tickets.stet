@@ -28,7 +28,6 @@ inline fn OrderQueue.last_part_of<n>(self, ticket: Ticket) -> RecordIndex<n>? {
     standing == Standing {}
   }
 
-  proof unfold @contents().are_booked()
   proof the_counts_are_nested(@book)
   proof if @book.last_part_of(ticket) != 0 {
     an_order_covers_its_part(@book, @book.last_part_of(ticket))

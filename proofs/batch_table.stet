@@ -185,7 +185,6 @@ pub proof fn a_blank_table_is_valid<n, m>(table: BatchTable<n, m>) {
   claim table.is_valid()
 
   prove table.is_linked()
-  prove table.is_hashed(0)
 }
 
 // A new batch goes in a slot that no other has, and the back of the line and its ends now lead

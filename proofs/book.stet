@@ -131,8 +131,6 @@ proof fn dealing_starts(
   }
 
   claim book.is_dealing(start, ticket, order, order.portions - first.portions, newest, capacity)
-
-  prove book.parts[index] == part
 }
 
 proof fn dealing_goes_on(

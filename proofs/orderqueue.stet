@@ -166,10 +166,6 @@ proof fn a_part_can_be_removed<n>(contents: Contents<n>, index: RecordIndex<n>) 
       and contents.splits.owners[index] == part.split
       and contents.splits.waiting[part.split] == contents.book.portions_with(index)
   }
-
-  unfold contents.are_booked()
-  the_counts_are_nested(contents.book)
-  an_order_covers_its_part(contents.book, index)
 }
 
 // Whether these are `before` with one part's record freed, and that part taken off its order.

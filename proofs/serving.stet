@@ -63,9 +63,10 @@ proof fn the_first_part_comes_first<n>(start: OrderQueue<n>) {
   claim start.book.has_none_between(start.front_place(), 0, start.book.parts[first].number)
 
   the_front_is_first(start.batches)
-  ledgers.taking_keeps_it_valid(start.ledger(), id)
   ledgers.a_batch_holds_its_parts(start.ledger(), id)
   the_links_follow_the_tickets(start.book, start.ledger(), id, first)
+
+  // No part of the batch has a lower number, so the book is right to have served none yet.
   serving_starts(start.book, start.front_place(), start.book.parts[first].number)
 }
 
@@ -98,7 +99,6 @@ proof fn a_part_is_due<n>(start: OrderQueue<n>, now: Contents<n>, index: RecordI
   the_front_is_first(start.batches)
   the_links_follow_the_tickets(start.book, start.ledger(), start.front_id(), index)
   serving_a_part(start.book, now.book, index)
-  a_record_is_booked(now, index)
   a_part_can_be_removed(now, index)
 }
 
@@ -172,8 +172,6 @@ proof fn unlinking_finishes_the_batch<n>(
   the_parts_match(start.book, ledger)
   ledgers.taking_keeps_it_valid(ledger, id)
   taking_keeps_them_agreed(start.book, ledger, id, after.book)
-  unfold freed.are_booked()
-  a_batch_is_in_ticket_order(start.book, ledger, id, start.front_batch().last_part)
   prove every at in 0..n + 1 { after.records[at].number == after.book.parts[at].number }
   prove every at in 0..n + 1 {
     (after.records[at].number == 0) == (not ledger.has(at) or ledger.parts[at].batch == id)
